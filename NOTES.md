@@ -1,0 +1,42 @@
+# Notes
+
+## Open questions about the spec
+1. **Is the even share added on top of a minimum?** The brief says that the app "meets the minimums, then raises everyone's allotment evenly", so here it is. With 100 cases, a minimum of 20 for one distributor and two large orders, they get 60 and 40. The other reading lifts the lowest first, and gives 50 and 50.
+2. **Does carried need have any priority?** Here it has none, since a priority would reward an inflated order a week later. A carried case counts exactly as a newly requested one. So an inflated order still carries over and is filled once there's stock, but brings nothing that asking in that later week wouldn't.
+3. **What if the minimums come to more than the output?** Here the planner can't save such a plan, even if some of the minimums wouldn't be used. The planner decides whose to lower.
+4. **May planners see requests before closing?** Here they may, so that they can plan. A planner who raises a minimum because an order is large brings back the reward for inflating, and the app can't prevent that.
+5. **Do left-over cases join next week's supply?** Not by themselves, since they may be sold elsewhere or spoil. The planner is reminded of them.
+
+## Rules that must always hold
+### Who may see and do what
+- A **buyer** signs in for one distributor. They state and change its request, and see its requests, minimums and allotments. They see nothing about any other distributor, nor the output or any total, from which another's figures could be worked out.
+- A **planner** sees everything. They enter the output and the minimums, close the week, keep the list of distributors, and say who buys for which. They can't state or change anyone's request.
+- An **admin** is a planner who also gives out roles.
+- Anyone else, signed in or not, can only read how the rule works.
+
+### The split
+- Nobody gets more than they asked for.
+- Everyone gets their guaranteed minimum, or all that they asked for if that's less.
+- Beyond the minimums, everyone's allotment rises evenly. Nobody is more than one case ahead of someone who is still short.
+- No case is left over while anyone is short.
+- Whole cases allotted and left over add up to the supply.
+- A rationed buyer can't gain by asking for more.
+- A distributor gets one share, however many people buy for it.
+
+### The weeks
+- One week is open at a time, and closing it opens the next.
+- Requests lock when the week closes, and so does the plan.
+- A week is split from exactly the requests and the plan that were saved, and is never changed afterward.
+- Unmet need carries into the next week. Only the distributor can reduce it, unless it's retired.
+
+## Other rules that a user would notice
+- Odd cases, too few to go round once more, go to the first in line who are still short. Whoever gets one goes to the back of the line, and so does a new or restored distributor.
+- A distributor that states nothing asks for just what it carried over.
+- A buyer can give up carried cases that they no longer need.
+- Minimums stay from week to week until a planner changes them. The output has to be entered each week, and may be 0.
+- The closing day is an announcement. Requests are accepted until a planner closes the week, whether that's early or late. The day can't be moved into the past, and next week's falls on the same weekday.
+- A planner can't close a week on a plan that has changed since they saw it. A request that arrives just before the closing counts.
+- A retired distributor takes no part in a closing, and loses its carried need and its minimum if a week closes without it. Its buyers can still read its history.
+- Two distributors can't have the same name.
+- A buyer who is made a planner stops buying for their distributor.
+- A number of cases is a whole number from 0 to 1,000,000,000, and so is a week's whole need.
