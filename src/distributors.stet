@@ -1,0 +1,57 @@
+// The planners' list of the distributors that the factory supplies.
+import calls { Edit }
+import unicode
+import server/backend { Staff, Tx }
+import ./access
+import ./state { Distributor, State }
+
+pub type DistributorName = state.DistributorName
+
+pub data Listed { key id: Text, name: DistributorName, is_retired: Bool }
+
+export query list(_planner: Staff, db: State) -> List<Listed> {
+  var listed = List<Listed>()
+  for row in db.distributors.all() {
+    Distributor { name, is_retired } = row.value()
+    listed.push(Listed { id: row.key(), name, is_retired })
+  }
+
+  listed.sorted_by(it => unicode.name_key(it.name))
+}
+
+export mutation add(_planner: Staff, edit db: State, edit tx: Tx, name: DistributorName) -> Text {
+  id = tx.new_id()
+  db.distributors.insert(id, Distributor { name: free_name(db, id, name) })
+  id
+}
+
+export mutation rename(
+  planner: Staff,
+  edit db: State,
+  id: Text,
+  name: Edit<DistributorName>,
+) -> DistributorName {
+  var distributor = access.distributor(db, planner, id)
+  distributor.name = free_name(db, id, name.over(distributor.name))
+  db.distributors.put(id, distributor)
+  distributor.name
+}
+
+export mutation set_retired(planner: Staff, edit db: State, id: Text, is_retired: Bool) {
+  distributor = access.distributor(db, planner, id)
+  db.distributors.put(id, Distributor { ..distributor, is_retired })
+}
+
+// Trims a name, and refuses it if another distributor has it. One that was listed twice would get
+// two shares.
+fn free_name(db: State, id: Str, typed: Str) -> DistributorName {
+  name = DistributorName.of(unicode.trim(typed)) else fail calls.invalid("Enter a name.")
+  for row in db.distributors.all() {
+    other = row.value()
+    if row.key() != id and unicode.name_key(other.name) == unicode.name_key(name) {
+      fail calls.invalid("There's already a distributor called {other.name}.")
+    }
+  }
+
+  name
+}

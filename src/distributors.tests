@@ -1,0 +1,48 @@
+import test_tabs { css }
+import server/scenarios
+import ./account { joined, signed_in }
+import ./main { play }
+
+test "a planner adds, renames, retires and restores distributors" with scenarios, test_tabs {
+  play(() => {
+    tab = signed_in("admin").open_tab("/distributors")
+    expect tab.has_text(css("main"), "Add the first distributor")
+    for name in ["birch", " Alder "] {
+      tab.type("New distributor", name)
+      tab.click("Add")
+    }
+
+    expect tab.texts(css("li strong")) == ["Alder", "birch"]
+
+    tab.click("Rename birch")
+    tab.type("Name", "Birch")
+    tab.click("Save")
+    tab.click("Retire Alder")
+    tab.click("Retire")
+    expect tab.texts(css("li strong")) == ["Birch", "Alder"] and tab.is_visible("Retired")
+
+    tab.click("Restore Alder")
+    expect tab.texts(css("li strong")) == ["Alder", "Birch"] and not tab.is_visible("Retired")
+  })
+}
+
+test "two distributors can't have the same name" with scenarios {
+  play(() => {
+    planner = signed_in("admin")
+    _ = planner.send(Server.distributors.add("Alder"))
+    birch = planner.send(Server.distributors.add("Birch"))
+    refusal = "There's already a distributor called Alder."
+    expect planner.send(Server.distributors.add(" ALDER")) fails e and e.message == refusal
+    expect planner.send(Server.distributors.rename(birch, Edit.of("Birch", "alder"))) fails e
+      and e.message == refusal
+  })
+}
+
+test "a buyer can't see or change the list" with scenarios {
+  play(() => {
+    (ann, alder) = (joined("ann"), signed_in("admin").send(Server.distributors.add("Alder")))
+    expect ann.send(Server.distributors.list()) fails e and e.kind is :forbidden
+    expect ann.send(Server.distributors.add("Mine")) fails e and e.kind is :forbidden
+    expect ann.send(Server.distributors.set_retired(alder, true)) fails e and e.kind is :forbidden
+  })
+}
