@@ -11,3 +11,6 @@
 .sign-in-again > .row { order: -1 }
 .sign-in-again::backdrop { background: var(--background) }
 fieldset[name=code] { display: contents }
+
+.two-lines { display: grid; line-height: 1.35 }
+.two-lines small { color: var(--muted-foreground); font-weight: 400 }

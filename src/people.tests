@@ -1,15 +1,16 @@
-import test_tabs { open_tab }
+import test_tabs { css }
 import server/scenarios { TestClient, anonymous, checkpoint }
-import ./account { mailed_code, signed_in }
+import ./account { joined, mailed_code, signed_in }
 import ./main { play }
 import ./people
 import ./reset
 import ./roles { Role }
+import ./distributors
 
 // Returns someone whom the admin has invited, and their account's id.
-pub fn invited(name: Str, role: Role = :buyer) -> (TestClient, Text) {
+pub fn invited(name: Str, role: Role = :buyer, distributor_id: Text? = none) -> (TestClient, Text) {
   (admin, since) = (signed_in("admin"), checkpoint())
-  admin.send(Server.people.invite(name, "{name}@example.com", role))
+  admin.send(Server.people.invite(name, "{name}@example.com", role, distributor_id))
   anonymous().send(Server.reset.set_password(mailed_code(name, since), "a-password"))
   (signed_in(name), id_of(admin, name))
 }
@@ -22,19 +23,22 @@ fn id_of(staff: TestClient, name: Str) -> Text {
 test "an admin invites someone as a planner, demotes them, and disables them"
     with scenarios, test_tabs {
   play(() => {
-    (office, since) = (signed_in("admin").open_tab("/account"), checkpoint())
+    (office, since) = (signed_in("admin").open_tab("/"), checkpoint())
     office.click("People")
+    office.click("Invite someone")
     office.type("Their name", "ann")
     office.type("Their email", "ann@example.com")
     office.type("Their role", "planner")
-    office.click("Invite")
+    office.click("Send invitation")
     anonymous().send(Server.reset.set_password(mailed_code("ann", since), "a-password"))
 
     ann = signed_in("ann")
     expect ann.send(Server.people.list()).size == 2
-    office.click("Make ann@example.com buyer")
+    office.click("Change ann@example.com")
+    office.click("Make buyer")
     expect ann.send(Server.people.list()) fails e and e.kind is :forbidden
-    office.click("Disable ann@example.com")
+    office.click("Change ann@example.com")
+    office.click("Disable")
     expect ann.send(Server.people.list()) fails e and e.kind is :signed_out
   })
 }
@@ -56,5 +60,43 @@ test "an admin can disable another, even the first, but not themselves" with sce
     ann.send(Server.people.set_disabled(id_of(ann, "admin"), true))
     expect first.send(Server.people.list()) fails e and e.kind is :signed_out
     expect ann.send(Server.people.set_disabled(ann_id, true)) fails e and e.kind is :forbidden
+  })
+}
+
+test "a planner invites one buyer, and gives a distributor to another who joined"
+    with scenarios, test_tabs {
+  play(() => {
+    (planner, _) = invited("pat", :planner)
+    _ = planner.send(Server.distributors.add("Alder"))
+    _ = planner.send(Server.distributors.add("Birch"))
+    _ = joined("bo")
+    tab = planner.open_tab("/people")
+    tab.click("Invite someone")
+    tab.type("Their name", "ann")
+    tab.type("Their email", "ann@example.com")
+    tab.type("Buys for", "Alder")
+    tab.click("Send invitation")
+    tab.click("Choose a distributor for bo@example.com")
+    tab.type("Buys for", "Birch")
+    tab.click("Save")
+
+    expect tab.texts(css("td strong")) == ["Admin", "ann", "bo", "pat"]
+    expect tab.texts(css("td .buys-for")) == ["Alder", "Birch"]
+  })
+}
+
+test "a planner can't also buy for a distributor" with scenarios {
+  play(() => {
+    admin = signed_in("admin")
+    alder = admin.send(Server.distributors.add("Alder"))
+    (_, ann_id) = invited("ann", distributor_id: alder)
+    admin.send(Server.people.set_role(ann_id, :planner))
+    expect admin.send(Server.people.list()).all(person => person.distributor_id is none)
+
+    refusal = "A planner sees everyone's requests, so can't buy for a distributor."
+    expect admin.send(Server.people.set_distributor(ann_id, Edit<Text?>.of(none, alder))) fails e
+      and e.message == refusal
+    expect admin.send(Server.people.invite("bo", "bo@example.com", :planner, alder)) fails e
+      and e.message == refusal
   })
 }

@@ -16,8 +16,9 @@ pub type DistributorName = Text
 pub data Distributor { name: DistributorName, is_retired: Bool = false }
 
 pub type State {
-  pub names: store.Table<Text, UserName> = store.Table(),            // by user id
+  pub names: store.Table<Text, UserName> = store.Table(),  // by user id
   pub distributors: store.Table<Text, Distributor> = store.Table(),  // by id
+  pub buyers: store.Table<Text, Text> = store.Table(),  // each buyer's distributor, by user id
 }
 
 pub State is store.Tables
@@ -43,14 +44,16 @@ pub State is saved_state.Stored {
   // This runs after every change, whichever mutation, job or sign-up made it. If a rule is broken,
   // nothing is saved. A `proved require` has `stet prove` show that no mutation breaks that rule.
   fn rules(before: State, after: State, edit tx: saved_state.Tx) {
-    State { names, distributors } = after
+    State { names, distributors, buyers } = after
     is_planner = tx.role >= Role.planner.rank()
 
     only_own_name = names.all_changes(before.names, (member_id, _, _) => member_id == tx.user_id)
     tx.guard_rule("only a planner can set someone else's name", only_own_name or is_planner)
 
     by_planner = distributors.all_changes(before.distributors, (_, _, _) => is_planner)
-    kept_by_planner = tx.keeps_rule("only a planner keeps the list of distributors", by_planner)
+      and buyers.all_changes(before.buyers, (_, _, _) => is_planner)
+    kept_by_planner =
+      tx.keeps_rule("only a planner lists distributors and their buyers", by_planner)
     proved require kept_by_planner
   }
 }

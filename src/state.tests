@@ -16,7 +16,9 @@ test "only a planner can set someone else's name" {
   expect not is_allowed("bo", db => db.names.put("ann", "Ann"))
 }
 
-test "only a planner keeps the list of distributors" {
+test "only a planner lists distributors and their buyers" {
   expect is_allowed("pat", db => db.distributors.put("dune", Distributor { name: "Dune" }))
   expect not is_allowed("ann", db => db.distributors.put("dune", Distributor { name: "Dune" }))
+  expect is_allowed("pat", db => db.buyers.put("ann", "birch"))
+  expect not is_allowed("ann", db => db.buyers.put("ann", "birch"))
 }
