@@ -14,3 +14,7 @@ fieldset[name=code] { display: contents }
 
 .two-lines { display: grid; line-height: 1.35 }
 .two-lines small { color: var(--muted-foreground); font-weight: 400 }
+
+.request .total { display: flex; justify-content: space-between; align-items: baseline; border-top: 1px solid var(--border); padding-top: 1rem }
+.request output { font-size: 1.5rem; font-weight: 650; font-variant-numeric: tabular-nums }
+.request footer { justify-content: space-between; align-items: center }

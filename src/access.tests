@@ -2,6 +2,7 @@ import server/access_test { Customer }
 import server/scenarios { anonymous }
 import server/two_worlds
 import ./account { joined, signed_in }
+import ./factory { add_firm }
 import ./main { play }
 import ./people { invited }
 
@@ -39,12 +40,13 @@ const only_for_admins = """
 // This is called for each of two users, on one server. If the test can't make an export work, it
 // prints a line to add here, and a release waits for that.
 fn set_up_users(name: Str) -> Customer {
-  (user, signed_out, admin) = (joined(name), joined("old-{name}"), signed_in("admin"))
+  (firm, signed_out, admin) = (add_firm(name, name), joined("old-{name}"), signed_in("admin"))
+  firm.ask(7)
   expect signed_out.post("/_calls/sign_out", "").status() == 204
   ((clerk, _), (leaver, leaver_id)) =
     (invited("clerk-{name}", :planner), invited("left-{name}", :planner))
   Customer {
-    people: [user],
+    people: [copy firm.buyer],
     staff: [copy admin, copy clerk],  // They may see every user's data.
     staff_only: ["/_calls/people/*", "/_calls/distributors/*"],
     refused: [(signed_out, "/_calls/account/profile"), (clerk, only_for_admins)],

@@ -1,8 +1,11 @@
 // What the server saves, and the rules that it follows. Rows are held in memory, and each change is
 // synced to a log on disk before the reply is sent.
+import calls
 import server/members
+import server/private_rows { Private }
 import server/saved_state
 import server/store
+import ../share/sheet { Request }
 import ./roles { Role }
 
 // A form shows the message that follows each `where`.
@@ -15,13 +18,29 @@ pub type DistributorName = Text
 // A retired distributor takes no part in a week. It's never removed, since closed weeks name it.
 pub data Distributor { name: DistributorName, is_retired: Bool = false }
 
+pub data Submission { request: Request, buyer_id: Text, at: Moment }
+
 pub type State {
   pub names: store.Table<Text, UserName> = store.Table(),  // by user id
   pub distributors: store.Table<Text, Distributor> = store.Table(),  // by id
   pub buyers: store.Table<Text, Text> = store.Table(),  // each buyer's distributor, by user id
+
+  // Weeks are numbered from 1, and all those before this one are closed.
+  pub open_week: Int = 1,
+
+  // By week and distributor, which owns the row.
+  pub requests: store.Table<(Int, Text), Private<Submission>> = store.Table(),
 }
 
 pub State is store.Tables
+
+pub fn State.check_is_open(self, week: Int) {
+  if week < @open_week {
+    fail calls.invalid("Week {week} has closed, so it can't be changed.")
+  }
+
+  if week > @open_week { fail calls.invalid("Week {week} hasn't opened yet.") }
+}
 
 pub const database = saved_state.Database<State>.new()
 
@@ -44,7 +63,7 @@ pub State is saved_state.Stored {
   // This runs after every change, whichever mutation, job or sign-up made it. If a rule is broken,
   // nothing is saved. A `proved require` has `stet prove` show that no mutation breaks that rule.
   fn rules(before: State, after: State, edit tx: saved_state.Tx) {
-    State { names, distributors, buyers } = after
+    State { names, distributors, buyers, open_week, requests } = after
     is_planner = tx.role >= Role.planner.rank()
 
     only_own_name = names.all_changes(before.names, (member_id, _, _) => member_id == tx.user_id)
@@ -55,5 +74,17 @@ pub State is saved_state.Stored {
     kept_by_planner =
       tx.keeps_rule("only a planner lists distributors and their buyers", by_planner)
     proved require kept_by_planner
+
+    by_own_buyer = requests.all_changes(before.requests, (key, _, row) => {
+      before.buyers.get(tx.user_id) == key.1 and row?.owner == key.1
+    })
+
+    kept_by_own_buyer =
+      tx.keeps_rule("only its own buyers change a distributor's request", by_own_buyer)
+    proved require kept_by_own_buyer
+
+    only_open_week = requests.all_changes(before.requests, (key, _, _) => key.0 == open_week)
+    kept_locks = tx.keeps_rule("requests lock when the week closes", only_open_week)
+    proved require kept_locks
   }
 }

@@ -34,6 +34,9 @@ pub view Shell(children: view()) in Layout {
     <header>
       <a class="brand" href="/"><Icon name={icons.scale}/>"Evenhand"</a>
       <nav>
+        <a href="/" aria-current={if @section == "" { "page" }}>
+          <Icon name={icons.clipboard_list}/>"This week"
+        </a>
         if @me.role is not :buyer {
           <a href="/distributors" aria-current={if @section == "distributors" { "page" }}>
             <Icon name={icons.truck}/>"Distributors"

@@ -11,6 +11,7 @@ pub view InviteDialog(listed: List<Listed>, is_admin: Bool, on.close) {
   var role = Role.buyer
 
   <dialog.Dialog aria-label="Invitation" on.close={on.close()}>
+    // allow(unchecked-edit): The role is only followed to hide the distributor, and isn't a saved one.
     <form
       on.submit={
         await Server.people.invite(form)

@@ -1,0 +1,50 @@
+// The form in which a buyer says how many cases they need.
+import editing { Draft }
+import locale
+import widgets/toasts
+import ../../src/requests { OwnWeek }
+import ./layout { Field }
+import ./words { cases }
+
+pub view RequestForm(week: OwnWeek) {
+  live entry = week.entry
+  var draft = Draft.of(week.entry.stated())
+  live typed = @draft.value()
+
+  <form
+    class="card request"
+    edits={edit @draft}
+    key="{@entry.distributor_id} {week.number}"
+    on.submit={
+      await Server.requests.save(@entry.distributor_id, week.number, form)
+      toasts.show("Your request is saved.", kind: :success)
+    }
+  >
+    <header class="row">
+      <h2>"Your request"</h2>
+      if @typed != @entry.stated() {
+        <span class="badge warning end">"Unsaved changes"</span>
+      } else if week.receipt is none {
+        <span class="badge warning end">"Not stated yet"</span>
+      } else {
+        <span class="badge success end">"Stated"</span>
+      }
+    </header>
+    <Field label="New cases needed" inputmode="numeric" value={edit @draft.new_cases} required/>
+    <p class="total">
+      "Need this week"
+      <output>
+        if @typed is some(request) { {cases(request.new_cases + request.kept_cases)} } else { "–" }
+      </output>
+    </p>
+    <footer>
+      <small class="muted">
+        if week.receipt is some(receipt) {
+          "Saved by {receipt.name}, {locale.date_time(receipt.at)}. "
+        }
+        "You can change it until the week closes."
+      </small>
+      <button class="primary">"Save request"</button>
+    </footer>
+  </form>
+}

@@ -1,0 +1,33 @@
+// The people and the steps that the scenes share.
+import calls { Edit }
+import server/scenarios { TestClient }
+import ../share/rationing { Cases }
+import ../share/sheet { Request }
+import ./account { signed_in }
+import ./distributors
+import ./people { invited }
+import ./requests { OwnWeek }
+
+// A distributor, and one of its buyers.
+pub data Firm { id: Text, buyer: TestClient }
+
+pub fn add_firm(name: Str, buyer: Str) -> Firm {
+  id = signed_in("admin").send(Server.distributors.add(name))
+  Firm { id, buyer: invited(buyer, distributor_id: id).0 }
+}
+
+pub fn Firm.week(self) -> OwnWeek {
+  @buyer.send(Server.requests.this_week()) else panic("they buy for a distributor")
+}
+
+// Asks for new cases, and keeps all the carried ones unless `keeping` says otherwise.
+pub fn Firm.ask(self, new_cases: Cases, keeping: Cases? = none) {
+  _ = @buyer.send(@asking(new_cases, keeping))
+}
+
+// The call that `ask` sends, for a scene to send later or as someone else.
+pub fn Firm.asking(self, new_cases: Cases, keeping: Cases? = none) -> calls.ExportCall<Request> {
+  week = @week()
+  request = Request { new_cases, kept_cases: keeping else week.entry.carried }
+  Server.requests.save(@id, week.number, Edit.of(week.entry.stated(), request))
+}

@@ -1,0 +1,83 @@
+import test_tabs { css }
+import server/scenarios { anonymous, kill, start, wait }
+import ./account { joined, signed_in }
+import ./distributors
+import ./factory { add_firm }
+import ./main { play }
+import ./people { invited }
+
+test "a buyer states a request, mends a mistake, and finds it after a restart"
+    with scenarios, test_tabs {
+  play(() => {
+    alder = add_firm("Alder", "ann")
+    tab = alder.buyer.open_tab("/")
+    expect tab.is_visible("Not stated yet")
+    tab.type("New cases needed", each("-4", "2.5", "1000000001"))
+    tab.click("Save request")
+    expect tab.has_text(css("form"), "whole number") and alder.week().receipt is none
+
+    tab.type("New cases needed", "1200")
+    tab.click("Save request")
+    kill()
+    start([])
+    tab.reload()
+    expect tab.value("New cases needed") == "1200" and tab.texts(css("output")) == ["1,200 cases"]
+    expect tab.has_text(css("form"), "Saved by ann") and not tab.is_visible("Not stated yet")
+  })
+}
+
+test "a request is saved once, whatever the network does" with scenarios, test_tabs {
+  play(() => {
+    alder = add_firm("Alder", "ann")
+    tab = alder.buyer.open_tab("/")
+    tab.type("New cases needed", "40")
+    tab.set_network(each(:lost_request(1), :lost_reply(1), :repeat(5s)))
+    tab.click("Save request")
+    wait(45s)
+    expect alder.week().entry.need() == 40 and not tab.has_text(css("body"), "changed")
+  })
+}
+
+test "two buyers share one request, and can't overwrite each other unawares"
+    with scenarios, test_tabs {
+  play(() => {
+    alder = add_firm("Alder", "ann")
+    tab = invited("al", distributor_id: alder.id).0.open_tab("/")
+    tab.type("New cases needed", "70")
+    alder.ask(50)
+    tab.click("Save request")
+    expect tab.has_text(css("form"), "while you were editing") and alder.week().entry.need() == 50
+
+    tab.click("Keep mine")
+    tab.click("Save request")
+    expect alder.week().entry.need() == 70 and alder.week().receipt?.name == "al"
+  })
+}
+
+test "only its own buyers can change a distributor's request" with scenarios {
+  play(() => {
+    (alder, birch) = (add_firm("Alder", "ann"), add_firm("Birch", "bo"))
+    for outsider in [copy birch.buyer, joined("mal"), signed_in("admin")] {
+      expect outsider.send(alder.asking(1)) fails e and e.kind is :forbidden
+    }
+
+    expect anonymous().send(alder.asking(1)) fails e and e.kind is :signed_out
+    expect alder.week().entry.request is none
+  })
+}
+
+test "a retired distributor can't ask for anything" with scenarios, test_tabs {
+  play(() => {
+    alder = add_firm("Alder", "ann")
+    signed_in("admin").send(Server.distributors.set_retired(alder.id, true))
+    expect not alder.buyer.open_tab("/").is_visible("Save request")
+    expect alder.ask(5) fails e and e.message.contains("isn't taking requests")
+  })
+}
+
+test "someone who has only joined is told what to wait for" with scenarios, test_tabs {
+  play(() => {
+    tab = joined("mal").open_tab("/")
+    expect tab.has_text(css("main"), "which distributor you buy for")
+  })
+}
