@@ -36,7 +36,7 @@
 - Minimums stay from week to week until a planner changes them. The output has to be entered each week, and may be 0.
 - The closing day is an announcement. Requests are accepted until a planner closes the week, whether that's early or late. The day can't be moved into the past, and next week's falls on the same weekday.
 - A planner can't close a week on a plan that has changed since they saw it. A request that arrives just before the closing counts.
-- A retired distributor takes no part in a closing, and loses its carried need and its minimum if a week closes without it. Its buyers can still read its history.
+- A retired distributor takes no part in a closing. It loses its minimum at once, and its carried need if a week closes without it. Its buyers can still read its history.
 - Two distributors can't have the same name.
 - A buyer who is made a planner stops buying for their distributor.
 - A number of cases is a whole number from 0 to 1,000,000,000, and so is a week's whole need.

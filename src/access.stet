@@ -1,15 +1,37 @@
 // Who may see and do what. An export that takes `Staff` is for planners and admins alone. Private
 // rows can only be opened here, as a claim in main.stet makes sure.
 import calls
+import time
 import server/backend { Staff, User }
 import server/private_rows { Private }
+import ../share/rationing { Cases }
+import ../share/sheet { Request }
 import ./roles { Role }
-import ./state { Distributor, State, Submission }
+import ./state { Distributor, Plan, State, Submission, factory_id }
 
 // ## Planners
 
 pub fn distributor(db: State, _planner: Staff, id: Str) -> Distributor {
   db.distributors.get(id) else fail calls.not_found("There's no such distributor.")
+}
+
+// A planner may read any private row.
+pub fn open<T>(_planner: Staff, stored: Private<T>) -> read T {
+  from stored
+
+  stored.read(private_rows.read_as(stored.owner)) else panic("that's its owner")
+}
+
+// The open week's plan.
+pub fn plan(db: State, planner: Staff) -> Plan {
+  stored = db.plans.get(db.open_week) else return Plan {}
+  open(planner, stored)
+}
+
+// A distributor's request for the open week.
+pub fn request(db: State, planner: Staff, distributor_id: Str) -> Request? {
+  stored = try db.requests.get((db.open_week, distributor_id))
+  open(planner, stored).request
 }
 
 // ## Buyers
@@ -38,4 +60,18 @@ pub fn Buyer.distributor(self, db: State) -> Distributor {
 pub fn Buyer.submission(self, db: State, week: Int) -> Submission? {
   stored = try db.requests.get((week, @distributor_id))
   stored.read(private_rows.read_as(@distributor_id))
+}
+
+// The part of the open week's plan that a buyer may see. It leaves out the supply, since with few
+// distributors that would give away the others' allotments.
+pub data Terms { minimum: Cases = 0, closes_on: time.Date? = none, notice: Text = "" }
+
+pub fn Buyer.terms(self, db: State) -> Terms {
+  stored = db.plans.get(db.open_week) else return Terms {}
+  whole = stored.read(private_rows.read_as(factory_id)) else panic("the factory owns every plan")
+  Terms {
+    minimum: whole.minimum_for(@distributor_id),
+    closes_on: whole.closes_on,
+    notice: whole.notice,
+  }
 }

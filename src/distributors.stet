@@ -40,6 +40,15 @@ export mutation rename(
 export mutation set_retired(planner: Staff, edit db: State, id: Text, is_retired: Bool) {
   distributor = access.distributor(db, planner, id)
   db.distributors.put(id, Distributor { ..distributor, is_retired })
+
+  // The plan's form has no row for a retired distributor, so its minimum couldn't be lowered there.
+  var plan = access.plan(db, planner)
+  if is_retired and plan.minimums.swap_remove(id) is not none { db.set_plan(plan) }
+}
+
+// Every distributor's name, by its id.
+pub fn names(db: State) -> Map<Text, Text> {
+  Map.of(db.distributors.all().to_list(), ((id, distributor)) => (id, Text(distributor.name)))
 }
 
 // Trims a name, and refuses it if another distributor has it. One that was listed twice would get

@@ -6,6 +6,7 @@ import ../share/sheet { Request }
 import ./account { signed_in }
 import ./distributors
 import ./people { invited }
+import ./plans { Details, Minimum }
 import ./requests { OwnWeek }
 
 // A distributor, and one of its buyers.
@@ -30,4 +31,19 @@ pub fn Firm.asking(self, new_cases: Cases, keeping: Cases? = none) -> calls.Expo
   week = @week()
   request = Request { new_cases, kept_cases: keeping else week.entry.carried }
   Server.requests.save(@id, week.number, Edit.of(week.entry.stated(), request))
+}
+
+// Enters the open week's output, and its minimums by distributor id.
+pub fn set_plan(supply: Cases, minimums: [(Text, Cases)] = []) {
+  _ = signed_in("admin").send(planning(supply, minimums))
+}
+
+pub fn planning(supply: Cases, minimums: [(Text, Cases)] = []) -> calls.ExportCall<Details> {
+  week = signed_in("admin").send(Server.plans.this_week())
+  rows = minimums.map(((distributor_id, cases)) => Minimum { distributor_id, cases })
+  Server.plans.save(week.number, Edit.of(week.plan, Details {
+    ..week.plan,
+    supply,
+    minimums: rows,
+  }))
 }

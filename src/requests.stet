@@ -1,5 +1,6 @@
 // A buyer's side of the open week: what their distributor needs.
 import calls { Edit }
+import time
 import server/backend { Tx, User }
 import server/private_rows { Private }
 import ../share/sheet { Entry, Request }
@@ -13,6 +14,8 @@ pub data OwnWeek {
   number: Int,
   distributor: Text,
   is_retired: Bool,
+  closes_on: time.Date?,
+  notice: Text,
   entry: Entry,
   receipt: Receipt?,
 }
@@ -22,10 +25,13 @@ export query this_week(user: User, db: State) -> OwnWeek? {
   buyer = try access.as_buyer(db, user)
   distributor = buyer.distributor(db)
   submission = buyer.submission(db, db.open_week)
+  terms = buyer.terms(db)
   OwnWeek {
     number: db.open_week,
     distributor: distributor.name,
     is_retired: distributor.is_retired,
+    closes_on: terms.closes_on,
+    notice: terms.notice,
     entry: own_entry(db, buyer),
     receipt: submission.map(it => Receipt { name: account.name_of(db, it.buyer_id), at: it.at }),
   }
@@ -66,6 +72,6 @@ fn own_entry(db: State, buyer: Buyer) -> Entry {
     distributor_id: buyer.distributor_id,
     carried: 0,
     request: buyer.submission(db, db.open_week)?.request,
-    minimum: 0,
+    minimum: buyer.terms(db).minimum,
   }
 }

@@ -1,10 +1,12 @@
 // What the server saves, and the rules that it follows. Rows are held in memory, and each change is
 // synced to a log on disk before the reply is sent.
 import calls
+import time
 import server/members
 import server/private_rows { Private }
 import server/saved_state
 import server/store
+import ../share/rationing { Cases }
 import ../share/sheet { Request }
 import ./roles { Role }
 
@@ -20,6 +22,21 @@ pub data Distributor { name: DistributorName, is_retired: Bool = false }
 
 pub data Submission { request: Request, buyer_id: Text, at: Moment }
 
+pub type Notice = Text where it.char_count() <= 300, "Keep the notice to 300 characters."
+
+// `supply` is the week's output, or none until it's entered. `minimums` is by distributor.
+pub data Plan {
+  supply: Cases? = none,
+  minimums: Map<Text, Cases> = Map(),
+  closes_on: time.Date? = none,
+  notice: Notice = "",
+} where supply is not some(cases) or minimums.values().sum() <= cases
+
+pub fn Plan.minimum_for(self, distributor_id: Str) -> Cases { @minimums.get(distributor_id) else 0 }
+
+// The owner of the private rows that are about every distributor. No distributor has this id.
+pub const factory_id = "factory"
+
 pub type State {
   pub names: store.Table<Text, UserName> = store.Table(),  // by user id
   pub distributors: store.Table<Text, Distributor> = store.Table(),  // by id
@@ -30,6 +47,9 @@ pub type State {
 
   // By week and distributor, which owns the row.
   pub requests: store.Table<(Int, Text), Private<Submission>> = store.Table(),
+
+  // By week. The factory owns the rows.
+  pub plans: store.Table<Int, Private<Plan>> = store.Table(),
 }
 
 pub State is store.Tables
@@ -40,6 +60,19 @@ pub fn State.check_is_open(self, week: Int) {
   }
 
   if week > @open_week { fail calls.invalid("Week {week} hasn't opened yet.") }
+}
+
+pub fn State.is_active(self, distributor_id: Str) -> Bool {
+  @distributors.get(distributor_id)?.is_retired == false
+}
+
+// The ids of the distributors that take part in the open week, oldest first.
+pub fn State.active_distributors(self) -> List<Text> {
+  @distributors.all().keys().filter(id => @is_active(id))
+}
+
+pub fn State.set_plan(edit self, take plan: Plan) {
+  @plans.put(@open_week, Private(factory_id, plan))
 }
 
 pub const database = saved_state.Database<State>.new()
@@ -63,7 +96,7 @@ pub State is saved_state.Stored {
   // This runs after every change, whichever mutation, job or sign-up made it. If a rule is broken,
   // nothing is saved. A `proved require` has `stet prove` show that no mutation breaks that rule.
   fn rules(before: State, after: State, edit tx: saved_state.Tx) {
-    State { names, distributors, buyers, open_week, requests } = after
+    State { names, distributors, buyers, open_week, requests, plans } = after
     is_planner = tx.role >= Role.planner.rank()
 
     only_own_name = names.all_changes(before.names, (member_id, _, _) => member_id == tx.user_id)
@@ -86,5 +119,13 @@ pub State is saved_state.Stored {
     only_open_week = requests.all_changes(before.requests, (key, _, _) => key.0 == open_week)
     kept_locks = tx.keeps_rule("requests lock when the week closes", only_open_week)
     proved require kept_locks
+
+    planned_in_time =
+      plans.all_changes(before.plans, (week, _, _) => is_planner and week == open_week)
+    kept_plans = tx.keeps_rule(
+      "only a planner changes a plan, and only while its week is open",
+      planned_in_time,
+    )
+    proved require kept_plans
   }
 }

@@ -53,3 +53,10 @@ test "requests lock when the week closes" {
   expect not is_allowed("ann", db => db.requests.put((each(1, 3), "alder"), asking("alder", 5)))
   expect not is_allowed("ann", db => db.requests.remove((1, "alder")))
 }
+
+test "only a planner changes a plan, and only while its week is open" {
+  plan = Private(factory_id, Plan { supply: 5 })
+  expect is_allowed("pat", db => db.plans.put(2, plan))
+  expect not is_allowed("ann", db => db.plans.put(2, plan))
+  expect not is_allowed("pat", db => db.plans.put(each(1, 3), plan))
+}

@@ -41,7 +41,7 @@ view DistributorRow(distributor: Listed) {
   var is_renaming = false
 
   fn retire() {
-    detail = "It will get no cases until it's restored. If a week closes meanwhile, it loses its carried need and its minimum."
+    detail = "It loses its minimum, and gets no cases until it's restored. If a week closes meanwhile, it loses its carried need too."
     if await dialog.confirm(
       "Retire {@name}?",
       detail: detail,

@@ -1,0 +1,94 @@
+// A planner's side of the open week: the output, the minimums, and everyone's needs.
+import calls { Edit }
+import time
+import server/backend { Staff, Tx }
+import ../share/rationing { Cases }
+import ../share/sheet { Entry }
+import ./access
+import ./distributors
+import ./state { Plan, State }
+
+pub type Notice = state.Notice
+
+pub data Minimum { key distributor_id: Text, cases: Cases? }
+
+// A plan as its form has it, with a row for each distributor that takes part.
+pub data Details { supply: Cases?, closes_on: time.Date?, notice: Notice, minimums: List<Minimum> }
+
+// The page works out its preview from `entries`, which are in line for odd cases.
+pub data OpenWeek { number: Int, plan: Details, entries: List<Entry>, names: Map<Text, Text> }
+
+export query this_week(planner: Staff, db: State) -> OpenWeek {
+  OpenWeek {
+    number: db.open_week,
+    plan: details(db, access.plan(db, planner)),
+    entries: entries(db, planner),
+    names: distributors.names(db),
+  }
+}
+
+export mutation save(
+  planner: Staff,
+  edit db: State,
+  edit tx: Tx,
+  week: Int,
+  change: Edit<Details>,
+) -> Details {
+  db.check_is_open(week)
+  saved = access.plan(db, planner)
+  typed = change.over(details(db, saved))
+  if typed.closes_on != saved.closes_on and typed.closes_on is some(day) {
+    check_is_ahead(day, tx.now)
+  }
+
+  minimums = guaranteed(db, typed.minimums)
+  if typed.supply is some(supply) { check_can_be_met(minimums, supply) }
+
+  plan = Plan { supply: typed.supply, minimums, closes_on: typed.closes_on, notice: typed.notice }
+  db.set_plan(plan)
+  details(db, plan)
+}
+
+// What each distributor that takes part needs and is guaranteed.
+pub fn entries(db: State, planner: Staff) -> List<Entry> {
+  plan = access.plan(db, planner)
+  db.active_distributors().map(id => Entry {
+    distributor_id: id,
+    carried: 0,
+    request: access.request(db, planner, id),
+    minimum: plan.minimum_for(id),
+  })
+}
+
+fn details(db: State, plan: Plan) -> Details {
+  minimums =
+    db.active_distributors().map(id => Minimum { distributor_id: id, cases: plan.minimums.get(id) })
+  Details { supply: plan.supply, closes_on: plan.closes_on, notice: plan.notice, minimums }
+}
+
+// Leaves out the blanks, and any row that isn't for a distributor that takes part.
+fn guaranteed(db: State, typed: [Minimum]) -> Map<Text, Cases> {
+  var minimums = Map<Text, Cases>()
+  for row in typed {
+    if row.cases is some(cases) and db.is_active(row.distributor_id) {
+      minimums[row.distributor_id] = cases
+    }
+  }
+
+  minimums
+}
+
+// This doesn't look at the requests, so no request can make a saved plan impossible to keep.
+fn check_can_be_met(minimums: Map<Text, Cases>, supply: Cases) {
+  total = minimums.values().sum()
+  if total > supply {
+    fail calls.invalid(
+      "The minimums come to {total.with_commas()}, which is more than the output of {supply.with_commas()}."
+    )
+  }
+}
+
+// The server doesn't know the planner's time zone, so a day is past once it has ended everywhere.
+fn check_is_ahead(day: time.Date, now: Moment) {
+  if day < time.date(now - 12h) { fail calls.invalid("That closing day has already passed.") }
+}
