@@ -13,8 +13,32 @@
 fieldset[name=code] { display: contents }
 
 .two-lines { display: grid; line-height: 1.35 }
-.two-lines small { color: var(--muted-foreground); font-weight: 400 }
+.two-lines small:not(.warning) { color: var(--muted-foreground); font-weight: 400 }
 
 .request .total { display: flex; justify-content: space-between; align-items: baseline; border-top: 1px solid var(--border); padding-top: 1rem }
 .request output { font-size: 1.5rem; font-weight: 650; font-variant-numeric: tabular-nums }
 .request footer { justify-content: space-between; align-items: center }
+
+.notice { display: flex; gap: .75rem; align-items: center; overflow-wrap: anywhere }
+.notice svg { flex: none }
+
+.plan { max-width: none; grid-template-columns: minmax(0, 1fr) }
+.plan > h2 { margin-top: .75rem }
+.plan-fields { display: flex; flex-wrap: wrap; gap: 1rem; align-items: start }
+.plan-fields > div { flex: 1 1 9rem }
+.plan-fields > div:nth-child(3) { flex: 3 1 14rem }
+.plan-fields > button { align-self: end }
+input.minimum { width: 6.5rem; text-align: end; font-variant-numeric: tabular-nums }
+.verdict { max-width: none; display: flex; flex-wrap: wrap; gap: .25rem 1rem; color: var(--muted-foreground) }
+
+/* A need's parts have the same colors in every bar and chart. */
+:root { --minimum: light-dark(#17405e, #b5dcf7); --even-share: light-dark(#4a9ad0, #3f8fc4); --unmet: light-dark(#e0a040, #c98f35) }
+.from-minimum { background: var(--minimum) }
+.from-even-share { background: var(--even-share) }
+.unmet { background: repeating-linear-gradient(135deg, var(--unmet) 0 2px, color-mix(in srgb, var(--unmet) 25%, transparent) 2px 5px) }
+.need-bar, .bar-key { print-color-adjust: exact }
+.need-bar { display: flex; height: .9rem; min-width: 8rem }
+.sheet .bar-cell { width: 28% }
+.bar-key { display: flex; flex-wrap: wrap; gap: .25rem 1.25rem; justify-content: end; margin: 0; padding: 0; list-style: none; font-size: .85em; color: var(--muted-foreground) }
+.bar-key li { display: flex; gap: .4rem; align-items: center; margin: 0 }
+.bar-key span { width: .8rem; height: .8rem; border-radius: 2px }

@@ -1,5 +1,6 @@
 // The people and the steps that the scenes share.
 import calls { Edit }
+import test_tabs { BrowserTab, css }
 import server/scenarios { TestClient }
 import ../share/rationing { Cases }
 import ../share/sheet { Request }
@@ -46,4 +47,23 @@ pub fn planning(supply: Cases, minimums: [(Text, Cases)] = []) -> calls.ExportCa
     supply,
     minimums: rows,
   }))
+}
+
+// ## Reading a page
+
+// Each row of the screen's table, as its cells that aren't blank.
+pub fn rows(tab: BrowserTab) -> List<Text> {
+  width = tab.count(css("thead th"))
+  cells = tab.texts(css("tbody tr:has(td + td) > *"))
+  cells.chunks(width).map(row => row.filter(cell => not cell.is_blank()).join(" | "))
+}
+
+// The large figures at the top of a screen.
+pub fn figures(tab: BrowserTab) -> List<Text> { tab.texts(css(".stats dd")) }
+
+// The widths of the parts of each need's bar, in percent.
+pub fn bar_widths(tab: BrowserTab, bar: Str) -> List<Text> {
+  ["from-minimum", "from-even-share", "unmet"].map(
+    part => tab.attribute(css("{bar} .{part}"), "style") else ""
+  )
 }

@@ -1,6 +1,7 @@
-import server/scenarios { wait }
+import test_tabs { css }
+import server/scenarios { becomes_true, wait }
 import ./account { signed_in }
-import ./factory { add_firm, planning, set_plan }
+import ./factory { add_firm, bar_widths, figures, planning, rows, set_plan }
 import ./main { play }
 
 test "minimums that the output can't meet are refused, even if nobody has asked for them"
@@ -59,5 +60,59 @@ test "retiring a distributor ends its minimum, and leaves it out of the week" wi
     expect planner.send(Server.plans.this_week()).entries.is_empty()
     planner.send(Server.distributors.set_retired(alder.id, false))
     expect alder.week().entry.minimum == 0
+  })
+}
+
+// ## Through the page
+
+test "the preview follows what the planner types and what buyers ask for"
+    with scenarios, test_tabs {
+  play(() => {
+    (birch, alder, _) = (add_firm("Birch", "bo"), add_firm("Alder", "ann"), add_firm("Cedar", "cy"))
+    alder.ask(200)
+    birch.ask(80)
+    tab = signed_in("admin").open_tab("/")
+    expect tab.has_text(css("hgroup"), "2 of 3 requests stated")
+    expect tab.has_text(css("form"), "Distributors need 280 cases so far.")
+
+    tab.type("Output in cases", "101")
+    tab.type("Minimum for Alder", "20")
+    expect figures(tab) == ["101", "280", "101", "0", "179"]
+    expect rows(tab) == [
+      "Alder | 0 | 200 | 200 | 60 | 140",
+      "Birch Its turn for an odd case | 0 | 80 | 80 | 41 | 39",
+      "Cedar No request stated | 0 | 0 | 0 | 0 | 0",
+    ]
+    expect tab.has_text(css(".verdict"), "2 of 3 rationed")
+      and tab.has_text(css(".verdict"), "up to 40 cases")
+    expect bar_widths(tab, "tr[aria-rowindex='2']") == ["width: 10%;", "width: 20%;", "width: 70%;"]
+
+    alder.ask(15)
+    expect becomes_true(15s, () => figures(tab) == ["101", "95", "95", "6", "0"])
+    expect tab.is_visible("Nobody rationed") and alder.week().entry.minimum == 0
+  })
+}
+
+test "a saved plan reaches each buyer, without the output" with scenarios, test_tabs {
+  play(() => {
+    (alder, birch) = (add_firm("Alder", "ann"), add_firm("Birch", "bo"))
+    tab = signed_in("admin").open_tab("/plan")
+    tab.type("Output in cases", "20")
+    tab.type("Minimum for Birch", "35")
+    expect tab.is_visible("The minimums come to 35 cases, which the output can't meet.")
+    tab.type("Output in cases", "7777")
+    tab.type("Closing day", "2027-03-05")
+    tab.type("Notice to all buyers", "Line 2 is down.")
+    tab.click("Save plan")
+
+    (anns, bos) = (alder.buyer.open_tab("/"), birch.buyer.open_tab("/"))
+    expect bos.is_visible("This week's plan guarantees you up to 35 cases.")
+    expect bos.is_visible("Line 2 is down.") and not bos.received_text().contains("7777")
+    expect anns.is_visible("Alder · Closes on Friday, Mar 5, 2027")
+      and not anns.has_text(css("form"), "35")
+
+    wait(120h)
+    anns.reload()
+    expect anns.is_visible("Was due to close on Mar 5, 2027, and is still open")
   })
 }

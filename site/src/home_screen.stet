@@ -1,13 +1,30 @@
-// The first screen, where a buyer states this week's request.
+// The first screen, where a buyer states this week's request. A planner is sent on to the plan.
+import icons { Icon }
+import router
+import ../../src/account
 import ../../src/requests { OwnWeek }
 import ./layout { Shell }
 import ./request_form { RequestForm }
+import ./words { ClosingDay }
 
 view HomeScreen() at "/" in Shell {
+  live me = await Server.account.profile()
   live own_week = await Server.requests.this_week()
 
   <title>"This week"</title>
-  if @own_week is some(week) { <BuyerWeek week={week}/> } else { <Waiting/> }
+  if @own_week is some(week) {
+    <BuyerWeek week={week}/>
+  } else if @me.role is :buyer {
+    <Waiting/>
+  } else {
+    <GoToPlan/>
+  }
+}
+
+view GoToPlan() {
+  task redirect { router.replace("/plan") }
+
+  <a href="/plan">"Go to this week's plan"</a>
 }
 
 view Waiting() {
@@ -19,8 +36,14 @@ view Waiting() {
 
 view BuyerWeek(week: OwnWeek) {
   <header>
-    <hgroup><h1>"Week {week.number}"</h1><p>{week.distributor}</p></hgroup>
+    <hgroup>
+      <h1>"Week {week.number}"</h1>
+      <p>{week.distributor} <ClosingDay day={week.closes_on}/></p>
+    </hgroup>
   </header>
+  if not week.notice.is_blank() {
+    <p class="alert notice"><Icon name={icons.megaphone}/>{week.notice}</p>
+  }
   if week.is_retired {
     <p class="alert warning">
       "The factory isn't taking requests from {week.distributor}. Ask its planner if that's a mistake."

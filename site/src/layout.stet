@@ -34,7 +34,10 @@ pub view Shell(children: view()) in Layout {
     <header>
       <a class="brand" href="/"><Icon name={icons.scale}/>"Evenhand"</a>
       <nav>
-        <a href="/" aria-current={if @section == "" { "page" }}>
+        <a
+          href={if @me.role is :buyer { "/" } else { "/plan" }}
+          aria-current={if @section is "" | "plan" { "page" }}
+        >
           <Icon name={icons.clipboard_list}/>"This week"
         </a>
         if @me.role is not :buyer {

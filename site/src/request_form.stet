@@ -37,6 +37,9 @@ pub view RequestForm(week: OwnWeek) {
         if @typed is some(request) { {cases(request.new_cases + request.kept_cases)} } else { "–" }
       </output>
     </p>
+    if @entry.minimum > 0 {
+      <p class="status success">"This week's plan guarantees you up to {cases(@entry.minimum)}."</p>
+    }
     <footer>
       <small class="muted">
         if week.receipt is some(receipt) {
