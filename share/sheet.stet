@@ -51,6 +51,12 @@ pub fn split(supply: Cases, entries: [Entry]) -> Sheet {
   Sheet { supply, lines, left_over: supply - allotted.sum() }
 }
 
+pub fn Sheet.line_for(self, distributor_id: Str) -> Line? {
+  claim if result is some(line) { line.entry.distributor_id == distributor_id }
+
+  @lines.first_where(line => line.entry.distributor_id == distributor_id)
+}
+
 pub fn Sheet.need(self) -> Int { @lines.sum(line => line.entry.need()) }
 pub fn Sheet.allotted(self) -> Int { @supply - @left_over }
 pub fn Sheet.unmet(self) -> Int { @lines.sum(line => line.unmet()) }

@@ -5,9 +5,9 @@ import time
 import server/backend { Staff, User }
 import server/private_rows { Private }
 import ../share/rationing { Cases }
-import ../share/sheet { Request }
+import ../share/sheet { Line, Request }
 import ./roles { Role }
-import ./state { Distributor, Plan, State, Submission, factory_id }
+import ./state { Closing, Distributor, Plan, State, Submission, factory_id }
 
 // ## Planners
 
@@ -32,6 +32,11 @@ pub fn plan(db: State, planner: Staff) -> Plan {
 pub fn request(db: State, planner: Staff, distributor_id: Str) -> Request? {
   stored = try db.requests.get((db.open_week, distributor_id))
   open(planner, stored).request
+}
+
+pub fn closing(db: State, planner: Staff, week: Int) -> Closing? {
+  stored = try db.closings.get(week)
+  open(planner, stored)
 }
 
 // ## Buyers
@@ -74,4 +79,15 @@ pub fn Buyer.terms(self, db: State) -> Terms {
     closes_on: whole.closes_on,
     notice: whole.notice,
   }
+}
+
+// A distributor's own part of a closed week.
+pub data Allotment { week: Int, closed_at: Moment, line: Line }
+
+pub fn Buyer.allotment(self, db: State, week: Int) -> Allotment? {
+  claim if result is some(own) { own.line.entry.distributor_id == @distributor_id }
+
+  stored = try db.closings.get(week)
+  whole = stored.read(private_rows.read_as(factory_id)) else panic("the factory owns every closing")
+  Allotment { week, closed_at: whole.at, line: try whole.split.line_for(@distributor_id) }
 }

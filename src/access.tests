@@ -48,7 +48,9 @@ fn set_up_users(name: Str) -> Customer {
   Customer {
     people: [copy firm.buyer],
     staff: [copy admin, copy clerk],  // They may see every user's data.
-    staff_only: ["/_calls/people/*", "/_calls/distributors/*", "/_calls/plans/*"],
+    staff_only: [
+      "/_calls/people/*", "/_calls/distributors/*", "/_calls/plans/*", "/_calls/weeks/*",
+    ],
     refused: [(signed_out, "/_calls/account/profile"), (clerk, only_for_admins)],
     leavers: [(leaver, admin.new_call(Server.people.set_disabled(leaver_id, true)))],
   }

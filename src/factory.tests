@@ -1,5 +1,5 @@
 // The people and the steps that the scenes share.
-import calls { Edit }
+import calls { Edit, Seen }
 import test_tabs { BrowserTab, css }
 import server/scenarios { TestClient }
 import ../share/rationing { Cases }
@@ -9,6 +9,7 @@ import ./distributors
 import ./people { invited }
 import ./plans { Details, Minimum }
 import ./requests { OwnWeek }
+import ./weeks { Decision }
 
 // A distributor, and one of its buyers.
 pub data Firm { id: Text, buyer: TestClient }
@@ -21,6 +22,9 @@ pub fn add_firm(name: Str, buyer: Str) -> Firm {
 pub fn Firm.week(self) -> OwnWeek {
   @buyer.send(Server.requests.this_week()) else panic("they buy for a distributor")
 }
+
+// What it got in the week that has just closed.
+pub fn Firm.allotted(self) -> Int { @week().last_week?.line.allotted else panic("it took part") }
 
 // Asks for new cases, and keeps all the carried ones unless `keeping` says otherwise.
 pub fn Firm.ask(self, new_cases: Cases, keeping: Cases? = none) {
@@ -46,6 +50,17 @@ pub fn planning(supply: Cases, minimums: [(Text, Cases)] = []) -> calls.ExportCa
     ..week.plan,
     supply,
     minimums: rows,
+  }))
+}
+
+pub fn close_week() { signed_in("admin").send(closing()) }
+
+pub fn closing() -> calls.ExportCall<()> {
+  week = signed_in("admin").send(Server.plans.this_week())
+  Server.weeks.close(Seen.of(Decision {
+    week: week.number,
+    supply: week.plan.supply,
+    minimums: week.plan.minimums,
   }))
 }
 

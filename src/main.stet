@@ -13,6 +13,7 @@ import server/http
 import server/private_rows
 import server/saved_state
 import ./access
+import ./audit
 import ./people
 import ./routes
 import ./state { database }
@@ -22,6 +23,8 @@ claim never uses private_rows.read_as except [
   access.open,
   access.Buyer.submission,
   access.Buyer.terms,
+  access.Buyer.allotment,
+  audit.is_faithful,
 ]
 
 fn main() {

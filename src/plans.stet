@@ -49,21 +49,30 @@ export mutation save(
   details(db, plan)
 }
 
-// What each distributor that takes part needs and is guaranteed.
+// What each distributor that takes part needs and is guaranteed, in line for odd cases.
 pub fn entries(db: State, planner: Staff) -> List<Entry> {
   plan = access.plan(db, planner)
-  db.active_distributors().map(id => Entry {
+  previous = access.closing(db, planner, db.open_week - 1)?.split
+  in_line = previous?.next_in_line(db.active_distributors()) else db.active_distributors()
+  in_line.map(id => Entry {
     distributor_id: id,
-    carried: 0,
+    carried: previous?.line_for(id)?.unmet() else 0,
     request: access.request(db, planner, id),
     minimum: plan.minimum_for(id),
   })
 }
 
 fn details(db: State, plan: Plan) -> Details {
-  minimums =
-    db.active_distributors().map(id => Minimum { distributor_id: id, cases: plan.minimums.get(id) })
-  Details { supply: plan.supply, closes_on: plan.closes_on, notice: plan.notice, minimums }
+  Details {
+    supply: plan.supply,
+    closes_on: plan.closes_on,
+    notice: plan.notice,
+    minimums: minimum_rows(db, plan),
+  }
+}
+
+pub fn minimum_rows(db: State, plan: Plan) -> List<Minimum> {
+  db.active_distributors().map(id => Minimum { distributor_id: id, cases: plan.minimums.get(id) })
 }
 
 // Leaves out the blanks, and any row that isn't for a distributor that takes part.

@@ -4,7 +4,7 @@ import time
 import server/backend { Tx, User }
 import server/private_rows { Private }
 import ../share/sheet { Entry, Request }
-import ./access { Buyer }
+import ./access { Allotment, Buyer }
 import ./account
 import ./state { State, Submission }
 
@@ -18,6 +18,7 @@ pub data OwnWeek {
   notice: Text,
   entry: Entry,
   receipt: Receipt?,
+  last_week: Allotment?,
 }
 
 // Gives none to someone who doesn't buy for a distributor.
@@ -34,6 +35,7 @@ export query this_week(user: User, db: State) -> OwnWeek? {
     notice: terms.notice,
     entry: own_entry(db, buyer),
     receipt: submission.map(it => Receipt { name: account.name_of(db, it.buyer_id), at: it.at }),
+    last_week: buyer.allotment(db, db.open_week - 1),
   }
 }
 
@@ -70,7 +72,7 @@ export mutation save(
 fn own_entry(db: State, buyer: Buyer) -> Entry {
   Entry {
     distributor_id: buyer.distributor_id,
-    carried: 0,
+    carried: buyer.allotment(db, db.open_week - 1)?.line.unmet() else 0,
     request: buyer.submission(db, db.open_week)?.request,
     minimum: buyer.terms(db).minimum,
   }

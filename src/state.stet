@@ -7,7 +7,8 @@ import server/private_rows { Private }
 import server/saved_state
 import server/store
 import ../share/rationing { Cases }
-import ../share/sheet { Request }
+import ../share/sheet { Request, Sheet }
+import ./audit
 import ./roles { Role }
 
 // A form shows the message that follows each `where`.
@@ -34,6 +35,8 @@ pub data Plan {
 
 pub fn Plan.minimum_for(self, distributor_id: Str) -> Cases { @minimums.get(distributor_id) else 0 }
 
+pub data Closing { split: Sheet, planner_id: Text, at: Moment }
+
 // The owner of the private rows that are about every distributor. No distributor has this id.
 pub const factory_id = "factory"
 
@@ -50,6 +53,7 @@ pub type State {
 
   // By week. The factory owns the rows.
   pub plans: store.Table<Int, Private<Plan>> = store.Table(),
+  pub closings: store.Table<Int, Private<Closing>> = store.Table(),
 }
 
 pub State is store.Tables
@@ -96,7 +100,7 @@ pub State is saved_state.Stored {
   // This runs after every change, whichever mutation, job or sign-up made it. If a rule is broken,
   // nothing is saved. A `proved require` has `stet prove` show that no mutation breaks that rule.
   fn rules(before: State, after: State, edit tx: saved_state.Tx) {
-    State { names, distributors, buyers, open_week, requests, plans } = after
+    State { names, distributors, buyers, open_week, requests, plans, closings } = after
     is_planner = tx.role >= Role.planner.rank()
 
     only_own_name = names.all_changes(before.names, (member_id, _, _) => member_id == tx.user_id)
@@ -127,5 +131,24 @@ pub State is saved_state.Stored {
       planned_in_time,
     )
     proved require kept_plans
+
+    is_final = closings.all_old_rows(before.closings, _ => false)
+    kept_closings = tx.keeps_rule("a closed week is never changed", is_final)
+    proved require kept_closings
+
+    moves_on = is_planner and open_week == before.open_week + 1 and closings.has(before.open_week)
+    in_order = (moves_on or open_week == before.open_week)
+      and closings.all_changes(
+        before.closings,
+        (week, _, _) => moves_on and week == before.open_week,
+      )
+    kept_order = tx.keeps_rule("only a planner closes a week, which opens the next", in_order)
+    proved require kept_order
+
+    is_faithful = closings.all_changes(before.closings, (_, _, row) => {
+      row is some(closing) and audit.is_faithful(before, closing)
+    })
+
+    tx.guard_rule("a week is split from what was saved and carried over", is_faithful)
   }
 }

@@ -1,7 +1,10 @@
 // These tests break each rule in `State.rules` on purpose. The mutations never do, so nothing else
 // would notice if a rule were weakened or removed.
 
-// Week 2 is open. Ann buys for Alder and Bo for Birch, and Alder asked for 10 cases in week 1.
+import ../share/sheet { Entry, Line }
+
+// Ann buys for Alder and Bo for Birch. In week 1, Alder asked for 10 cases and got 4. Week 2 is
+// open, with an output of 8 and a minimum of 2 for Birch, which has asked for 9.
 fn sample_state() -> State {
   var sample = State { open_week: 2 }
   for (buyer, id) in [("ann", "alder"), ("bo", "birch")] {
@@ -10,12 +13,28 @@ fn sample_state() -> State {
   }
 
   sample.requests.put((1, "alder"), asking("alder", 10))
+  sample.closings.put(1, closed(sheet.split(4, [entry("alder", 0, 10, 0)])))
+  sample.plans.put(2, Private(factory_id, Plan {
+    supply: 8,
+    minimums: Map.of(["birch"], id => (Text(id), Cases(2))),
+  }))
+
+  sample.requests.put((2, "birch"), asking("birch", 9))
   sample
 }
 
 fn asking(owner: Str, new_cases: Int) -> Private<Submission> {
   request = Request { new_cases, kept_cases: 0 }
   Private(owner, Submission { request, buyer_id: "", at: Moment.epoch() })
+}
+
+fn entry(distributor_id: Str, carried: Cases, asked: Cases?, minimum: Cases) -> Entry {
+  request = asked.map(new_cases => Request { new_cases, kept_cases: 0 })
+  Entry { distributor_id, carried, request, minimum }
+}
+
+fn closed(split: Sheet) -> Private<Closing> {
+  Private(factory_id, Closing { split, planner_id: "pat", at: Moment.epoch() })
 }
 
 // Pat is the planner, and everyone else has a buyer's rank.
@@ -59,4 +78,40 @@ test "only a planner changes a plan, and only while its week is open" {
   expect is_allowed("pat", db => db.plans.put(2, plan))
   expect not is_allowed("ann", db => db.plans.put(2, plan))
   expect not is_allowed("pat", db => db.plans.put(each(1, 3), plan))
+}
+
+fn alder() -> Entry { entry("alder", 6, none, 0) }
+fn birch() -> Entry { entry("birch", 0, 9, 2) }
+fn true_split() -> Sheet { sheet.split(8, [alder(), birch()]) }
+
+fn close(edit db: State, split: Sheet) {
+  db.closings.put(2, closed(split))
+  db.open_week = 3
+}
+
+test "a closed week is never changed" {
+  expect not is_allowed("pat", db => db.closings.remove(1))
+  expect not is_allowed("pat", db => db.closings.put(1, closed(true_split())))
+}
+
+test "only a planner closes a week, which opens the next" {
+  expect is_allowed("pat", db => close(edit db, true_split()))
+  expect not is_allowed("ann", db => close(edit db, true_split()))
+  expect not is_allowed("pat", db => db.open_week = each(1, 3))
+  expect not is_allowed("pat", db => db.closings.put(2, closed(true_split())))
+}
+
+test "a week is split from what was saved and carried over" {
+  favored = [Line { entry: alder(), allotted: 6 }, Line { entry: birch(), allotted: 2 }]
+  wrong_splits = [
+    Sheet { supply: 8, lines: favored, left_over: 0 },
+    sheet.split(9, [alder(), birch()]),
+    sheet.split(8, [birch()]),
+    sheet.split(8, [alder(), alder(), birch()]),
+    sheet.split(8, [Entry { ..alder(), carried: 5 }, birch()]),
+    sheet.split(8, [alder(), Entry { ..birch(), request: none }]),
+    sheet.split(8, [alder(), Entry { ..birch(), minimum: 0 }]),
+  ]
+
+  for split in wrong_splits { expect not is_allowed("pat", db => close(edit db, split)) }
 }

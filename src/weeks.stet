@@ -1,0 +1,49 @@
+// Closing a week, and what planners see of the closed ones.
+import calls { Seen }
+import time
+import server/backend { Staff, Tx }
+import server/private_rows { Private }
+import ../share/rationing { Cases }
+import ../share/sheet
+import ./access
+import ./plans { Minimum }
+import ./state { Closing, Plan, State, factory_id }
+
+// What a planner decides on when they close a week. The requests aren't part of it, since buyers
+// may change theirs until the last moment.
+pub data Decision { week: Int, supply: Cases?, minimums: List<Minimum> }
+
+// Locks the requests, splits the supply, and opens the next week.
+export mutation close(planner: Staff, edit db: State, edit tx: Tx, seen: Seen<Decision>) {
+  week = db.open_week
+  if seen.value.week < week {
+    fail calls.invalid("Week {seen.value.week} has already been closed.")
+  }
+
+  plan = access.plan(db, planner)
+  seen.check_unchanged(
+    Decision { week, supply: plan.supply, minimums: plans.minimum_rows(db, plan) },
+    message: "The plan has changed since you saw it. Look it over, and then close the week again.",
+  )
+
+  supply = plan.supply else fail calls.invalid("Enter the week's output before you close it.")
+  split = sheet.split(supply, plans.entries(db, planner))
+  db.closings.insert(week, Private(factory_id, Closing {
+    split,
+    planner_id: planner.id,
+    at: tx.now,
+  }))
+
+  db.open_week = week + 1
+  db.set_plan(Plan {
+    minimums: plan.minimums,
+    closes_on: next_closing_day(plan.closes_on, time.date(tx.now)),
+  })
+}
+
+// The same weekday in the following week, or in the first one that's still ahead.
+fn next_closing_day(announced: time.Date?, today: time.Date) -> time.Date? {
+  day = try announced
+  weeks_late = max(0, time.days_between(day, today) / 7)
+  day.plus_days(7 * (weeks_late + 1))
+}

@@ -1,0 +1,141 @@
+import tasks
+import server/scenarios { kill, start }
+import ./account { signed_in }
+import ./distributors
+import ./factory { add_firm, close_week, closing, planning, set_plan }
+import ./main { play }
+
+test "closing a week meets the minimums, shares the rest, and carries what's unmet" with scenarios {
+  play(() => {
+    (alder, birch, cedar) =
+      (add_firm("Alder", "ann"), add_firm("Birch", "bo"), add_firm("Cedar", "cy"))
+    alder.ask(90)
+    birch.ask(500)
+    cedar.ask(10)
+    set_plan(100, [(alder.id, 20)])
+    close_week()
+    kill()
+    start([])
+    expect [alder.allotted(), birch.allotted(), cedar.allotted()] == [55, 35, 10]
+    expect [alder, birch, cedar].map(firm => firm.week().entry.need()) == [35, 465, 0]
+
+    // The minimums stay, but the output has to be entered again.
+    expect alder.week().number == 2 and alder.week().entry.minimum == 20
+    expect close_week() fails e and e.message == "Enter the week's output before you close it."
+  })
+}
+
+test "a rationed buyer who doubles their order gets the same, this week and next" with scenarios {
+  play(() => {
+    (alder, birch) = (add_firm("Alder", "ann"), add_firm("Birch", "bo"))
+    for expected in [[51, 50], [50, 51]] {
+      alder.ask(80)
+      birch.ask(each(80, 160))
+      set_plan(101)
+      close_week()
+      expect [alder.allotted(), birch.allotted()] == expected
+    }
+  })
+}
+
+test "carried need is filled later unless its buyer gives it up" with scenarios {
+  play(() => {
+    (alder, birch) = (add_firm("Alder", "ann"), add_firm("Birch", "bo"))
+    alder.ask(30)
+    birch.ask(30)
+    set_plan(0)
+    close_week()
+    expect birch.ask(5, keeping: 31) fails e and e.message.contains("You carried over 30 cases")
+    birch.ask(5, keeping: 12)
+    set_plan(100)
+    close_week()
+    expect [alder.allotted(), birch.allotted()] == [30, 17]
+    expect alder.week().entry.carried == 0 and birch.week().entry.carried == 0
+  })
+}
+
+test "a retired distributor gets nothing, and comes back with nothing carried" with scenarios {
+  play(() => {
+    (planner, alder, birch) =
+      (signed_in("admin"), add_firm("Alder", "ann"), add_firm("Birch", "bo"))
+    alder.ask(50)
+    birch.ask(50)
+    set_plan(20)
+    close_week()
+    planner.send(Server.distributors.set_retired(alder.id, true))
+    set_plan(30)
+    close_week()
+    planner.send(Server.distributors.set_retired(alder.id, false))
+    expect birch.allotted() == 30 and alder.week().entry.carried == 0
+  })
+}
+
+test "a request, a plan or a closing that arrives late doesn't land in the next week"
+    with scenarios {
+  play(() => {
+    (planner, alder) = (signed_in("admin"), add_firm("Alder", "ann"))
+    set_plan(10)
+    (late_request, late_plan, late_closing) = (alder.asking(5), planning(20), closing())
+    close_week()
+    set_plan(10)
+    refusal = "Week 1 has closed, so it can't be changed."
+    expect alder.buyer.send(late_request) fails e and e.message == refusal
+    expect planner.send(late_plan) fails e and e.message == refusal
+    expect planner.send(late_closing) fails e and e.message == "Week 1 has already been closed."
+    expect alder.week().number == 2 and alder.week().entry.request is none
+  })
+}
+
+test "a week isn't closed by a buyer, or on a plan that has changed" with scenarios {
+  play(() => {
+    alder = add_firm("Alder", "ann")
+    set_plan(10)
+    as_seen = closing()
+    expect alder.buyer.send(as_seen) fails e and e.kind is :forbidden
+    if each(true, false) { set_plan(11) } else { set_plan(10, [(alder.id, 1)]) }
+    expect signed_in("admin").send(as_seen) fails e and e.message.contains("The plan has changed")
+  })
+}
+
+test "when buyers race two closings, one closes the week, and each accepted request counts"
+    with scenarios {
+  play(() => {
+    firms = ["ann", "bo", "cy"].map(name => add_firm(name, name))
+    planner = signed_in("admin")
+    set_plan(100)
+    (askings, both_close) = (firms.map(firm => firm.asking(7)), closing())
+    statuses = simulate(only: [], () => tasks.map_index(5, i => {
+      if i < 3 {
+        firms[i].buyer.post_call(askings[i]).status()
+      } else {
+        planner.post_call(both_close).status()
+      }
+    }))
+
+    expect statuses[3..].count(status => status == 200) == 1
+    for i, firm in firms {
+      expect firm.allotted() == if statuses[i] == 200 { 7 } else { 0 }
+      expect firm.week().number == 2 and firm.week().entry.need() == 0
+    }
+  })
+}
+
+test "a week is closed once, even if the server crashes or its disk fails" with scenarios {
+  play(() => {
+    alder = add_firm("Alder", "ann")
+    alder.ask(30)
+    set_plan(10)
+    (planner, call) = (signed_in("admin").with_header("idempotency-key", "close-1"), closing())
+    _ = simulate(() => planner.post_call(call))
+    planner.send(call)
+    expect (alder.week().number, alder.allotted(), alder.week().entry.carried) == (2, 10, 20)
+  })
+}
+
+fn march(day: Int) -> time.Date { time.Date.of(2027, 3, day) else panic("that's a date") }
+
+test "the next closing day keeps its weekday, and is never in the past" {
+  expect next_closing_day(march(5), march(each(1, 5, 11))) == march(12)
+  expect next_closing_day(march(5), march(each(12, 18))) == march(19)
+  expect next_closing_day(none, march(5)) is none
+}
