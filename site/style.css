@@ -41,4 +41,13 @@ input.minimum { width: 6.5rem; text-align: end; font-variant-numeric: tabular-nu
 .sheet .bar-cell { width: 28% }
 .bar-key { display: flex; flex-wrap: wrap; gap: .25rem 1.25rem; justify-content: end; margin: 0; padding: 0; list-style: none; font-size: .85em; color: var(--muted-foreground) }
 .bar-key li { display: flex; gap: .4rem; align-items: center; margin: 0 }
-.bar-key span { width: .8rem; height: .8rem; border-radius: 2px }
+.bar-key span, .parts dt span { width: .8rem; height: .8rem; border-radius: 2px; flex: none }
+
+.buyer-week { align-items: start; --column-width: 20rem }
+.buyer-week > .request { max-width: none }
+.allotment .headline strong { font-size: 2.25rem; letter-spacing: -.02em; margin-inline-end: .25rem }
+.allotment .need-bar { height: 1.5rem; border-radius: 4px; overflow: hidden }
+.parts { display: grid; gap: .5rem; margin: 0 }
+.parts div { display: flex; justify-content: space-between; gap: 1rem }
+.parts dt { display: flex; gap: .5rem; align-items: center; color: inherit; font-weight: 400 }
+.parts dd { margin: 0; font-weight: 600; font-variant-numeric: tabular-nums }

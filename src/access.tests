@@ -2,15 +2,16 @@ import server/access_test { Customer }
 import server/scenarios { anonymous }
 import server/two_worlds
 import ./account { joined, signed_in }
-import ./factory { add_firm }
+import ./factory { Firm, add_firm, close_week, set_plan }
 import ./main { play }
 import ./people { invited }
+import ./requests
 
 // This fails if a user can see or change what's another's, or use what's only for staff. It finds
 // each export by itself.
 test "each route keeps users apart" with scenarios {
   set_time_limit(5m)
-  access_test.run(play, set_up_users, [
+  access_test.run(play_after_a_closing, set_up_users, [
     :shared("/_calls/account/join"),
     :shared("/_calls/reset/*"),
   ])
@@ -37,19 +38,31 @@ const only_for_admins = """
   /_calls/people/set_disabled /_calls/people/set_distributor
   """
 
+// Both users' distributors are rationed in week 1, so that each has an allotment to hide.
+fn play_after_a_closing(scene: fn()) {
+  play(() => {
+    for name in access_test.names { add_firm(name, name).ask(7) }
+    set_plan(5)
+    close_week()
+    scene()
+  })
+}
+
 // This is called for each of two users, on one server. If the test can't make an export work, it
 // prints a line to add here, and a release waits for that.
 fn set_up_users(name: Str) -> Customer {
-  (firm, signed_out, admin) = (add_firm(name, name), joined("old-{name}"), signed_in("admin"))
-  firm.ask(7)
+  (buyer, signed_out, admin) = (signed_in(name), joined("old-{name}"), signed_in("admin"))
+  own_week = buyer.send(Server.requests.this_week()) else panic("they buy for a distributor")
+  Firm { id: own_week.entry.distributor_id, buyer }.ask(3)
   expect signed_out.post("/_calls/sign_out", "").status() == 204
   ((clerk, _), (leaver, leaver_id)) =
     (invited("clerk-{name}", :planner), invited("left-{name}", :planner))
   Customer {
-    people: [copy firm.buyer],
+    people: [buyer],
     staff: [copy admin, copy clerk],  // They may see every user's data.
     staff_only: [
       "/_calls/people/*", "/_calls/distributors/*", "/_calls/plans/*", "/_calls/weeks/*",
+      "/weeks/*",
     ],
     refused: [(signed_out, "/_calls/account/profile"), (clerk, only_for_admins)],
     leavers: [(leaver, admin.new_call(Server.people.set_disabled(leaver_id, true)))],

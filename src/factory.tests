@@ -79,6 +79,6 @@ pub fn figures(tab: BrowserTab) -> List<Text> { tab.texts(css(".stats dd")) }
 // The widths of the parts of each need's bar, in percent.
 pub fn bar_widths(tab: BrowserTab, bar: Str) -> List<Text> {
   ["from-minimum", "from-even-share", "unmet"].map(
-    part => tab.attribute(css("{bar} .{part}"), "style") else ""
+    part => tab.attribute(css("{bar} .need-bar .{part}"), "style") else ""
   )
 }

@@ -16,7 +16,13 @@ pub data Minimum { key distributor_id: Text, cases: Cases? }
 pub data Details { supply: Cases?, closes_on: time.Date?, notice: Notice, minimums: List<Minimum> }
 
 // The page works out its preview from `entries`, which are in line for odd cases.
-pub data OpenWeek { number: Int, plan: Details, entries: List<Entry>, names: Map<Text, Text> }
+pub data OpenWeek {
+  number: Int,
+  plan: Details,
+  entries: List<Entry>,
+  names: Map<Text, Text>,
+  left_last_week: Cases,
+}
 
 export query this_week(planner: Staff, db: State) -> OpenWeek {
   OpenWeek {
@@ -24,6 +30,7 @@ export query this_week(planner: Staff, db: State) -> OpenWeek {
     plan: details(db, access.plan(db, planner)),
     entries: entries(db, planner),
     names: distributors.names(db),
+    left_last_week: access.closing(db, planner, db.open_week - 1)?.split.left_over else 0,
   }
 }
 

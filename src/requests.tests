@@ -1,8 +1,8 @@
 import test_tabs { css }
-import server/scenarios { anonymous, kill, start, wait }
+import server/scenarios { anonymous, becomes_true, kill, start, wait }
 import ./account { joined, signed_in }
 import ./distributors
-import ./factory { add_firm }
+import ./factory { add_firm, bar_widths, close_week, set_plan }
 import ./main { play }
 import ./people { invited }
 
@@ -79,5 +79,60 @@ test "someone who has only joined is told what to wait for" with scenarios, test
   play(() => {
     tab = joined("mal").open_tab("/")
     expect tab.has_text(css("main"), "which distributor you buy for")
+  })
+}
+
+test "a buyer's screen shows their allotment as the week closes, and what carries over"
+    with scenarios, test_tabs {
+  play(() => {
+    (alder, birch) = (add_firm("Alder", "ann"), add_firm("Birch", "bo"))
+    alder.ask(200)
+    birch.ask(30)
+    set_plan(100, [(alder.id, 20)])
+    tab = alder.buyer.open_tab("/")
+    expect tab.has_text(css("main"), "your allotment will appear here")
+    close_week()
+    expect becomes_true(15s, () => tab.is_visible("70 cases of the 200 that you needed"))
+    expect tab.texts(css(".parts dd")) == ["20", "50", "130"]
+    expect bar_widths(tab, ".allotment") == ["width: 10%;", "width: 25%;", "width: 65%;"]
+    expect tab.has_text(css(".allotment"), "exactly the same 70 cases")
+    expect birch.buyer.open_tab("/").is_visible("Your need was met in full.")
+
+    expect tab.value("New cases needed") == "0" and tab.texts(css("output")) == ["130 cases"]
+    tab.type("New cases needed", "40")
+    tab.type("Carried cases still needed", "131")
+    tab.click("Save request")
+    expect tab.is_visible("You carried over 130 cases, so can't keep more than that.")
+    tab.type("Carried cases still needed", "100")
+    tab.click("Save request")
+    expect tab.texts(css("output")) == ["140 cases"] and alder.week().entry.need() == 140
+  })
+}
+
+test "a buyer whose request is overtaken by the closing is told so" with scenarios, test_tabs {
+  play(() => {
+    alder = add_firm("Alder", "ann")
+    set_plan(100)
+    tab = alder.buyer.open_tab("/")
+    tab.type("New cases needed", "40")
+    tab.set_network(:late_request(5s))
+    tab.click("Save request")
+    close_week()
+    wait(30s)
+    expect tab.has_text(css("body"), "Week 1 has closed, so it can't be changed.")
+    expect alder.allotted() == 0 and alder.week().entry.request is none
+  })
+}
+
+test "what a buyer had typed for a week that has closed isn't taken for the next"
+    with scenarios, test_tabs {
+  play(() => {
+    alder = add_firm("Alder", "ann")
+    set_plan(100)
+    tab = alder.buyer.open_tab("/")
+    tab.type("New cases needed", "40")
+    close_week()
+    expect becomes_true(15s, () => tab.is_visible("Your request for week 2"))
+    expect tab.value("New cases needed") == "0" and tab.is_visible("You needed no cases that week.")
   })
 }

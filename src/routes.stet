@@ -8,6 +8,7 @@ import ./people
 import ./plans
 import ./requests
 import ./reset
+import ./shipping
 import ./state { database }
 import ./weeks
 
@@ -27,6 +28,7 @@ pub fn add(edit router: backend.Router) {
   requests.add_routes(edit router)
   reset.add_routes(edit router)
   weeks.add_routes(edit router)
+  shipping.add_download(edit router)
   backend.add_sign_out(edit router, database)
   router.background(() => account_mail.send_codes(database))
   router.background(() => account_mail.send_links(database))

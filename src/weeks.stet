@@ -4,8 +4,10 @@ import time
 import server/backend { Staff, Tx }
 import server/private_rows { Private }
 import ../share/rationing { Cases }
-import ../share/sheet
+import ../share/sheet { Sheet }
 import ./access
+import ./account
+import ./distributors
 import ./plans { Minimum }
 import ./state { Closing, Plan, State, factory_id }
 
@@ -46,4 +48,17 @@ fn next_closing_day(announced: time.Date?, today: time.Date) -> time.Date? {
   day = try announced
   weeks_late = max(0, time.days_between(day, today) / 7)
   day.plus_days(7 * (weeks_late + 1))
+}
+
+pub data ClosedWeek { closed_by: Text, closed_at: Moment, split: Sheet, names: Map<Text, Text> }
+
+export query closed(planner: Staff, db: State, number: Int) -> ClosedWeek {
+  closing = access.closing(db, planner, number)
+    else fail calls.not_found("Week {number} hasn't been closed.")
+  ClosedWeek {
+    closed_by: account.name_of(db, closing.planner_id),
+    closed_at: closing.at,
+    split: closing.split,
+    names: distributors.names(db),
+  }
 }

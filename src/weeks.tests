@@ -1,8 +1,9 @@
 import tasks
-import server/scenarios { kill, start }
+import test_tabs { css }
+import server/scenarios { kill, start, wait }
 import ./account { signed_in }
 import ./distributors
-import ./factory { add_firm, close_week, closing, planning, set_plan }
+import ./factory { add_firm, close_week, closing, figures, planning, rows, set_plan }
 import ./main { play }
 
 test "closing a week meets the minimums, shares the rest, and carries what's unmet" with scenarios {
@@ -138,4 +139,72 @@ test "the next closing day keeps its weekday, and is never in the past" {
   expect next_closing_day(march(5), march(each(1, 5, 11))) == march(12)
   expect next_closing_day(march(5), march(each(12, 18))) == march(19)
   expect next_closing_day(none, march(5)) is none
+}
+
+// ## Through the page
+
+test "a planner saves the plan, closes the week, and sees the result" with scenarios, test_tabs {
+  play(() => {
+    (alder, birch) = (add_firm("Alder", "ann"), add_firm("Birch", "bo"))
+    alder.ask(900)
+    birch.ask(700)
+    set_plan(400)
+    close_week()
+    alder.ask(1_000, keeping: 600)
+
+    tab = signed_in("admin").open_tab("/plan")
+    expect tab.is_disabled("Close the week") and tab.is_visible("Enter the output first")
+    tab.type("Output in cases", "1500")
+    tab.type("Minimum for Birch", "100")
+    expect tab.is_disabled("Close the week") and tab.is_visible("Save the plan first")
+    tab.click("Save plan")
+    tab.click("Close the week")
+    expect tab.has_text(css("dialog"), "1,500 cases")
+      and tab.has_text(css("dialog"), "1 distributor has")
+    tab.click("Close and allot")
+
+    expect tab.address() == "/weeks/2" and tab.has_text(css("hgroup"), "Closed by Admin")
+    expect figures(tab) == ["1,500", "2,100", "1,500", "0", "600"]
+    expect rows(tab) == [
+      "Alder Gave up 100 carried | 600 | 1,000 | 1,600 | 0 | 1,000 | 600",
+      "Birch No request stated | 500 | 0 | 500 | 100 | 500 | 0",
+    ]
+
+    tab.click("This week")
+    expect tab.is_visible("Week 3") and tab.value("Output in cases") == ""
+    expect tab.value("Minimum for Birch") == "100"
+  })
+}
+
+test "a closing whose reply is lost closes one week, and its left-over cases are recalled"
+    with scenarios, test_tabs {
+  play(() => {
+    alder = add_firm("Alder", "ann")
+    alder.ask(4)
+    set_plan(10)
+    tab = signed_in("admin").open_tab("/plan")
+    tab.click("Close the week")
+    tab.set_network(:lost_reply(1))
+    tab.click("Close and allot")
+    wait(45s)
+    tab.visit("/plan")
+    expect tab.is_visible("Week 2") and tab.has_text(css("form"), "Last week left 6 cases over.")
+  })
+}
+
+test "a planner who was asked about one plan doesn't close the week on another"
+    with scenarios, test_tabs {
+  play(() => {
+    alder = add_firm("Alder", "ann")
+    set_plan(10)
+    tab = signed_in("admin").open_tab("/plan")
+    tab.click("Close the week")
+    is_next_week = each(false, true)
+    if is_next_week { close_week() }
+    set_plan(9_000)
+    wait(20s)
+    if tab.is_visible("Close and allot") { tab.click("Close and allot") }
+    expect alder.week().number == if is_next_week { 2 } else { 1 }
+    expect is_next_week or tab.has_text(css("body"), "this has changed since you opened it")
+  })
 }

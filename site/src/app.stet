@@ -9,6 +9,7 @@ import ./people_screen
 import ./plan_screen
 import ./reset_screens
 import ./sign_in { SignInForm }
+import ./week_screen
 
 // This takes a screen's place if there's no such address, or if a query that the screen awaits is
 // refused.

@@ -3,6 +3,7 @@ import icons { Icon }
 import router
 import ../../src/account
 import ../../src/requests { OwnWeek }
+import ./allotment_card { AllotmentCard, NoAllotmentYet }
 import ./layout { Shell }
 import ./request_form { RequestForm }
 import ./words { ClosingDay }
@@ -49,6 +50,13 @@ view BuyerWeek(week: OwnWeek) {
       "The factory isn't taking requests from {week.distributor}. Ask its planner if that's a mistake."
     </p>
   } else {
-    <RequestForm week={week}/>
+    <div class="columns buyer-week">
+      <RequestForm week={week}/>
+      if week.last_week is some(allotment) {
+        <AllotmentCard allotment={allotment}/>
+      } else {
+        <NoAllotmentYet/>
+      }
+    </div>
   }
 }

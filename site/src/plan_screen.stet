@@ -3,6 +3,7 @@ import editing { Draft }
 import widgets/toasts
 import ../../share/sheet { Entry, Sheet }
 import ../../src/plans { Details, OpenWeek }
+import ./close_button { CloseButton }
 import ./layout { Field, Shell }
 import ./sheet_table { SheetTable, SheetTotals }
 import ./words { ClosingDay, cases }
@@ -46,6 +47,7 @@ view PlanEditor(week: OpenWeek) {
         <ClosingDay day={week.plan.closes_on}/>
       </p>
     </hgroup>
+    <CloseButton week={week} is_saved={@is_saved}/>
   </header>
   <form
     class="plan"
@@ -62,6 +64,11 @@ view PlanEditor(week: OpenWeek) {
       <Field label="Notice to all buyers" placeholder="Optional" value={edit @draft.notice}/>
       <button class.primary={not @is_saved}>"Save plan"</button>
     </div>
+    if week.left_last_week > 0 {
+      <p class="muted">
+        "Last week left {cases(week.left_last_week)} over. Count any that are still in stock in the output."
+      </p>
+    }
     <h2>"If the week closed now"</h2>
     if @preview is some(split) {
       <SheetTotals split={split}/>

@@ -21,7 +21,7 @@ pub view RequestForm(week: OwnWeek) {
     }
   >
     <header class="row">
-      <h2>"Your request"</h2>
+      <h2>"Your request for week {week.number}"</h2>
       if @typed != @entry.stated() {
         <span class="badge warning end">"Unsaved changes"</span>
       } else if week.receipt is none {
@@ -31,6 +31,23 @@ pub view RequestForm(week: OwnWeek) {
       }
     </header>
     <Field label="New cases needed" inputmode="numeric" value={edit @draft.new_cases} required/>
+    if @entry.carried > 0 {
+      <div>
+        <label>
+          "Carried cases still needed"
+          <input
+            inputmode="numeric"
+            aria-label="Carried cases still needed"
+            aria-describedby="carried"
+            value={edit @draft.kept_cases}
+            required
+          />
+          <small id="carried">
+            "You carried over {cases(@entry.carried)}. Lower this to give some up."
+          </small>
+        </label>
+      </div>
+    }
     <p class="total">
       "Need this week"
       <output>
