@@ -4,6 +4,7 @@ import server/http
 import ./account
 import ./account_mail
 import ./distributors
+import ./history
 import ./people
 import ./plans
 import ./requests
@@ -23,6 +24,7 @@ pub fn config() -> http.Config {
 pub fn add(edit router: backend.Router) {
   account.add_routes(edit router)
   distributors.add_routes(edit router)
+  history.add_routes(edit router)
   people.add_routes(edit router)
   plans.add_routes(edit router)
   requests.add_routes(edit router)

@@ -9,7 +9,9 @@ import ./people_screen
 import ./plan_screen
 import ./reset_screens
 import ./sign_in { SignInForm }
+import ./statement_screen
 import ./week_screen
+import ./weeks_screen
 
 // This takes a screen's place if there's no such address, or if a query that the screen awaits is
 // refused.

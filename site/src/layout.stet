@@ -26,7 +26,6 @@ pub view Lobby(children: view()) in Layout { <main class="flow narrow">children(
 // Goes around the screens that need an account.
 pub view Shell(children: view()) in Layout {
   live me = await Server.account.profile()
-  live section = Text(router.segments().first() else "")
 
   task live { await Server.follow_changes() }
 
@@ -34,19 +33,14 @@ pub view Shell(children: view()) in Layout {
     <header>
       <a class="brand" href="/"><Icon name={icons.scale}/>"Evenhand"</a>
       <nav>
-        <a
-          href={if @me.role is :buyer { "/" } else { "/plan" }}
-          aria-current={if @section is "" | "plan" { "page" }}
-        >
-          <Icon name={icons.clipboard_list}/>"This week"
-        </a>
-        if @me.role is not :buyer {
-          <a href="/distributors" aria-current={if @section == "distributors" { "page" }}>
-            <Icon name={icons.truck}/>"Distributors"
-          </a>
-          <a href="/people" aria-current={if @section == "people" { "page" }}>
-            <Icon name={icons.users}/>"People"
-          </a>
+        if @me.role is :buyer {
+          <NavLink section="" label="This week"><Icon name={icons.clipboard_list}/></NavLink>
+          <NavLink section="history" label="History"><Icon name={icons.history}/></NavLink>
+        } else {
+          <NavLink section="plan" label="This week"><Icon name={icons.clipboard_list}/></NavLink>
+          <NavLink section="weeks" label="History"><Icon name={icons.history}/></NavLink>
+          <NavLink section="distributors" label="Distributors"><Icon name={icons.truck}/></NavLink>
+          <NavLink section="people" label="People"><Icon name={icons.users}/></NavLink>
         }
       </nav>
       <div class="row">
@@ -57,6 +51,15 @@ pub view Shell(children: view()) in Layout {
     </header>
     <main class="flow">children()</main>
   </div>
+}
+
+// `section` is the first part of the address.
+view NavLink(section: Str, label: Str, children: view()) {
+  live is_current = (router.segments().first() else "") == section
+
+  <a href="/{section}" aria-current={if @is_current { "page" }}>
+    children() {label}
+  </a>
 }
 
 // An input and its label. If what's typed is refused, Stet puts the reason after the label, inside

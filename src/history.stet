@@ -1,0 +1,39 @@
+// The closed weeks, newest first: all of them for a planner, and a distributor's own for its
+// buyers.
+import calls
+import server/backend { Staff, User }
+import ./access { Allotment }
+import ./state { State }
+
+pub data WeekTotals {
+  week: Int,
+  closed_at: Moment,
+  supply: Int,
+  need: Int,
+  allotted: Int,
+  from_minimums: Int,
+  left_over: Int,
+  unmet: Int,
+}
+
+export query totals(planner: Staff, db: State) -> List<WeekTotals> {
+  db.closings.all().reversed().map(row => {
+    stored = row.value()
+    closing = access.open(planner, stored)
+    WeekTotals {
+      week: row.key(),
+      closed_at: closing.at,
+      supply: closing.split.supply,
+      need: closing.split.need(),
+      allotted: closing.split.allotted(),
+      from_minimums: closing.split.lines.sum(line => line.from_minimum()),
+      left_over: closing.split.left_over,
+      unmet: closing.split.unmet(),
+    }
+  })
+}
+
+export query own(user: User, db: State) -> List<Allotment> {
+  buyer = access.as_buyer(db, user) else fail calls.forbidden("You don't buy for a distributor.")
+  db.closings.all().reversed().keys().filter_map(week => buyer.allotment(db, week))
+}

@@ -1,0 +1,70 @@
+import test_tabs { BrowserTab, css }
+import server/scenarios
+import ./account { joined, signed_in }
+import ./factory { Firm, add_firm, close_week, figures, rows, set_plan }
+import ./main { play }
+
+// A short week, and then one with cases to spare. Returns Alder.
+fn two_weeks() -> Firm {
+  (alder, birch) = (add_firm("Alder", "ann"), add_firm("Birch", "bo"))
+  alder.ask(100)
+  birch.ask(300)
+  set_plan(100, [(alder.id, 20)])
+  close_week()
+  alder.ask(20, keeping: 30)
+  birch.ask(0, keeping: 150)
+  set_plan(250)
+  close_week()
+  alder
+}
+
+// The heights of a week's column in the chart, from the bottom up.
+fn heights(tab: BrowserTab, place: Int) -> List<Text> {
+  [1, 2, 3].map(part => {
+    tab.attribute(css(".week:nth-child({place}) .column > span:nth-child({part})"), "style") else ""
+  })
+}
+
+test "a planner sees each week's totals, newest first, and opens one" with scenarios, test_tabs {
+  play(() => {
+    _ = two_weeks()
+    tab = signed_in("admin").open_tab("/")
+    tab.click("History")
+    expect rows(tab) == [
+      "Week 2 | Mar 1, 2027 | 250 | 200 | 200 | 50 | 0",
+      "Week 1 | Mar 1, 2027 | 100 | 400 | 100 | 0 | 300",
+    ]
+    expect heights(tab, 1) == ["height: 5%;", "height: 20%;", "height: 75%;"]
+    expect heights(tab, 2) == ["height: 0%;", "height: 50%;", "height: 0%;"]
+    expect tab.texts(css(".column small")) == ["400", "200"]
+
+    tab.click(css("a", text: "Week 1"))
+    expect figures(tab) == ["100", "400", "100", "0", "300"]
+  })
+}
+
+test "a buyer sees only their own distributor's weeks" with scenarios, test_tabs {
+  play(() => {
+    tab = two_weeks().buyer.open_tab("/")
+    tab.click("History")
+    expect figures(tab) == ["120", "110", "1 of 2"]
+    expect rows(tab) == [
+      "Week 2 | Mar 1, 2027 | 30 Gave up 10 | 20 | 50 | 0 | 50 | 0",
+      "Week 1 | Mar 1, 2027 | 0 | 100 | 100 | 20 | 60 | 40",
+    ]
+    expect heights(tab, 1) == ["height: 20%;", "height: 40%;", "height: 40%;"]
+
+    tab.visit(each("/weeks", "/weeks/1", "/plan"))
+    expect figures(tab).is_empty() and not tab.received_text().contains("Birch")
+  })
+}
+
+test "with no closed week, each history says so" with scenarios, test_tabs {
+  play(() => {
+    expect signed_in("admin").open_tab("/weeks").is_visible("No week has closed yet.")
+    expect add_firm("Alder", "ann").buyer
+      .open_tab("/history")
+      .has_text(css("main"), "first allotment")
+    expect joined("mal").open_tab("/history").is_visible("You don't buy for a distributor.")
+  })
+}
