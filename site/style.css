@@ -51,3 +51,8 @@ input.minimum { width: 6.5rem; text-align: end; font-variant-numeric: tabular-nu
 .parts div { display: flex; justify-content: space-between; gap: 1rem }
 .parts dt { display: flex; gap: .5rem; align-items: center; color: inherit; font-weight: 400 }
 .parts dd { margin: 0; font-weight: 600; font-variant-numeric: tabular-nums }
+
+.welcome { display: grid; grid-template-columns: repeat(auto-fit, minmax(min(20rem, 100%), 1fr)); gap: 2rem 4rem; align-items: center; padding-block: 1.5rem }
+.welcome h1 { font-size: clamp(2rem, 5vw, 3.25rem); line-height: 1.05; letter-spacing: -.03em }
+.welcome h1 + p { font-size: 1.2rem }
+.wordmark { display: flex; gap: .5rem; align-items: center; color: var(--primary-text); font-size: 1.25rem; font-weight: 700 }

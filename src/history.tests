@@ -54,6 +54,9 @@ test "a buyer sees only their own distributor's weeks" with scenarios, test_tabs
     ]
     expect heights(tab, 1) == ["height: 20%;", "height: 40%;", "height: 40%;"]
 
+    tab.click("This week")
+    expect tab.texts(css("nav [aria-current]")) == ["This week"] and tab.is_visible("Week 3")
+
     tab.visit(each("/weeks", "/weeks/1", "/plan"))
     expect figures(tab).is_empty() and not tab.received_text().contains("Birch")
   })

@@ -37,7 +37,8 @@ pub view AllotmentCard(allotment: Allotment) {
     </dl>
     <p class="muted">
       if @line.unmet() > 0 {
-        "The stock ran out. A larger request would have got you exactly the same {cases(@line.allotted)}."
+        "The stock ran out. A larger request would have got you exactly the same {cases(@line.allotted)}. "
+        <a href="/rule">"See why"</a>
       } else {
         "Your need was met in full."
       }

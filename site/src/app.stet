@@ -1,5 +1,4 @@
-// The page. Each screen is a view with an address. To add one, write it in a file of its own and
-// import that file here.
+// The page. Each screen is a view with an address, in one of the files that's imported here.
 import calls { CallError }
 import ./layout { Layout }
 import ./account_screen
@@ -8,17 +7,18 @@ import ./home_screen
 import ./people_screen
 import ./plan_screen
 import ./reset_screens
-import ./sign_in { SignInForm }
+import ./rule_screen
 import ./statement_screen
 import ./week_screen
 import ./weeks_screen
+import ./welcome { Welcome }
 
 // This takes a screen's place if there's no such address, or if a query that the screen awaits is
 // refused.
 view ErrorPage(error: CallError) at else in Layout {
   // If a session has just ended, the layout is already offering a sign-in.
   if error.kind is :signed_out and not Server.session_ended {
-    <main class="flow narrow"><SignInForm/></main>
+    <Welcome/>
   } else {
     <main class="flow narrow">
       <h1>{error.message}</h1>

@@ -34,14 +34,15 @@ pub view Shell(children: view()) in Layout {
       <a class="brand" href="/"><Icon name={icons.scale}/>"Evenhand"</a>
       <nav>
         if @me.role is :buyer {
-          <NavLink section="" label="This week"><Icon name={icons.clipboard_list}/></NavLink>
-          <NavLink section="history" label="History"><Icon name={icons.history}/></NavLink>
+          <NavLink to="/" label="This week"><Icon name={icons.clipboard_list}/></NavLink>
+          <NavLink to="/history" label="History"><Icon name={icons.history}/></NavLink>
         } else {
-          <NavLink section="plan" label="This week"><Icon name={icons.clipboard_list}/></NavLink>
-          <NavLink section="weeks" label="History"><Icon name={icons.history}/></NavLink>
-          <NavLink section="distributors" label="Distributors"><Icon name={icons.truck}/></NavLink>
-          <NavLink section="people" label="People"><Icon name={icons.users}/></NavLink>
+          <NavLink to="/plan" label="This week"><Icon name={icons.clipboard_list}/></NavLink>
+          <NavLink to="/weeks" label="History"><Icon name={icons.history}/></NavLink>
+          <NavLink to="/distributors" label="Distributors"><Icon name={icons.truck}/></NavLink>
+          <NavLink to="/people" label="People"><Icon name={icons.users}/></NavLink>
         }
+        <NavLink to="/rule" label="How it works"><Icon name={icons.lightbulb}/></NavLink>
       </nav>
       <div class="row">
         <a href="/account">{@me.name}</a>
@@ -53,11 +54,10 @@ pub view Shell(children: view()) in Layout {
   </div>
 }
 
-// `section` is the first part of the address.
-view NavLink(section: Str, label: Str, children: view()) {
-  live is_current = (router.segments().first() else "") == section
+view NavLink(to: Href, label: Str, children: view()) {
+  live is_current = "/{router.segments().first() else ""}" == "{to}"
 
-  <a href="/{section}" aria-current={if @is_current { "page" }}>
+  <a href={to} aria-current={if @is_current { "page" }}>
     children() {label}
   </a>
 }
