@@ -1,6 +1,7 @@
 import test_tabs { css }
 import server/scenarios
 import ./account { joined, signed_in }
+import ./factory { add_firm }
 import ./main { play }
 
 test "a planner adds, renames, retires and restores distributors" with scenarios, test_tabs {
@@ -23,6 +24,21 @@ test "a planner adds, renames, retires and restores distributors" with scenarios
 
     tab.click("Restore Alder")
     expect tab.texts(css("li strong")) == ["Alder", "Birch"] and not tab.is_visible("Retired")
+  })
+}
+
+test "each distributor shows its buyers, and one can be invited from there"
+    with scenarios, test_tabs {
+  play(() => {
+    _ = add_firm("Alder", "ann")
+    _ = signed_in("admin").send(Server.distributors.add("Birch"))
+    tab = signed_in("admin").open_tab("/distributors")
+    expect tab.texts(css("li small")) == ["ann", "Nobody buys for it yet"]
+    tab.click("Invite a buyer for Birch")
+    tab.type("Their name", "Bo")
+    tab.type("Their email", "bo@example.com")
+    tab.click("Send invitation")
+    expect tab.texts(css("li small")) == ["ann", "Bo (invited)"]
   })
 }
 

@@ -1,11 +1,16 @@
 // Where a planner adds, renames and retires distributors.
 import editing { Draft }
+import locale
 import widgets/dialog
 import ../../src/distributors { Listed }
+import ../../src/people { Person }
 import ./layout { Shell }
+import ./people_dialogs { InviteDialog }
 
 view DistributorsScreen() at "/distributors" in Shell {
   live listed = await Server.distributors.list()
+  live everyone = await Server.people.list()
+  var inviting_for: Text? = none
 
   <title>"Distributors"</title>
   <header>
@@ -31,12 +36,19 @@ view DistributorsScreen() at "/distributors" in Shell {
   }
   <ul class="list">
     for distributor in @listed.sorted_by(it => it.is_retired) {
-      <DistributorRow distributor={distributor}/>
+      <DistributorRow
+        distributor={distributor}
+        buyers={@everyone.filter(it => it.distributor_id == distributor.id and not it.is_disabled)}
+        on.invite={@inviting_for = distributor.id}
+      />
     }
   </ul>
+  if @inviting_for is some(id) {
+    <InviteDialog listed={@listed} is_admin={false} suggested_id={id} on.close={@inviting_for = none}/>
+  }
 }
 
-view DistributorRow(distributor: Listed) {
+view DistributorRow(distributor: Listed, buyers: List<Person>, on.invite) {
   live name = distributor.name
   var is_renaming = false
 
@@ -56,8 +68,17 @@ view DistributorRow(distributor: Listed) {
     if @is_renaming {
       <RenameForm distributor={distributor} on.close={@is_renaming = false}/>
     } else {
-      <div><strong>{@name}</strong></div>
-      if distributor.is_retired { <span class="badge">"Retired"</span> }
+      <div class="distributor">
+        <strong>{@name}</strong>
+        if buyers.is_empty() {
+          <small class="warning">"Nobody buys for it yet"</small>
+        } else {
+          <small>{locale.list(buyers.map(it => if it.is_invited { "{it.name} (invited)" } else { it.name }))}</small>
+        }
+      </div>
+      if distributor.is_retired { <span class="badge">"Retired"</span> } else {
+        <button class="small" aria-label="Invite a buyer for {@name}" on.click={on.invite()}>"Invite a buyer"</button>
+      }
       <button class="ghost small" aria-label="Rename {@name}" on.click={@is_renaming = true}>
         "Rename"
       </button>

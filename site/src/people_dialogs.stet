@@ -7,11 +7,11 @@ import ../../src/people { Person }
 import ../../src/roles { Role }
 import ./layout { Field }
 
-pub view InviteDialog(listed: List<Listed>, is_admin: Bool, on.close) {
+pub view InviteDialog(listed: List<Listed>, is_admin: Bool, suggested_id: Str = "", on.close) {
   var role = Role.buyer
 
   <dialog.Dialog aria-label="Invitation" on.close={on.close()}>
-    // allow(unchecked-edit): The role is only followed to hide the distributor, and isn't a saved one.
+    // allow(unchecked-edit): An invitation replaces nothing, so these values are only suggestions.
     <form
       on.submit={
         await Server.people.invite(form)
@@ -32,7 +32,7 @@ pub view InviteDialog(listed: List<Listed>, is_admin: Bool, on.close) {
       </label>
       <label hidden={@role is not :buyer}>
         "Buys for"
-        <select name="distributor_id" disabled={@role is not :buyer}>
+        <select name="distributor_id" value={suggested_id} disabled={@role is not :buyer}>
           <DistributorOptions listed={listed}/>
         </select>
       </label>
