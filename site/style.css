@@ -12,14 +12,23 @@
 .sign-in-again::backdrop { background: var(--background) }
 fieldset[name=code] { display: contents }
 
+.distributor { min-width: 12rem; overflow-wrap: anywhere }
+.distributor small.warning { color: var(--warning) }
+
+/* A week's number sorts as a number, but reads as a title. */
+.by-week tr > :first-child { text-align: start }
+.by-week th:first-child button { flex-direction: row; justify-content: start }
+.by-week a.row-link { font-weight: 600; color: var(--primary-text) }
+
 .two-lines { display: grid; line-height: 1.35 }
 .two-lines small:not(.warning) { color: var(--muted-foreground); font-weight: 400 }
 
 .request .total { display: flex; justify-content: space-between; align-items: baseline; border-top: 1px solid var(--border); padding-top: 1rem }
 .request output { font-size: 1.5rem; font-weight: 650; font-variant-numeric: tabular-nums }
-.request footer { justify-content: space-between; align-items: center }
+.request :is(p, header) { max-width: none; margin: 0 }
+.request .save { display: grid; gap: .5rem; justify-items: start }
 
-.notice { display: flex; gap: .75rem; align-items: center; overflow-wrap: anywhere }
+.notice { max-width: none; display: flex; gap: .75rem; align-items: center; overflow-wrap: anywhere }
 .notice svg { flex: none }
 
 .plan { max-width: none; grid-template-columns: minmax(0, 1fr) }
@@ -27,7 +36,8 @@ fieldset[name=code] { display: contents }
 .plan-fields { display: flex; flex-wrap: wrap; gap: 1rem; align-items: start }
 .plan-fields > div { flex: 1 1 9rem }
 .plan-fields > div:nth-child(3) { flex: 3 1 14rem }
-.plan-fields > button { align-self: end }
+.plan-fields > button { margin-top: calc(1lh + 6px) }
+.plan > p { max-width: none }
 input.minimum { width: 6.5rem; text-align: end; font-variant-numeric: tabular-nums }
 .verdict { max-width: none; display: flex; flex-wrap: wrap; gap: .25rem 1rem; color: var(--muted-foreground) }
 
@@ -45,7 +55,7 @@ input.minimum { width: 6.5rem; text-align: end; font-variant-numeric: tabular-nu
 
 .buyer-week { align-items: start; --column-width: 20rem }
 .buyer-week > .request { max-width: none }
-.allotment .headline strong { font-size: 2.25rem; letter-spacing: -.02em; margin-inline-end: .25rem }
+.allotment .headline strong { font-size: 2.25rem; letter-spacing: -.02em; display: block }
 .allotment .need-bar { height: 1.5rem; border-radius: 4px; overflow: hidden }
 .parts { display: grid; gap: .5rem; margin: 0 }
 .parts div { display: flex; justify-content: space-between; gap: 1rem }

@@ -99,12 +99,15 @@ fn check_can_be_met(minimums: Map<Text, Cases>, supply: Cases) {
   total = minimums.values().sum()
   if total > supply {
     fail calls.invalid(
-      "The minimums come to {total.with_commas()}, which is more than the output of {supply.with_commas()}."
+      "The minimums come to {total.with_commas()}, which is more than the output of {supply.with_commas()}.",
+      field: "supply",
     )
   }
 }
 
 // The server doesn't know the planner's time zone, so a day is past once it has ended everywhere.
 fn check_is_ahead(day: time.Date, now: Moment) {
-  if day < time.date(now - 12h) { fail calls.invalid("That closing day has already passed.") }
+  if day < time.date(now - 12h) {
+    fail calls.invalid("That closing day has already passed.", field: "closes_on")
+  }
 }

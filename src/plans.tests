@@ -80,7 +80,7 @@ test "the preview follows what the planner types and what buyers ask for"
     expect figures(tab) == ["101", "280", "101", "0", "179"]
     expect rows(tab) == [
       "Alder | 0 | 200 | 200 | 60 | 140",
-      "Birch Its turn for an odd case | 0 | 80 | 80 | 41 | 39",
+      "Birch Includes one odd case | 0 | 80 | 80 | 41 | 39",
       "Cedar No request stated | 0 | 0 | 0 | 0 | 0",
     ]
     expect tab.has_text(css(".verdict"), "2 of 3 rationed")

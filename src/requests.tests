@@ -92,7 +92,10 @@ test "a buyer's screen shows their allotment as the week closes, and what carrie
     tab = alder.buyer.open_tab("/")
     expect tab.has_text(css("main"), "your allotment will appear here")
     close_week()
-    expect becomes_true(15s, () => tab.is_visible("70 cases of the 200 that you needed"))
+    expect becomes_true(
+      15s,
+      () => tab.texts(css(".headline")) == ["70 cases of the 200 that you needed"],
+    )
     expect tab.texts(css(".parts dd")) == ["20", "50", "130"]
     expect bar_widths(tab, ".allotment") == ["width: 10%;", "width: 25%;", "width: 65%;"]
     expect tab.has_text(css(".allotment"), "exactly the same 70 cases")

@@ -44,7 +44,12 @@ view DistributorsScreen() at "/distributors" in Shell {
     }
   </ul>
   if @inviting_for is some(id) {
-    <InviteDialog listed={@listed} is_admin={false} suggested_id={id} on.close={@inviting_for = none}/>
+    <InviteDialog
+      listed={@listed}
+      is_admin={false}
+      suggested_id={id}
+      on.close={@inviting_for = none}
+    />
   }
 }
 
@@ -73,11 +78,21 @@ view DistributorRow(distributor: Listed, buyers: List<Person>, on.invite) {
         if buyers.is_empty() {
           <small class="warning">"Nobody buys for it yet"</small>
         } else {
-          <small>{locale.list(buyers.map(it => if it.is_invited { "{it.name} (invited)" } else { it.name }))}</small>
+          <small>
+            {locale.list(buyers.map(it => if it.is_invited {
+              "{it.name} (invited)"
+            } else {
+              it.name
+            }))}
+          </small>
         }
       </div>
-      if distributor.is_retired { <span class="badge">"Retired"</span> } else {
-        <button class="small" aria-label="Invite a buyer for {@name}" on.click={on.invite()}>"Invite a buyer"</button>
+      if distributor.is_retired {
+        <span class="badge">"Retired"</span>
+      } else {
+        <button class="small" aria-label="Invite a buyer for {@name}" on.click={on.invite()}>
+          "Invite a buyer"
+        </button>
       }
       <button class="ghost small" aria-label="Rename {@name}" on.click={@is_renaming = true}>
         "Rename"

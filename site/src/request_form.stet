@@ -57,14 +57,14 @@ pub view RequestForm(week: OwnWeek) {
     if @entry.minimum > 0 {
       <p class="status success">"This week's plan guarantees you up to {cases(@entry.minimum)}."</p>
     }
-    <footer>
+    <div class="save">
+      <button class="primary">"Save request"</button>
       <small class="muted">
         if week.receipt is some(receipt) {
           "Saved by {receipt.name}, {locale.date_time(receipt.at)}. "
         }
         "You can change it until the week closes."
       </small>
-      <button class="primary">"Save request"</button>
-    </footer>
+    </div>
   </form>
 }

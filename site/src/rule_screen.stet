@@ -9,7 +9,7 @@ view RuleScreen() at "/rule" in Shell {
   <header>
     <hgroup>
       <h1>"How it works"</h1>
-      <p>"Ask for what you need. In a shortage, asking for more gets you nothing extra."</p>
+      <p>"Ask for what you need. If you're rationed, asking for more gets you nothing extra."</p>
     </hgroup>
   </header>
   <RuleSteps/>

@@ -86,7 +86,7 @@ view NameCell(row: Row, even_share: Int?) {
     <span>{row.name}</span>
     if row.entry.request is none { <small class="warning">"No request stated"</small> }
     if @given_up > 0 { <small>"Gave up {locale.number(@given_up)} carried"</small> }
-    if row.line?.has_odd_case(even_share) == true { <small>"Its turn for an odd case"</small> }
+    if row.line?.has_odd_case(even_share) == true { <small>"Includes one odd case"</small> }
   </div>
 }
 

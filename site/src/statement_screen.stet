@@ -73,7 +73,7 @@ view StatementTable(rows: List<Row>) {
   ]
   live table = data_table.table(rows, row => "{row.week}", @columns)
 
-  <data_table.Table table={@table} label="Closed weeks">
+  <data_table.Table table={@table} label="Closed weeks" class="by-week">
     view cell(row, field) {
       match field {
         "week" => "Week {row.week}"

@@ -1,4 +1,4 @@
-.week-chart { margin: 0 }
+.week-chart { margin: 1.5rem 0 }
 figcaption { justify-content: space-between; color: inherit; font-size: inherit }
 .plot { display: flex; margin-top: 2.25rem; print-color-adjust: exact }
 .week { flex: 1; min-width: 0; text-align: center; color: var(--muted-foreground) }

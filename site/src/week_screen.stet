@@ -11,7 +11,7 @@ view WeekScreen(number: Int) at "/weeks/{number}" in Shell {
   <title>"Week {number}"</title>
   <header>
     <hgroup>
-      <h1>"Week {number}"</h1>
+      <h1>"Week {number}'s allotments"</h1>
       <p>"Closed by {@week.closed_by}, {locale.date_time(@week.closed_at)}"</p>
     </hgroup>
     <a class="button" href="/weeks/{number}/allotments.csv" download="">

@@ -34,7 +34,7 @@ view WeeksScreen() at "/weeks" in Shell {
     return
   }
   <WeekChart newest_first={@weeks.map(chart_column)}/>
-  <data_table.Table table={@table} label="Closed weeks">
+  <data_table.Table table={@table} label="Closed weeks" class="by-week">
     view cell(row, field) {
       week = row.totals
       match field {
