@@ -1,11 +1,13 @@
+import calls { Edit }
 import server/access_test { Customer }
 import server/scenarios { anonymous }
 import server/two_worlds
 import ./account { joined, signed_in }
-import ./factory { Firm, add_firm, close_week, set_plan }
+import ./factory { Firm, add_firm, close_week, planning, set_plan }
 import ./main { play }
-import ./people { invited }
+import ./people { id_of, invited }
 import ./requests
+import ./history
 
 // This fails if a user can see or change what's another's, or use what's only for staff. It finds
 // each export by itself.
@@ -29,6 +31,70 @@ test "only planners can tell what a member's email address is" with scenarios {
       () => admin.post_call(Server.people.invite("Ann", "ann@example.com", :buyer)),
       () => admin.post_call(Server.people.invite("Ann", "amy@example.com", :buyer)),
     )
+  })
+}
+
+// Alder is short in both worlds, so Birch's own allotment is the same in each.
+test "a buyer can't tell what another distributor asked for, before or after the closing"
+    with scenarios {
+  set_time_limit(5m)
+  two_worlds.run(play, worlds => {
+    (alder, birch, stranger) = (add_firm("Alder", "ann"), add_firm("Birch", "bo"), joined("mal"))
+    birch.ask(80)
+    set_plan(100)
+    (honest, padded, close) = (alder.asking(70), alder.asking(700), factory.closing())
+    outsiders = [copy birch.buyer, stranger, anonymous()]
+    _ = worlds.secretly_either(
+      owner: alder.buyer,
+      outsiders: outsiders,
+      () => alder.buyer.post_call(honest),
+      () => alder.buyer.post_call(padded),
+    )
+
+    for outsider in outsiders { expect outsider.send(close) fails _ }
+    expect birch.week().entry.need() == 80
+    close_week()
+  })
+}
+
+// Birch's need is met in both worlds.
+test "a buyer can't tell the output, or another distributor's minimum or allotment" with scenarios {
+  set_time_limit(5m)
+  two_worlds.run(play, worlds => {
+    (planner, alder, birch) =
+      (signed_in("admin"), add_firm("Alder", "ann"), add_firm("Birch", "bo"))
+    alder.ask(500)
+    birch.ask(10)
+    (lean, ample) = (planning(100, [(alder.id, 20)]), planning(900, [(alder.id, 60)]))
+    _ = worlds.secretly_either(
+      owner: planner,
+      outsiders: [copy birch.buyer],
+      () => planner.post_call(lean),
+      () => planner.post_call(ample),
+    )
+
+    expect birch.week().entry.minimum == 0
+    expect birch.buyer.send(factory.closing()) fails e and e.kind is :forbidden
+    close_week()
+  })
+}
+
+test "a buyer who is moved to another distributor loses the first at once" with scenarios {
+  play(() => {
+    (planner, birch) = (signed_in("admin"), add_firm("Birch", "bo"))
+    alder = add_firm("Alder", "ann")
+    alder.ask(70)
+    set_plan(50)
+    close_week()
+    from_an_old_screen = alder.asking(5)
+    _ = planner.send(
+      Server.people.set_distributor(id_of(planner, "ann"), Edit<Text?>.of(alder.id, birch.id))
+    )
+
+    expect alder.buyer.send(from_an_old_screen) fails e and e.kind is :forbidden
+    expect alder.buyer.send(Server.history.own()).map(own => own.line.entry.distributor_id)
+      == [birch.id]
+    expect birch.week().entry.request is none
   })
 }
 

@@ -116,3 +116,22 @@ test "a saved plan reaches each buyer, without the output" with scenarios, test_
     expect anns.is_visible("Was due to close on Mar 5, 2027, and is still open")
   })
 }
+
+test "a minimum that's being typed stays with its distributor as others come and go"
+    with scenarios, test_tabs {
+  play(() => {
+    (planner, alder, birch) =
+      (signed_in("admin"), add_firm("Alder", "ann"), add_firm("Birch", "bo"))
+    tab = planner.open_tab("/plan")
+    tab.type("Minimum for Birch", "35")
+    planner.send(Server.distributors.set_retired(alder.id, true))
+    cedar = add_firm("Cedar", "cy")
+    wait(15s)
+    expect tab.value("Minimum for Birch") == "35" and tab.value("Minimum for Cedar") == ""
+
+    // The first press only points out that the plan has changed.
+    tab.click("Save plan")
+    tab.click("Save plan")
+    expect [alder, birch, cedar].map(firm => firm.week().entry.minimum) == [0, 35, 0]
+  })
+}

@@ -139,3 +139,19 @@ test "what a buyer had typed for a week that has closed isn't taken for the next
     expect tab.value("New cases needed") == "0" and tab.is_visible("You needed no cases that week.")
   })
 }
+
+test "the largest need carries over, and nothing can be added to it" with scenarios, test_tabs {
+  play(() => {
+    alder = add_firm("Alder", "ann")
+    alder.ask(1_000_000_000)
+    set_plan(0)
+    close_week()
+    tab = alder.buyer.open_tab("/")
+    tab.type("New cases needed", "1")
+    tab.click("Save request")
+    expect tab.is_visible("A week's need can't be over 1,000,000,000 cases.")
+    set_plan(1_000_000_000)
+    close_week()
+    expect alder.allotted() == 1_000_000_000
+  })
+}

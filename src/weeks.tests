@@ -133,6 +133,33 @@ test "a week is closed once, even if the server crashes or its disk fails" with 
   })
 }
 
+// Plays five weeks of drawn requests and outputs, and keeps each distributor's account by hand.
+test "every case that's asked for is allotted or still carried" (drawn: [u8; 20]) with scenarios {
+  play(() => {
+    firms = ["ann", "bo", "cy"].map(name => add_firm(name, name))
+    var owed = [0, 0, 0]
+    for week, numbers in drawn.chunks(4) {
+      for i, firm in firms {
+        // A third of the time, a distributor states nothing.
+        if numbers[i] % 3 == 0 { continue }
+        firm.ask(numbers[i])
+        owed[i] += numbers[i]
+      }
+
+      supply = Int(numbers[3]) * 2
+      set_plan(supply, [(firms[0].id, supply / 4)])
+      close_week()
+      allotted = firms.map(firm => firm.allotted())
+      left_over = signed_in("admin").send(Server.weeks.closed(week + 1)).split.left_over
+      expect allotted.sum() == min(supply, owed.sum()) and allotted.sum() + left_over == supply
+      for i, firm in firms {
+        owed[i] -= allotted[i]
+        expect firm.week().entry.carried == owed[i]
+      }
+    }
+  })
+}
+
 fn march(day: Int) -> time.Date { time.Date.of(2027, 3, day) else panic("that's a date") }
 
 test "the next closing day keeps its weekday, and is never in the past" {
