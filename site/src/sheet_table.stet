@@ -62,21 +62,34 @@ pub view SheetTable(
     class="sheet"
     empty="No distributor takes part."
   >
-    view cell(row, field) {
-      match field {
-        "name" => <NameCell row={row} even_share={@even_share}/>
-        "carried" => "{figure(row.carried)}"
-        "new_cases" => "{figure(row.new_cases)}"
-        "need" => "{figure(row.need)}"
-        "minimum" => minimum(row)
-        "allotted" => <strong>{figure(row.allotted)}</strong>
-        "unmet" => "{figure(row.unmet)}"
-        else => if row.line is some(line) { <NeedBar line={line} scale={@scale}/> }
+    // The rows are drawn here because `stet build` refuses a table's `cell` that draws a slot.
+    view body() {
+      for index, shown in @table.page key shown.id {
+        <data_table.TableRow table={@table} index={index} row={shown}>
+          view cell(row, field) {
+            match field {
+              "name" => <NameCell row={row} even_share={@even_share}/>
+              "minimum" => minimum(row)
+              else => <FigureCell row={row} field={field} scale={@scale}/>
+            }
+          }
+        </data_table.TableRow>
       }
     }
   </data_table.Table>
   if split is not none { <div class="wide-only"><BarKey/></div> }
   if @table.page_count > 1 { <data_table.Footer table={@table}/> }
+}
+
+view FigureCell(row: Row, field: Str, scale: Int) {
+  match field {
+    "carried" => "{figure(row.carried)}"
+    "new_cases" => "{figure(row.new_cases)}"
+    "need" => "{figure(row.need)}"
+    "allotted" => <strong>{figure(row.allotted)}</strong>
+    "unmet" => "{figure(row.unmet)}"
+    else => if row.line is some(line) { <NeedBar line={line} scale={scale}/> }
+  }
 }
 
 view NameCell(row: Row, even_share: Int?) {
