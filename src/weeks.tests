@@ -197,6 +197,8 @@ test "a planner saves the plan, closes the week, and sees the result" with scena
       "Birch No request stated | 500 | 0 | 500 | 100 | 500 | 0",
     ]
 
+    expect tab.attribute("Download for shipping", "href") == "/weeks/2/allotments.csv"
+
     tab.click("This week")
     expect tab.is_visible("Week 3") and tab.value("Output in cases") == ""
     expect tab.value("Minimum for Birch") == "100"
