@@ -3,6 +3,7 @@ import server/scenarios
 import ./account { joined, signed_in }
 import ./factory { add_firm }
 import ./main { play }
+import ./people { id_of }
 
 test "a planner adds, renames, retires and restores distributors" with scenarios, test_tabs {
   play(() => {
@@ -39,6 +40,14 @@ test "each distributor shows its buyers, and one can be invited from there"
     tab.type("Their email", "bo@example.com")
     tab.click("Send invitation")
     expect tab.texts(css("li small")) == ["ann", "Bo (invited)"]
+
+    admin = signed_in("admin")
+    admin.send(Server.people.set_disabled(id_of(admin, "ann"), true))
+    tab.click("People")
+    tab.click("Change bo@example.com")
+    tab.click("Withdraw invitation")
+    tab.click("Distributors")
+    expect tab.texts(css("li small")) == ["Nobody buys for it yet", "Nobody buys for it yet"]
   })
 }
 

@@ -71,3 +71,16 @@ test "with no closed week, each history says so" with scenarios, test_tabs {
     expect joined("mal").open_tab("/history").is_visible("You don't buy for a distributor.")
   })
 }
+
+test "the chart has the last twelve weeks, and the table has them all" with scenarios, test_tabs {
+  play(() => {
+    for _ in 0..13 {
+      set_plan(0)
+      close_week()
+    }
+
+    tab = signed_in("admin").open_tab("/weeks")
+    expect tab.texts(css(".week > small")) == List.filled_by(12, i => Text("Week {i + 2}"))
+    expect rows(tab).size == 13
+  })
+}

@@ -1,7 +1,7 @@
 import test_tabs { css }
 import server/scenarios { becomes_true, wait }
 import ./account { signed_in }
-import ./factory { add_firm, bar_widths, figures, planning, rows, set_plan }
+import ./factory { add_firm, bar_widths, close_week, figures, planning, rows, set_plan }
 import ./main { play }
 
 test "minimums that the output can't meet are refused, even if nobody has asked for them"
@@ -111,9 +111,20 @@ test "a saved plan reaches each buyer, without the output" with scenarios, test_
     expect anns.is_visible("Alder · Closes on Friday, Mar 5, 2027")
       and not anns.has_text(css("form"), "35")
 
-    wait(120h)
-    anns.reload()
-    expect anns.is_visible("Was due to close on Mar 5, 2027, and is still open")
+    anns.close()
+    bos.close()
+    tab.close()
+    wait(96h)
+    expect alder.buyer.open_tab("/").is_visible("Alder · Closes on Friday, Mar 5, 2027")
+    wait(24h)
+    late = alder.buyer.open_tab("/")
+    expect late.is_visible("Was due to close on Mar 5, 2027, and is still open")
+
+    // The notice was for that week alone.
+    close_week()
+    late.reload()
+    expect late.is_visible("Alder · Closes on Friday, Mar 12, 2027")
+      and not late.is_visible("Line 2 is down.")
   })
 }
 

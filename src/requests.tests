@@ -17,6 +17,7 @@ test "a buyer states a request, mends a mistake, and finds it after a restart"
     expect tab.has_text(css("form"), "whole number") and alder.week().receipt is none
 
     tab.type("New cases needed", "1200")
+    expect tab.is_visible("Unsaved changes")
     tab.click("Save request")
     kill()
     start([])

@@ -181,6 +181,7 @@ test "a planner saves the plan, closes the week, and sees the result" with scena
 
     tab = signed_in("admin").open_tab("/plan")
     expect tab.is_disabled("Close the week") and tab.is_visible("Enter the output first")
+    expect tab.has_text(css("form"), "Distributors need 2,100 cases so far.")
     tab.type("Output in cases", "1500")
     tab.type("Minimum for Birch", "100")
     expect tab.is_disabled("Close the week") and tab.is_visible("Save the plan first")
