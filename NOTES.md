@@ -33,7 +33,8 @@
 - Odd cases, too few to go round once more, go to the first in line who are still short. Whoever gets one goes to the back of the line, and so does a new or restored distributor.
 - A distributor that states nothing asks for just what it carried over.
 - A buyer can give up carried cases that they no longer need.
-- Minimums stay from week to week until a planner changes them. The output has to be entered each week, and may be 0.
+- Minimums stay from week to week until a planner changes them, which they may do until the closing. The output has to be entered each week, and may be 0.
+- A planner can show all buyers a notice, which lasts until the week closes.
 - The closing day is an announcement. Requests are accepted until a planner closes the week, whether that's early or late. The day can't be moved into the past, and next week's falls on the same weekday.
 - A planner can't close a week on a plan that has changed since they saw it. A request that arrives just before the closing counts.
 - A retired distributor takes no part in a closing. It loses its minimum at once, and its carried need if a week closes without it. Its buyers can still read its history.

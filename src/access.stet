@@ -1,5 +1,5 @@
 // Who may see and do what. An export that takes `Staff` is for planners and admins alone. Private
-// rows can only be opened here, as a claim in main.stet makes sure.
+// rows can only be opened here and in audit.stet, as a claim in main.stet makes sure.
 import calls
 import time
 import server/backend { Staff, User }
