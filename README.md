@@ -15,12 +15,11 @@ Anyone can create an account, and sees no figures until a planner says which dis
 ## What's proved, and what's tested
 
 **Proved of the split,** for any requests, and any supply that covers the minimums (share/rationing.stet and share/sheet.stet):
+- It always returns an answer.
 - Nobody gets more than they asked for. Everyone gets their minimum, or their whole need if that's less.
 - Cases allotted and left over add up to the supply, and none is left over while anyone is short.
 - Counting from the minimums, nobody is ahead of someone who is short, except by one case if they were earlier in line.
 - Within one week, a rationed buyer gets no more by asking for any other amount. If they ask for more, nobody's allotment changes.
-
-Those hold whenever the code returns an answer. That it always does is only tested.
 
 **Proved of every change that the server can save** (src/state.stet):
 - Only a distributor's own buyers change its request, and only for the open week.

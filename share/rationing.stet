@@ -57,6 +57,8 @@ spec fn is_fairly_short(supply: Int, orders: [Order], allotted: [Cases], short: 
 pub fn ration(supply: Cases, orders: [Order]) -> List<Cases> {
   require orders.sum(order => order.minimum) <= supply
   claim is_fair(supply, orders, result)
+  claim never panics
+  claim terminates
 
   level = highest_level(supply, orders)
   var odd_cases = stock_left(supply, orders, level) else panic("the supply reaches that level")

@@ -44,6 +44,8 @@ pub fn split(supply: Cases, entries: [Entry]) -> Sheet {
     == rationing.ration(supply, entries.map(it => Order { need: it.need(), minimum: it.minimum }))
   claim result.lines.sum(line => line.allotted) + result.left_over == supply
   claim every line in result.lines { line.unmet() == 0 or result.left_over == 0 }
+  claim never panics
+  claim terminates
 
   orders = entries.map(entry => Order { need: entry.need(), minimum: entry.minimum })
   allotted = rationing.ration(supply, orders)
@@ -74,6 +76,8 @@ pub fn Line.has_odd_case(self, even_share: Cases?) -> Bool {
 // behind them.
 pub fn Sheet.next_in_line(self, distributor_ids: [Text]) -> List<Text> {
   claim is_permutation(result, distributor_ids)
+  claim never panics
+  claim terminates
 
   even_share = @even_share()
   var places = Map<Text, Int>()
