@@ -31,6 +31,7 @@
 
 ## Other rules that a user would notice
 - Odd cases, too few to go round once more, go to the first in line who are still short. Whoever gets one goes to the back of the line, and so does a new or restored distributor.
+- If the stock runs out just as a distributor's turn comes, those who got a case in that round go to the back even if it needed no more. Otherwise it could send them there by padding its order.
 - A distributor that states nothing asks for just what it carried over.
 - A buyer can give up carried cases that they no longer need.
 - Minimums stay from week to week until a planner changes them, which they may do until the closing. The output has to be entered each week, and may be 0.

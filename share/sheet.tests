@@ -42,3 +42,20 @@ test "a newcomer joins the back of the line, and someone who has gone leaves it"
   sheet = split(4, [asking("a", 9), asking("b", 9), asking("c", 9)])
   expect sheet.next_in_line(["new", "a", "c"]) == ["c", "a", "new"]
 }
+
+test "padding that brings no case doesn't buy a better place in line" {
+  sheet = split(3, [asking("b", 2), asking("a", each(1, 2, 500))])
+  expect sheet.lines.map(line => line.allotted) == [2, 1]
+  expect sheet.next_in_line(["a", "b"]) == ["a", "b"]
+}
+
+test "nobody loses their place unless the stock ran out partway through a round" {
+  sheets = [
+    split(4, [asking("b", 2), asking("a", 1)]),  // A case is left over.
+    split(4, [asking("b", 9), asking("a", 9)]),  // The last round reached everyone.
+    split(6, [asking("b", 9), asking("a", 1)]),  // The last rounds were b's alone.
+    split(4, [asking("b", 9, minimum: 3), asking("a", 0, minimum: 1)]),  // a is below its minimum.
+  ]
+
+  for sheet in sheets { expect sheet.next_in_line(["a", "b"]) == ["b", "a"] }
+}

@@ -39,6 +39,25 @@ test "a rationed buyer who doubles their order gets the same, this week and next
   })
 }
 
+// Birch needs one case each week. Asking for two in the first leaves it with one all the same.
+test "a buyer who pads an order and then gives the padding up doesn't win the next odd case"
+    with scenarios {
+  play(() => {
+    (alder, birch) = (add_firm("Alder", "ann"), add_firm("Birch", "bo"))
+    alder.ask(2)
+    birch.ask(each(1, 2, 500))
+    set_plan(3)
+    close_week()
+    expect [alder.allotted(), birch.allotted()] == [2, 1]
+
+    alder.ask(1)
+    birch.ask(1, keeping: 0)
+    set_plan(1)
+    close_week()
+    expect [alder.allotted(), birch.allotted()] == [0, 1]
+  })
+}
+
 test "carried need is filled later unless its buyer gives it up" with scenarios {
   play(() => {
     (alder, birch) = (add_firm("Alder", "ann"), add_firm("Birch", "bo"))
