@@ -21,6 +21,10 @@ Anyone can create an account, and sees no figures until a planner says which dis
 - Counting from the minimums, nobody is ahead of someone who is short, except by one case if they were earlier in line.
 - Within one week, a rationed buyer gets no more by asking for any other amount. If they ask for more, nobody's allotment changes.
 
+**Proved of the line for odd cases** (share/turns.stet and share/many_weeks.stet):
+- If one distributor gets an odd case while another goes short without one, the second stands ahead of the first next week.
+- Nobody is overtaken by a newcomer, or by a distributor that was raised as far as they were.
+
 **Proved of every change that the server can save** (src/state.stet):
 - Only a distributor's own buyers change its request, and only for the open week.
 - Only a planner changes the distributors, their buyers or the plan, and a plan only while its week is open.
@@ -30,7 +34,7 @@ Anyone can create an account, and sees no figures until a planner says which dis
 
 **Privacy is partly proved.** Requests, plans and closed weeks are private rows, and the compiler checks that only five functions open them. It's proved that a buyer is taken for their own distributor, and that the line they're given from a closed week is that distributor's. That no reply gives away anything else is tested, by playing a week twice with different secrets and comparing all that a rival is sent. A rationed buyer's own allotment does show how large the even share was.
 
-**Only tested:** that odd cases go round in turn from week to week, that valid requests and closings are accepted, the accounts, the spreadsheet, and all that the page shows. The tests include out-of-date screens, races, lost replies and crashes, and a year of 500 distributors on the built server.
+**Only tested:** that valid requests and closings are accepted, the accounts, the spreadsheet, and all that the page shows. The tests include out-of-date screens, races, lost replies and crashes, and a year of 500 distributors on the built server.
 
 ## Finding your way
 

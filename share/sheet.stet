@@ -1,5 +1,6 @@
 // A week's figures: what each distributor needs, what it gets, and what it carries on.
 import ./rationing { Cases, Order, max_cases }
+import ./turns { Served }
 
 // `kept_cases` is how many of the cases that it carried over the distributor still needs.
 pub data Request { new_cases: Cases, kept_cases: Cases }
@@ -72,36 +73,17 @@ pub fn Line.has_odd_case(self, even_share: Cases?) -> Bool {
   even_share is some(share) and @from_even_share() > share
 }
 
-// How far it was raised above its minimum. This is negative if it needed less than that.
-fn Line.rise(self) -> Int { @allotted - @entry.minimum }
-
-// If the stock ran out partway through a round, the rise of those whom that round reached.
-//
-// It doesn't ask whether the one whose turn was next still needed a case. If it did, a buyer who
-// had just enough could pad their order at no cost, and so send those ahead of them to the back.
-fn Sheet.unfinished_round(self) -> Int? {
-  top = try @lines.map(line => line.rise()).max()
-  last_reached = try @lines.find_last_where(line => line.rise() == top)
-  is_cut_short = @lines[last_reached + 1..].any(line => line.rise() == top - 1)
-  if @left_over == 0 and top > 0 and is_cut_short { top } else { none }
+// All that next week's line may depend on. It leaves out the need.
+pub fn Line.served(self) -> Served {
+  Served { distributor_id: @entry.distributor_id, rise: @allotted - @entry.minimum }
 }
 
-// Next week's line for odd cases. Whoever an unfinished round reached goes to the back, and
-// newcomers stand behind them.
+// Next week's line for odd cases. Whoever has just had one goes to the back, and newcomers stand
+// behind them.
 pub fn Sheet.next_in_line(self, distributor_ids: [Text]) -> List<Text> {
   claim is_permutation(result, distributor_ids)
   claim never panics
   claim terminates
 
-  round = @unfinished_round()
-  var places = Map<Text, Int>()
-  for place, line in @lines {
-    places[line.entry.distributor_id] = if round == line.rise() {
-      @lines.size + place
-    } else {
-      place
-    }
-  }
-
-  distributor_ids.sorted_by(id => places.get(id) else Int.max_value())
+  turns.next_in_line(@lines.map(line => line.served()), @left_over == 0, distributor_ids)
 }
