@@ -6,6 +6,7 @@
 3. **What if the minimums come to more than the output?** Here the planner can't save such a plan, even if some of the minimums wouldn't be used. The planner decides whose to lower.
 4. **May planners see requests before closing?** Here they may, so that they can plan. A planner who raises a minimum because an order is large brings back the reward for inflating, and the app can't prevent that.
 5. **Do left-over cases join next week's supply?** Not by themselves, since they may be sold elsewhere or spoil. The planner is reminded of them.
+6. **Should delivered padding cost a buyer anything?** Here it doesn't. A buyer whose real need would be met can pad the order and be sent cases that it doesn't need. It can keep those for a short week, and taking them can also move a rival back in the line for odd cases. The app can't tell them from real need.
 
 ## Rules that must always hold
 ### Who may see and do what
@@ -20,7 +21,8 @@
 - Beyond the minimums, everyone's allotment rises evenly. Nobody is more than one case ahead of someone who is still short.
 - No case is left over while anyone is short.
 - Whole cases allotted and left over add up to the supply.
-- A rationed buyer can't gain by asking for more.
+- A rationed buyer can't gain by asking for more, in that week or a later one.
+- Padding that brings no extra case changes nobody's place in the line for odd cases.
 - A distributor gets one share, however many people buy for it.
 
 ### The weeks

@@ -21,9 +21,10 @@ Anyone can create an account, and sees no figures until a planner says which dis
 - Counting from the minimums, nobody is ahead of someone who is short, except by one case if they were earlier in line.
 - Within one week, a rationed buyer gets no more by asking for any other amount. If they ask for more, nobody's allotment changes.
 
-**Proved of the line for odd cases** (share/turns.stet and share/many_weeks.stet):
+**Proved from week to week** (share/turns.stet and share/many_weeks.stet):
 - If one distributor gets an odd case while another goes short without one, the second stands ahead of the first next week.
 - Nobody is overtaken by a newcomer, or by a distributor that was raised as far as they were.
+- Over any number of weeks, padding changes nobody's allotment or place in line, whether the buyer keeps it or gives it up. That takes the plans and the rivals' requests to be the same either way. It stops at the first week in which the buyer's real need would have been met and it's sent padding on top (NOTES.md, question 6).
 
 **Proved of every change that the server can save** (src/state.stet):
 - Only a distributor's own buyers change its request, and only for the open week.

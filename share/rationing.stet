@@ -132,7 +132,8 @@ pub proof fn inflating_gains_nothing(supply: Cases, orders: [Order], changed: [O
   }
 }
 
-proof fn only_one_split_is_fair(supply: Int, orders: [Order], first: [Cases], second: [Cases]) {
+// So `is_fair` leaves the code no choice.
+pub proof fn only_one_split_is_fair(supply: Int, orders: [Order], first: [Cases], second: [Cases]) {
   require is_fair(supply, orders, first) and is_fair(supply, orders, second)
   claim first == second
 

@@ -1,0 +1,65 @@
+// A proof says nothing if what it supposes never happens. These tests play real runs of weeks.
+import ./sheet { Entry, Request }
+
+// With small numbers, a need often falls right on the even share.
+type Few = Int where 0 <= it <= 4
+data Drawn { supply: Few, rivals: [Few; 2], own: Few, padding: Few, keeps_padding: Bool }
+
+const everyone: List<Text> = ["north", "south", "us"]
+
+fn carried(previous: Sheet, id: Str) -> Cases { previous.line_for(id)?.unmet() else 0 }
+
+// North has a minimum of 1, and the rivals keep all that they carry.
+fn play_week(previous: Sheet, drawn: Drawn, own: Request) -> Sheet {
+  entries = previous.next_in_line(everyone).map(id => {
+    rival = drawn.rivals[if id == "north" { 0 } else { 1 }]
+    request = if id == "us" {
+      own
+    } else {
+      Request { new_cases: rival, kept_cases: carried(previous, id) }
+    }
+
+    Entry {
+      distributor_id: id,
+      carried: carried(previous, id),
+      request,
+      minimum: if id == "north" { 1 } else { 0 },
+    }
+  })
+
+  sheet.split(1 + 2 * drawn.supply, entries)
+}
+
+fn outcome(week: Sheet) -> List<(Text, Cases)> {
+  week.lines.map(line => (line.entry.distributor_id, line.allotted))
+}
+
+test "padding changes no allotment until some of it is delivered" (weeks: List<Drawn>) {
+  var honest = sheet.split(0, []), padded = sheet.split(0, [])
+  for drawn in weeks {
+    (honest_before, padded_before) = (copy honest, copy padded)
+    owed = carried(honest, "us")
+    kept_cases = if drawn.keeps_padding { carried(padded, "us") } else { owed }
+    honest = play_week(honest, drawn, Request { new_cases: drawn.own, kept_cases: owed })
+    padded = play_week(padded, drawn, Request { new_cases: drawn.own + drawn.padding, kept_cases })
+    claim follows(honest, honest_before, everyone) and follows(padded, padded_before, everyone)
+    claim is_padding_of(padded, honest, "us")
+    if (padded.line_for("us")?.allotted else 0) > owed + drawn.own { return }
+    claim not is_oversupplied(padded, honest, "us")
+    expect outcome(padded) == outcome(honest)
+  }
+}
+
+// This is where the proof stops, and question 6 in NOTES.md.
+test "a buyer who isn't rationed is sent its padding, which can move a rival back" {
+  (start, drawn) = (
+    sheet.split(0, []),
+    Drawn { supply: 2, rivals: [4, 1], own: 0, padding: 0, keeps_padding: false },
+  )
+  honest = play_week(start, drawn, Request { new_cases: 0, kept_cases: 0 })
+  padded = play_week(start, drawn, Request { new_cases: 4, kept_cases: 0 })
+  expect honest.lines.map(line => line.allotted) == [4, 1, 0]
+    and honest.next_in_line(everyone) == everyone
+  expect padded.lines.map(line => line.allotted) == [3, 1, 1]
+    and padded.next_in_line(everyone) == ["south", "us", "north"]
+}
