@@ -30,8 +30,8 @@ Anyone can create an account, and sees no figures until a planner says which dis
 - Only a distributor's own buyers change its request, and only for the open week.
 - Only a planner changes the distributors, their buyers or the plan, and a plan only while its week is open.
 - Only a planner closes a week. Weeks close in order, and a closed one is never changed.
-
-**Checked on every closing** (src/audit.stet): the week is split from the saved output, minimums and requests, with one line for each distributor that takes part, and with the need that the week before left unmet.
+- A week is split from the saved output, minimums and requests, with one line for each distributor that takes part. Its line for odd cases and its carried need come from the week before (src/audit.stet).
+- A distributor is never removed, and each buyer's distributor exists.
 
 **Privacy is partly proved.** Requests, plans and closed weeks are private rows, and the compiler checks that only five functions open them. It's proved that a buyer is taken for their own distributor, and that the line they're given from a closed week is that distributor's. That no reply gives away anything else is tested, by playing a week twice with different secrets and comparing all that a rival is sent. A rationed buyer's own allotment does show how large the even share was.
 

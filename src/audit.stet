@@ -1,40 +1,43 @@
 // The check that `State.rules` makes of each closing. It reads the saved rows for itself, and not
 // through the code that gathers a week's entries, so that one slip can't fool both.
 import server/private_rows { Private, read_as }
-import ../share/sheet { Sheet }
+import ../share/sheet { Entry, Sheet }
 import ./state { Closing, Plan, State, factory_id }
 
-// Whether this is the split of the open week's saved plan and requests, and of the need that the
-// week before left unmet. `db` is the State before the closing.
+// Whether this is the split of the open week's saved output among the right entries. `db` is the
+// State before the closing.
 pub fn is_faithful(db: State, stored: Private<Closing>) -> Bool {
   factory = read_as(factory_id)
   closing = stored.read(factory) else return false
   stored_plan = db.plans.get(db.open_week) else return false
   plan = stored_plan.read(factory) else return false
-  stored_previous = db.closings.get(db.open_week - 1)
-  previous = stored_previous?.read(factory)?.split
-
   entries = closing.split.lines.map(line => line.entry)
-  if entries.map(entry => entry.distributor_id).sorted() != db.active_distributors() {
-    return false
-  }
+  are_as_saved(db, plan, entries)
+    and plan.supply is some(supply)
+    and closing.split == sheet.split(supply, entries)
+}
 
-  for entry in entries {
-    id = entry.distributor_id
-    stored_request = db.requests.get((db.open_week, id))
-    if entry.request != stored_request?.read(read_as(id))?.request { return false }
-    if entry.minimum != (plan.minimums.get(id) else 0) { return false }
-    if entry.carried != left_unmet(previous, id) { return false }
-  }
+// Whether these have the plan's minimums and the saved requests, and the line and the unmet need
+// that the week before left.
+pub fn are_as_saved(db: State, plan: Plan, entries: [Entry]) -> Bool {
+  stored_previous = db.closings.get(db.open_week - 1)
+  previous = stored_previous?.read(read_as(factory_id))?.split
+  taking_part = db.active_distributors()
+  in_line = if previous is some(split) { split.next_in_line(taking_part) } else { taking_part }
+  entries.map(entry => entry.distributor_id) == in_line
+    and entries.all(entry => is_as_saved(db, plan, previous, entry))
+}
 
-  plan.supply is some(supply) and closing.split == sheet.split(supply, entries)
+fn is_as_saved(db: State, plan: Plan, previous: Sheet?, entry: Entry) -> Bool {
+  id = entry.distributor_id
+  stored_request = db.requests.get((db.open_week, id))
+  entry.request == stored_request?.read(read_as(id))?.request
+    and entry.minimum == (plan.minimums.get(id) else 0)
+    and entry.carried == left_unmet(previous, id)
 }
 
 fn left_unmet(previous: Sheet?, distributor_id: Str) -> Int {
   split = previous else return 0
-  split.lines.sum(line => if line.entry.distributor_id == distributor_id {
-    line.entry.need() - line.allotted
-  } else {
-    0
-  })
+  line = split.lines.first_where(it => it.entry.distributor_id == distributor_id) else return 0
+  line.entry.need() - line.allotted
 }

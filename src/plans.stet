@@ -5,6 +5,7 @@ import server/backend { Staff, Tx }
 import ../share/rationing { Cases }
 import ../share/sheet { Entry }
 import ./access
+import ./audit
 import ./distributors
 import ./state { Plan, State }
 
@@ -58,6 +59,8 @@ export mutation save(
 
 // What each distributor that takes part needs and is guaranteed, in line for odd cases.
 pub fn entries(db: State, planner: Staff) -> List<Entry> {
+  claim if db.is_valid() { audit.are_as_saved(db, access.plan(db, planner), result) }
+
   plan = access.plan(db, planner)
   previous = access.closing(db, planner, db.open_week - 1)?.split
   in_line = previous?.next_in_line(db.active_distributors()) else db.active_distributors()

@@ -150,5 +150,66 @@ pub State is saved_state.Stored {
     })
 
     tx.guard_rule("a week is split from what was saved and carried over", is_faithful)
+    if not tx.skips_proof {
+      proved require if before.is_valid() { is_faithful }
+    }
+  }
+
+  // These are tested on all the rows too, when a new release starts.
+  fn invariants(before: State, after: State, edit checks: saved_state.Checks) {
+    own_requests = after.requests.all_changes(
+      before.requests,
+      (key, _, row) => row is not some(it) or it.owner == key.1,
+    )
+    checks.guard_rule("a request belongs to its distributor", own_requests)
+    own_plans = after.plans.all_new_values(before.plans, row => row.owner, id => id == factory_id)
+    checks.guard_rule("a plan belongs to the factory", own_plans)
+    own_closings =
+      after.closings.all_new_values(before.closings, row => row.owner, id => id == factory_id)
+    checks.guard_rule("a closing belongs to the factory", own_closings)
+
+    checks.guard_rule("a week isn't opened again", after.open_week >= before.open_week)
+    are_past = after.closings.all_changes(before.closings, (week, _, _) => week < after.open_week)
+    checks.guard_rule("only weeks before the open one are closed", are_past)
+
+    are_listed =
+      after.buyers.all_new_values(before.buyers, id => id, id => after.distributors.has(id))
+    checks.guard_rule("a buyer's distributor exists", are_listed)
+    none_removed =
+      after.distributors.all_changes(before.distributors, (_, _, row) => row is not none)
+    checks.guard_rule("a distributor is never removed", none_removed)
+
+    proved require if before.is_valid() and checks.have_passed() { after.has_right_owners() }
+    proved require if before.is_valid() and checks.have_passed() { after.has_only_past_closings() }
+    proved require if before.is_valid() and checks.have_passed() { after.has_listed_buyers() }
+  }
+}
+
+// What the invariants keep true of all the rows, for other proofs to rest on.
+pub spec fn State.is_valid(self) -> Bool {
+  @has_right_owners() and @has_only_past_closings() and @has_listed_buyers()
+}
+
+pub proof fn new_state_is_valid() { claim State {}.is_valid() }
+
+spec fn State.has_right_owners(self) -> Bool {
+  (every key: (Int, Text) {
+    if @requests.row(key) is some(row) { row.owner == key.1 }
+  })
+    and every week: Int {
+      (if @plans.row(week) is some(plan) { plan.owner == factory_id })
+        and (if @closings.row(week) is some(closing) { closing.owner == factory_id })
+    }
+}
+
+spec fn State.has_only_past_closings(self) -> Bool {
+  every week: Int {
+    if @closings.row(week) is not none { week < @open_week }
+  }
+}
+
+spec fn State.has_listed_buyers(self) -> Bool {
+  every user_id: Text {
+    if @buyers.row(user_id) is some(id) { @distributors.row(id) is not none }
   }
 }

@@ -39,12 +39,19 @@ fn closed(split: Sheet) -> Private<Closing> {
 
 // Pat is the planner, and everyone else has a buyer's rank.
 fn is_allowed(user_id: Str, make_edit: fn(edit State)) -> Bool {
-  before = sample_state()
+  is_allowed_from(sample_state(), user_id, make_edit)
+}
+
+fn is_allowed_from(before: State, user_id: Str, make_edit: fn(edit State)) -> Bool {
+  broken_rule(before, user_id, make_edit) is none
+}
+
+fn broken_rule(before: State, user_id: Str, make_edit: fn(edit State)) -> Text? {
   role = if user_id == "pat" { Role.planner } else { Role.buyer }
   var after = copy before, tx = saved_state.fake_tx(user_id, Moment.epoch(), role.rank())
   make_edit(edit after)
   saved_state.run_rules(before, after, edit tx)
-  tx.broken_rule is none
+  tx.broken_rule.map(rule => Text(rule.text()))
 }
 
 test "only a planner can set someone else's name" {
@@ -114,4 +121,36 @@ test "a week is split from what was saved and carried over" {
   ]
 
   for split in wrong_splits { expect not is_allowed("pat", db => close(edit db, split)) }
+}
+
+test "a closing can't give the odd case to the same distributor again" {
+  var before = sample_state()
+  week_1 = sheet.split(5, [entry("alder", 0, 9, 0), entry("birch", 0, 9, 0)])
+  expect week_1.lines.map(line => line.allotted) == [3, 2]
+  before.closings.put(1, closed(week_1))
+  (had_it, waited) = (alder(), Entry { ..birch(), carried: 7 })
+  expect is_allowed_from(before, "pat", db => close(edit db, sheet.split(8, [waited, had_it])))
+  expect not is_allowed_from(before, "pat", db => close(edit db, sheet.split(8, [had_it, waited])))
+}
+
+test "a closing can't put a newcomer first, or take the first week's line out of order" {
+  expect not is_allowed("pat", db => close(edit db, sheet.split(8, [birch(), alder()])))
+
+  var before = sample_state()
+  before.closings.remove(1)
+  oldest = Entry { ..alder(), carried: 0 }
+  expect is_allowed_from(before, "pat", db => close(edit db, sheet.split(8, [oldest, birch()])))
+  expect not is_allowed_from(before, "pat", db => close(edit db, sheet.split(8, [birch(), oldest])))
+}
+
+// ## Invariants
+
+test "even a planner can't save rows that don't fit together" {
+  before = sample_state()
+  expect broken_rule(before, "pat", db => db.plans.put(2, Private("alder", Plan {})))
+    == "a plan belongs to the factory"
+  expect broken_rule(before, "pat", db => db.buyers.put("ann", "dune"))
+    == "a buyer's distributor exists"
+  expect broken_rule(before, "pat", db => db.distributors.remove("alder"))
+    == "a distributor is never removed"
 }

@@ -7,6 +7,7 @@ import ../share/rationing { Cases }
 import ../share/sheet { Sheet }
 import ./access
 import ./account
+import ./audit
 import ./distributors
 import ./plans { Minimum }
 import ./state { Closing, Plan, State, factory_id }
@@ -29,18 +30,23 @@ export mutation close(planner: Staff, edit db: State, edit tx: Tx, seen: Seen<De
   )
 
   supply = plan.supply else fail calls.invalid("Enter the week's output before you close it.")
-  split = sheet.split(supply, plans.entries(db, planner))
-  db.closings.insert(week, Private(factory_id, Closing {
-    split,
-    planner_id: planner.id,
-    at: tx.now,
-  }))
-
+  db.closings.insert(week, split_open_week(db, planner, supply, tx.now))
   db.open_week = week + 1
   db.set_plan(Plan {
     minimums: plan.minimums,
     closes_on: next_closing_day(plan.closes_on, time.date(tx.now)),
   })
+}
+
+fn split_open_week(db: State, planner: Staff, supply: Cases, now: Moment) -> Private<Closing> {
+  proved require access.plan(db, planner).supply == supply
+  claim result.owner == factory_id
+  claim if db.is_valid() { audit.is_faithful(db, result) }
+
+  entries = plans.entries(db, planner)
+  split = sheet.split(supply, entries)
+  prove identical(split.lines.map(line => line.entry), entries)
+  Private(factory_id, Closing { split, planner_id: planner.id, at: now })
 }
 
 // The same weekday in the following week, or in the first one that's still ahead.
