@@ -33,9 +33,11 @@ Anyone can create an account, and sees no figures until a planner says which dis
 - A week is split from the saved output, minimums and requests, with one line for each distributor that takes part. Its line for odd cases and its carried need come from the week before (src/audit.stet).
 - A distributor is never removed, and each buyer's distributor exists.
 
+**Proved to be accepted** (src/valid_calls.stet): once the output has been entered, a planner who has seen the current plan can close the week. No request, minimum or carried need can make that fail or panic. Saving the closing to disk is only tested.
+
 **Privacy is partly proved.** Requests, plans and closed weeks are private rows, and the compiler checks that only five functions open them. It's proved that a buyer is taken for their own distributor, and that the line they're given from a closed week is that distributor's. That no reply gives away anything else is tested, by playing a week twice with different secrets and comparing all that a rival is sent. A rationed buyer's own allotment does show how large the even share was.
 
-**Only tested:** that valid requests and closings are accepted, the accounts, the spreadsheet, and all that the page shows. The tests include out-of-date screens, races, lost replies and crashes, and a year of 500 distributors on the built server.
+**Only tested:** that valid requests are accepted, the accounts, the spreadsheet, and all that the page shows. The tests include out-of-date screens, races, lost replies and crashes, and a year of 500 distributors on the built server.
 
 ## Finding your way
 

@@ -18,6 +18,7 @@ import ./audit
 import ./people
 import ./routes
 import ./state { database }
+import ./valid_calls
 
 // Only these functions can look inside a private row.
 claim never uses private_rows.read_as except [

@@ -31,7 +31,7 @@ export query this_week(planner: Staff, db: State) -> OpenWeek {
     plan: details(db, access.plan(db, planner)),
     entries: entries(db, planner),
     names: distributors.names(db),
-    left_last_week: access.closing(db, planner, db.open_week - 1)?.split.left_over else 0,
+    left_last_week: access.closing(db, planner, db.last_week())?.split.left_over else 0,
   }
 }
 
@@ -60,16 +60,32 @@ export mutation save(
 // What each distributor that takes part needs and is guaranteed, in line for odd cases.
 pub fn entries(db: State, planner: Staff) -> List<Entry> {
   claim if db.is_valid() { audit.are_as_saved(db, access.plan(db, planner), result) }
+  claim result.all_distinct(entry => entry.distributor_id)
+  claim result.sum(entry => entry.minimum) <= access.plan(db, planner).minimums.values().sum()
 
   plan = access.plan(db, planner)
-  previous = access.closing(db, planner, db.open_week - 1)?.split
+  previous = access.closing(db, planner, db.last_week())?.split
   in_line = previous?.next_in_line(db.active_distributors()) else db.active_distributors()
+  proof minimums_are_counted_once(plan.minimums.entry_list(), in_line)
   in_line.map(id => Entry {
     distributor_id: id,
     carried: previous?.line_for(id)?.unmet() else 0,
     request: access.request(db, planner, id),
     minimum: plan.minimum_for(id),
   })
+}
+
+// So minimums that were accepted can be met, whoever takes part.
+proof fn minimums_are_counted_once(minimums: [MapEntry<Text, Cases>], ids: [Text]) {
+  require ids.all_distinct(id => id) and minimums.all_distinct(it => it.key)
+  claim ids.sum(id => map_get(minimums, id) else 0) <= minimums.sum(it => it.value)
+
+  if ids.size > 0 {
+    rest = map_without_key(minimums, ids[0])
+    map_sum_without(minimums, ids[0], it => it.value)
+    minimums_are_counted_once(rest, ids[1..])
+    sum_same(ids[1..], id => map_get(minimums, id) else 0, id => map_get(rest, id) else 0)
+  }
 }
 
 fn details(db: State, plan: Plan) -> Details {

@@ -35,7 +35,7 @@ export query this_week(user: User, db: State) -> OwnWeek? {
     notice: terms.notice,
     entry: own_entry(db, buyer),
     receipt: submission.map(it => Receipt { name: account.name_of(db, it.buyer_id), at: it.at }),
-    last_week: buyer.allotment(db, db.open_week - 1),
+    last_week: buyer.allotment(db, db.last_week()),
   }
 }
 
@@ -72,7 +72,7 @@ export mutation save(
 fn own_entry(db: State, buyer: Buyer) -> Entry {
   Entry {
     distributor_id: buyer.distributor_id,
-    carried: buyer.allotment(db, db.open_week - 1)?.line.unmet() else 0,
+    carried: buyer.allotment(db, db.last_week())?.line.unmet() else 0,
     request: buyer.submission(db, db.open_week)?.request,
     minimum: buyer.terms(db).minimum,
   }

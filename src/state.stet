@@ -58,6 +58,9 @@ pub type State {
 
 pub State is store.Tables
 
+pub fn State.last_week(self) -> Int { @open_week - 1 }
+pub fn State.next_week(self) -> Int { @open_week + 1 }
+
 pub fn State.check_is_open(self, week: Int) {
   if week < @open_week {
     fail calls.invalid("Week {week} has closed, so it can't be changed.")
@@ -72,6 +75,8 @@ pub fn State.is_active(self, distributor_id: Str) -> Bool {
 
 // The ids of the distributors that take part in the open week, oldest first.
 pub fn State.active_distributors(self) -> List<Text> {
+  claim result.all_distinct(id => id)
+
   @distributors.all().keys().filter(id => @is_active(id))
 }
 

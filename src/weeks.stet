@@ -31,7 +31,7 @@ export mutation close(planner: Staff, edit db: State, edit tx: Tx, seen: Seen<De
 
   supply = plan.supply else fail calls.invalid("Enter the week's output before you close it.")
   db.closings.insert(week, split_open_week(db, planner, supply, tx.now))
-  db.open_week = week + 1
+  db.open_week = db.next_week()
   db.set_plan(Plan {
     minimums: plan.minimums,
     closes_on: next_closing_day(plan.closes_on, time.date(tx.now)),

@@ -1,0 +1,35 @@
+// A server that refused everything would keep all of `State.rules`. So this proves that valid calls
+// are accepted. Nothing calls this code.
+import calls { Seen }
+import server/backend { Staff, Tx }
+import server/store
+import ./access
+import ./plans
+import ./state { State }
+import ./weeks { Decision }
+
+// Once the output has been entered, a planner who has seen the current plan can close the week,
+// whatever else has been saved.
+pub fn a_planned_week_closes(planner: Staff, edit db: State, edit tx: Tx) {
+  proved require db.is_valid() and access.plan(db, planner).supply is not none
+  claim succeeds and db.open_week == old db.open_week + 1 and db.closings.has(old db.open_week)
+
+  // The first two only panic if a week's number overflows, and the next two if the store is damaged
+  // or vast. The last needs a closing for the open week, which a valid State doesn't have.
+  claim never panics except [
+    State.last_week,
+    State.next_week,
+    store.panic_key_has_wrong_type,
+    store.panic_too_many_rows,
+    store.panic_key_is_taken,
+  ]
+
+  plan = access.plan(db, planner)
+  seen = Decision {
+    week: db.open_week,
+    supply: plan.supply,
+    minimums: plans.minimum_rows(db, plan),
+  }
+
+  weeks.close(planner, edit db, edit tx, Seen.of(seen))
+}
