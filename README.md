@@ -27,17 +27,20 @@ Anyone can create an account, and sees no figures until a planner says which dis
 - Over any number of weeks, padding changes nobody's allotment or place in line, whether the buyer keeps it or gives it up. That takes the plans and the rivals' requests to be the same either way. It stops at the first week in which the buyer's real need would have been met and it's sent padding on top (NOTES.md, question 6).
 
 **Proved of every change that the server can save** (src/state.stet):
-- Only a distributor's own buyers change its request, and only for the open week.
+- Only a distributor's own buyers change its request, and only for the open week. A planner never does, even if they're listed as a buyer.
+- A retired distributor's request can't change, and no request is saved that keeps more cases than were carried.
 - Only a planner changes the distributors, their buyers or the plan, and a plan only while its week is open.
 - Only a planner closes a week. Weeks close in order, and a closed one is never changed.
 - A week is split from the saved output, minimums and requests, with one line for each distributor that takes part. Its line for odd cases and its carried need come from the week before (src/audit.stet).
 - A distributor is never removed, and each buyer's distributor exists.
 
-**Proved to be accepted** (src/valid_calls.stet): once the output has been entered, a planner who has seen the current plan can close the week. No request, minimum or carried need can make that fail or panic. Saving the closing to disk is only tested.
+**Proved to be accepted** (src/valid_calls.stet), though getting a call to the server and onto its disk is only tested:
+- Once the output has been entered, a planner who has seen the current plan can close the week. No request, minimum or carried need can make that fail or panic.
+- A buyer who has seen their current request can replace it with any valid one, and it reads back as they typed it.
 
 **Privacy is partly proved.** Requests, plans and closed weeks are private rows, and the compiler checks that only five functions open them. It's proved that a buyer is taken for their own distributor, and that the line they're given from a closed week is that distributor's. That no reply gives away anything else is tested, by playing a week twice with different secrets and comparing all that a rival is sent. A rationed buyer's own allotment does show how large the even share was.
 
-**Only tested:** that valid requests are accepted, the accounts, the spreadsheet, and all that the page shows. The tests include out-of-date screens, races, lost replies and crashes, and a year of 500 distributors on the built server.
+**Only tested:** the accounts, the spreadsheet, and all that the page shows. The tests include out-of-date screens, races, lost replies and crashes, and a year of 500 distributors on the built server.
 
 ## Finding your way
 

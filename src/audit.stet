@@ -1,8 +1,9 @@
-// The check that `State.rules` makes of each closing. It reads the saved rows for itself, and not
-// through the code that gathers a week's entries, so that one slip can't fool both.
+// The checks for which `State.rules` has to look inside private rows. They read the saved rows for
+// themselves, and not through the code that gathers a week's entries, so that one slip can't fool
+// both.
 import server/private_rows { Private, read_as }
 import ../share/sheet { Entry, Sheet }
-import ./state { Closing, Plan, State, factory_id }
+import ./state { Closing, Plan, State, Submission, factory_id }
 
 // Whether this is the split of the open week's saved output among the right entries. `db` is the
 // State before the closing.
@@ -20,8 +21,7 @@ pub fn is_faithful(db: State, stored: Private<Closing>) -> Bool {
 // Whether these have the plan's minimums and the saved requests, and the line and the unmet need
 // that the week before left.
 pub fn are_as_saved(db: State, plan: Plan, entries: [Entry]) -> Bool {
-  stored_previous = db.closings.get(db.open_week - 1)
-  previous = stored_previous?.read(read_as(factory_id))?.split
+  previous = previous_split(db)
   taking_part = db.active_distributors()
   in_line = if previous is some(split) { split.next_in_line(taking_part) } else { taking_part }
   entries.map(entry => entry.distributor_id) == in_line
@@ -34,6 +34,17 @@ fn is_as_saved(db: State, plan: Plan, previous: Sheet?, entry: Entry) -> Bool {
   entry.request == stored_request?.read(read_as(id))?.request
     and entry.minimum == (plan.minimums.get(id) else 0)
     and entry.carried == left_unmet(previous, id)
+}
+
+// Whether this request for the open week keeps no more than the week before left unmet.
+pub fn keeps_only_carried(db: State, stored: Private<Submission>) -> Bool {
+  submission = stored.read(read_as(stored.owner)) else return false
+  submission.request.kept_cases <= left_unmet(previous_split(db), stored.owner)
+}
+
+fn previous_split(db: State) -> Sheet? {
+  stored = try db.closings.get(db.open_week - 1)
+  stored.read(read_as(factory_id))?.split
 }
 
 fn left_unmet(previous: Sheet?, distributor_id: Str) -> Int {

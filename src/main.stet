@@ -14,7 +14,6 @@ import server/private_rows
 import server/saved_state
 import ../share/many_weeks
 import ./access
-import ./audit
 import ./people
 import ./routes
 import ./state { database }
@@ -26,7 +25,7 @@ claim never uses private_rows.read_as except [
   access.Buyer.submission,
   access.Buyer.terms,
   access.Buyer.allotment,
-  audit.is_faithful,
+  state.State.rules,
 ]
 
 fn main() {

@@ -125,6 +125,21 @@ pub State is saved_state.Stored {
       tx.keeps_rule("only its own buyers change a distributor's request", by_own_buyer)
     proved require kept_by_own_buyer
 
+    not_by_planner = requests.all_changes(before.requests, (_, _, _) => not is_planner)
+    kept_from_planners = tx.keeps_rule("a planner can't change a request", not_by_planner)
+    proved require kept_from_planners
+
+    takes_part = requests.all_changes(before.requests, (key, _, _) => before.is_active(key.1))
+    kept_retired = tx.keeps_rule("a retired distributor's request can't change", takes_part)
+    proved require kept_retired
+
+    was_carried = requests.all_changes(before.requests, (_, _, row) => {
+      row is not some(submission) or audit.keeps_only_carried(before, submission)
+    })
+
+    kept_carried = tx.keeps_rule("a buyer keeps no more cases than were carried", was_carried)
+    proved require kept_carried
+
     only_open_week = requests.all_changes(before.requests, (key, _, _) => key.0 == open_week)
     kept_locks = tx.keeps_rule("requests lock when the week closes", only_open_week)
     proved require kept_locks

@@ -23,8 +23,8 @@ fn sample_state() -> State {
   sample
 }
 
-fn asking(owner: Str, new_cases: Int) -> Private<Submission> {
-  request = Request { new_cases, kept_cases: 0 }
+fn asking(owner: Str, new_cases: Int, kept_cases: Int = 0) -> Private<Submission> {
+  request = Request { new_cases, kept_cases }
   Private(owner, Submission { request, buyer_id: "", at: Moment.epoch() })
 }
 
@@ -73,6 +73,32 @@ test "only its own buyers change a distributor's request" {
     db => db.requests.put((2, "alder"), asking("alder", 5)),
   )
   expect not is_allowed("ann", db => db.requests.put((2, "alder"), asking("birch", 5)))
+}
+
+test "a planner can't change a request, even if they're listed as its buyer" {
+  var before = sample_state()
+  before.buyers.put("pat", "alder")
+  expect broken_rule(before, "pat", db => db.requests.put((2, "alder"), asking("alder", 5)))
+    == "a planner can't change a request"
+}
+
+test "a retired distributor's request can't change" {
+  var before = sample_state()
+  before.distributors.put("birch", Distributor { name: "Birch", is_retired: true })
+  expect broken_rule(before, "bo", db => db.requests.put((2, "birch"), asking("birch", 5)))
+    == "a retired distributor's request can't change"
+  expect is_allowed_from(before, "ann", db => db.requests.put((2, "alder"), asking("alder", 5)))
+}
+
+test "a buyer keeps no more cases than were carried" {
+  expect is_allowed("ann", db => db.requests.put((2, "alder"), asking("alder", 5, kept_cases: 6)))
+  for (buyer, id, kept_cases) in [("ann", "alder", 7), ("bo", "birch", 1)] {
+    expect broken_rule(
+      sample_state(),
+      buyer,
+      db => db.requests.put((2, id), asking(id, 0, kept_cases: kept_cases)),
+    ) == "a buyer keeps no more cases than were carried"
+  }
 }
 
 test "requests lock when the week closes" {
