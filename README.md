@@ -38,7 +38,12 @@ Anyone can create an account, and sees no figures until a planner says which dis
 - Once the output has been entered, a planner who has seen the current plan can close the week. No request, minimum or carried need can make that fail or panic.
 - A buyer who has seen their current request can replace it with any valid one, and it reads back as they typed it.
 
-**Privacy is partly proved.** Requests, plans and closed weeks are private rows, and the compiler checks that only five functions open them. It's proved that a buyer is taken for their own distributor, and that the line they're given from a closed week is that distributor's. That no reply gives away anything else is tested, by playing a week twice with different secrets and comparing all that a rival is sent. A rationed buyer's own allotment does show how large the even share was.
+**Proved of what a buyer is sent** (src/privacy.stet): their week, their history and the answer to saving a request, including any refusal, stay the same whatever changes in:
+- another distributor's request, its buyers, its name, or whether it's there or retired;
+- the output, or another distributor's minimum;
+- any part of a closed week but their own line and the time that it closed.
+
+That covers only those three calls, and not how long they take. Requests, plans and closed weeks are also private rows, and the compiler checks that only five functions open them. That no other reply gives anything away is tested, by playing weeks twice with different secrets and comparing all that a rival is sent. A rationed buyer's own allotment does show how large the even share was.
 
 **Only tested:** the accounts, the spreadsheet, and all that the page shows. The tests include out-of-date screens, races, lost replies and crashes, and a year of 500 distributors on the built server.
 

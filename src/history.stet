@@ -35,5 +35,6 @@ export query totals(planner: Staff, db: State) -> List<WeekTotals> {
 
 export query own(user: User, db: State) -> List<Allotment> {
   buyer = access.as_buyer(db, user) else fail calls.forbidden("You don't buy for a distributor.")
-  db.closings.all().reversed().keys().filter_map(week => buyer.allotment(db, week))
+  weeks = List.filled_by(db.last_week(), weeks_ago => db.last_week() - weeks_ago)
+  weeks.map(week => buyer.allotment(db, week)).filter_map(allotment => allotment)
 }

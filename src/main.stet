@@ -15,6 +15,7 @@ import server/saved_state
 import ../share/many_weeks
 import ./access
 import ./people
+import ./privacy
 import ./routes
 import ./state { database }
 import ./valid_calls
