@@ -1,6 +1,6 @@
 import calls { Edit }
 import server/access_test { Customer }
-import server/scenarios { anonymous }
+import server/scenarios { TestClient, anonymous }
 import server/two_worlds
 import ./account { joined, signed_in }
 import ./factory { Firm, add_firm, close_week, planning, set_plan }
@@ -8,6 +8,7 @@ import ./main { play }
 import ./people { id_of, invited }
 import ./requests
 import ./history
+import ./distributors
 
 // This fails if a user can see or change what's another's, or use what's only for staff. It finds
 // each export by itself.
@@ -31,7 +32,17 @@ test "only planners can tell what a member's email address is" with scenarios {
       () => admin.post_call(Server.people.invite("Ann", "ann@example.com", :buyer)),
       () => admin.post_call(Server.people.invite("Ann", "amy@example.com", :buyer)),
     )
+
+    try_to_close([bo, anonymous()])
   })
+}
+
+// two_worlds can't make up a Decision, so each scene has its outsiders send the true one.
+fn try_to_close(outsiders: [TestClient]) {
+  close = factory.closing()
+  for outsider in outsiders {
+    expect outsider.send(close) fails e and e.kind is :forbidden | :signed_out
+  }
 }
 
 // Alder is short in both worlds, so Birch's own allotment is the same in each.
@@ -79,6 +90,94 @@ test "a buyer can't tell the output, or another distributor's minimum or allotme
   })
 }
 
+// Birch and a stranger are the outsiders, and the output always covers Birch's need. It's played on
+// through two closings, since a secret could come out a week later.
+fn play_on(birch: Firm, outsiders: [TestClient]) {
+  for _ in 0..2 {
+    birch.ask(10)
+    set_plan(25)
+    try_to_close(outsiders)
+    for outsider in outsiders { _ = outsider.post_call(Server.requests.this_week()) }
+    close_week()
+  }
+}
+
+test "a buyer can't tell whether another distributor has stated anything" with scenarios {
+  set_time_limit(5m)
+  two_worlds.run(play, worlds => {
+    (alder, birch) = (add_firm("Alder", "ann"), add_firm("Birch", "bo"))
+    (outsiders, asking) = ([copy birch.buyer, joined("mal")], alder.asking(70))
+    _ = worlds.secretly(
+      owner: alder.buyer,
+      outsiders: outsiders,
+      () => alder.buyer.post_call(asking),
+    )
+    expect birch.buyer.send(asking) fails e and e.kind is :forbidden
+    play_on(birch, outsiders)
+  })
+}
+
+test "a buyer can't tell what another distributor carried over, or gave up" with scenarios {
+  set_time_limit(5m)
+  two_worlds.run(play, worlds => {
+    (alder, birch) = (add_firm("Alder", "ann"), add_firm("Birch", "bo"))
+    alder.ask(70)
+    set_plan(20)
+    close_week()
+    outsiders = [copy birch.buyer, joined("mal")]
+    (keeping_all, keeping_none) = (alder.asking(0), alder.asking(0, keeping: 0))
+    _ = worlds.secretly_either(
+      owner: alder.buyer,
+      outsiders: outsiders,
+      () => alder.buyer.post_call(keeping_all),
+      () => alder.buyer.post_call(keeping_none),
+    )
+
+    // Nor does the refusal say whether a guess at the carried cases was too high.
+    for guess in [50, 51] {
+      expect birch.buyer.send(alder.asking(0, keeping: guess)) fails e and e.kind is :forbidden
+    }
+
+    play_on(birch, outsiders)
+  })
+}
+
+test "a buyer can't tell whether another distributor is retired" with scenarios {
+  set_time_limit(5m)
+  two_worlds.run(play, worlds => {
+    (planner, alder, birch) =
+      (signed_in("admin"), add_firm("Alder", "ann"), add_firm("Birch", "bo"))
+    alder.ask(70)
+    set_plan(25, [(alder.id, 5)])
+    (outsiders, asking) = ([copy birch.buyer, joined("mal")], alder.asking(1))
+    _ = worlds.secretly(
+      owner: planner,
+      outsiders: outsiders,
+      () => planner.post_call(Server.distributors.set_retired(alder.id, true)),
+    )
+
+    expect birch.buyer.send(asking) fails e and e.kind is :forbidden
+    play_on(birch, outsiders)
+  })
+}
+
+// Birch is added afterward, so its own id mustn't count those that came before it either.
+test "a buyer can't tell whether another distributor is there" with scenarios {
+  set_time_limit(5m)
+  two_worlds.run(play, worlds => {
+    (planner, (bo, bo_id)) = (signed_in("admin"), invited("bo"))
+    _ = worlds.secretly(
+      owner: planner,
+      outsiders: [copy bo],
+      () => planner.post_call(Server.distributors.add("Alder")),
+    )
+
+    id = planner.send(Server.distributors.add("Birch"))
+    _ = planner.send(Server.people.set_distributor(bo_id, Edit<Text?>.of(none, id)))
+    play_on(Firm { id, buyer: copy bo }, [bo])
+  })
+}
+
 test "a buyer who is moved to another distributor loses the first at once" with scenarios {
   play(() => {
     (planner, birch) = (signed_in("admin"), add_firm("Birch", "bo"))
@@ -119,10 +218,15 @@ fn play_after_a_closing(scene: fn()) {
 fn set_up_users(name: Str) -> Customer {
   (buyer, signed_out, admin) = (signed_in(name), joined("old-{name}"), signed_in("admin"))
   own_week = buyer.send(Server.requests.this_week()) else panic("they buy for a distributor")
-  Firm { id: own_week.entry.distributor_id, buyer }.ask(3)
   expect signed_out.post("/_calls/sign_out", "").status() == 204
   ((clerk, _), (leaver, leaver_id)) =
     (invited("clerk-{name}", :planner), invited("left-{name}", :planner))
+  id = own_week.entry.distributor_id
+  (_, spare_id) = invited("spare-{name}")
+  _ = admin.send(Server.people.set_distributor(spare_id, Edit<Text?>.of(none, id)))
+
+  // If it kept its carried cases, the test would take their number for an id.
+  Firm { id, buyer }.ask(3, keeping: 0)
   Customer {
     people: [buyer],
     staff: [copy admin, copy clerk],  // They may see every user's data.
