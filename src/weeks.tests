@@ -140,6 +140,32 @@ test "when buyers race two closings, one closes the week, and each accepted requ
   })
 }
 
+test "a request that races a retirement and a closing counts only if its distributor took part"
+    with scenarios {
+  play(() => {
+    (planner, alder) = (signed_in("admin"), add_firm("Alder", "ann"))
+    set_plan(100)
+    (asking, close) = (alder.asking(7), closing())
+    statuses = simulate(only: [], () => tasks.map_index(3, i => match i {
+      0 => alder.buyer.post_call(asking).status()
+      1 => planner.post_call(close).status()
+      else => planner.post_call(Server.distributors.set_retired(alder.id, true)).status()
+    }))
+
+    // Retiring it first takes its row out of the plan, so the planner is asked to look again.
+    week = alder.week()
+    expect statuses[2] == 200 and week.is_retired
+    expect week.number == if statuses[1] == 200 { 2 } else { 1 }
+    if statuses[1] == 200 {
+      expect alder.allotted() == if statuses[0] == 200 { 7 } else { 0 }
+      expect week.entry.need() == 0
+    } else {
+      expect week.last_week is none
+      expect week.entry.need() == if statuses[0] == 200 { 7 } else { 0 }
+    }
+  })
+}
+
 test "a week is closed once, even if the server crashes or its disk fails" with scenarios {
   play(() => {
     alder = add_firm("Alder", "ann")
