@@ -34,6 +34,8 @@ pub proof fn odd_cases_go_round(week: Sheet, next_ids: [Text], lucky: Int, passe
   }
 }
 
+spec fn raised(line: Line) -> Int { line.allotted - line.entry.minimum }
+
 // Nobody is overtaken by a distributor that was raised as far as they were, or by a newcomer.
 pub proof fn nobody_jumps_the_line(week: Sheet, next_ids: [Text], waiting: Int) {
   require is_fair(week) and 0 <= waiting < week.lines.size
@@ -44,8 +46,7 @@ pub proof fn nobody_jumps_the_line(week: Sheet, next_ids: [Text], waiting: Int) 
       if line[i] == week.lines[waiting].entry.distributor_id {
         any other in 0..week.lines.size {
           week.lines[other].entry.distributor_id == line[j]
-            and (other <= waiting
-              or week.lines[other].served().rise < week.lines[waiting].served().rise)
+            and (other <= waiting or raised(week.lines[other]) < raised(week.lines[waiting]))
         }
       }
     }

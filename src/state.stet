@@ -70,12 +70,15 @@ pub fn State.check_is_open(self, week: Int) {
 }
 
 pub fn State.is_active(self, distributor_id: Str) -> Bool {
+  claim result == (@distributors.row(distributor_id) is some(row) and not row.is_retired)
+
   @distributors.get(distributor_id)?.is_retired == false
 }
 
 // The ids of the distributors that take part in the open week, oldest first.
 pub fn State.active_distributors(self) -> List<Text> {
   claim result.all_distinct(id => id)
+  claim every id: Text { result.has(id) == @is_active(id) }
 
   @distributors.all().keys().filter(id => @is_active(id))
 }
