@@ -152,6 +152,7 @@ proof fn same_line_follows(padded: Sheet, honest: Sheet, taking_part: [Text], bu
   require have_same_outcome(padded, honest, buyer)
   claim padded.next_in_line(taking_part) == honest.next_in_line(taking_part)
 
+  // The line is only told who got what, which is the same in both.
   prove padded.lines.map(line => line.served()) == honest.lines.map(line => line.served())
 }
 
@@ -168,19 +169,6 @@ proof fn same_needs_follow(
     and follows(honest, honest_before, taking_part)
   require ids(padded) == ids(honest) and is_padding_of(padded, honest, buyer)
   claim have_same_orders(padded, honest, buyer)
-
-  prove every i in 0..honest.lines.size {
-    honest.lines[i].entry.distributor_id == buyer
-      or padded.lines[i].entry.carried == honest.lines[i].entry.carried
-  } by {
-    same_carry_follows(padded_before, honest_before, buyer, honest.lines[i].entry.distributor_id)
-  }
-}
-
-proof fn same_carry_follows(padded: Sheet, honest: Sheet, buyer: Str, id: Str) {
-  require have_same_outcome(padded, honest, buyer)
-  claim id == buyer
-    or (padded.line_for(id)?.unmet() else 0) == (honest.line_for(id)?.unmet() else 0)
 }
 
 // One of the two splits is fair for both sets of orders, and only one split is ever fair.

@@ -82,7 +82,6 @@ proof fn minimums_are_counted_once(minimums: [MapEntry<Text, Cases>], ids: [Text
 
   if ids.size > 0 {
     rest = map_without_key(minimums, ids[0])
-    map_sum_without(minimums, ids[0], it => it.value)
     minimums_are_counted_once(rest, ids[1..])
     sum_same(ids[1..], id => map_get(minimums, id) else 0, id => map_get(rest, id) else 0)
   }
