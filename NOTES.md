@@ -7,6 +7,7 @@
 4. **May planners see requests before closing?** Here they may, so that they can plan. A planner who raises a minimum because an order is large brings back the reward for inflating, and the app can't prevent that.
 5. **Do left-over cases join next week's supply?** Not by themselves, since they may be sold elsewhere or spoil. The planner is reminded of them.
 6. **Should delivered padding cost a buyer anything?** Here it doesn't. A buyer whose real need would be met can pad the order and be sent cases that it doesn't need. It can keep those for a short week, and taking them can also move a rival back in the line for odd cases. The app can't tell them from real need.
+7. **Is it acceptable to lose a place in line when nobody went short?** With 3 cases and orders of 2 and then 1, both are filled, and here the first goes behind the second. Otherwise the second could bring that about at no cost by asking for 2, and padding would win it the next odd case.
 
 ## Rules that must always hold
 ### Who may see and do what
@@ -30,6 +31,8 @@
 - Requests lock when the week closes, and so does the plan.
 - A week is split from exactly the requests and the plan that were saved, and is never changed afterward.
 - Unmet need carries into the next week. Only the distributor can reduce it, unless it's retired.
+- A buyer keeps no more cases than were carried, and a retired distributor's request can't change.
+- A week can be closed once its output is entered, whatever has been requested.
 
 ## Other rules that a user would notice
 - Odd cases, too few to go round once more, go to the first in line who are still short. Whoever gets one goes to the back of the line, and so does a new or restored distributor.

@@ -24,7 +24,9 @@ Anyone can create an account, and sees no figures until a planner says which dis
 **Proved from week to week** (share/turns.stet and share/many_weeks.stet):
 - If one distributor gets an odd case while another goes short without one, the second stands ahead of the first next week.
 - Nobody is overtaken by a newcomer, or by a distributor that was raised as far as they were.
-- Over any number of weeks, padding changes nobody's allotment or place in line, whether the buyer keeps it or gives it up. That takes the plans and the rivals' requests to be the same either way. It stops at the first week in which the buyer's real need would have been met and it's sent padding on top (NOTES.md, question 6).
+- Over any number of weeks, padding changes nobody's allotment or place in line, whether the buyer keeps it or gives it up. That takes the plans and the rivals' requests to be the same either way. It stops at the first week in which the buyer's real need would have been met and it's sent padding on top (NOTES.md, question 6). It doesn't cover asking for less.
+
+Those suppose that each week is split fairly, and takes its line and its carried need from the one before. The server's closings are proved to do that, below, though no proof joins the two statements.
 
 **Proved of every change that the server can save** (src/state.stet):
 - Only a distributor's own buyers change its request, and only for the open week. A planner never does, even if they're listed as a buyer.
@@ -33,6 +35,10 @@ Anyone can create an account, and sees no figures until a planner says which dis
 - Only a planner closes a week. Weeks close in order, and a closed one is never changed.
 - A week is split from the saved output, minimums and requests, with one line for each distributor that takes part. Its line for odd cases and its carried need come from the week before (src/audit.stet).
 - A distributor is never removed, and each buyer's distributor exists.
+
+Each of those is checked as a change is saved, too. The proofs trust Stet's store, and its sign-in for who the caller is. Of the rows that an earlier release saved, a start checks only the last rule, each private row's owner, and that the open week has no closing yet.
+
+**Checked at each change, and not proved:** only a planner sets someone else's name.
 
 **Proved to be accepted** (src/valid_calls.stet), though getting a call to the server and onto its disk is only tested:
 - Once the output has been entered, a planner who has seen the current plan can close the week. No request, minimum or carried need can make that fail or panic.
@@ -45,12 +51,13 @@ Anyone can create an account, and sees no figures until a planner says which dis
 
 That covers only those three calls, and not how long they take. Requests, plans and closed weeks are also private rows, and the compiler checks that only five functions open them. That no other reply gives anything away is tested, by playing weeks twice with different secrets and comparing all that a rival is sent. A rationed buyer's own allotment does show how large the even share was.
 
-**Only tested:** the accounts, the spreadsheet, and all that the page shows. The tests include out-of-date screens, races, lost replies and crashes, and a year of 500 distributors on the built server.
+**Only tested:** that minimums stay from week to week and end at retirement, that distributors' names are unique, that a planner isn't listed as a buyer, that the other valid changes are accepted, the accounts, the spreadsheet, and all that the page shows. The tests compare the server with a plain model over drawn runs of weeks (src/model.tests). They also include out-of-date screens, races, lost replies and crashes, and a year of 500 distributors on the built server.
 
 ## Finding your way
 
-- share/ has the rule. The server closes weeks with it, and the page previews with it.
+- share/ has the rule and the line for odd cases. The server closes weeks with it, and the page previews with it.
 - src/ is the server. Start at state.stet, for the data and its rules, and access.stet, for who sees what.
+- share/many_weeks.stet, src/privacy.stet and src/valid_calls.stet have only proofs.
 - site/src/ is the page, with a file for each screen.
 
 The page uses Stet's look, data tables, dialogs, menus, toasts and icons. It leaves three parts that might have fitted. The table's `grid` would keep the minimums outside the form that saves them together with the output. A plain select serves in place of `combobox`, since a factory's list of distributors is short. Times are given in full and not by `relative_time`, since they show whether a request was made before a closing.
