@@ -1,4 +1,4 @@
-import test_tabs { css }
+import test_tabs { BrowserTab, css }
 import server/scenarios { becomes_true, wait }
 import ./account { signed_in }
 import ./factory { add_firm, bar_widths, close_week, figures, planning, rows, set_plan }
@@ -144,5 +144,34 @@ test "a minimum that's being typed stays with its distributor as others come and
     tab.click("Save plan")
     tab.click("Save plan")
     expect [alder, birch, cedar].map(firm => firm.week().entry.minimum) == [0, 35, 0]
+  })
+}
+
+// With a few more, these are too many for one page of a data table.
+fn add_idle_distributors() {
+  planner = signed_in("admin")
+  for number in 10..35 { _ = planner.send(Server.distributors.add("Depot {number}")) }
+}
+
+// Does nothing if the table can't be sorted by that column.
+fn press_heading(tab: BrowserTab, heading: Str, times: Int) {
+  button = css("th button", text: heading)
+  for _ in 0..times * tab.count(button) { tab.click(button) }
+}
+
+// With a minimum of 40, Yew's need is met, which would take it from first to last by unmet need.
+test "a minimum that's typed into a long, sorted table is saved whole" with scenarios, test_tabs {
+  play(() => {
+    add_idle_distributors()
+    (alder, yew) = (add_firm("Alder", "ann"), add_firm("Yew", "yo"))
+    alder.ask(5_000)
+    yew.ask(510)
+    set_plan(1_000)
+    tab = signed_in("admin").open_tab("/plan")
+    press_heading(tab, "Unmet", 2)
+    tab.click("Minimum for Yew")
+    for digit in ["4", "0", "0"] { tab.press(digit) }
+    tab.click("Save plan")
+    expect yew.week().entry.minimum == 400
   })
 }
