@@ -175,3 +175,39 @@ test "a minimum that's typed into a long, sorted table is saved whole" with scen
     expect yew.week().entry.minimum == 400
   })
 }
+
+fn shown_names(tab: BrowserTab) -> List<Text> { tab.texts(css(".two-lines > span")) }
+
+// A row that moved would also send what's typed after Tab to a different distributor.
+test "typing a minimum moves no row, and saves just that, whatever the order or others do"
+    with scenarios, test_tabs {
+  set_time_limit(5m)
+  play(() => {
+    add_idle_distributors()
+    (planner, alder, yew) = (signed_in("admin"), add_firm("Alder", "ann"), add_firm("Yew", "yo"))
+    alder.ask(5_000)
+    yew.ask(510)
+    set_plan(1_000)
+    tab = planner.open_tab("/plan")
+    heading = each("Distributor", "Carried", "New", "Need", "Allotted", "Unmet")
+    press_heading(tab, heading, each(1, 2))
+    shown = shown_names(tab)
+    name = shown[each(0, shown.size - 1)]
+    tab.click("Minimum for {name}")
+    tab.press("4")
+
+    has_newcomer = each(false, true)
+    if has_newcomer { _ = planner.send(Server.distributors.add("Ash")) } else { alder.ask(0) }
+    wait(5s)
+    before = shown_names(tab)
+    for _ in 0..2 { tab.press("0") }
+    expect shown_names(tab) == before
+
+    // After a newcomer, the first press only points out that the plan has changed.
+    if has_newcomer { tab.click("Save plan") }
+    tab.click("Save plan")
+    week = planner.send(Server.plans.this_week())
+    [saved] = week.entries.filter(entry => entry.minimum > 0) else panic("one minimum was typed")
+    expect week.names.get(saved.distributor_id) == name and saved.minimum == 400
+  })
+}
