@@ -40,6 +40,7 @@
 - A distributor that states nothing asks for just what it carried over.
 - A buyer can give up carried cases that they no longer need.
 - Minimums stay from week to week until a planner changes them, which they may do until the closing. The output has to be entered each week, and may be 0.
+- The open week's table has every distributor on one page, and can't be sorted by the allotments that it previews, so that a row stays put while its minimum is typed.
 - A planner can show all buyers a notice, which lasts until the week closes.
 - The closing day is an announcement. Requests are accepted until a planner closes the week, whether that's early or late. The day can't be moved into the past, and next week's falls on the same weekday.
 - A planner can't close a week on a plan that has changed since they saw it. A request that arrives just before the closing counts.

@@ -211,3 +211,22 @@ test "typing a minimum moves no row, and saves just that, whatever the order or 
     expect week.names.get(saved.distributor_id) == name and saved.minimum == 400
   })
 }
+
+test "the plan sorts by need on one page, and a closed week by allotment on several"
+    with scenarios, test_tabs {
+  play(() => {
+    add_idle_distributors()
+    add_firm("Yew", "yo").ask(510)
+    set_plan(1_000)
+    tab = signed_in("admin").open_tab("/plan")
+    press_heading(tab, "Need", 2)
+    expect shown_names(tab).size == 26 and shown_names(tab)[0] == "Yew"
+
+    close_week()
+    tab.visit("/weeks/1")
+    tab.click("Next page")
+    expect shown_names(tab) == ["Yew"]
+    press_heading(tab, "Allotted", 2)
+    expect shown_names(tab).size == 25 and shown_names(tab)[0] == "Yew"
+  })
+}

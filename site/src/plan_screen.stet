@@ -81,7 +81,7 @@ view PlanEditor(week: OpenWeek) {
         "The minimums come to {cases(@guaranteed)}, which the output can't meet."
       </p>
     }
-    <SheetTable entries={@entries} split={@preview} names={week.names}>
+    <SheetTable entries={@entries} split={@preview} names={week.names} is_preview={true}>
       view minimum(row) {
         at = @draft.minimums.find_where(it => it.distributor_id.text() == row.entry.distributor_id)
           else return

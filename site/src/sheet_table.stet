@@ -1,7 +1,7 @@
 // A week's figures for every distributor, as a planner sees them before and after it closes.
 import fields
 import locale
-import extra/data_table
+import extra/data_table { Query }
 import ../../share/sheet { Entry, Line, Sheet }
 import ./bars { BarKey, NeedBar }
 import ./words { cases, figure }
@@ -34,12 +34,23 @@ fn Row.new(entry: Entry, line: Line?, names: Map<Text, Text>) -> Row {
 }
 
 // `split` is the split of `entries`, if there is one yet. `minimum` draws that column's cells.
+//
+// A preview's cells are being typed in, and a row that left the page would lose the rest of its
+// digits. So a preview has one page, and can't be sorted by the figures that the typing changes.
 pub view SheetTable(
   entries: List<Entry>,
   split: Sheet?,
   names: Map<Text, Text>,
+  is_preview: Bool,
   minimum: view(Row),
 ) {
+  var chosen = Query {}
+  live query = if is_preview {
+    Query { ..@chosen, page_size: max(1, entries.size) }
+  } else {
+    @chosen
+  }
+
   live rows = List.filled_by(entries.size, i => Row(entries[i], split?.lines.get(i), names))
   live scale = entries.map(entry => entry.need()).max() else 0
   live even_share = split?.even_share()
@@ -49,12 +60,18 @@ pub view SheetTable(
     data_table.column("new_cases", "New"),
     data_table.column("need", "Need"),
     data_table.column("minimum", "Minimum", numeric: true, has_data: false),
-    data_table.column("allotted", "Allotted"),
-    data_table.column("unmet", "Unmet"),
+    data_table.column("allotted", "Allotted", sortable: not is_preview),
+    data_table.column("unmet", "Unmet", sortable: not is_preview),
     data_table.column("bar", "Need met", cell_class: "bar-cell wide-only", has_data: false),
   ]
-  live table =
-    data_table.table(@rows, row => row.entry.distributor_id, @columns, default_sort: "name")
+  live table = data_table.table(
+    @rows,
+    row => row.entry.distributor_id,
+    @columns,
+    @query,
+    default_sort: "name",
+    on.query: @chosen = value,
+  )
 
   <data_table.Table
     table={@table}

@@ -23,6 +23,7 @@ view WeekScreen(number: Int) at "/weeks/{number}" in Shell {
     entries={@week.split.lines.map(line => line.entry)}
     split={@week.split}
     names={@week.names}
+    is_preview={false}
   >
     view minimum(row) { "{locale.number(row.entry.minimum)}" }
   </SheetTable>
