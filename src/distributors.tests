@@ -63,6 +63,15 @@ test "two distributors can't have the same name" with scenarios {
   })
 }
 
+test "a second space doesn't make a new name" with scenarios {
+  play(() => {
+    planner = signed_in("admin")
+    _ = planner.send(Server.distributors.add("Alder Foods"))
+    expect planner.send(Server.distributors.add("Alder  Foods")) fails e
+      and e.message == "There's already a distributor called Alder Foods."
+  })
+}
+
 test "a buyer can't see or change the list" with scenarios {
   play(() => {
     (ann, alder) = (joined("ann"), signed_in("admin").send(Server.distributors.add("Alder")))
