@@ -72,6 +72,61 @@ test "a second space doesn't make a new name" with scenarios {
   })
 }
 
+// What comes along when a name is pasted from a mail, a web page or a spreadsheet.
+table Stray        | text: Str  | is_gap: Bool {
+  space            | " "        | true
+  tab              | "\t"       | true
+  line_break       | "\n"       | true
+  no_break_space   | "\u{a0}"   | true
+  wide_space       | "\u{3000}" | true
+  zero_width_space | "\u{200b}" | false
+  soft_hyphen      | "\u{ad}"   | false
+  direction_mark   | "\u{200e}" | false
+  byte_order_mark  | "\u{feff}" | false
+}
+
+type Strays = List<Stray> where it.size <= 4
+
+fn spelled(strays: [Stray]) -> Text { strays.map(stray => stray.text).join("") }
+
+test "a name is taken if it reads the same as another, and free if it doesn't" (
+  before: Strays,
+  between: Strays,
+  after: Strays,
+) with scenarios {
+  play(() => {
+    planner = signed_in("admin")
+    pasted: Text = "{spelled(before)}alder{spelled(between)}FOODS{spelled(after)}"
+    (first, second) = if each(true, false) {
+      ("Alder Foods", pasted[..])
+    } else {
+      (pasted[..], "Alder Foods")
+    }
+
+    _ = planner.send(Server.distributors.add(first))
+    birch = planner.send(Server.distributors.add("Birch"))
+    reply = if each(true, false) {
+      planner.post_call(Server.distributors.add(second))
+    } else {
+      planner.post_call(Server.distributors.rename(birch, Edit.of("Birch", second)))
+    }
+
+    if between.any(stray => stray.is_gap) {
+      expect reply.contains("already a distributor called")
+    } else {
+      expect reply.status() == 200
+    }
+  })
+}
+
+test "a name has to have something to read" (strays: Strays) with scenarios {
+  play(() => {
+    name = DistributorName.of(spelled(strays)) else return
+    expect signed_in("admin").send(Server.distributors.add(name)) fails e
+      and e.message == "Enter a name."
+  })
+}
+
 test "a buyer can't see or change the list" with scenarios {
   play(() => {
     (ann, alder) = (joined("ann"), signed_in("admin").send(Server.distributors.add("Alder")))
