@@ -45,6 +45,6 @@
 - The closing day is an announcement. Requests are accepted until a planner closes the week, whether that's early or late. The day can't be moved into the past, and next week's falls on the same weekday.
 - A planner can't close a week on a plan that has changed since they saw it. A request that arrives just before the closing counts.
 - A retired distributor takes no part in a closing. It loses its minimum at once, and its carried need if a week closes without it. Its buyers can still read its history.
-- Two distributors can't have the same name.
+- Two distributors can't have the same name, whatever its case, its spacing or any invisible characters in it. Letters that only look alike, such as a Latin and a Cyrillic A, count as different.
 - A buyer who is made a planner stops buying for their distributor.
 - A number of cases is a whole number from 0 to 1,000,000,000, and so is a week's whole need.

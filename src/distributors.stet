@@ -54,13 +54,21 @@ pub fn names(db: State) -> Map<Text, Text> {
 // Trims a name, and refuses it if another distributor has it. One that was listed twice would get
 // two shares.
 fn free_name(db: State, id: Str, typed: Str) -> DistributorName {
-  name = DistributorName.of(unicode.trim(typed)) else fail calls.invalid("Enter a name.")
+  wanted = reading(typed)
+  if wanted.is_empty() { fail calls.invalid("Enter a name.") }
   for row in db.distributors.all() {
     other = row.value()
-    if row.key() != id and unicode.name_key(other.name) == unicode.name_key(name) {
+    if row.key() != id and reading(other.name) == wanted {
       fail calls.invalid("There's already a distributor called {other.name}.")
     }
   }
 
-  name
+  DistributorName.of(unicode.trim(typed)) else fail calls.invalid("Enter a name.")
+}
+
+// A name without what a reader can't see or wouldn't count: its case, its invisible characters,
+// and how the gaps between its words were typed.
+fn reading(name: Str) -> Text {
+  visible = unicode.split_where(name, unicode.is_default_ignorable).join("")
+  unicode.name_key(unicode.words(visible).join(" "))
 }
