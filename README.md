@@ -26,7 +26,7 @@ Anyone can create an account, and sees no figures until a planner says which dis
 - Nobody is overtaken by a newcomer, or by a distributor that was raised as far as they were.
 - Over any number of weeks, padding changes nobody's allotment or place in line, whether the buyer keeps it or gives it up. That takes the plans and the rivals' requests to be the same either way. It stops at the first week in which the buyer's real need would have been met and it's sent padding on top (NOTES.md, question 6). It doesn't cover asking for less.
 
-Those suppose that each week is split fairly, and takes its line and its carried need from the one before. The server's closings are proved to do that, below, though no proof joins the two statements.
+Those suppose that each week is split fairly, and takes its line and its carried need from the one before. Every closing that the server can save is proved to be such a week, including the first (src/week_to_week.stet).
 
 **Proved of every change that the server can save** (src/state.stet):
 - Only a distributor's own buyers change its request, and only for the open week. A planner never does, even if they're listed as a buyer.
@@ -57,7 +57,7 @@ That covers only those three calls, and not how long they take. Requests, plans 
 
 - share/ has the rule and the line for odd cases. The server closes weeks with it, and the page previews with it.
 - src/ is the server. Start at state.stet, for the data and its rules, and access.stet, for who sees what.
-- share/many_weeks.stet, src/privacy.stet and src/valid_calls.stet have only proofs.
+- share/many_weeks.stet, and privacy.stet, valid_calls.stet and week_to_week.stet in src/, have only proofs.
 - site/src/ is the page, with a file for each screen.
 
 The page uses Stet's look, data tables, dialogs, menus, toasts and icons. It leaves three parts that might have fitted. The table's `grid` would keep the minimums outside the form that saves them together with the output. A plain select serves in place of `combobox`, since a factory's list of distributors is short. Times are given in full and not by `relative_time`, since they show whether a request was made before a closing.

@@ -10,9 +10,21 @@ spec fn orders(week: Sheet) -> [Order] {
 spec fn allotments(week: Sheet) -> [Cases] { week.lines.map(line => line.allotted) }
 
 // A fair split, in which each distributor has one line.
-spec fn is_fair(week: Sheet) -> Bool {
+pub spec fn is_fair(week: Sheet) -> Bool {
   rationing.is_fair(week.supply, orders(week), allotments(week))
     and week.lines.all_distinct(line => line.entry.distributor_id)
+}
+
+pub proof fn a_split_is_fair(week: Sheet) {
+  require week.lines.all_distinct(line => line.entry.distributor_id)
+  require week.lines.map(line => line.entry).sum(entry => entry.minimum) <= week.supply
+  require week == sheet.split(week.supply, week.lines.map(line => line.entry))
+  claim is_fair(week)
+
+  entries = week.lines.map(line => line.entry)
+  asked = entries.map(it => Order { need: it.need(), minimum: it.minimum })
+  prove orders(week) == asked
+  prove allotments(week) == rationing.ration(week.supply, asked)
 }
 
 // If one distributor gets an odd case while another goes short without one, the second stands
@@ -55,10 +67,10 @@ pub proof fn nobody_jumps_the_line(week: Sheet, next_ids: [Text], waiting: Int) 
 
 // ## Why padding gains nothing later either
 
-spec fn ids(week: Sheet) -> [Text] { week.lines.map(line => line.entry.distributor_id) }
+pub spec fn ids(week: Sheet) -> [Text] { week.lines.map(line => line.entry.distributor_id) }
 
 // A fair week, which takes its line and its carried need from the week before.
-spec fn follows(week: Sheet, previous: Sheet, taking_part: [Text]) -> Bool {
+pub spec fn follows(week: Sheet, previous: Sheet, taking_part: [Text]) -> Bool {
   is_fair(week) and ids(week) == previous.next_in_line(taking_part) and every line in week.lines {
     line.entry.carried == (previous.line_for(line.entry.distributor_id)?.unmet() else 0)
   }

@@ -27,6 +27,7 @@ pub spec fn rank(served: [Served], is_sold_out: Bool, distributor_id: Str) -> In
 // Next week's line. `served` is in the order of this week's.
 pub fn next_in_line(served: [Served], is_sold_out: Bool, distributor_ids: [Text]) -> List<Text> {
   claim is_permutation(result, distributor_ids)
+  claim if served.is_empty() { result == distributor_ids }
   claim every behind in 0..result.size {
     every ahead in 0..behind {
       rank(served, is_sold_out, result[ahead]) <= rank(served, is_sold_out, result[behind])

@@ -42,7 +42,7 @@ pub fn keeps_only_carried(db: State, stored: Private<Submission>) -> Bool {
   submission.request.kept_cases <= left_unmet(previous_split(db), stored.owner)
 }
 
-fn previous_split(db: State) -> Sheet? {
+pub fn previous_split(db: State) -> Sheet? {
   stored = try db.closings.get(db.open_week - 1)
   stored.read(read_as(factory_id))?.split
 }

@@ -19,6 +19,7 @@ import ./privacy
 import ./routes
 import ./state { database }
 import ./valid_calls
+import ./week_to_week
 
 // Only these functions can look inside a private row.
 claim never uses private_rows.read_as except [
