@@ -20,11 +20,6 @@ pub proof fn a_split_is_fair(week: Sheet) {
   require week.lines.map(line => line.entry).sum(entry => entry.minimum) <= week.supply
   require week == sheet.split(week.supply, week.lines.map(line => line.entry))
   claim is_fair(week)
-
-  entries = week.lines.map(line => line.entry)
-  asked = entries.map(it => Order { need: it.need(), minimum: it.minimum })
-  prove orders(week) == asked
-  prove allotments(week) == rationing.ration(week.supply, asked)
 }
 
 // If one distributor gets an odd case while another goes short without one, the second stands
