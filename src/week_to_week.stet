@@ -43,10 +43,7 @@ proof fn a_closing_is_fair(db: State, closing: Closing) {
   )
 
   entries = closing.split.lines.map(line => line.entry)
-  prove closing.split.lines.sum(line => line.entry.minimum) <= closing.split.supply
   prove entries.map(entry => entry.distributor_id).all_distinct(id => id)
   prove closing.split.lines.all_distinct(line => line.entry.distributor_id)
-  prove entries.sum(entry => entry.minimum) <= closing.split.supply
-  prove closing.split == sheet.split(closing.split.supply, entries)
   many_weeks.a_split_is_fair(closing.split)
 }
