@@ -1,3 +1,4 @@
+import tasks
 import test_tabs { css }
 import server/scenarios { TestClient, anonymous, checkpoint }
 import ./account { joined, mailed_code, signed_in }
@@ -98,5 +99,51 @@ test "a planner can't also buy for a distributor" with scenarios {
       and e.message == refusal
     expect admin.send(Server.people.invite("bo", "bo@example.com", :planner, alder)) fails e
       and e.message == refusal
+  })
+}
+
+test "when two admins remove each other at once, one of them is left" with scenarios {
+  play(() => {
+    ((ann, ann_id), first) = (invited("ann", :admin), signed_in("admin"))
+    first_id = id_of(ann, "admin")
+    by_ann = if each(true, false) {
+      Server.people.set_disabled(first_id, true)
+    } else {
+      Server.people.set_role(first_id, :buyer)
+    }
+
+    statuses = simulate(only: [], () => tasks.map_index(2, i => match i {
+      0 => ann.post_call(by_ann).status()
+      else => first.post_call(Server.people.set_role(ann_id, :planner)).status()
+    }))
+
+    expect statuses.count(status => status == 200) == 1
+    winner = if statuses[0] == 200 { ann } else { first }
+    expect winner.send(Server.people.list()).count(it => it.role is :admin and not it.is_disabled)
+      == 1
+  })
+}
+
+test "an invitation that's withdrawn as it's accepted leaves a whole buyer, or none"
+    with scenarios {
+  play(() => {
+    (admin, since) = (signed_in("admin"), checkpoint())
+    alder = admin.send(Server.distributors.add("Alder"))
+    admin.send(Server.people.invite("Ann", "ann@example.com", :buyer, alder))
+    accepting = Server.reset.set_password(mailed_code("ann", since), "a-password")
+    withdrawing = Server.people.withdraw(id_of(admin, "ann"))
+    statuses = simulate(only: [], () => tasks.map_index(2, i => match i {
+      0 => anonymous().post_call(accepting).status()
+      else => admin.post_call(withdrawing).status()
+    }))
+
+    expect statuses.count(status => status == 200) == 1
+    ann = admin.send(Server.people.list()).first_where(it => it.email == "ann@example.com")
+    if statuses[0] == 200 {
+      expect ann?.name == "Ann" and ann?.distributor_id == alder and ann?.is_invited == false
+    } else {
+      expect ann is none
+      expect anonymous().send(Server.account.sign_in("ann@example.com", "a-password")) fails _
+    }
   })
 }
