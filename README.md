@@ -10,7 +10,7 @@ A web app that shares a factory's scarce output among its distributors, under a 
 
 Open http://127.0.0.1:8081 and sign in as that admin. Add the distributors, and invite a buyer for each. With no mail settings, each invitation's link is printed. Then enter the output under This week, and close the week once the requests are in. The server also starts with no settings, but has no planner until it's given an admin.
 
-Anyone can create an account, and sees no figures until a planner says which distributor they buy for. Planners are trusted: they see every request, and could invite a second address of their own as a buyer. Admins give out roles, and can demote or disable each other.
+Anyone can create an account, and sees no figures until a planner says which distributor they buy for. Planners are trusted: they see every request, and could invite a second address of their own as a buyer (NOTES.md, question 9). Admins give out roles, and can demote or disable each other.
 
 ## What's proved, and what's tested
 
@@ -24,7 +24,7 @@ Anyone can create an account, and sees no figures until a planner says which dis
 **Proved from week to week** (share/turns.stet and share/many_weeks.stet):
 - If one distributor gets an odd case while another goes short without one, the second stands ahead of the first next week.
 - Nobody is overtaken by a newcomer, or by a distributor that was raised as far as they were.
-- Over any number of weeks, padding changes nobody's allotment or place in line, whether the buyer keeps it or gives it up. That takes the plans and the rivals' requests to be the same either way. It stops at the first week in which the buyer's real need would have been met and it's sent padding on top (NOTES.md, question 6). It doesn't cover asking for less.
+- Over any number of weeks, padding changes nobody's allotment or place in line, whether the buyer keeps it or gives it up. That takes the plans and the rivals' requests to be the same either way. It stops at the first week in which the buyer's real need would have been met and it's sent padding on top (NOTES.md, question 6). It doesn't cover asking for less, which can win an odd case (question 8).
 
 Those suppose that each week is split fairly, and takes its line and its carried need from the one before. Every closing that the server can save is proved to be such a week, including the first (src/week_to_week.stet).
 
@@ -45,13 +45,13 @@ Each of those is checked as a change is saved, too. The proofs trust Stet's stor
 - A buyer who has seen their current request can replace it with any valid one, and it reads back as they typed it.
 
 **Proved of what a buyer is sent** (src/privacy.stet): their week, their history and the answer to saving a request, including any refusal, stay the same whatever changes in:
-- another distributor's request, its buyers, its name, or whether it's there or retired;
+- another distributor's request, who buys for it, its name, or whether it's there or retired;
 - the output, or another distributor's minimum;
 - any part of a closed week but their own line and the time that it closed.
 
 That covers only those three calls, and not how long they take. Requests, plans and closed weeks are also private rows, and the compiler checks that only five functions open them. That no other reply gives anything away is tested, by playing weeks twice with different secrets and comparing all that a rival is sent. A rationed buyer's own allotment does show how large the even share was.
 
-**Only tested:** that minimums stay from week to week and end at retirement, that distributors' names are unique, that a planner isn't listed as a buyer, that the other valid changes are accepted, the accounts, the spreadsheet, and all that the page shows. The tests compare the server with a plain model over drawn runs of weeks (src/model.tests). They also include out-of-date screens, races, lost replies and crashes, and a year of 500 distributors on the built server.
+**Only tested:** that the plan which is saved is the one that the planner typed, that a buyer is sent the right allotment, minimum and carried need, that minimums stay from week to week and end at retirement, that distributors' names are unique, that a planner isn't listed as a buyer, that the other valid changes are accepted, the accounts, the spreadsheet, and all that the page shows. The tests compare the server with a plain model over drawn runs of weeks (src/model.tests). They also include out-of-date screens, races, lost replies and crashes, and a year of 500 distributors on the built server.
 
 ## Finding your way
 

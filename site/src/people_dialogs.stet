@@ -11,7 +11,7 @@ pub view InviteDialog(listed: List<Listed>, is_admin: Bool, suggested_id: Str = 
   var role = Role.buyer
 
   <dialog.Dialog aria-label="Invitation" on.close={on.close()}>
-    // allow(unchecked-edit): An invitation replaces nothing, so these values are only suggestions.
+    // allow(unchecked-edit): These values are only suggestions. Inviting again is meant to replace.
     <form
       on.submit={
         await Server.people.invite(form)
