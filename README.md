@@ -1,6 +1,6 @@
 # Evenhand
 
-A web app that shares a factory's scarce output among its distributors, under a rule that gives a rationed buyer nothing extra for inflating an order. Each week, buyers privately state how many cases they need, and a planner enters the output and any guaranteed minimums. Closing the week meets the minimums, raises everyone evenly until the stock runs out, and carries unmet need into the next week. NOTES.md has the rules, and the questions that the brief left open.
+A web app that shares a factory's scarce output among its distributors, under a rule that gives a rationed buyer nothing extra for inflating an order. Each week, buyers privately state how many cases they need, and a planner enters the output and any guaranteed minimums. Closing the week meets the minimums, raises everyone evenly until the stock runs out, and carries unmet need into the next week. NOTES.md has the rules.
 
 ## Starting it
 
@@ -10,7 +10,7 @@ A web app that shares a factory's scarce output among its distributors, under a 
 
 Open http://127.0.0.1:8081 and sign in as that admin. Add the distributors, and invite a buyer for each. With no mail settings, each invitation's link is printed. Then enter the output under This week, and close the week once the requests are in. The server also starts with no settings, but has no planner until it's given an admin.
 
-Anyone can create an account, and sees no figures until a planner says which distributor they buy for. Planners are trusted: they see every request, and could invite a second address of their own as a buyer (NOTES.md, question 9). Admins give out roles, and can demote or disable each other.
+Anyone can create an account, and sees no figures until a planner says which distributor they buy for. Planners are trusted: they see every request, and could invite a second address of their own as a buyer (NOTES.md, Distributors and people). Admins give out roles, and can demote or disable each other.
 
 ## What's proved, and what's tested
 
@@ -24,7 +24,7 @@ Anyone can create an account, and sees no figures until a planner says which dis
 **Proved from week to week** (share/turns.stet and share/many_weeks.stet):
 - If one distributor gets an odd case while another goes short without one, the second stands ahead of the first next week.
 - Nobody is overtaken by a newcomer, or by a distributor that was raised as far as they were.
-- Over any number of weeks, padding changes nobody's allotment or place in line, whether the buyer keeps it or gives it up. That takes the plans and the rivals' requests to be the same either way. It stops at the first week in which the buyer's real need would have been met and it's sent padding on top (NOTES.md, question 6). It doesn't cover asking for less, which can win an odd case (question 8).
+- Over any number of weeks, padding changes nobody's allotment or place in line, whether the buyer keeps it or gives it up. That takes the plans and the rivals' requests to be the same either way. It stops at the first week in which the buyer's real need would have been met and it's sent padding on top (NOTES.md, Padding). It doesn't cover asking for less, which can win an odd case (NOTES.md, Sharing).
 
 Those suppose that each week is split fairly, and takes its line and its carried need from the one before. Every closing that the server can save is proved to be such a week, including the first (src/week_to_week.stet).
 

@@ -50,7 +50,7 @@ test "padding changes no allotment until some of it is delivered" (weeks: List<D
   }
 }
 
-// This is where the proof stops, and question 6 in NOTES.md.
+// This is where the proof stops (NOTES.md, Padding).
 test "a buyer who isn't rationed is sent its padding, which can move a rival back" {
   (start, drawn) = (
     sheet.split(0, []),
@@ -64,7 +64,7 @@ test "a buyer who isn't rationed is sent its padding, which can move a rival bac
     and padded.next_in_line(everyone) == ["south", "us", "north"]
 }
 
-// ## What the proofs leave out, as NOTES.md puts it to the owner
+// ## What the proofs leave out, and NOTES.md allows
 
 // Plays a week for each (supply, what we ask for, what the rival asks for), and returns what we and
 // the rival got in each. The numbers are whole needs, and we start at the front of the line.
@@ -85,18 +85,18 @@ fn duel(weeks: [(Cases, Cases, Cases)]) -> List<(Cases, Cases)> {
   got
 }
 
-// Question 6. We need 60 once, and the rival always needs 500. Ordering 200 leaves 150 carried.
+// We need 60 once, and the rival always needs 500. Ordering 200 leaves 150 carried.
 test "padding that's carried over is delivered later, out of a short rival's share" {
   expect duel([(100, 60, 500), (100, 10, 500)]) == [(50, 50), (10, 90)]
   expect duel([(100, 200, 500), (100, 150, 500)]) == [(50, 50), (50, 50)]
 }
 
-// Question 7. Everyone is satisfied in the weeks with 3 cases, yet we go to the back each time.
+// Everyone is satisfied in the weeks with 3 cases, yet we go to the back each time.
 test "a distributor can lose its place before every odd case" {
   expect duel([(3, 2, 1), (1, 1, 1), (3, 2, 1), (1, 1, 1)]) == [(2, 1), (0, 1), (2, 1), (0, 1)]
 }
 
-// Question 8. Each needs one case in the first week, and one in the last.
+// Each needs one case in the first week, and one in the last.
 test "a buyer who puts off an order to an ample week keeps its turn at an odd case" {
   expect duel([(1, 1, 1), (9, 0, 1), (1, 1, 1)]) == [(1, 0), (0, 1), (0, 1)]
   expect duel([(1, 0, 1), (9, 1, 0), (1, 1, 1)]) == [(0, 1), (1, 0), (1, 0)]
