@@ -147,3 +147,17 @@ test "an invitation that's withdrawn as it's accepted leaves a whole buyer, or n
     }
   })
 }
+
+test "inviting someone again doesn't take their distributor away" with scenarios, test_tabs {
+  play(() => {
+    admin = signed_in("admin")
+    cedar = admin.send(Server.distributors.add("Cedar"))
+    admin.send(Server.people.invite("Dee", "dee@example.com", :buyer, cedar))
+    tab = admin.open_tab("/people")
+    tab.click("Invite someone")
+    tab.type("Their name", "Dee")
+    tab.type("Their email", "dee@example.com")
+    tab.click("Send invitation")
+    expect admin.send(Server.people.list()).filter_map(it => it.distributor_id) == [cedar]
+  })
+}
