@@ -1,6 +1,6 @@
 import tasks
 import test_tabs { css }
-import server/scenarios { TestClient, anonymous, checkpoint }
+import server/scenarios { TestClient, anonymous, checkpoint, wait }
 import ./account { joined, mailed_code, signed_in }
 import ./main { play }
 import ./people
@@ -159,5 +159,38 @@ test "inviting someone again doesn't take their distributor away" with scenarios
     tab.type("Their email", "dee@example.com")
     tab.click("Send invitation")
     expect admin.send(Server.people.list()).filter_map(it => it.distributor_id) == [cedar]
+  })
+}
+
+type Stage = waiting | expired | accepted | disabled
+
+test "an invitation changes nobody who is already listed, whatever its form says" (
+  stage: Stage,
+  first_role: Role,
+  second_role: Role,
+  has_distributor: Bool,
+) with scenarios {
+  play(() => {
+    (admin, since) = (signed_in("admin"), checkpoint())
+    [birch, cedar] = ["Birch", "Cedar"].map(name => admin.send(Server.distributors.add(name)))
+      else panic("two were added")
+    first: Text? = if first_role is :buyer { cedar } else { none }
+    admin.send(Server.people.invite("Dee", "dee@example.com", first_role, first))
+    accepting = Server.reset.set_password(mailed_code("dee", since), "a-password")
+    match stage {
+      :waiting => {}
+      :expired => wait(200h)
+      :accepted => anonymous().send(accepting)
+      :disabled => admin.send(Server.people.set_disabled(id_of(admin, "dee"), true))
+    }
+
+    before = admin.send(Server.people.list())
+    second: Text? = if second_role is :buyer and has_distributor { birch } else { none }
+    for email in ["dee@example.com", "DEE@Example.com", " dee@example.com ", "dee@example.com."] {
+      _ = admin.post_call(Server.people.invite("Di", email, second_role, second))
+      expect admin.send(Server.people.list()) == before
+    }
+
+    if stage is :waiting { anonymous().send(accepting) }
   })
 }
