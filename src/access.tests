@@ -200,7 +200,7 @@ test "a buyer who is moved to another distributor loses the first at once" with 
 // List what a lower role may use after `except`, so that a route that's added later is refused too.
 const only_for_admins = """
   /_calls/people/* except /_calls/people/list /_calls/people/invite /_calls/people/withdraw
-  /_calls/people/set_disabled /_calls/people/set_distributor
+  /_calls/people/send_again /_calls/people/set_disabled /_calls/people/set_distributor
   """
 
 // Both users' distributors are rationed in week 1, so that each has an allotment to hide.

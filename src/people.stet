@@ -53,9 +53,8 @@ export query list(staff: Staff) -> List<Person> {
   })
 }
 
-// Adds a member, and mails them a link. Until they've used it, inviting them again sends a new one.
-// Checking the mail settings needs a port, which a transaction can't use. So this returns `After`,
-// and Invitation's `save` is the transaction.
+// Adds a member, and mails them a link. Checking the mail settings needs a port, which a
+// transaction can't use. So this returns `After`, and Invitation's `save` is the transaction.
 export mutation invite(
   _: Staff,
   name: UserName,
@@ -72,10 +71,40 @@ data Invitation { name: UserName, email: Text, role: Role, distributor_id: Text?
 Invitation is backend.Change {
   fn save(self, staff: Staff, edit db: State, edit tx: Tx) {
     if @role is not :buyer { roles.check_at_least(staff.role, :admin) }
+    if tx.members.by_name(@email)?.invited == true {
+      fail calls.invalid(
+        "That address has already been invited. For a new link, use Send again under People.",
+        field: "email",
+      )
+    }
+
     member = password_reset.invite(edit tx, @email, members.as_staff(staff), database)
     members.set_role(edit tx, member.id, @role.rank(), members.as_staff(staff), database)
-    db.names.put(member.id, @name)
+    db.names.insert(member.id, @name)
     assign(edit db, staff, member.id, @role, @distributor_id)
+  }
+}
+
+// Mails a new link to someone who hasn't accepted, which ends their old one.
+export mutation send_again(_: Staff, id: Text) -> After<NewLink, ()> {
+  account_mail.check_can_send()
+  After(NewLink { id })
+}
+
+data NewLink { id: Text }
+
+NewLink is backend.Change {
+  fn save(self, staff: Staff, edit _db: State, edit tx: Tx) {
+    member = tx.members.get(@id) else fail calls.not_found("That account has been removed.")
+    if not member.invited {
+      fail calls.invalid("They've already accepted their invitation.")
+    }
+
+    if member.disabled {
+      fail calls.invalid("Enable them first, or the link wouldn't work.")
+    }
+
+    _ = password_reset.invite(edit tx, member.name, members.as_staff(staff), database)
   }
 }
 

@@ -194,3 +194,92 @@ test "an invitation changes nobody who is already listed, whatever its form says
     if stage is :waiting { anonymous().send(accepting) }
   })
 }
+
+test "the form refuses an invited address, and Send again replaces just the link"
+    with scenarios, test_tabs {
+  play(() => {
+    ((planner, _), since) = (invited("pat", :planner), checkpoint())
+    cedar = planner.send(Server.distributors.add("Cedar"))
+    planner.send(Server.people.invite("Dee", "dee@example.com", :buyer, cedar))
+    (first_code, before) = (mailed_code("dee", since), planner.send(Server.people.list()))
+    tab = planner.open_tab("/people")
+    tab.click("Invite someone")
+    tab.type("Their name", "Di")
+    tab.type("Their email", each("dee@example.com", "Dee@Example.com"))
+    tab.click("Send invitation")
+    expect tab.is_visible(
+      "That address has already been invited. For a new link, use Send again under People."
+    )
+
+    tab.click("Cancel")
+    since_refusal = checkpoint()
+    tab.click("Change dee@example.com")
+    tab.click("Send again")
+    expect tab.is_visible("A new link is on its way.")
+    expect planner.send(Server.people.list()) == before
+    expect anonymous().send(Server.reset.set_password(first_code, "a-password")) fails e
+      and e.message == "This link has been used or has expired."
+    anonymous().send(Server.reset.set_password(mailed_code("dee", since_refusal), "a-password"))
+    expect signed_in("dee").open_tab("/").texts(css("hgroup > *")) == ["Week 1", "Cedar"]
+
+    tab.reload()
+    tab.click("Change dee@example.com")
+    expect tab.is_visible("Disable") and not tab.is_visible("Send again")
+  })
+}
+
+test "whoever may withdraw an invitation may send it again, and its role stays" with scenarios {
+  play(() => {
+    (own_role, role) = (each(Role.buyer, :planner, :admin), each(Role.buyer, :planner, :admin))
+    ((sender, _), admin, since) = (invited("pat", own_role), signed_in("admin"), checkpoint())
+    admin.send(Server.people.invite("Dee", "dee@example.com", role))
+    _ = mailed_code("dee", since)
+    (id, before) = (id_of(admin, "dee"), admin.send(Server.people.list()))
+    status = sender.post_call(Server.people.send_again(id)).status()
+    expect status == if own_role is :admin or own_role.rank() > role.rank() { 200 } else { 403 }
+    expect admin.send(Server.people.list()) == before
+    expect sender.post_call(Server.people.withdraw(id)).status() == status
+  })
+}
+
+test "an invited planner whose link expired accepts by a new one, as a planner" with scenarios {
+  play(() => {
+    admin = signed_in("admin")
+    admin.send(Server.people.invite("Dee", "dee@example.com", :planner))
+    wait(200h)
+    (sending, since) = (Server.people.send_again(id_of(admin, "dee")), checkpoint())
+    admin.send(sending)
+    anonymous().send(Server.reset.set_password(mailed_code("dee", since), "a-password"))
+    expect signed_in("dee").send(Server.account.profile()).role is :planner
+    expect admin.send(sending) fails e and e.message == "They've already accepted their invitation."
+  })
+}
+
+test "Send again doesn't bring back someone who was disabled or withdrawn" with scenarios {
+  play(() => {
+    admin = signed_in("admin")
+    admin.send(Server.people.invite("Dee", "dee@example.com", :buyer))
+    id = id_of(admin, "dee")
+    admin.send(Server.people.set_disabled(id, true))
+    expect admin.send(Server.people.send_again(id)) fails e
+      and e.message == "Enable them first, or the link wouldn't work."
+    admin.send(Server.people.set_disabled(id, false))
+    admin.send(Server.people.send_again(id))
+    admin.send(Server.people.withdraw(id))
+    expect admin.send(Server.people.send_again(id)) fails e and e.kind is :not_found
+  })
+}
+
+test "when two planners invite one address at once, the first invitation stands" with scenarios {
+  play(() => {
+    planners = [signed_in("admin"), invited("pat", :planner).0]
+    ids = ["Birch", "Cedar"].map(name => planners[0].send(Server.distributors.add(name)))
+    statuses = simulate(only: [], () => tasks.map_index(2, i => {
+      planners[i].post_call(Server.people.invite("Dee", "dee@example.com", :buyer, ids[i])).status()
+    }))
+
+    expect statuses.count(status => status == 200) == 1
+    expect planners[0].send(Server.people.list()).filter_map(it => it.distributor_id)
+      == [ids[if statuses[0] == 200 { 0 } else { 1 }]]
+  })
+}

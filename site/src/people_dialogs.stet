@@ -11,7 +11,7 @@ pub view InviteDialog(listed: List<Listed>, is_admin: Bool, suggested_id: Str = 
   var role = Role.buyer
 
   <dialog.Dialog aria-label="Invitation" on.close={on.close()}>
-    // allow(unchecked-edit): These values are only suggestions. Inviting again is meant to replace.
+    // allow(unchecked-edit): These values are only suggestions, for someone who is new.
     <form
       on.submit={
         await Server.people.invite(form)

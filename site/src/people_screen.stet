@@ -4,6 +4,7 @@ import fields
 import icons { Icon }
 import extra/data_table { DataTable }
 import widgets/menus
+import widgets/toasts
 import ../../src/distributors
 import ../../src/people { Person }
 import ../../src/roles { Role }
@@ -98,6 +99,14 @@ view PersonMenu(person: Person, is_admin: Bool) {
       if person.is_disabled { "Enable" } else { "Disable" }
     </menus.MenuItem>
     if person.is_invited {
+      <menus.MenuItem
+        on.click={
+          await Server.people.send_again(person.id)
+          toasts.show("A new link is on its way.", kind: :success)
+        }
+      >
+        "Send again"
+      </menus.MenuItem>
       <menus.MenuItem on.click={await Server.people.withdraw(person.id)}>
         "Withdraw invitation"
       </menus.MenuItem>
