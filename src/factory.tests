@@ -19,6 +19,14 @@ pub fn add_firm(name: Str, buyer: Str) -> Firm {
   Firm { id, buyer: invited(buyer, distributor_id: id).0 }
 }
 
+// Alder and Birch have minimums of 60 and 30, Cedar has none, and each asks for 500 of 120 cases.
+pub fn three_firms() -> List<Firm> {
+  firms: List<Firm> = [add_firm("Alder", "ann"), add_firm("Birch", "bo"), add_firm("Cedar", "cy")]
+  for firm in firms { firm.ask(500) }
+  set_plan(120, [(firms[0].id, 60), (firms[1].id, 30)])
+  firms
+}
+
 pub fn Firm.week(self) -> OwnWeek {
   @buyer.send(Server.requests.this_week()) else panic("they buy for a distributor")
 }
@@ -72,6 +80,9 @@ pub fn rows(tab: BrowserTab) -> List<Text> {
   cells = tab.texts(css("tbody tr:has(td + td) > *"))
   cells.chunks(width).map(row => row.filter(cell => not cell.is_blank()).join(" | "))
 }
+
+// The Allotted column of a planner's table.
+pub fn allotments(tab: BrowserTab) -> List<Text> { tab.texts(css("td strong")) }
 
 // The large figures at the top of a screen.
 pub fn figures(tab: BrowserTab) -> List<Text> { tab.texts(css(".stats dd")) }

@@ -1,7 +1,9 @@
 import test_tabs { BrowserTab, css }
 import server/scenarios { becomes_true, wait }
 import ./account { signed_in }
-import ./factory { add_firm, bar_widths, close_week, figures, planning, rows, set_plan }
+import ./factory {
+  add_firm, allotments, bar_widths, close_week, figures, planning, rows, set_plan, three_firms,
+}
 import ./main { play }
 
 test "minimums that the output can't meet are refused, even if nobody has asked for them"
@@ -90,6 +92,18 @@ test "the preview follows what the planner types and what buyers ask for"
     alder.ask(15)
     expect becomes_true(15s, () => figures(tab) == ["101", "95", "95", "6", "0"])
     expect tab.is_visible("Nobody rationed") and alder.week().entry.minimum == 0
+  })
+}
+
+test "a mistyped minimum shows no allotments, and says whose it is" with scenarios, test_tabs {
+  play(() => {
+    _ = three_firms()
+    tab = signed_in("admin").open_tab("/plan")
+    tab.type("Minimum for Alder", "6o")
+    expect allotments(tab) == ["–", "–", "–"] and figures(tab).is_empty()
+    expect tab.has_text(css(".alert"), "The minimum for Alder can't be read.")
+    tab.type("Minimum for Alder", "60")
+    expect allotments(tab) == ["70", "40", "10"] and tab.count(css(".alert")) == 0
   })
 }
 
