@@ -107,6 +107,43 @@ test "a mistyped minimum shows no allotments, and says whose it is" with scenari
   })
 }
 
+// What might be in a field for a number of cases.
+table Typing   | text: Str {
+  blank        | ""
+  spaces       | "  "
+  zero         | "0"
+  small        | "20"
+  padded       | " 45 "
+  large        | "100"
+  with_comma   | "1,000"
+  with_letter  | "6o"
+  negative     | "-5"
+  fraction     | "2.5"
+  beyond_limit | "1000000001"
+}
+
+// The form starts from a saved plan, so the closing shows whether the typed one took its place.
+test "the preview shows what the closing gives, or nothing if the plan can't be saved" (
+  typings: [Typing; 3],
+) with scenarios, test_tabs {
+  set_time_limit(5m)
+  play(() => {
+    firms = three_firms()
+    tab = signed_in("admin").open_tab("/plan")
+    tab.type("Output in cases", "150")
+    for i, name in ["Alder", "Birch", "Cedar"] { tab.type("Minimum for {name}", typings[i].text) }
+    previewed = allotments(tab)
+    tab.click("Save plan")
+    close_week()
+    given = firms.map(firm => firm.allotted())
+    if given.sum() == 150 {
+      expect previewed == given.map(cases => "{cases}")
+    } else {
+      expect previewed == ["–", "–", "–"] and given == [70, 40, 10]
+    }
+  })
+}
+
 test "a saved plan reaches each buyer, without the output" with scenarios, test_tabs {
   play(() => {
     (alder, birch) = (add_firm("Alder", "ann"), add_firm("Birch", "bo"))
