@@ -23,17 +23,25 @@ view PlanScreen() at "/plan" in Shell {
   }
 }
 
+fn name_of(week: OpenWeek, distributor_id: Str) -> Text {
+  week.names.get(distributor_id) else panic("a distributor is never removed")
+}
+
 view PlanEditor(week: OpenWeek) {
   var draft = Draft.of(week.plan)
   live is_saved = @draft.value() == week.plan
-  live minimums = Map.of(
-    @draft.minimums.map(row => (Text(row.distributor_id.text()), row.cases.value() else 0)),
-    pair => pair,
-  )
+
+  // A row has no value while it holds text that can't be read, though it has one if it's blank.
+  live typed = @draft.minimums.filter_map(row => row.value())
+  live faults = @draft.minimums
+    .filter(row => row.value() is none)
+    .map(row => "The minimum for {name_of(week, row.distributor_id.text())} can't be read.")
+  live minimums = Map.of(@typed, row => (Text(row.distributor_id), row.cases else 0))
   live entries =
     week.entries.map(it => Entry { ..it, minimum: @minimums.get(it.distributor_id) else 0 })
   live guaranteed = @entries.sum(entry => entry.minimum)
-  live preview: Sheet? = if @draft.supply.value() is some(supply) and @guaranteed <= supply {
+  live output = if @faults.is_empty() { @draft.supply.value() } else { none }
+  live preview: Sheet? = if @output is some(supply) and @guaranteed <= supply {
     sheet.split(supply, @entries)
   } else {
     none
@@ -72,6 +80,8 @@ view PlanEditor(week: OpenWeek) {
     <h2>"If the week closed now"</h2>
     if @preview is some(split) {
       <SheetTotals split={split}/>
+    } else if not @faults.is_empty() {
+      <p class="alert danger">{@faults.join(" ")}</p>
     } else if @draft.supply.value() is none {
       <p class="alert">
         "Distributors need {cases(@entries.sum(entry => entry.need()))} so far. Enter the output to see how it would be split."
