@@ -18,7 +18,7 @@ pub fn is_faithful(db: State, stored: Private<Closing>) -> Bool {
     and closing.split == sheet.split(supply, entries)
 }
 
-// Whether these have the plan's minimums and the saved requests, and the line and the unmet need
+// Whether these have this week's minimums and the saved requests, and the line and the unmet need
 // that the week before left.
 pub fn are_as_saved(db: State, plan: Plan, entries: [Entry]) -> Bool {
   previous = previous_split(db)
@@ -32,7 +32,7 @@ fn is_as_saved(db: State, plan: Plan, previous: Sheet?, entry: Entry) -> Bool {
   id = entry.distributor_id
   stored_request = db.requests.get((db.open_week, id))
   entry.request == stored_request?.read(read_as(id))?.request
-    and entry.minimum == (plan.minimums.get(id) else 0)
+    and entry.minimum == (plan.cuts.get(id) else plan.minimums.get(id) else 0)
     and entry.carried == left_unmet(previous, id)
 }
 

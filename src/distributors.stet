@@ -42,8 +42,8 @@ export mutation set_retired(planner: Staff, edit db: State, id: Text, is_retired
   db.distributors.put(id, Distributor { ..distributor, is_retired })
 
   // The plan's form has no row for a retired distributor, so its minimum couldn't be lowered there.
-  var plan = access.plan(db, planner)
-  if is_retired and plan.minimums.swap_remove(id) is not none { db.set_plan(plan) }
+  plan = access.plan(db, planner)
+  if is_retired and (plan.minimums.has(id) or plan.cuts.has(id)) { db.set_plan(plan.without(id)) }
 }
 
 // Every distributor's name, by its id.

@@ -46,14 +46,23 @@ pub fn Firm.asking(self, new_cases: Cases, keeping: Cases? = none) -> calls.Expo
   Server.requests.save(@id, week.number, Edit.of(week.entry.stated(), request))
 }
 
-// Enters the open week's output, and its minimums by distributor id.
-pub fn set_plan(supply: Cases, minimums: [(Text, Cases)] = []) {
-  _ = signed_in("admin").send(planning(supply, minimums))
+// Enters the open week's output, and its standing minimums and cuts by distributor id.
+pub fn set_plan(supply: Cases, minimums: [(Text, Cases)] = [], cuts: [(Text, Cases)] = []) {
+  _ = signed_in("admin").send(planning(supply, minimums, cuts))
 }
 
-pub fn planning(supply: Cases, minimums: [(Text, Cases)] = []) -> calls.ExportCall<Details> {
+pub fn planning(
+  supply: Cases,
+  minimums: [(Text, Cases)] = [],
+  cuts: [(Text, Cases)] = [],
+) -> calls.ExportCall<Details> {
   week = signed_in("admin").send(Server.plans.this_week())
-  rows = minimums.map(((distributor_id, cases)) => Minimum { distributor_id, cases })
+  rows = Set.of((minimums + cuts).map(it => it.0)).into_list().map(id => Minimum {
+    distributor_id: id,
+    standing: minimums.first_where(it => it.0 == id)?.1,
+    cut: cuts.first_where(it => it.0 == id)?.1,
+  })
+
   Server.plans.save(week.number, Edit.of(week.plan, Details {
     ..week.plan,
     supply,

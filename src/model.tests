@@ -16,6 +16,7 @@ type Who = Int where 0 <= it <= 2
 type Step =
   | ask(Who, new_cases: Few, giving_up: Few)
   | set_minimum(Who, Few)
+  | set_cut(Who, Few?)
   | retire(Who)
   | restore(Who)
   | crash
@@ -27,11 +28,13 @@ data Account {
   is_retired: Bool = false,
   carried: Int = 0,
   stated: Int? = none,
-  minimum: Int = 0,
+  standing: Int = 0,
+  cut: Int? = none,
   allotted: Int? = none,
 }
 
 fn Account.need(self) -> Int { @stated else @carried }
+fn Account.minimum(self) -> Int { @cut else @standing }
 
 data Model { accounts: List<Account> = List.filled(3, Account {}), line: List<Int> = [] }
 
@@ -39,12 +42,12 @@ data Model { accounts: List<Account> = List.filled(3, Account {}), line: List<In
 fn Model.close(edit self, supply: Int) -> Int {
   newcomers = [0, 1, 2].filter(who => not @line.has(who))
   @line = (@line + newcomers).filter(who => not @accounts[who].is_retired)
-  var hands = @accounts.map(it => if it.is_retired { 0 } else { min(it.minimum, it.need()) })
+  var hands = @accounts.map(it => if it.is_retired { 0 } else { min(it.minimum(), it.need()) })
   var stock = supply - hands.sum(), to_the_back = List<Int>()
   for round in 0..supply {
     var reached = List<Int>()
     for who in @line {
-      has_turn = hands[who] == @accounts[who].minimum + round
+      has_turn = hands[who] == @accounts[who].minimum() + round
       if has_turn and stock == 0 and not reached.is_empty() { to_the_back = reached }
       if has_turn and stock > 0 and hands[who] < @accounts[who].need() {
         hands[who] += 1
@@ -60,19 +63,35 @@ fn Model.close(edit self, supply: Int) -> Int {
     @accounts[who] = if was.is_retired {
       Account { is_retired: true }
     } else {
-      Account { carried: was.need() - hands[who], minimum: was.minimum, allotted: hands[who] }
+      Account { carried: was.need() - hands[who], standing: was.standing, allotted: hands[who] }
     }
   }
 
   stock
 }
 
-// Enters the model's minimums, and an output that's `spare` cases more. Returns that output.
+// Enters the model's minimums and cuts, and an output that's `spare` cases more than this week's
+// minimums. Returns that output.
 fn save_plan(model: Model, firms: [Firm], spare: Int) -> Int {
-  minimums = [0, 1, 2].map(who => (Text(firms[who].id), Cases(model.accounts[who].minimum)))
-  supply = model.accounts.sum(it => it.minimum) + spare
-  set_plan(supply, minimums)
+  minimums = [0, 1, 2].map(who => (Text(firms[who].id), Cases(model.accounts[who].standing)))
+  cuts = [0, 1, 2].filter_map(
+    who => model.accounts[who].cut.map(cut => (Text(firms[who].id), Cases(cut)))
+  )
+  supply = model.accounts.sum(it => it.minimum()) + spare
+  set_plan(supply, minimums, cuts)
   supply
+}
+
+fn change_plan(edit model: Model, firms: [Firm], who: Who, make_edit: fn(edit Account)) {
+  if model.accounts[who].is_retired { return }
+  var changed = copy model
+  make_edit(edit changed.accounts[who])
+  if changed.accounts[who].minimum() > changed.accounts[who].standing {
+    expect save_plan(changed, firms, 0) fails e and e.message.contains("above its standing minimum")
+  } else {
+    _ = save_plan(changed, firms, 0)
+    model = changed
+  }
 }
 
 fn take_step(edit model: Model, firms: [Firm], step: Step) {
@@ -86,14 +105,14 @@ fn take_step(edit model: Model, firms: [Firm], step: Step) {
         model.accounts[who].stated = new_cases + kept
       }
     }
-    :set_minimum(who, cases) => if not model.accounts[who].is_retired {
-      model.accounts[who].minimum = cases
-      _ = save_plan(model, firms, 0)
-    }
+    :set_minimum(who, cases) => change_plan(edit model, firms, who, it => it.standing = cases)
+    :set_cut(who, cases) =>
+      change_plan(edit model, firms, who, it => it.cut = cases.map(cut => Int(cut)))
     :retire(who) => {
       signed_in("admin").send(Server.distributors.set_retired(firms[who].id, true))
       model.accounts[who].is_retired = true
-      model.accounts[who].minimum = 0
+      model.accounts[who].standing = 0
+      model.accounts[who].cut = none
     }
     :restore(who) => {
       signed_in("admin").send(Server.distributors.set_retired(firms[who].id, false))
@@ -109,7 +128,7 @@ fn take_step(edit model: Model, firms: [Firm], step: Step) {
 fn expect_agreement(model: Model, firms: [Firm]) {
   for who, firm in firms {
     (week, account) = (firm.week(), model.accounts[who])
-    expect (week.is_retired, week.entry.minimum) == (account.is_retired, account.minimum)
+    expect (week.is_retired, week.entry.minimum) == (account.is_retired, account.minimum())
     expect (week.entry.carried, week.entry.need()) == (account.carried, account.need())
     expect week.last_week.map(own => Int(own.line.allotted)) == account.allotted
   }

@@ -1,4 +1,4 @@
-// A planner's side of the open week: the output, the minimums, and everyone's needs.
+// A planner's side of the open week: the output, the minimums and cuts, and everyone's needs.
 import calls { Edit }
 import time
 import server/backend { Staff, Tx }
@@ -11,7 +11,7 @@ import ./state { Plan, State }
 
 pub type Notice = state.Notice
 
-pub data Minimum { key distributor_id: Text, cases: Cases? }
+pub data Minimum { key distributor_id: Text, standing: Cases?, cut: Cases? }
 
 // A plan as its form has it, with a row for each distributor that takes part.
 pub data Details { supply: Cases?, closes_on: time.Date?, notice: Notice, minimums: List<Minimum> }
@@ -49,10 +49,21 @@ export mutation save(
     check_is_ahead(day, tx.now)
   }
 
-  minimums = guaranteed(db, typed.minimums)
-  if typed.supply is some(supply) { check_can_be_met(minimums, supply) }
+  minimums = by_distributor(db, typed.minimums, row => row.standing)
+  cuts = by_distributor(db, typed.minimums, row => row.cut)
+  check_cuts(db, planner, minimums, cuts)
+  if typed.supply is some(supply) {
+    check_can_be_met(state.total_after_cuts(minimums, cuts), supply)
+  }
 
-  plan = Plan { supply: typed.supply, minimums, closes_on: typed.closes_on, notice: typed.notice }
+  plan = Plan {
+    supply: typed.supply,
+    minimums,
+    cuts,
+    closes_on: typed.closes_on,
+    notice: typed.notice,
+  }
+
   db.set_plan(plan)
   details(db, plan)
 }
@@ -61,7 +72,8 @@ export mutation save(
 pub fn entries(db: State, planner: Staff) -> List<Entry> {
   claim if db.is_valid() { audit.are_as_saved(db, access.plan(db, planner), result) }
   claim result.all_distinct(entry => entry.distributor_id)
-  claim result.sum(entry => entry.minimum) <= access.plan(db, planner).minimums.values().sum()
+  claim result.sum(entry => entry.minimum)
+    <= state.total_after_cuts(access.plan(db, planner).minimums, access.plan(db, planner).cuts)
 
   plan = access.plan(db, planner)
   previous = access.closing(db, planner, db.last_week())?.split
@@ -97,24 +109,39 @@ fn details(db: State, plan: Plan) -> Details {
 }
 
 pub fn minimum_rows(db: State, plan: Plan) -> List<Minimum> {
-  db.active_distributors().map(id => Minimum { distributor_id: id, cases: plan.minimums.get(id) })
+  db.active_distributors().map(id => Minimum {
+    distributor_id: id,
+    standing: plan.minimums.get(id),
+    cut: plan.cuts.get(id),
+  })
 }
 
 // Leaves out the blanks, and any row that isn't for a distributor that takes part.
-fn guaranteed(db: State, typed: [Minimum]) -> Map<Text, Cases> {
-  var minimums = Map<Text, Cases>()
+fn by_distributor(db: State, typed: [Minimum], column: fn(Minimum) -> Cases?) -> Map<Text, Cases> {
+  var figures = Map<Text, Cases>()
   for row in typed {
-    if row.cases is some(cases) and db.is_active(row.distributor_id) {
-      minimums[row.distributor_id] = cases
+    if column(row) is some(cases) and db.is_active(row.distributor_id) {
+      figures[row.distributor_id] = cases
     }
   }
 
-  minimums
+  figures
+}
+
+fn check_cuts(db: State, planner: Staff, minimums: Map<Text, Cases>, cuts: Map<Text, Cases>) {
+  for id, cut in cuts {
+    standing = minimums.get(id) else 0
+    if cut > standing {
+      name = access.distributor(db, planner, id).name
+      fail calls.invalid(
+        "The cut for {name} is above its standing minimum of {standing.with_commas()}."
+      )
+    }
+  }
 }
 
 // This doesn't look at the requests, so no request can make a saved plan impossible to keep.
-fn check_can_be_met(minimums: Map<Text, Cases>, supply: Cases) {
-  total = minimums.values().sum()
+fn check_can_be_met(total: Int, supply: Cases) {
   if total > supply {
     fail calls.invalid(
       "The minimums come to {total.with_commas()}, which is more than the output of {supply.with_commas()}.",

@@ -25,15 +25,39 @@ pub data Submission { request: Request, buyer_id: Text, at: Moment }
 
 pub type Notice = Text where it.char_count() <= 300, "Keep the notice to 300 characters."
 
-// `supply` is the week's output, or none until it's entered. `minimums` is by distributor.
+// `supply` is the week's output, or none until it's entered. `minimums` are the standing ones, and
+// a cut takes the place of one for this week. Both are by distributor.
 pub data Plan {
   supply: Cases? = none,
   minimums: Map<Text, Cases> = Map(),
   closes_on: time.Date? = none,
   notice: Notice = "",
-} where supply is not some(cases) or minimums.values().sum() <= cases
+  cuts: Map<Text, Cases> = Map(),
+}
+  where cuts.all((id, cut) => cut <= (minimums.get(id) else 0))
+    and (supply is not some(cases) or total_after_cuts(minimums, cuts) <= cases)
 
-pub fn Plan.minimum_for(self, distributor_id: Str) -> Cases { @minimums.get(distributor_id) else 0 }
+pub fn total_after_cuts(minimums: Map<Text, Cases>, cuts: Map<Text, Cases>) -> Int {
+  minimums.map((id, standing) => cuts.get(id) else standing).sum()
+}
+
+pub fn Plan.standing_minimum_for(self, distributor_id: Str) -> Cases {
+  @minimums.get(distributor_id) else 0
+}
+
+// This week's minimum.
+pub fn Plan.minimum_for(self, distributor_id: Str) -> Cases {
+  @cuts.get(distributor_id) else @standing_minimum_for(distributor_id)
+}
+
+// Ends a distributor's standing minimum and its cut together, since a plan with just one of them
+// may not be valid.
+pub fn Plan.without(self, distributor_id: Str) -> Plan {
+  var minimums = copy @minimums, cuts = copy @cuts
+  _ = minimums.swap_remove(distributor_id)
+  _ = cuts.swap_remove(distributor_id)
+  Plan { ..self, minimums, cuts }
+}
 
 pub data Closing { split: Sheet, planner_id: Text, at: Moment }
 

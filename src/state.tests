@@ -14,14 +14,12 @@ fn sample_state() -> State {
 
   sample.requests.put((1, "alder"), asking("alder", 10))
   sample.closings.put(1, closed(sheet.split(4, [entry("alder", 0, 10, 0)])))
-  sample.plans.put(2, Private(factory_id, Plan {
-    supply: 8,
-    minimums: Map.of(["birch"], id => (Text(id), Cases(2))),
-  }))
-
+  sample.plans.put(2, Private(factory_id, Plan { supply: 8, minimums: for_birch(2) }))
   sample.requests.put((2, "birch"), asking("birch", 9))
   sample
 }
+
+fn for_birch(cases: Cases) -> Map<Text, Cases> { Map.of(["birch"], id => (Text(id), cases)) }
 
 fn asking(owner: Str, new_cases: Int, kept_cases: Int = 0) -> Private<Submission> {
   request = Request { new_cases, kept_cases }
@@ -147,6 +145,19 @@ test "a week is split from what was saved and carried over" {
   ]
 
   for split in wrong_splits { expect not is_allowed("pat", db => close(edit db, split)) }
+}
+
+test "a week is split from the cut, where there is one" {
+  var before = sample_state()
+  before.plans.put(2, Private(factory_id, Plan {
+    supply: 8,
+    minimums: for_birch(5),
+    cuts: for_birch(2),
+  }))
+
+  uncut = sheet.split(8, [alder(), Entry { ..birch(), minimum: 5 }])
+  expect is_allowed_from(before, "pat", db => close(edit db, true_split()))
+  expect not is_allowed_from(before, "pat", db => close(edit db, uncut))
 }
 
 test "a closing can't give the odd case to the same distributor again" {

@@ -16,7 +16,7 @@ import ./state { Closing, Plan, State, factory_id }
 // may change theirs until the last moment.
 pub data Decision { week: Int, supply: Cases?, minimums: List<Minimum> }
 
-// Locks the requests, splits the supply, and opens the next week.
+// Locks the requests, splits the supply, and opens the next week with the standing minimums.
 export mutation close(planner: Staff, edit db: State, edit tx: Tx, seen: Seen<Decision>) {
   week = db.open_week
   if seen.value.week < week {
@@ -34,6 +34,7 @@ export mutation close(planner: Staff, edit db: State, edit tx: Tx, seen: Seen<De
   db.open_week = db.next_week()
   db.set_plan(Plan {
     minimums: plan.minimums,
+    cuts: Map(),
     closes_on: next_closing_day(plan.closes_on, time.date(tx.now)),
   })
 }

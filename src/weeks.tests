@@ -112,7 +112,12 @@ test "a week isn't closed by a buyer, or on a plan that has changed" with scenar
     set_plan(10)
     as_seen = closing()
     expect alder.buyer.send(as_seen) fails e and e.kind is :forbidden
-    if each(true, false) { set_plan(11) } else { set_plan(10, [(alder.id, 1)]) }
+    match each(0..3) {
+      0 => set_plan(11)
+      1 => set_plan(10, [(alder.id, 1)])
+      else => set_plan(10, cuts: [(alder.id, 0)])
+    }
+
     expect signed_in("admin").send(as_seen) fails e and e.message.contains("The plan has changed")
   })
 }

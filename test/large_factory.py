@@ -70,7 +70,7 @@ def ask_for_the_most(buyer):
 
 def close_week(planner):
     week = planner.call("plans/this_week")
-    minimums = [dict(row, cases=1_000) for row in week["plan"]["minimums"]]
+    minimums = [dict(row, standing=1_000) for row in week["plan"]["minimums"]]
     plan = dict(week["plan"], supply=MOST, minimums=minimums)
     planner.call("plans/save", week=week["number"], change={"was": week["plan"], "now": plan})
     planner.call("weeks/close", seen={"week": week["number"], "supply": MOST, "minimums": minimums})

@@ -36,7 +36,8 @@ view PlanEditor(week: OpenWeek) {
   live faults = @draft.minimums
     .filter(row => row.value() is none)
     .map(row => "The minimum for {name_of(week, row.distributor_id.text())} can't be read.")
-  live minimums = Map.of(@typed, row => (Text(row.distributor_id), row.cases else 0))
+  live minimums =
+    Map.of(@typed, row => (Text(row.distributor_id), row.cut else row.standing else 0))
   live entries =
     week.entries.map(it => Entry { ..it, minimum: @minimums.get(it.distributor_id) else 0 })
   live guaranteed = @entries.sum(entry => entry.minimum)
@@ -100,7 +101,7 @@ view PlanEditor(week: OpenWeek) {
           inputmode="numeric"
           placeholder="None"
           aria-label="Minimum for {row.name}"
-          value={edit @draft.minimums[at].cases}
+          value={edit @draft.minimums[at].standing}
         />
       }
     </SheetTable>
