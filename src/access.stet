@@ -69,13 +69,19 @@ pub fn Buyer.submission(self, db: State, week: Int) -> Submission? {
 
 // The part of the open week's plan that a buyer may see. It leaves out the supply, since with few
 // distributors that would give away the others' allotments.
-pub data Terms { minimum: Cases = 0, closes_on: time.Date? = none, notice: Text = "" }
+pub data Terms {
+  minimum: Cases = 0,
+  standing_minimum: Cases = 0,
+  closes_on: time.Date? = none,
+  notice: Text = "",
+}
 
 pub fn Buyer.terms(self, db: State) -> Terms {
   stored = db.plans.get(db.open_week) else return Terms {}
   whole = stored.read(private_rows.read_as(factory_id)) else panic("the factory owns every plan")
   Terms {
     minimum: whole.minimum_for(@distributor_id),
+    standing_minimum: whole.standing_minimum_for(@distributor_id),
     closes_on: whole.closes_on,
     notice: whole.notice,
   }

@@ -2,6 +2,7 @@ import calls { Edit }
 import server/access_test { Customer }
 import server/scenarios { TestClient, anonymous }
 import server/two_worlds
+import ../share/rationing { Cases }
 import ./account { joined, signed_in }
 import ./factory { Firm, add_firm, close_week, planning, set_plan }
 import ./main { play }
@@ -86,6 +87,28 @@ test "a buyer can't tell the output, or another distributor's minimum or allotme
 
     expect birch.week().entry.minimum == 0
     expect birch.buyer.send(factory.closing()) fails e and e.kind is :forbidden
+    close_week()
+  })
+}
+
+test "a buyer can't tell whether another distributor's minimum is cut" with scenarios {
+  set_time_limit(5m)
+  two_worlds.run(play, worlds => {
+    (planner, alder, birch) =
+      (signed_in("admin"), add_firm("Alder", "ann"), add_firm("Birch", "bo"))
+    alder.ask(500)
+    birch.ask(10)
+    minimums: List<(Text, Cases)> = [(alder.id, 60), (birch.id, 30)]
+    (whole, cut) = (planning(120, minimums), planning(70, minimums, [(alder.id, 40)]))
+    _ = worlds.secretly_either(
+      owner: planner,
+      outsiders: [copy birch.buyer],
+      () => planner.post_call(whole),
+      () => planner.post_call(cut),
+    )
+
+    expect birch.week().entry.minimum == 30
+    try_to_close([birch.buyer])
     close_week()
   })
 }

@@ -1,5 +1,6 @@
 // Standing minimums, and the cuts that lower them for one week.
 import tasks
+import test_tabs { css }
 import server/scenarios
 import ./account { signed_in }
 import ./distributors
@@ -75,5 +76,26 @@ test "a cut that races a closing counts in its own week, or in none" with scenar
     expect firms.map(firm => firm.allotted())
       == if statuses[0] == 200 { [57, 47, 16] } else { [70, 40, 10] }
     expect saved() == [(60, none), (30, none), (none, none)]
+  })
+}
+
+// ## Through the page
+
+// What a buyer's page says of their minimum.
+fn promise(firm: Firm) -> List<Text> { firm.buyer.open_tab("/").texts(css(".request .status")) }
+
+test "a buyer sees both figures while their minimum is cut, even to nothing"
+    with scenarios, test_tabs {
+  play(() => {
+    firms = three_firms()
+    set_plan(30, contracts(firms), [(firms[0].id, 0), (firms[1].id, 30), (firms[2].id, 0)])
+    expect firms.map(promise) == [
+      ["Your minimum is cut to 0 cases for this week. Your standing minimum is 60 cases."],
+      ["This week's plan guarantees you up to 30 cases."],
+      [],
+    ]
+
+    close_week()
+    expect promise(firms[0]) == ["This week's plan guarantees you up to 60 cases."]
   })
 }

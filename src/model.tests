@@ -129,6 +129,7 @@ fn expect_agreement(model: Model, firms: [Firm]) {
   for who, firm in firms {
     (week, account) = (firm.week(), model.accounts[who])
     expect (week.is_retired, week.entry.minimum) == (account.is_retired, account.minimum())
+    expect week.standing_minimum == account.standing
     expect (week.entry.carried, week.entry.need()) == (account.carried, account.need())
     expect week.last_week.map(own => Int(own.line.allotted)) == account.allotted
   }

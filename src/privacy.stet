@@ -30,6 +30,7 @@ fn is_hidden(db: State, user: User, secret: Secret) -> Bool {
       saved == Private(factory_id, was)
         and (own is not some(id)
           or (now.minimums.get(id) == was.minimums.get(id)
+            and now.cuts.get(id) == was.cuts.get(id)
             and now.closes_on == was.closes_on
             and now.notice == was.notice))
     }

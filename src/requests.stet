@@ -3,6 +3,7 @@ import calls { Edit }
 import time
 import server/backend { Tx, User }
 import server/private_rows { Private }
+import ../share/rationing { Cases }
 import ../share/sheet { Entry, Request }
 import ./access { Allotment, Buyer }
 import ./account
@@ -17,6 +18,7 @@ pub data OwnWeek {
   closes_on: time.Date?,
   notice: Text,
   entry: Entry,
+  standing_minimum: Cases,  // The entry has this week's, which a cut may have lowered.
   receipt: Receipt?,
   last_week: Allotment?,
 }
@@ -34,6 +36,7 @@ export query this_week(user: User, db: State) -> OwnWeek? {
     closes_on: terms.closes_on,
     notice: terms.notice,
     entry: own_entry(db, buyer),
+    standing_minimum: terms.standing_minimum,
     receipt: submission.map(it => Receipt { name: account.name_of(db, it.buyer_id), at: it.at }),
     last_week: buyer.allotment(db, db.last_week()),
   }

@@ -54,7 +54,11 @@ pub view RequestForm(week: OwnWeek) {
         if @typed is some(request) { {cases(request.new_cases + request.kept_cases)} } else { "–" }
       </output>
     </p>
-    if @entry.minimum > 0 {
+    if @entry.minimum < week.standing_minimum {
+      <p class="status warning">
+        "Your minimum is cut to {cases(@entry.minimum)} for this week. Your standing minimum is {cases(week.standing_minimum)}."
+      </p>
+    } else if @entry.minimum > 0 {
       <p class="status success">"This week's plan guarantees you up to {cases(@entry.minimum)}."</p>
     }
     <div class="save">
