@@ -1,11 +1,13 @@
 // Standing minimums, and the cuts that lower them for one week.
+import csv
 import tasks
 import test_tabs { css }
-import server/scenarios
+import server/scenarios { kill, start, wait }
 import ./account { signed_in }
 import ./distributors
-import ./factory { Firm, close_week, closing, planning, set_plan, three_firms }
+import ./factory { Firm, allotments, close_week, closing, planning, rows, set_plan, three_firms }
 import ./main { play }
+import ./people { invited }
 import ./plans
 import ../share/rationing { Cases }
 
@@ -97,5 +99,88 @@ test "a buyer sees both figures while their minimum is cut, even to nothing"
 
     close_week()
     expect promise(firms[0]) == ["This week's plan guarantees you up to 60 cases."]
+  })
+}
+
+test "a typed cut outlasts a restart, and is the minimum in every record of its week"
+    with scenarios, test_tabs {
+  play(() => {
+    firms = three_firms()
+    tab = signed_in("admin").open_tab("/plan")
+    tab.type("Output in cases", "70")
+    tab.type("Cut for Alder", "40")
+    expect tab.is_disabled("Close the week")
+    tab.click("Save plan")
+    kill()
+    start([])
+    expect promise(firms[0])
+      == ["Your minimum is cut to 40 cases for this week. Your standing minimum is 60 cases."]
+    expect promise(firms[1]) == ["This week's plan guarantees you up to 30 cases."]
+    expect not firms[1].buyer.open_tab("/").screen().lower_ascii().contains("cut")
+
+    tab.reload()
+    tab.click("Close the week")
+    tab.click("Close and allot")
+    expect tab.texts(css("thead th")).filter(it => it.contains("inimum") or it.contains("Cut"))
+      == ["Minimum"]
+    expect rows(tab) == [
+      "Alder | 0 | 500 | 500 | 40 | 40 | 460",
+      "Birch | 0 | 500 | 500 | 30 | 30 | 470",
+      "Cedar | 0 | 500 | 500 | 0 | 0 | 500",
+    ]
+
+    file = signed_in("admin").get("/weeks/1/allotments.csv").body
+    expect csv.rows(file, ',')[1].join("|") == "Alder|500|40|40|460"
+    expect rows(firms[0].buyer.open_tab("/history"))
+      == ["Week 1 | Mar 1, 2027 | 0 | 500 | 500 | 40 | 40 | 460"]
+  })
+}
+
+test "the page previews and saves a cut only if it's within its standing minimum"
+    with scenarios, test_tabs {
+  play(() => {
+    _ = three_firms()
+    tab = signed_in("admin").open_tab("/plan")
+    tab.type("Cut for Alder", "40")
+    tab.click("Save plan")
+    expect allotments(tab) == ["57", "47", "16"]
+
+    (field, typed, refusal) = each(
+      ("Cut for Alder", "61", "The cut for Alder is above its standing minimum of 60."),
+      ("Cut for Cedar", "1", "The cut for Cedar is above its standing minimum of 0."),
+      (
+        "Standing minimum for Alder",
+        "39",
+        "The cut for Alder is above its standing minimum of 39.",
+      ),
+    )
+
+    tab.type(field, typed)
+    expect allotments(tab) == ["–", "–", "–"] and tab.texts(css(".alert")) == [refusal]
+    tab.click("Save plan")
+    expect saved() == [(60, 40), (30, none), (none, none)] and tab.is_disabled("Close the week")
+  })
+}
+
+test "a planner who last saw the plan without a cut can't close the week on it"
+    with scenarios, test_tabs {
+  play(() => {
+    firms = three_firms()
+    tab = invited("pat", :planner).0.open_tab("/plan")
+    tab.click("Close the week")
+    set_plan(120, contracts(firms), [(firms[0].id, 40)])
+    tab.click("Close and allot")
+    expect firms[0].week().number == 1 and tab.has_text(css("body"), "has changed since you")
+  })
+}
+
+test "a cut that was typed but not saved isn't taken for the next week" with scenarios, test_tabs {
+  play(() => {
+    _ = three_firms()
+    tab = signed_in("admin").open_tab("/plan")
+    tab.type("Cut for Alder", "40")
+    close_week()
+    if each(true, false) { wait(15s) } else { tab.reload() }
+    expect tab.is_visible("Week 2") and tab.value("Cut for Alder") == ""
   })
 }

@@ -78,7 +78,7 @@ test "the preview follows what the planner types and what buyers ask for"
     expect tab.has_text(css("form"), "Distributors need 280 cases so far.")
 
     tab.type("Output in cases", "101")
-    tab.type("Minimum for Alder", "20")
+    tab.type("Standing minimum for Alder", "20")
     expect figures(tab) == ["101", "280", "101", "0", "179"]
     expect rows(tab) == [
       "Alder | 0 | 200 | 200 | 60 | 140",
@@ -95,14 +95,18 @@ test "the preview follows what the planner types and what buyers ask for"
   })
 }
 
-test "a mistyped minimum shows no allotments, and says whose it is" with scenarios, test_tabs {
+test "a mistyped minimum or cut shows no allotments, and says whose it is"
+    with scenarios, test_tabs {
   play(() => {
     _ = three_firms()
     tab = signed_in("admin").open_tab("/plan")
-    tab.type("Minimum for Alder", "6o")
+    (field, called, mended) =
+      each(("Standing minimum for Alder", "standing minimum", "60"), ("Cut for Alder", "cut", ""))
+
+    tab.type(field, "6o")
     expect allotments(tab) == ["–", "–", "–"] and figures(tab).is_empty()
-    expect tab.has_text(css(".alert"), "The minimum for Alder can't be read.")
-    tab.type("Minimum for Alder", "60")
+    expect tab.texts(css(".alert")) == ["The {called} for Alder can't be read."]
+    tab.type(field, mended)
     expect allotments(tab) == ["70", "40", "10"] and tab.count(css(".alert")) == 0
   })
 }
@@ -125,13 +129,18 @@ table Typing   | text: Str {
 // The form starts from a saved plan, so the closing shows whether the typed one took its place.
 test "the preview shows what the closing gives, or nothing if the plan can't be saved" (
   typings: [Typing; 3],
+  cut: Typing,
 ) with scenarios, test_tabs {
   set_time_limit(5m)
   play(() => {
     firms = three_firms()
     tab = signed_in("admin").open_tab("/plan")
     tab.type("Output in cases", "150")
-    for i, name in ["Alder", "Birch", "Cedar"] { tab.type("Minimum for {name}", typings[i].text) }
+    for i, name in ["Alder", "Birch", "Cedar"] {
+      tab.type("Standing minimum for {name}", typings[i].text)
+    }
+
+    tab.type("Cut for Birch", each("", cut.text))
     previewed = allotments(tab)
     tab.click("Save plan")
     close_week()
@@ -149,7 +158,7 @@ test "a saved plan reaches each buyer, without the output" with scenarios, test_
     (alder, birch) = (add_firm("Alder", "ann"), add_firm("Birch", "bo"))
     tab = signed_in("admin").open_tab("/plan")
     tab.type("Output in cases", "20")
-    tab.type("Minimum for Birch", "35")
+    tab.type("Standing minimum for Birch", "35")
     expect tab.is_visible("The minimums come to 35 cases, which the output can't meet.")
     tab.type("Output in cases", "7777")
     tab.type("Closing day", "2027-03-05")
@@ -185,11 +194,12 @@ test "a minimum that's being typed stays with its distributor as others come and
     (planner, alder, birch) =
       (signed_in("admin"), add_firm("Alder", "ann"), add_firm("Birch", "bo"))
     tab = planner.open_tab("/plan")
-    tab.type("Minimum for Birch", "35")
+    tab.type("Standing minimum for Birch", "35")
     planner.send(Server.distributors.set_retired(alder.id, true))
     cedar = add_firm("Cedar", "cy")
     wait(15s)
-    expect tab.value("Minimum for Birch") == "35" and tab.value("Minimum for Cedar") == ""
+    expect tab.value("Standing minimum for Birch") == "35"
+      and tab.value("Standing minimum for Cedar") == ""
 
     // The first press only points out that the plan has changed.
     tab.click("Save plan")
@@ -220,7 +230,7 @@ test "a minimum that's typed into a long, sorted table is saved whole" with scen
     set_plan(1_000)
     tab = signed_in("admin").open_tab("/plan")
     press_heading(tab, "Unmet", 2)
-    tab.click("Minimum for Yew")
+    tab.click("Standing minimum for Yew")
     for digit in ["4", "0", "0"] { tab.press(digit) }
     tab.click("Save plan")
     expect yew.week().entry.minimum == 400
@@ -244,7 +254,7 @@ test "typing a minimum moves no row, and saves just that, whatever the order or 
     press_heading(tab, heading, each(1, 2))
     shown = shown_names(tab)
     name = shown[each(0, shown.size - 1)]
-    tab.click("Minimum for {name}")
+    tab.click("Standing minimum for {name}")
     tab.press("4")
 
     has_newcomer = each(false, true)

@@ -233,7 +233,7 @@ test "a planner saves the plan, closes the week, and sees the result" with scena
     expect tab.is_disabled("Close the week") and tab.is_visible("Enter the output first")
     expect tab.has_text(css("form"), "Distributors need 2,100 cases so far.")
     tab.type("Output in cases", "1500")
-    tab.type("Minimum for Birch", "100")
+    tab.type("Standing minimum for Birch", "100")
     expect tab.is_disabled("Close the week") and tab.is_visible("Save the plan first")
     tab.click("Save plan")
     tab.click("Close the week")
@@ -252,7 +252,7 @@ test "a planner saves the plan, closes the week, and sees the result" with scena
 
     tab.click("This week")
     expect tab.is_visible("Week 3") and tab.value("Output in cases") == ""
-    expect tab.value("Minimum for Birch") == "100"
+    expect tab.value("Standing minimum for Birch") == "100"
   })
 }
 

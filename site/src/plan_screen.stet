@@ -1,12 +1,14 @@
-// Where a planner enters the open week's output and minimums, and sees the split as they type.
+// Where a planner enters the open week's output, minimums and cuts, and sees the split as they
+// type.
 import editing { Draft }
 import widgets/toasts
+import ../../share/rationing { Cases }
 import ../../share/sheet { Entry, Sheet }
-import ../../src/plans { Details, OpenWeek }
+import ../../src/plans { Details, Minimum, OpenWeek }
 import ./close_button { CloseButton }
 import ./layout { Field, Shell }
 import ./sheet_table { SheetTable, SheetTotals }
-import ./words { ClosingDay, cases }
+import ./words { ClosingDay, cases, figure }
 
 view PlanScreen() at "/plan" in Shell {
   live week = await Server.plans.this_week()
@@ -23,21 +25,18 @@ view PlanScreen() at "/plan" in Shell {
   }
 }
 
-fn name_of(week: OpenWeek, distributor_id: Str) -> Text {
-  week.names.get(distributor_id) else panic("a distributor is never removed")
-}
-
 view PlanEditor(week: OpenWeek) {
   var draft = Draft.of(week.plan)
   live is_saved = @draft.value() == week.plan
-
-  // A row has no value while it holds text that can't be read, though it has one if it's blank.
-  live typed = @draft.minimums.filter_map(row => row.value())
-  live faults = @draft.minimums
-    .filter(row => row.value() is none)
-    .map(row => "The minimum for {name_of(week, row.distributor_id.text())} can't be read.")
-  live minimums =
-    Map.of(@typed, row => (Text(row.distributor_id), row.cut else row.standing else 0))
+  live places = Map.of(
+    List.filled_by(@draft.minimums.size, at => at),
+    at => (Text(@draft.minimums[at].distributor_id.text()), at),
+  )
+  live faults = @draft.minimums.filter_map(row => fault(row, week))
+  live minimums = Map.of(
+    @draft.minimums.filter_map(row => row.value()),
+    row => (Text(row.distributor_id), row.cut else row.standing else 0),
+  )
   live entries =
     week.entries.map(it => Entry { ..it, minimum: @minimums.get(it.distributor_id) else 0 })
   live guaranteed = @entries.sum(entry => entry.minimum)
@@ -94,16 +93,37 @@ view PlanEditor(week: OpenWeek) {
     }
     <SheetTable entries={@entries} split={@preview} names={week.names} is_preview={true}>
       view minimum(row) {
-        at = @draft.minimums.find_where(it => it.distributor_id.text() == row.entry.distributor_id)
-          else return
-        <input
-          class="minimum"
-          inputmode="numeric"
-          placeholder="None"
-          aria-label="Minimum for {row.name}"
+        at = @places.get(row.entry.distributor_id) else return
+        <MinimumField
+          aria-label="Standing minimum for {row.name}"
           value={edit @draft.minimums[at].standing}
         />
       }
+      view cut(row) {
+        at = @places.get(row.entry.distributor_id) else return
+        <MinimumField aria-label="Cut for {row.name}" value={edit @draft.minimums[at].cut}/>
+      }
     </SheetTable>
+    <p class="muted">
+      "A standing minimum stays from week to week. A cut takes its place for this week alone."
+    </p>
   </form>
 }
+
+view MinimumField(...input) {<input class="minimum" inputmode="numeric" placeholder="None" .../>}
+
+// Why this row can't be saved as it's typed, if it can't.
+fn fault(row: Draft<Minimum>, week: OpenWeek) -> Text? {
+  name = week.names.get(row.distributor_id.text()) else panic("a distributor is never removed")
+  if is_mistyped(row.standing) { return "The standing minimum for {name} can't be read." }
+  if is_mistyped(row.cut) { return "The cut for {name} can't be read." }
+  standing = row.standing.value() else 0
+  if row.cut.value() is some(cut) and cut > standing {
+    return "The cut for {name} is above its standing minimum of {figure(standing)}."
+  }
+
+  none
+}
+
+// A blank field has no value either, but it's off.
+fn is_mistyped(field: Draft<Cases?>) -> Bool { field.is_on() and field.value() is none }

@@ -33,7 +33,8 @@ fn Row.new(entry: Entry, line: Line?, names: Map<Text, Text>) -> Row {
   }
 }
 
-// `split` is the split of `entries`, if there is one yet. `minimum` draws that column's cells.
+// `split` is the split of `entries`, if there is one yet. `minimum` and `cut` draw those columns'
+// cells. Only a preview has cuts.
 //
 // A preview's cells are being typed in, and a row that left the page would lose the rest of its
 // digits. So a preview has one page, and can't be sorted by the figures that the typing changes.
@@ -43,6 +44,7 @@ pub view SheetTable(
   names: Map<Text, Text>,
   is_preview: Bool,
   minimum: view(Row),
+  cut: view(Row) = view(_row) {},
 ) {
   var chosen = Query {}
   live query = if is_preview {
@@ -59,7 +61,13 @@ pub view SheetTable(
     data_table.column("carried", "Carried"),
     data_table.column("new_cases", "New"),
     data_table.column("need", "Need"),
-    data_table.column("minimum", "Minimum", numeric: true, has_data: false),
+    data_table.column(
+      "minimum",
+      if is_preview { "Standing minimum" } else { "Minimum" },
+      numeric: true,
+      has_data: false,
+    ),
+    data_table.column("cut", "Cut to", hidden: not is_preview, numeric: true, has_data: false),
     data_table.column("allotted", "Allotted", sortable: not is_preview),
     data_table.column("unmet", "Unmet", sortable: not is_preview),
     data_table.column("bar", "Need met", cell_class: "bar-cell wide-only", has_data: false),
@@ -87,6 +95,7 @@ pub view SheetTable(
             match field {
               "name" => <NameCell row={row} even_share={@even_share}/>
               "minimum" => minimum(row)
+              "cut" => cut(row)
               else => <FigureCell row={row} field={field} scale={@scale}/>
             }
           }
