@@ -39,6 +39,11 @@ fieldset[name=code] { display: contents }
 .plan-fields > button { margin-top: calc(1lh + 6px) }
 .plan > p { max-width: none }
 input.minimum { width: 6.5rem; text-align: end; font-variant-numeric: tabular-nums }
+/* On a tablet, a row's two fields leave no room for its bar. */
+@media (40rem < width < 62rem) {
+  .plan :is(tr > :last-child, .bar-key) { display: none }
+  .plan .sheet :is(th, td) + * { padding-inline-start: .25rem }
+}
 .verdict { max-width: none; display: flex; flex-wrap: wrap; gap: .25rem 1rem; color: var(--muted-foreground) }
 
 /* A need's parts have the same colors in every bar and chart. */

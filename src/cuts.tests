@@ -1,7 +1,7 @@
 // Standing minimums, and the cuts that lower them for one week.
 import csv
 import tasks
-import test_tabs { css }
+import test_tabs { BrowserTab, css }
 import server/scenarios { kill, start, wait }
 import ./account { signed_in }
 import ./distributors
@@ -145,7 +145,7 @@ test "the page previews and saves a cut only if it's within its standing minimum
     tab.click("Save plan")
     expect allotments(tab) == ["57", "47", "16"]
 
-    (field, typed, refusal) = each(
+    (field, text, refusal) = each(
       ("Cut for Alder", "61", "The cut for Alder is above its standing minimum of 60."),
       ("Cut for Cedar", "1", "The cut for Cedar is above its standing minimum of 0."),
       (
@@ -155,7 +155,7 @@ test "the page previews and saves a cut only if it's within its standing minimum
       ),
     )
 
-    tab.type(field, typed)
+    tab.type(field, text)
     expect allotments(tab) == ["–", "–", "–"] and tab.texts(css(".alert")) == [refusal]
     tab.click("Save plan")
     expect saved() == [(60, 40), (30, none), (none, none)] and tab.is_disabled("Close the week")
@@ -182,5 +182,91 @@ test "a cut that was typed but not saved isn't taken for the next week" with sce
     close_week()
     if each(true, false) { wait(15s) } else { tab.reload() }
     expect tab.is_visible("Week 2") and tab.value("Cut for Alder") == ""
+  })
+}
+
+// ## Cut to fit
+
+fn typed(tab: BrowserTab, field: Str) -> List<Text> {
+  ["Alder", "Birch", "Cedar"].map(name => tab.value("{field} for {name}"))
+}
+
+// Saves and closes the week on the page, and returns what each distributor got.
+fn finish_week(tab: BrowserTab) -> List<Text> {
+  for button in ["Save plan", "Close the week", "Close and allot"] { tab.click(button) }
+  given = allotments(tab)
+  tab.click("This week")
+  given
+}
+
+test "the guarantees outlast a week with no output" with scenarios, test_tabs {
+  play(() => {
+    _ = three_firms()
+    tab = signed_in("admin").open_tab("/plan")
+    expect finish_week(tab) == ["70", "40", "10"]
+
+    tab.type("Output in cases", "0")
+    tab.click("Save plan")
+    expect tab.is_visible("The minimums come to 90, which is more than the output of 0.")
+    tab.click("Cut to fit")
+    expect typed(tab, "Cut") == ["0", "0", ""]
+    expect finish_week(tab) == ["0", "0", "0"]
+
+    expect typed(tab, "Standing minimum") == ["60", "30", ""] and typed(tab, "Cut") == ["", "", ""]
+    tab.type("Output in cases", "120")
+    expect finish_week(tab) == ["70", "40", "10"]
+  })
+}
+
+test "Cut to fit ignores the requests, and saves nothing" with scenarios, test_tabs {
+  play(() => {
+    firms = three_firms()
+    (asked, expected) = each((500, "34, 16, 0"), (10, "10, 28, 12"))
+    firms[0].ask(asked)
+    tab = signed_in("admin").open_tab("/plan")
+    tab.type("Output in cases", "50")
+    tab.click("Cut to fit")
+    expect typed(tab, "Cut") == ["33", "16", ""] and allotments(tab).join(", ") == expected
+    expect promise(firms[0]) == ["This week's plan guarantees you up to 60 cases."]
+    expect finish_week(tab).join(", ") == expected
+  })
+}
+
+test "Cut to fit goes by the standing minimums and the output as they're typed"
+    with scenarios, test_tabs {
+  play(() => {
+    _ = three_firms()
+    tab = signed_in("admin").open_tab("/plan")
+    for output in ["90", "", "5o"] {
+      tab.type("Output in cases", output)
+      expect not tab.is_visible("Cut to fit")
+    }
+
+    tab.type("Output in cases", "89")
+    tab.click("Cut to fit")
+    expect typed(tab, "Cut") == ["59", "29", ""] and tab.is_visible("Cut to fit")
+
+    // The total isn't known while one of them can't be read.
+    tab.type("Standing minimum for Cedar", "1o")
+    expect not tab.is_visible("Cut to fit")
+    tab.type("Standing minimum for Cedar", "10")
+    tab.type("Standing minimum for Birch", "0")
+    tab.type("Cut for Birch", "")
+    tab.type("Cut for Alder", "4o")
+    tab.type("Output in cases", "35")
+    tab.click("Cut to fit")
+    expect typed(tab, "Cut") == ["30", "", "5"] and allotments(tab) == ["30", "0", "5"]
+  })
+}
+
+test "Cut to fit is exact for the largest figures" with scenarios, test_tabs {
+  play(() => {
+    _ = three_firms()
+    tab = signed_in("admin").open_tab("/plan")
+    for name in ["Alder", "Birch"] { tab.type("Standing minimum for {name}", "1000000000") }
+    tab.type("Output in cases", "999999999")
+    tab.click("Cut to fit")
+    tab.click("Save plan")
+    expect saved() == [(1_000_000_000, 499_999_999), (1_000_000_000, 499_999_999), (none, none)]
   })
 }

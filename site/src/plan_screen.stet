@@ -2,6 +2,7 @@
 // type.
 import editing { Draft }
 import widgets/toasts
+import ../../share/cuts
 import ../../share/rationing { Cases }
 import ../../share/sheet { Entry, Sheet }
 import ../../src/plans { Details, Minimum, OpenWeek }
@@ -77,6 +78,7 @@ view PlanEditor(week: OpenWeek) {
         "Last week left {cases(week.left_last_week)} over. Count any that are still in stock in the output."
       </p>
     }
+    <CutToFit draft={edit @draft}/>
     <h2>"If the week closed now"</h2>
     if @preview is some(split) {
       <SheetTotals split={split}/>
@@ -95,13 +97,18 @@ view PlanEditor(week: OpenWeek) {
       view minimum(row) {
         at = @places.get(row.entry.distributor_id) else return
         <MinimumField
+          placeholder="None"
           aria-label="Standing minimum for {row.name}"
           value={edit @draft.minimums[at].standing}
         />
       }
       view cut(row) {
         at = @places.get(row.entry.distributor_id) else return
-        <MinimumField aria-label="Cut for {row.name}" value={edit @draft.minimums[at].cut}/>
+        <MinimumField
+          placeholder="No cut"
+          aria-label="Cut for {row.name}"
+          value={edit @draft.minimums[at].cut}
+        />
       }
     </SheetTable>
     <p class="muted">
@@ -110,7 +117,28 @@ view PlanEditor(week: OpenWeek) {
   </form>
 }
 
-view MinimumField(...input) {<input class="minimum" inputmode="numeric" placeholder="None" .../>}
+// Fills in the cuts, and leaves the planner to adjust and save them.
+view CutToFit(edit draft: Draft<Details>) {
+  live standing: List<Cases> = @draft.minimums.map(row => row.standing.value() else 0)
+
+  fn fill_in(supply: Cases) {
+    for at, cut in cuts.to_fit(supply, @standing) {
+      if @standing[at] > 0 { @draft.minimums[at].cut.set(cut) }
+    }
+  }
+
+  if @draft.minimums.any(row => is_mistyped(row.standing)) { return }
+  if @draft.supply.value() is some(supply) and @standing.sum() > supply {
+    <div class="row">
+      <button type="button" on.click={fill_in(supply)}>"Cut to fit"</button>
+      <span class="muted">
+        "The standing minimums come to {cases(@standing.sum())}. This cuts them in proportion, for this week alone."
+      </span>
+    </div>
+  }
+}
+
+view MinimumField(...input) {<input class="minimum" inputmode="numeric" .../>}
 
 // Why this row can't be saved as it's typed, if it can't.
 fn fault(row: Draft<Minimum>, week: OpenWeek) -> Text? {
