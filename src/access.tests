@@ -23,7 +23,7 @@ test "each route keeps users apart" with scenarios {
 
 // The test above lets a `:shared` route send anything. This one plays a scene twice, changing only
 // a secret, and fails if any route then sends an outsider something different.
-test "only planners can tell what a member's email address is" with scenarios {
+test "an outsider can't tell what a member's email address is" with scenarios {
   set_time_limit(5m)
   two_worlds.run(play, worlds => {
     (admin, (bo, _)) = (signed_in("admin"), invited("bo"))
@@ -135,6 +135,25 @@ test "a buyer can't tell whether another distributor has stated anything" with s
       outsiders: outsiders,
       () => alder.buyer.post_call(asking),
     )
+    expect birch.buyer.send(asking) fails e and e.kind is :forbidden
+    play_on(birch, outsiders)
+  })
+}
+
+test "a buyer can't tell who saved another distributor's request" with scenarios {
+  set_time_limit(5m)
+  two_worlds.run(play, worlds => {
+    (alder, birch) = (add_firm("Alder", "ann"), add_firm("Birch", "bo"))
+    ((al, _), asking) = (invited("al", distributor_id: alder.id), alder.asking(70))
+    outsiders = [copy birch.buyer, joined("mal")]
+    _ = worlds.secretly_either(
+      owner: alder.buyer,
+      outsiders: outsiders,
+      () => alder.buyer.post_call(asking),
+      () => al.post_call(asking),
+    )
+
+    expect alder.week().receipt is not none
     expect birch.buyer.send(asking) fails e and e.kind is :forbidden
     play_on(birch, outsiders)
   })

@@ -3,6 +3,7 @@
 // code.
 import calls { Edit }
 import server/backend { Tx, User }
+import server/members { Members }
 import server/private_rows { Private }
 import ../share/sheet { Request }
 import ./access
@@ -62,14 +63,18 @@ fn outcome<T, E>(call: fn() -> T fails E) -> Outcome<T, E> {
   :replied(call() catch failure { return :refused(failure) })
 }
 
-pub fn this_week_keeps_secrets(edit db: State, user: User, secret: Secret) -> ProofOnly<Bool>
-    fails nothing {
+pub fn this_week_keeps_secrets(
+  edit db: State,
+  accounts: Members,
+  user: User,
+  secret: Secret,
+) -> ProofOnly<Bool> fails nothing {
   claim result
 
   if not is_hidden(db, user, secret) { return proof_only(true) }
-  before = outcome(() => requests.this_week(user, db))
+  before = requests.own_week(user, db, accounts)
   change(edit db, secret)
-  after = outcome(() => requests.this_week(user, db))
+  after = requests.own_week(user, db, accounts)
 
   // Taking the parts one at a time keeps the search short.
   if access.as_buyer(db, user) is some(buyer) {
@@ -119,6 +124,7 @@ pub fn saving_keeps_secrets(
 pub fn a_rivals_request_is_unseen(
   edit db: State,
   edit tx: Tx,
+  accounts: Members,
   user: User,
   rival: User,
   distributor_id: Text,
@@ -128,8 +134,8 @@ pub fn a_rivals_request_is_unseen(
   claim result
 
   if db.buyers.get(user.id) == distributor_id { return proof_only(true) }
-  before = outcome(() => requests.this_week(user, db))
+  before = requests.own_week(user, db, accounts)
   _ = outcome(() => requests.save(rival, edit db, edit tx, distributor_id, week, typed))
-  after = outcome(() => requests.this_week(user, db))
+  after = requests.own_week(user, db, accounts)
   proof_only(identical(before, after))
 }

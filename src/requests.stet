@@ -2,14 +2,16 @@
 import calls { Edit }
 import time
 import server/backend { Tx, User }
+import server/members { Members }
 import server/private_rows { Private }
 import ../share/rationing { Cases }
 import ../share/sheet { Entry, Request }
 import ./access { Allotment, Buyer }
 import ./account
-import ./state { State, Submission }
+import ./state { State, Submission, database }
 
-pub data Receipt { name: Text, at: Moment }
+// Anyone can choose any name, so only the address tells a firm who saved its request.
+pub data Receipt { name: Text, email: Text, at: Moment }
 
 pub data OwnWeek {
   number: Int,
@@ -23,8 +25,13 @@ pub data OwnWeek {
   last_week: Allotment?,
 }
 
+// A query that takes `db` can't read the accounts, so this one gets both for itself.
+export query this_week(user: User) -> OwnWeek? {
+  own_week(user, database.state(), database.members())
+}
+
 // Gives none to someone who doesn't buy for a distributor.
-export query this_week(user: User, db: State) -> OwnWeek? {
+pub fn own_week(user: User, db: State, accounts: Members) -> OwnWeek? {
   buyer = try access.as_buyer(db, user)
   distributor = buyer.distributor(db)
   submission = buyer.submission(db, db.open_week)
@@ -37,7 +44,7 @@ export query this_week(user: User, db: State) -> OwnWeek? {
     notice: terms.notice,
     entry: own_entry(db, buyer),
     standing_minimum: terms.standing_minimum,
-    receipt: submission.map(it => Receipt { name: account.name_of(db, it.buyer_id), at: it.at }),
+    receipt: submission.map(it => receipt(db, accounts, it)),
     last_week: buyer.allotment(db, db.last_week()),
   }
 }
@@ -70,6 +77,12 @@ export mutation save(
   submission = Submission { request, buyer_id: user.id, at: tx.now }
   db.requests.put((week, distributor_id), Private(distributor_id, submission))
   request
+}
+
+fn receipt(db: State, accounts: Members, submission: Submission) -> Receipt {
+  member =
+    accounts.get(submission.buyer_id) else panic("an account that has been used is never removed")
+  Receipt { name: account.name_of(db, member.id), email: member.name, at: submission.at }
 }
 
 fn own_entry(db: State, buyer: Buyer) -> Entry {

@@ -1,10 +1,11 @@
 import test_tabs { css }
-import server/scenarios { anonymous, becomes_true, kill, start, wait }
-import ./account { joined, signed_in }
+import server/scenarios { anonymous, as_user, becomes_true, checkpoint, kill, start, wait }
+import ./account { code_mailed_to, joined, signed_in }
 import ./distributors
-import ./factory { add_firm, bar_widths, close_week, set_plan }
+import ./factory { Firm, add_firm, bar_widths, close_week, set_plan }
 import ./main { play }
 import ./people { invited }
+import ./reset
 
 test "a buyer states a request, mends a mistake, and finds it after a restart"
     with scenarios, test_tabs {
@@ -23,7 +24,8 @@ test "a buyer states a request, mends a mistake, and finds it after a restart"
     start([])
     tab.reload()
     expect tab.value("New cases needed") == "1200" and tab.texts(css("output")) == ["1,200 cases"]
-    expect tab.has_text(css("form"), "Saved by ann") and not tab.is_visible("Not stated yet")
+    expect tab.has_text(css("form"), "Saved by ann (ann@example.com)")
+      and not tab.is_visible("Not stated yet")
   })
 }
 
@@ -52,6 +54,41 @@ test "two buyers share one request, and can't overwrite each other unawares"
     tab.click("Keep mine")
     tab.click("Save request")
     expect alder.week().entry.need() == 70 and alder.week().receipt?.name == "al"
+  })
+}
+
+// A buyer called Ann, at this address.
+fn invite_ann(email: Str, distributor_id: Text) -> Firm {
+  since = checkpoint()
+  signed_in("admin").send(Server.people.invite("Ann", email, :buyer, distributor_id))
+  anonymous().send(Server.reset.set_password(code_mailed_to(email, since), "a-password"))
+  login = anonymous().post_call(Server.account.sign_in(email, "a-password"))
+  Firm { id: distributor_id, buyer: as_user(email).with_login(login) }
+}
+
+test "a buyer is told the address of a namesake who changed their request, and a rival isn't"
+    with scenarios, test_tabs {
+  play(() => {
+    (id, birch) =
+      (signed_in("admin").send(Server.distributors.add("Alder")), add_firm("Birch", "bo"))
+    (ann, outsider) = (invite_ann("ann@alder.example", id), invite_ann("ann@other.example", id))
+    ann.ask(500)
+    birch.ask(500)
+    (anns, bos) = (ann.buyer.open_tab("/"), birch.buyer.open_tab("/"))
+    expect anns.has_text(css("form"), "Saved by Ann (ann@alder.example)")
+
+    outsider.ask(5)
+    expect becomes_true(15s, () => anns.has_text(css("form"), "Saved by Ann (ann@other.example)"))
+    admin = signed_in("admin")
+    listed = admin.send(Server.people.list()).first_where(it => it.email == "ann@other.example")
+    admin.send(Server.people.set_disabled(listed?.id else panic("she was invited"), true))
+    expect ann.week().receipt?.email == "ann@other.example"
+
+    set_plan(100)
+    close_week()
+    bos.click("History")
+    expect bos.received_text().contains("bo@example.com")
+      and not bos.received_text().contains("ann@")
   })
 }
 

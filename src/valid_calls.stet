@@ -2,6 +2,7 @@
 // are accepted. Nothing calls this code.
 import calls { Edit, Seen }
 import server/backend { Staff, Tx, User }
+import server/members { Members }
 import server/store
 import ../share/sheet { Request }
 import ./access
@@ -38,12 +39,18 @@ pub fn a_planned_week_closes(planner: Staff, edit db: State, edit tx: Tx) {
 
 // A buyer who has seen their current request can replace it, if their distributor takes part and
 // they keep no more than it carried. What they typed is what's saved.
-pub fn a_valid_request_is_saved(user: User, edit db: State, edit tx: Tx, typed: Request) -> Bool {
+pub fn a_valid_request_is_saved(
+  user: User,
+  edit db: State,
+  edit tx: Tx,
+  accounts: Members,
+  typed: Request,
+) -> Bool {
   claim succeeds and result
 
-  week = requests.this_week(user, db) else return true
+  week = requests.own_week(user, db, accounts) else return true
   if week.is_retired or typed.kept_cases > week.entry.carried { return true }
   change = Edit.of(week.entry.stated(), typed)
   _ = requests.save(user, edit db, edit tx, week.entry.distributor_id, week.number, change)
-  requests.this_week(user, db)?.entry.request == typed
+  requests.own_week(user, db, accounts)?.entry.request == typed
 }

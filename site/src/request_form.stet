@@ -65,7 +65,7 @@ pub view RequestForm(week: OwnWeek) {
       <button class="primary">"Save request"</button>
       <small class="muted">
         if week.receipt is some(receipt) {
-          "Saved by {receipt.name}, {locale.date_time(receipt.at)}. "
+          "Saved by {receipt.name} ({receipt.email}), {locale.date_time(receipt.at)}. "
         }
         "You can change it until the week closes."
       </small>
