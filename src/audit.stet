@@ -42,6 +42,22 @@ pub fn keeps_only_carried(db: State, stored: Private<Submission>) -> Bool {
   submission.request.kept_cases <= left_unmet(previous_split(db), stored.owner)
 }
 
+// Whether the week that has just opened has the last one's standing minimums, and no cuts.
+pub fn carries_minimums_on(before: State, after: State) -> Bool {
+  opened = open_plan(after)
+  opened.minimums == open_plan(before).minimums and opened.cuts.is_empty()
+}
+
+pub fn has_no_minimum(db: State, distributor_id: Str) -> Bool {
+  plan = open_plan(db)
+  not plan.minimums.has(distributor_id) and not plan.cuts.has(distributor_id)
+}
+
+fn open_plan(db: State) -> Plan {
+  stored = db.plans.get(db.open_week) else return Plan {}
+  stored.read(read_as(stored.owner)) else panic("that's its owner")
+}
+
 pub fn previous_split(db: State) -> Sheet? {
   stored = try db.closings.get(db.open_week - 1)
   stored.read(read_as(factory_id))?.split

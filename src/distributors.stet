@@ -38,6 +38,15 @@ export mutation rename(
 }
 
 export mutation set_retired(planner: Staff, edit db: State, id: Text, is_retired: Bool) {
+  // Restoring a distributor changes no minimum, and retiring one changes only its own.
+  claim every other: Text {
+    if other != id or not is_retired {
+      access.plan(db, planner).minimums.get(other)
+          == access.plan(old db, planner).minimums.get(other)
+        and access.plan(db, planner).cuts.get(other) == access.plan(old db, planner).cuts.get(other)
+    }
+  }
+
   distributor = access.distributor(db, planner, id)
   db.distributors.put(id, Distributor { ..distributor, is_retired })
 

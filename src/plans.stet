@@ -78,7 +78,12 @@ pub fn entries(db: State, planner: Staff) -> List<Entry> {
   plan = access.plan(db, planner)
   previous = access.closing(db, planner, db.last_week())?.split
   in_line = previous?.next_in_line(db.active_distributors()) else db.active_distributors()
-  proof minimums_are_counted_once(plan.minimums.entry_list(), in_line)
+  proof minimums_are_counted_once(plan.minimums.entry_list(), plan.cuts, in_line)
+  prove every id in in_line {
+    plan.minimum_for(id) == after_cut(plan.minimums.entry_list(), plan.cuts, id)
+  }
+
+  prove in_line.sum(id => plan.minimum_for(id)) <= state.total_after_cuts(plan.minimums, plan.cuts)
   in_line.map(id => Entry {
     distributor_id: id,
     carried: previous?.line_for(id)?.unmet() else 0,
@@ -88,15 +93,25 @@ pub fn entries(db: State, planner: Staff) -> List<Entry> {
 }
 
 // So minimums that were accepted can be met, whoever takes part.
-proof fn minimums_are_counted_once(minimums: [MapEntry<Text, Cases>], ids: [Text]) {
+proof fn minimums_are_counted_once(
+  minimums: [MapEntry<Text, Cases>],
+  cuts: Map<Text, Cases>,
+  ids: [Text],
+) {
   require ids.all_distinct(id => id) and minimums.all_distinct(it => it.key)
-  claim ids.sum(id => map_get(minimums, id) else 0) <= minimums.sum(it => it.value)
+  claim ids.sum(id => after_cut(minimums, cuts, id))
+    <= minimums.sum(it => cuts.get(it.key) else it.value)
 
   if ids.size > 0 {
     rest = map_without_key(minimums, ids[0])
-    minimums_are_counted_once(rest, ids[1..])
-    sum_same(ids[1..], id => map_get(minimums, id) else 0, id => map_get(rest, id) else 0)
+    minimums_are_counted_once(rest, cuts, ids[1..])
+    sum_same(ids[1..], id => after_cut(minimums, cuts, id), id => after_cut(rest, cuts, id))
   }
+}
+
+spec fn after_cut(minimums: [MapEntry<Text, Cases>], cuts: Map<Text, Cases>, id: Text) -> Int {
+  standing = map_get(minimums, id) else return 0
+  cuts.get(id) else standing
 }
 
 fn details(db: State, plan: Plan) -> Details {

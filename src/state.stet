@@ -192,12 +192,23 @@ pub State is saved_state.Stored {
     kept_order = tx.keeps_rule("only a planner closes a week, which opens the next", in_order)
     proved require kept_order
 
+    carries_on = open_week == before.open_week or audit.carries_minimums_on(before, after)
+    tx.guard_rule("a closing keeps the standing minimums, and ends the cuts", carries_on)
+
+    ends_at_retirement = distributors.all_changes(before.distributors, (id, _, _) => {
+      after.is_active(id) or not before.is_active(id) or audit.has_no_minimum(after, id)
+    })
+
+    tx.guard_rule("retirement ends a standing minimum and its cut", ends_at_retirement)
+
     is_faithful = closings.all_changes(before.closings, (_, _, row) => {
       row is some(closing) and audit.is_faithful(before, closing)
     })
 
     tx.guard_rule("a week is split from what was saved and carried over", is_faithful)
     if not tx.skips_proof {
+      proved require if before.is_valid() { carries_on }
+      proved require if before.is_valid() { ends_at_retirement }
       proved require if before.is_valid() { is_faithful }
     }
   }

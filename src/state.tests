@@ -115,9 +115,10 @@ fn alder() -> Entry { entry("alder", 6, none, 0) }
 fn birch() -> Entry { entry("birch", 0, 9, 2) }
 fn true_split() -> Sheet { sheet.split(8, [alder(), birch()]) }
 
-fn close(edit db: State, split: Sheet) {
+fn close(edit db: State, split: Sheet, standing: Cases = 2) {
   db.closings.put(2, closed(split))
   db.open_week = 3
+  db.set_plan(Plan { minimums: for_birch(standing) })
 }
 
 test "a closed week is never changed" {
@@ -156,8 +157,38 @@ test "a week is split from the cut, where there is one" {
   }))
 
   uncut = sheet.split(8, [alder(), Entry { ..birch(), minimum: 5 }])
-  expect is_allowed_from(before, "pat", db => close(edit db, true_split()))
-  expect not is_allowed_from(before, "pat", db => close(edit db, uncut))
+  expect is_allowed_from(before, "pat", db => close(edit db, true_split(), standing: 5))
+  expect not is_allowed_from(before, "pat", db => close(edit db, uncut, standing: 5))
+}
+
+test "a closing keeps the standing minimums, and ends the cuts" {
+  wrong_plans = [
+    Plan {},
+    Plan { minimums: for_birch(1) },
+    Plan { minimums: for_birch(2), cuts: for_birch(1) },
+  ]
+
+  for plan in wrong_plans {
+    broken = broken_rule(sample_state(), "pat", db => {
+      close(edit db, true_split())
+      db.set_plan(plan)
+    })
+
+    expect broken == "a closing keeps the standing minimums, and ends the cuts"
+  }
+}
+
+fn retire_birch(edit db: State, plan: Plan) {
+  db.distributors.put("birch", Distributor { name: "Birch", is_retired: true })
+  db.set_plan(plan)
+}
+
+test "retirement ends a standing minimum and its cut" {
+  expect is_allowed("pat", db => retire_birch(edit db, Plan {}))
+  for plan in [Plan { minimums: for_birch(2) }, Plan { cuts: for_birch(0) }] {
+    expect broken_rule(sample_state(), "pat", db => retire_birch(edit db, plan))
+      == "retirement ends a standing minimum and its cut"
+  }
 }
 
 test "a closing can't give the odd case to the same distributor again" {

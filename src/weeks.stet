@@ -18,6 +18,8 @@ pub data Decision { week: Int, supply: Cases?, minimums: List<Minimum> }
 
 // Locks the requests, splits the supply, and opens the next week with the standing minimums.
 export mutation close(planner: Staff, edit db: State, edit tx: Tx, seen: Seen<Decision>) {
+  claim if succeeds { audit.carries_minimums_on(old db, db) }
+
   week = db.open_week
   if seen.value.week < week {
     fail calls.invalid("Week {seen.value.week} has already been closed.")
