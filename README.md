@@ -1,6 +1,6 @@
 # Evenhand
 
-A web app that shares a factory's scarce output among its distributors, under a rule that gives a rationed buyer nothing extra for inflating an order. Each week, buyers privately state how many cases they need, and a planner enters the output and any guaranteed minimums. Closing the week meets the minimums, raises everyone evenly until the stock runs out, and carries unmet need into the next week. NOTES.md has the rules.
+A web app that shares a factory's scarce output among its distributors, under a rule that gives a rationed buyer nothing extra for inflating an order. Each week, buyers privately state how many cases they need, and a planner enters the output and any guaranteed minimums, which can be cut for one bad week. Closing the week meets the minimums, raises everyone evenly until the stock runs out, and carries unmet need into the next week. NOTES.md has the rules.
 
 ## Starting it
 
@@ -10,16 +10,18 @@ A web app that shares a factory's scarce output among its distributors, under a 
 
 Open http://127.0.0.1:8081 and sign in as that admin. Add the distributors, and invite a buyer for each. With no mail settings, each invitation's link is printed. Then enter the output under This week, and close the week once the requests are in. The server also starts with no settings, but has no planner until it's given an admin.
 
-Anyone can create an account, and sees no figures until a planner says which distributor they buy for. Planners are trusted: they see every request, and could invite a second address of their own as a buyer (NOTES.md, Distributors and people). Admins give out roles, and can demote or disable each other.
+Anyone can create an account, and sees no figures until a planner says which distributor they buy for. Planners are trusted: they see every request, and could invite a second address of their own as a buyer. So a buyer's page gives the address of whoever last saved the request (NOTES.md, Distributors and people). Admins give out roles, and can demote or disable each other.
 
 ## What's proved, and what's tested
 
-**Proved of the split,** for any requests, and any supply that covers the minimums (share/rationing.stet and share/sheet.stet):
+**Proved of the split,** for any requests, and any supply that covers the week's minimums (share/rationing.stet and share/sheet.stet):
 - It always returns an answer.
-- Nobody gets more than they asked for. Everyone gets their minimum, or their whole need if that's less.
+- Nobody gets more than they asked for. Everyone gets this week's minimum, or their whole need if that's less.
 - Cases allotted and left over add up to the supply, and none is left over while anyone is short.
 - Counting from the minimums, nobody is ahead of someone who is short, except by one case if they were earlier in line.
 - Within one week, a rationed buyer gets no more by asking for any other amount. If they ask for more, nobody's allotment changes.
+
+**Proved of Cut to fit** (share/cuts.stet): each cut is its standing minimum's share of the output, rounded down. None is above its standing minimum, and together they're within the output. That the page passes it the typed figures, and fills in the right rows, is only tested.
 
 **Proved from week to week** (share/turns.stet and share/many_weeks.stet):
 - If one distributor gets an odd case while another goes short without one, the second stands ahead of the first next week.
@@ -33,29 +35,33 @@ Those suppose that each week is split fairly, and takes its line and its carried
 - A retired distributor's request can't change, and no request is saved that keeps more cases than were carried.
 - Only a planner changes the distributors, their buyers or the plan, and a plan only while its week is open.
 - Only a planner closes a week. Weeks close in order, and a closed one is never changed.
-- A week is split from the saved output, minimums and requests, with one line for each distributor that takes part. Its line for odd cases and its carried need come from the week before (src/audit.stet).
+- A closing opens the next week with the same standing minimums, and no cuts.
+- Retiring a distributor ends its standing minimum and its cut.
+- A week is split from the saved output and requests, and from each cut or else the standing minimum. It has one line for each distributor that takes part. Its line for odd cases and its carried need come from the week before (src/audit.stet).
 - A distributor is never removed, and each buyer's distributor exists.
 
-Each of those is checked as a change is saved, too. The proofs trust Stet's store, and its sign-in for who the caller is. Of the rows that an earlier release saved, a start checks only the last rule, each private row's owner, and that the open week has no closing yet.
+Each of those is checked as a change is saved, too. Retiring or restoring a distributor is also proved to change no other minimum or cut (src/distributors.stet). The proofs trust Stet's store, and its sign-in for who the caller is. Of the rows that an earlier release saved, a start checks only the last rule, each private row's owner, and that the open week has no closing yet.
 
-**Checked at each change, and not proved:** only a planner sets someone else's name.
+**Checked at each change, and not proved:** only a planner sets someone else's name, no cut is above its standing minimum, and the week's minimums are within the output.
 
 **Proved to be accepted** (src/valid_calls.stet), though getting a call to the server and onto its disk is only tested:
-- Once the output has been entered, a planner who has seen the current plan can close the week. No request, minimum or carried need can make that fail or panic.
+- Once the output has been entered, a planner who has seen the current plan can close the week. No request, minimum, cut or carried need can make that fail or panic.
 - A buyer who has seen their current request can replace it with any valid one, and it reads back as they typed it.
 
 **Proved of what a buyer is sent** (src/privacy.stet): their week, their history and the answer to saving a request, including any refusal, stay the same whatever changes in:
 - another distributor's request, who buys for it, its name, or whether it's there or retired;
-- the output, or another distributor's minimum;
+- the output, or another distributor's standing minimum or cut;
 - any part of a closed week but their own line and the time that it closed.
 
-That covers only those three calls, and not how long they take. Requests, plans and closed weeks are also private rows, and the compiler checks that only five functions open them. That no other reply gives anything away is tested, by playing weeks twice with different secrets and comparing all that a rival is sent. A rationed buyer's own allotment does show how large the even share was.
+That covers only those three calls, and not how long they take. It leaves out people's names and addresses, so it's only tested that a buyer is sent just those of whoever saved their own request. Requests, plans and closed weeks are also private rows, and the compiler checks that only five functions open them. That no other reply gives anything away is tested, by playing weeks twice with different secrets and comparing all that a rival is sent. A rationed buyer's own allotment does show how large the even share was, and their own cut roughly how deep a shortfall is.
 
-**Only tested:** that the plan which is saved is the one that the planner typed, that a buyer is sent the right allotment, minimum and carried need, that minimums stay from week to week and end at retirement, that distributors' names are unique, that a planner isn't listed as a buyer, that the other valid changes are accepted, the accounts, the spreadsheet, and all that the page shows. The tests compare the server with a plain model over drawn runs of weeks (src/model.tests). They also include out-of-date screens, races, lost replies and crashes, and a year of 500 distributors on the built server.
+**Only tested:** that the plan which is saved is the one that the planner typed, that a buyer is sent the right allotment, minimums and carried need, that a planner's other actions leave the standing minimums alone, that distributors' names are unique, that a planner isn't listed as a buyer, that the other valid changes are accepted, the accounts and invitations, the spreadsheet, and all that the page shows. The tests compare the server with a plain model over drawn runs of weeks (src/model.tests). They also include out-of-date screens, races, lost replies and crashes, and a year of 500 distributors on the built server.
+
+The plan's page suits up to about 500 distributors, for which a save takes about a second in Chromium. The browser's work grows with the square of the rows: a save takes about 15 seconds with 1,000, and times out with 2,000.
 
 ## Finding your way
 
-- share/ has the rule and the line for odd cases. The server closes weeks with it, and the page previews with it.
+- share/ has the rule and the line for odd cases. The server closes weeks with it, and the page previews with it. The page also takes Cut to fit from there.
 - src/ is the server. Start at state.stet, for the data and its rules, and access.stet, for who sees what.
 - share/many_weeks.stet, and privacy.stet, valid_calls.stet and week_to_week.stet in src/, have only proofs.
 - site/src/ is the page, with a file for each screen.
