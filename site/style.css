@@ -26,6 +26,7 @@ fieldset[name=code] { display: contents }
 .request .total { display: flex; justify-content: space-between; align-items: baseline; border-top: 1px solid var(--border); padding-top: 1rem }
 .request output { font-size: 1.5rem; font-weight: 650; font-variant-numeric: tabular-nums }
 .request :is(p, header) { max-width: none; margin: 0 }
+.request .status { white-space: normal }
 .request .save { display: grid; gap: .5rem; justify-items: start; overflow-wrap: anywhere }
 
 .notice { max-width: none; display: flex; gap: .75rem; align-items: center; overflow-wrap: anywhere }
