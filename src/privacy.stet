@@ -95,6 +95,13 @@ pub fn history_keeps_secrets(edit db: State, user: User, secret: Secret) -> Proo
   before = outcome(() => history.own(user, db))
   change(edit db, secret)
   after = outcome(() => history.own(user, db))
+  if access.as_buyer(db, user) is some(buyer) {
+    prove identical(access.as_buyer(old db, user), some(buyer))
+    prove every week: Int {
+      identical(buyer.allotment(db, week), buyer.allotment(old db, week))
+    }
+  }
+
   proof_only(identical(before, after))
 }
 
