@@ -5,10 +5,16 @@ None.
 
 ## Rules that must always hold
 ### Who may see and do what
-- A **buyer** signs in for one distributor. They state and change its request, and see its requests, minimums, cuts and allotments. They see nothing about any other distributor, such as its minimum, its cut or its buyers. Nor do they see the output or any total, from which another's figures could be worked out. Their own cut may show roughly how deep a shortfall is.
-- A **planner** sees everything. They enter the output, the minimums and the cuts, close the week, keep the list of distributors, and say who buys for which. They can't state or change anyone's request.
+- A **buyer** signs in for one distributor. They state and change its requests, and see its requests, minimums, cuts and allotments. They see nothing about any other distributor, such as its minimum, its cut or its buyers, and nothing of a product that was never offered to their own, not even that it exists. Nor do they see the output or any total, from which another's figures could be worked out. Their own cut may show roughly how deep a shortfall is.
+- A **planner** sees everything. They enter the output, the minimums and the cuts, close the week, keep the lists of distributors and products, and say who buys for which and who is offered what. They can't state or change anyone's request.
 - An **admin** is a planner who also gives out roles.
 - Anyone else, signed in or not, can only read how the rule works.
+
+### Products
+- Each product has its own output, standing minimums, cuts, requests, carried need, left-over cases and line for odd cases. Every rule about those holds for each product separately, and cases of different products are never added together.
+- Nothing that's asked, planned or offered for one product changes another's allotments, carried need or line for odd cases.
+- A distributor **takes part** in a product while that's current and offered to it, and it isn't retired.
+- A product is never removed, and at least one is current.
 
 ### The split
 - Nobody gets more than they asked for.
@@ -22,17 +28,17 @@ None.
 
 ### Minimums
 - A distributor's minimum for the week is its **cut** if it has one, and otherwise its **standing minimum**. The split, the preview, closed weeks and spreadsheets all use that.
-- A standing minimum changes only when a planner changes it, or retires its distributor.
-- A cut is from 0 up to its standing minimum. It ends at the closing or at retirement, so none outlasts its week.
+- A standing minimum changes only when a planner changes it, or its distributor stops taking part.
+- A cut is from 0 up to its standing minimum. It ends at the closing, or when its distributor stops taking part, so none outlasts its week.
 - The week's minimums come to no more than the output, even if some wouldn't be used. The standing ones may come to more.
 
 ### The weeks
-- One week is open at a time, and closing it opens the next.
+- One week is open at a time, and closing it opens the next. A closing closes every current product, or none.
 - Requests lock when the week closes, and so does the plan.
 - A week is split from exactly the requests and the plan that were saved, and is never changed afterward.
-- Unmet need carries into the next week. Only the distributor can reduce it, unless it's retired.
-- A buyer keeps no more cases than were carried, and a retired distributor's request can't change.
-- A week can be closed once its output is entered, whatever has been requested.
+- Unmet need carries into the next week. Only the distributor can reduce it, unless a week closes in which it takes no part.
+- A buyer keeps no more cases than were carried, and a request can't change while its distributor takes no part.
+- A week can be closed once every current product's output is entered, whatever has been requested.
 
 ## Other rules that a user would notice
 ### Sharing
@@ -50,7 +56,20 @@ None.
 - There's no charge for padding, and no cap on what carries over. Once a buyer's real need is met, its padding is delivered, out of the share of any rival who is short. That can also move a rival back in line.
 - Planners see requests before the closing. One who raises a minimum because an order is large brings back the reward for padding, and the app doesn't prevent that.
 
+### Products and offers
+- Products' names follow the rules for distributors' names, and a discontinued product keeps its name taken. A product may have a distributor's name.
+- A new factory starts with "Product 1", offered to everyone. Whatever was saved before there were products is that one's.
+- A product is offered to every distributor, including later ones, or only to those that a planner picks. The form has no default for that choice, since a name that has been shown can't be taken back. One that's offered to nobody is still current, and needs an output.
+- Taking a product from a distributor works as retirement does, for that product alone. Discontinuing it does that for everyone. Its buyers can still read its history, under whatever name it has now.
+- A discontinued product has no plan to see or save. It comes back with the offer that it has then, and with its output if that's in the same week. A distributor that's added while it's discontinued learns nothing of it until then.
+- Retirement doesn't change who is offered what, so a restored distributor has its products back, along with any that were added for everyone meanwhile.
+
+### Ordering
+- A buyer has one form for all of their products. Saving states each product that's on it, or else saves nothing and names the product that was refused. A product that was offered after the form was drawn stays unstated.
+- A request that was already stated, and that the buyer didn't change, is left as it's saved, with its saver and time. One that they did change is refused if a colleague has changed it meanwhile. If a colleague's change to another product reaches the form while they're typing, the first press of Save only points it out.
+
 ### The plan
+- Each product's plan is saved by itself. The closing day and the notice are for the whole week, and are saved on its overview, where the week is also closed.
 - The output has to be entered each week, and may be 0. A planner may change the plan until the closing.
 - A blank cut is no cut. A plan with a cut above its standing minimum is refused, naming the distributor. A blank standing minimum counts as 0.
 - **Cut to fit** is offered while the typed standing minimums come to more than the typed output. For each that's above 0, it fills in that minimum times the output, divided by their total and rounded down, in place of any cut that was there. It ignores the requests, and saves nothing.
@@ -59,12 +78,13 @@ None.
 - The open week's table has every distributor on one page, and can't be sorted by the allotments that it previews, so that a row stays put while its minimum is typed.
 - A planner can show all buyers a notice, which lasts until the week closes.
 - The closing day is an announcement. Requests are accepted until a planner closes the week, whether that's early or late. The day can't be moved into the past, and next week's falls on the same weekday.
-- A planner can't close a week on a plan that has changed since they saw it. A request that arrives just before the closing counts.
+- A planner can't close a week if any product's plan, the list of current products, or who is offered them has changed since the overview showed it. A new name, notice or closing day doesn't count as a change. A request that arrives just before the closing counts.
+- A week has one spreadsheet, whose rows go by distributor and then by product, both by name. Other records of closed weeks show one product at a time, beginning with the first by name.
 
 ### Distributors and people
-- A retired distributor takes no part in a closing. It loses its standing minimum and its cut at once, and its carried need if a week closes without it. Its buyers can still read its history.
+- A retired distributor takes no part in any product. It loses its standing minimums and its cuts at once, and its carried need if a week closes without it. Its buyers can still read its history.
 - Two distributors can't have the same name, whatever its case, its spacing or any invisible characters in it. Letters that only look alike, such as a Latin and a Cyrillic A, count as different.
-- Renaming a distributor renames it in closed weeks and their spreadsheets too.
+- Renaming a distributor or a product renames it in closed weeks and their spreadsheets too.
 - Planners are trusted, and add buyers without an admin's approval, under any name. So a buyer's page gives the email address of whoever last saved the request, beside their name.
 - An address that's already invited can't be invited again. Whoever may withdraw an invitation can **Send again**, which replaces the link and nothing else. Someone who is disabled has to be enabled first.
 - A buyer who is made a planner stops buying for their distributor.
