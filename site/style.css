@@ -12,7 +12,7 @@
 .sign-in-again::backdrop { background: var(--background) }
 fieldset[name=code] { display: contents }
 
-.distributor { min-width: 12rem; overflow-wrap: anywhere }
+.distributor, .product { min-width: 12rem; overflow-wrap: anywhere }
 .distributor small.warning { color: var(--warning) }
 
 /* A week's number sorts as a number, but reads as a title. */

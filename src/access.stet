@@ -7,12 +7,16 @@ import server/private_rows { Private }
 import ../share/rationing { Cases }
 import ../share/sheet { Line, Request }
 import ./roles { Role }
-import ./state { Closing, Distributor, Plan, State, Submission, factory_id }
+import ./state { Closing, Distributor, Plan, Product, State, Submission, factory_id }
 
 // ## Planners
 
 pub fn distributor(db: State, _planner: Staff, id: Str) -> Distributor {
   db.distributors.get(id) else fail calls.not_found("There's no such distributor.")
+}
+
+pub fn product(db: State, _planner: Staff, id: Str) -> Product {
+  db.products.get(id) else fail calls.not_found("There's no such product.")
 }
 
 // A planner may read any private row.

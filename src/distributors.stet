@@ -3,9 +3,10 @@ import calls { Edit }
 import unicode
 import server/backend { Staff, Tx }
 import ./access
+import ./naming
 import ./state { Distributor, State }
 
-pub type DistributorName = state.DistributorName
+pub type DistributorName = state.Name
 
 pub data Listed { key id: Text, name: DistributorName, is_retired: Bool }
 
@@ -60,24 +61,7 @@ pub fn names(db: State) -> Map<Text, Text> {
   Map.of(db.distributors.all().to_list(), ((id, distributor)) => (id, Text(distributor.name)))
 }
 
-// Trims a name, and refuses it if another distributor has it. One that was listed twice would get
-// two shares.
+// A distributor that was listed twice would get two shares.
 fn free_name(db: State, id: Str, typed: Str) -> DistributorName {
-  wanted = reading(typed)
-  if wanted.is_empty() { fail calls.invalid("Enter a name.") }
-  for row in db.distributors.all() {
-    other = row.value()
-    if row.key() != id and reading(other.name) == wanted {
-      fail calls.invalid("There's already a distributor called {other.name}.")
-    }
-  }
-
-  DistributorName.of(unicode.trim(typed)) else fail calls.invalid("Enter a name.")
-}
-
-// A name without what a reader can't see or wouldn't count: its case, its invisible characters,
-// and how the gaps between its words were typed.
-fn reading(name: Str) -> Text {
-  visible = unicode.split_where(name, unicode.is_default_ignorable).join("")
-  unicode.name_key(unicode.words(visible).join(" "))
+  naming.free_name("distributor", names(db), id, typed)
 }

@@ -16,6 +16,7 @@ import ../share/many_weeks
 import ./access
 import ./people
 import ./privacy
+import ./products
 import ./routes
 import ./state { database }
 import ./valid_calls
@@ -40,6 +41,7 @@ fn main() {
     // After a deploy, a returning visitor then downloads only what has changed in the scripts.
     earlier_pages.remember(edit page, database.upload_folder().path)
     people.add_first_admin()
+    products.add_first()
 
     // Up to four cores serve requests. They share what's provided above, and each has its own
     // copy of anything that's created inside this call (stet doc SERVICE.cores).

@@ -7,6 +7,7 @@ import ./distributors
 import ./history
 import ./people
 import ./plans
+import ./products
 import ./requests
 import ./reset
 import ./shipping
@@ -27,6 +28,7 @@ pub fn add(edit router: backend.Router) {
   history.add_routes(edit router)
   people.add_routes(edit router)
   plans.add_routes(edit router)
+  products.add_routes(edit router)
   requests.add_routes(edit router)
   reset.add_routes(edit router)
   weeks.add_routes(edit router)

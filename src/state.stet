@@ -15,11 +15,19 @@ import ./roles { Role }
 pub type UserName = Text
   where not it.is_blank() and it.char_count() <= 100, "Enter a name of up to 100 characters."
 
-pub type DistributorName = Text
+// A distributor's or a product's.
+pub type Name = Text
   where not it.is_blank() and it.char_count() <= 60, "Enter a name of up to 60 characters."
 
 // A retired distributor takes no part in a week. It's never removed, since closed weeks name it.
-pub data Distributor { name: DistributorName, is_retired: Bool = false }
+pub data Distributor { name: Name, is_retired: Bool = false }
+
+// A product is never removed either.
+pub data Product { name: Name }
+
+// The product that every factory starts with.
+pub const first_product_id = "first"
+pub const first_product = Product { name: "Product 1" }
 
 pub data Submission { request: Request, buyer_id: Text, at: Moment }
 
@@ -68,6 +76,7 @@ pub type State {
   pub names: store.Table<Text, UserName> = store.Table(),  // by user id
   pub distributors: store.Table<Text, Distributor> = store.Table(),  // by id
   pub buyers: store.Table<Text, Text> = store.Table(),  // each buyer's distributor, by user id
+  pub products: store.Table<Text, Product> = store.Table(),  // by id
 
   // Weeks are numbered from 1, and all those before this one are closed.
   pub open_week: Int = 1,
@@ -132,7 +141,7 @@ pub State is saved_state.Stored {
   // This runs after every change, whichever mutation, job or sign-up made it. If a rule is broken,
   // nothing is saved. A `proved require` has `stet prove` show that no mutation breaks that rule.
   fn rules(before: State, after: State, edit tx: saved_state.Tx) {
-    State { names, distributors, buyers, open_week, requests, plans, closings } = after
+    State { names, distributors, buyers, products, open_week, requests, plans, closings } = after
     is_planner = tx.role >= Role.planner.rank()
 
     only_own_name = names.all_changes(before.names, (member_id, _, _) => member_id == tx.user_id)
@@ -143,6 +152,14 @@ pub State is saved_state.Stored {
     kept_by_planner =
       tx.keeps_rule("only a planner lists distributors and their buyers", by_planner)
     proved require kept_by_planner
+
+    // The server adds the first product by itself, as it starts.
+    listed_by_planner = products.all_changes(before.products, (id, was, row) => {
+      is_planner or (id == first_product_id and was is none and row == first_product)
+    })
+
+    kept_products = tx.keeps_rule("only a planner changes the products", listed_by_planner)
+    proved require kept_products
 
     by_own_buyer = requests.all_changes(before.requests, (key, _, row) => {
       before.buyers.get(tx.user_id) == key.1 and row?.owner == key.1
@@ -236,6 +253,8 @@ pub State is saved_state.Stored {
     none_removed =
       after.distributors.all_changes(before.distributors, (_, _, row) => row is not none)
     checks.guard_rule("a distributor is never removed", none_removed)
+    products_stay = after.products.all_changes(before.products, (_, _, row) => row is not none)
+    checks.guard_rule("a product is never removed", products_stay)
 
     proved require if before.is_valid() and checks.have_passed() { after.has_right_owners() }
     proved require if before.is_valid() and checks.have_passed() { after.has_only_past_closings() }

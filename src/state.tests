@@ -12,6 +12,7 @@ fn sample_state() -> State {
     sample.buyers.put(buyer, id)
   }
 
+  sample.products.put("flour", Product { name: "Flour" })
   sample.requests.put((1, "alder"), asking("alder", 10))
   sample.closings.put(1, closed(sheet.split(4, [entry("alder", 0, 10, 0)])))
   sample.plans.put(2, Private(factory_id, Plan { supply: 8, minimums: for_birch(2) }))
@@ -62,6 +63,16 @@ test "only a planner lists distributors and their buyers" {
   expect not is_allowed("ann", db => db.distributors.put("dune", Distributor { name: "Dune" }))
   expect is_allowed("pat", db => db.buyers.put("ann", "birch"))
   expect not is_allowed("ann", db => db.buyers.put("ann", "birch"))
+}
+
+test "only a planner changes the products, though the server may add the first" {
+  oats = Product { name: "Oats" }
+  expect is_allowed("pat", db => db.products.put(each("flour", "oats"), oats))
+  expect not is_allowed(
+    each("ann", ""),
+    db => db.products.put(each("flour", "oats", "first"), oats),
+  )
+  expect is_allowed("", db => db.products.put(first_product_id, first_product))
 }
 
 test "only its own buyers change a distributor's request" {
@@ -221,4 +232,6 @@ test "even a planner can't save rows that don't fit together" {
     == "a buyer's distributor exists"
   expect broken_rule(before, "pat", db => db.distributors.remove("alder"))
     == "a distributor is never removed"
+  expect broken_rule(before, "pat", db => db.products.remove("flour"))
+    == "a product is never removed"
 }

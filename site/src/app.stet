@@ -6,6 +6,7 @@ import ./distributors_screen
 import ./home_screen
 import ./people_screen
 import ./plan_screen
+import ./products_screen
 import ./reset_screens
 import ./rule_screen
 import ./statement_screen

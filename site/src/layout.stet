@@ -39,6 +39,7 @@ pub view Shell(children: view()) in Layout {
         } else {
           <NavLink to="/plan" label="This week"><Icon name={icons.clipboard_list}/></NavLink>
           <NavLink to="/weeks" label="History"><Icon name={icons.history}/></NavLink>
+          <NavLink to="/products" label="Products"><Icon name={icons.boxes}/></NavLink>
           <NavLink to="/distributors" label="Distributors"><Icon name={icons.truck}/></NavLink>
           <NavLink to="/people" label="People"><Icon name={icons.users}/></NavLink>
         }
