@@ -5,9 +5,11 @@ import time
 import server/backend { Staff, User }
 import server/private_rows { Private }
 import ../share/rationing { Cases }
-import ../share/sheet { Line, Request }
+import ../share/sheet { Line, Request, Sheet }
 import ./roles { Role }
-import ./state { Closing, Distributor, Plan, Product, State, Submission, factory_id }
+import ./state {
+  Closing, Distributor, Notice, Plan, Product, State, Submission, WeekPlan, factory_id,
+}
 
 // ## Planners
 
@@ -26,16 +28,25 @@ pub fn open<T>(_planner: Staff, stored: Private<T>) -> read T {
   stored.read(private_rows.read_as(stored.owner)) else panic("that's its owner")
 }
 
-// The open week's plan.
-pub fn plan(db: State, planner: Staff) -> Plan {
-  stored = db.plans.get(db.open_week) else return Plan {}
+pub fn week_plan(db: State, planner: Staff) -> WeekPlan {
+  stored = db.plans.get(db.open_week) else return WeekPlan {}
   open(planner, stored)
 }
 
+// A product's plan for the open week.
+pub fn plan(db: State, planner: Staff, product_id: Str) -> Plan {
+  db.plans.read(db.open_week, stored => open(planner, stored).plan_for(product_id)) else Plan {}
+}
+
 // A distributor's request for the open week.
-pub fn request(db: State, planner: Staff, distributor_id: Str) -> Request? {
-  stored = try db.requests.get((db.open_week, distributor_id))
+pub fn request(db: State, planner: Staff, distributor_id: Str, product_id: Str) -> Request? {
+  stored = try db.requests.get((db.open_week, distributor_id, product_id))
   open(planner, stored).request
+}
+
+// How a product was split in a closed week, if it was current then.
+pub fn split(db: State, planner: Staff, week: Int, product_id: Str) -> Sheet? {
+  try db.closings.read(week, stored => copy open(planner, stored).splits.get(product_id))
 }
 
 pub fn closing(db: State, planner: Staff, week: Int) -> Closing? {
@@ -66,38 +77,46 @@ pub fn Buyer.distributor(self, db: State) -> Distributor {
   db.distributors.get(@distributor_id) else panic("a distributor is never removed")
 }
 
-pub fn Buyer.submission(self, db: State, week: Int) -> Submission? {
-  stored = try db.requests.get((week, @distributor_id))
+pub fn Buyer.submission(self, db: State, week: Int, product_id: Str) -> Submission? {
+  stored = try db.requests.get((week, @distributor_id, product_id))
   stored.read(private_rows.read_as(@distributor_id))
 }
 
-// The part of the open week's plan that a buyer may see. It leaves out the supply, since with few
-// distributors that would give away the others' allotments.
-pub data Terms {
-  minimum: Cases = 0,
-  standing_minimum: Cases = 0,
-  closes_on: time.Date? = none,
-  notice: Text = "",
+// The part of the open week's plan that's for all buyers.
+pub data Announcement { closes_on: time.Date? = none, notice: Notice = "" }
+
+pub fn Buyer.announcement(self, db: State) -> Announcement {
+  db.plans.read(db.open_week, stored => {
+    whole = stored.read(private_rows.read_as(factory_id)) else panic("the factory owns every plan")
+    Announcement { closes_on: whole.closes_on, notice: whole.notice }
+  }) else Announcement {}
 }
 
-pub fn Buyer.terms(self, db: State) -> Terms {
-  stored = db.plans.get(db.open_week) else return Terms {}
-  whole = stored.read(private_rows.read_as(factory_id)) else panic("the factory owns every plan")
-  Terms {
-    minimum: whole.minimum_for(@distributor_id),
-    standing_minimum: whole.standing_minimum_for(@distributor_id),
-    closes_on: whole.closes_on,
-    notice: whole.notice,
-  }
+// The part of a product's plan that a buyer may see. It leaves out the supply, since with few
+// distributors that would give away the others' allotments.
+pub data Terms { minimum: Cases = 0, standing_minimum: Cases = 0 }
+
+pub fn Buyer.terms(self, db: State, product_id: Str) -> Terms {
+  db.plans.read(db.open_week, stored => {
+    whole = stored.read(private_rows.read_as(factory_id)) else panic("the factory owns every plan")
+    part = whole.plans.get(product_id) else return Terms {}
+    Terms {
+      minimum: part.minimum_for(@distributor_id),
+      standing_minimum: part.standing_minimum_for(@distributor_id),
+    }
+  }) else Terms {}
 }
 
 // A distributor's own part of a closed week.
 pub data Allotment { week: Int, closed_at: Moment, line: Line }
 
-pub fn Buyer.allotment(self, db: State, week: Int) -> Allotment? {
+pub fn Buyer.allotment(self, db: State, week: Int, product_id: Str) -> Allotment? {
   claim if result is some(own) { own.line.entry.distributor_id == @distributor_id }
 
-  stored = try db.closings.get(week)
-  whole = stored.read(private_rows.read_as(factory_id)) else panic("the factory owns every closing")
-  Allotment { week, closed_at: whole.at, line: try whole.split.line_for(@distributor_id) }
+  try db.closings.read(week, stored => {
+    whole =
+      stored.read(private_rows.read_as(factory_id)) else panic("the factory owns every closing")
+    line = try whole.splits.get(product_id)?.line_for(@distributor_id)
+    some(Allotment { week, closed_at: whole.at, line })
+  })
 }

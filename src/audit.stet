@@ -3,64 +3,80 @@
 // both.
 import server/private_rows { Private, read_as }
 import ../share/sheet { Entry, Sheet }
-import ./state { Closing, Plan, State, Submission, factory_id }
+import ./state { Closing, Plan, State, Submission, WeekPlan, factory_id }
 
-// Whether this is the split of the open week's saved output among the right entries. `db` is the
-// State before the closing.
+// Whether this has the right split of each current product, and of no other. `db` is the State
+// before the closing.
 pub fn is_faithful(db: State, stored: Private<Closing>) -> Bool {
-  factory = read_as(factory_id)
-  closing = stored.read(factory) else return false
-  stored_plan = db.plans.get(db.open_week) else return false
-  plan = stored_plan.read(factory) else return false
-  entries = closing.split.lines.map(line => line.entry)
-  are_as_saved(db, plan, entries)
+  closing = stored.read(read_as(factory_id)) else return false
+  closing.splits.keys() == db.current_products()
+    and closing.splits.all((product_id, split) => is_faithful_split(db, product_id, split))
+}
+
+// Whether this is the split of a product's saved output among the right entries.
+pub fn is_faithful_split(db: State, product_id: Str, split: Sheet) -> Bool {
+  plan = open_plan(db, product_id)
+  entries = split.lines.map(line => line.entry)
+  are_as_saved(db, product_id, plan, entries)
     and plan.supply is some(supply)
-    and closing.split == sheet.split(supply, entries)
+    and split == sheet.split(supply, entries)
 }
 
 // Whether these have this week's minimums and the saved requests, and the line and the unmet need
 // that the week before left.
-pub fn are_as_saved(db: State, plan: Plan, entries: [Entry]) -> Bool {
-  previous = previous_split(db)
+pub fn are_as_saved(db: State, product_id: Str, plan: Plan, entries: [Entry]) -> Bool {
+  previous = previous_split(db, product_id)
   taking_part = db.active_distributors()
   in_line = if previous is some(split) { split.next_in_line(taking_part) } else { taking_part }
   entries.map(entry => entry.distributor_id) == in_line
-    and entries.all(entry => is_as_saved(db, plan, previous, entry))
+    and entries.all(entry => is_as_saved(db, product_id, plan, previous, entry))
 }
 
-fn is_as_saved(db: State, plan: Plan, previous: Sheet?, entry: Entry) -> Bool {
+fn is_as_saved(db: State, product_id: Str, plan: Plan, previous: Sheet?, entry: Entry) -> Bool {
   id = entry.distributor_id
-  stored_request = db.requests.get((db.open_week, id))
+  stored_request = db.requests.get((db.open_week, id, product_id))
   entry.request == stored_request?.read(read_as(id))?.request
     and entry.minimum == (plan.cuts.get(id) else plan.minimums.get(id) else 0)
     and entry.carried == left_unmet(previous, id)
 }
 
 // Whether this request for the open week keeps no more than the week before left unmet.
-pub fn keeps_only_carried(db: State, stored: Private<Submission>) -> Bool {
+pub fn keeps_only_carried(db: State, product_id: Str, stored: Private<Submission>) -> Bool {
   submission = stored.read(read_as(stored.owner)) else return false
-  submission.request.kept_cases <= left_unmet(previous_split(db), stored.owner)
+  submission.request.kept_cases <= left_unmet(previous_split(db, product_id), stored.owner)
 }
 
 // Whether the week that has just opened has the last one's standing minimums, and no cuts.
 pub fn carries_minimums_on(before: State, after: State) -> Bool {
-  opened = open_plan(after)
-  opened.minimums == open_plan(before).minimums and opened.cuts.is_empty()
+  (closed, opened) = (week_plan(before), week_plan(after))
+  closed.plans.all((product_id, _) => opened.plans.has(product_id))
+    and opened.plans.all((product_id, plan) => {
+      plan.minimums == closed.plan_for(product_id).minimums and plan.cuts.is_empty()
+    })
 }
 
 pub fn has_no_minimum(db: State, distributor_id: Str) -> Bool {
-  plan = open_plan(db)
-  not plan.minimums.has(distributor_id) and not plan.cuts.has(distributor_id)
+  week_plan(db).plans
+    .all((_, plan) => not plan.minimums.has(distributor_id) and not plan.cuts.has(distributor_id))
 }
 
-fn open_plan(db: State) -> Plan {
-  stored = db.plans.get(db.open_week) else return Plan {}
+fn contents<T>(stored: Private<T>) -> read T {
+  from stored
+
   stored.read(read_as(stored.owner)) else panic("that's its owner")
 }
 
-pub fn previous_split(db: State) -> Sheet? {
-  stored = try db.closings.get(db.open_week - 1)
-  stored.read(read_as(factory_id))?.split
+fn week_plan(db: State) -> WeekPlan {
+  stored = db.plans.get(db.open_week) else return WeekPlan {}
+  contents(stored)
+}
+
+fn open_plan(db: State, product_id: Str) -> Plan {
+  db.plans.read(db.open_week, stored => contents(stored).plan_for(product_id)) else Plan {}
+}
+
+pub fn previous_split(db: State, product_id: Str) -> Sheet? {
+  try db.closings.read(db.open_week - 1, stored => copy contents(stored).splits.get(product_id))
 }
 
 fn left_unmet(previous: Sheet?, distributor_id: Str) -> Int {

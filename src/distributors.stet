@@ -4,7 +4,7 @@ import unicode
 import server/backend { Staff, Tx }
 import ./access
 import ./naming
-import ./state { Distributor, State }
+import ./state { Distributor, State, WeekPlan }
 
 pub type DistributorName = state.Name
 
@@ -40,20 +40,24 @@ export mutation rename(
 
 export mutation set_retired(planner: Staff, edit db: State, id: Text, is_retired: Bool) {
   // Restoring a distributor changes no minimum, and retiring one changes only its own.
-  claim every other: Text {
-    if other != id or not is_retired {
-      access.plan(db, planner).minimums.get(other)
-          == access.plan(old db, planner).minimums.get(other)
-        and access.plan(db, planner).cuts.get(other) == access.plan(old db, planner).cuts.get(other)
+  claim every product_id: Text {
+    (was, now) = (access.plan(old db, planner, product_id), access.plan(db, planner, product_id))
+    every other: Text {
+      if other != id or not is_retired {
+        now.minimums.get(other) == was.minimums.get(other)
+          and now.cuts.get(other) == was.cuts.get(other)
+      }
     }
   }
 
   distributor = access.distributor(db, planner, id)
   db.distributors.put(id, Distributor { ..distributor, is_retired })
 
-  // The plan's form has no row for a retired distributor, so its minimum couldn't be lowered there.
-  plan = access.plan(db, planner)
-  if is_retired and (plan.minimums.has(id) or plan.cuts.has(id)) { db.set_plan(plan.without(id)) }
+  // A plan's form has no row for a retired distributor, so its minimum couldn't be lowered there.
+  if is_retired {
+    week = access.week_plan(db, planner)
+    db.set_week_plan(WeekPlan { ..week, plans: week.map_plans(plan => plan.without(id)) })
+  }
 }
 
 // Every distributor's name, by its id.

@@ -3,7 +3,7 @@
 import calls
 import server/backend { Staff, User }
 import ./access { Allotment }
-import ./state { State }
+import ./state { State, first_product_id }
 
 pub data WeekTotals {
   week: Int,
@@ -20,15 +20,16 @@ export query totals(planner: Staff, db: State) -> List<WeekTotals> {
   db.closings.all().reversed().map(row => {
     stored = row.value()
     closing = access.open(planner, stored)
+    split = closing.splits[first_product_id]
     WeekTotals {
       week: row.key(),
       closed_at: closing.at,
-      supply: closing.split.supply,
-      need: closing.split.need(),
-      allotted: closing.split.allotted(),
-      from_minimums: closing.split.lines.sum(line => line.from_minimum()),
-      left_over: closing.split.left_over,
-      unmet: closing.split.unmet(),
+      supply: split.supply,
+      need: split.need(),
+      allotted: split.allotted(),
+      from_minimums: split.lines.sum(line => line.from_minimum()),
+      left_over: split.left_over,
+      unmet: split.unmet(),
     }
   })
 }
@@ -36,5 +37,5 @@ export query totals(planner: Staff, db: State) -> List<WeekTotals> {
 export query own(user: User, db: State) -> List<Allotment> {
   buyer = access.as_buyer(db, user) else fail calls.forbidden("You don't buy for a distributor.")
   weeks = List.filled_by(db.last_week(), weeks_ago => db.last_week() - weeks_ago)
-  weeks.map(week => buyer.allotment(db, week)).filter_map(allotment => allotment)
+  weeks.map(week => buyer.allotment(db, week, first_product_id)).filter_map(allotment => allotment)
 }

@@ -26,6 +26,7 @@ import ./week_to_week
 claim never uses private_rows.read_as except [
   access.open,
   access.Buyer.submission,
+  access.Buyer.announcement,
   access.Buyer.terms,
   access.Buyer.allotment,
   state.State.rules,

@@ -7,7 +7,7 @@ import ../share/sheet { Entry }
 import ./access
 import ./audit
 import ./distributors
-import ./state { Plan, State }
+import ./state { Plan, State, WeekPlan, first_product_id }
 
 pub type Notice = state.Notice
 
@@ -28,10 +28,10 @@ pub data OpenWeek {
 export query this_week(planner: Staff, db: State) -> OpenWeek {
   OpenWeek {
     number: db.open_week,
-    plan: details(db, access.plan(db, planner)),
-    entries: entries(db, planner),
+    plan: details(db, access.week_plan(db, planner)),
+    entries: entries(db, planner, first_product_id),
     names: distributors.names(db),
-    left_last_week: access.closing(db, planner, db.last_week())?.split.left_over else 0,
+    left_last_week: access.split(db, planner, db.last_week(), first_product_id)?.left_over else 0,
   }
 }
 
@@ -43,7 +43,7 @@ export mutation save(
   change: Edit<Details>,
 ) -> Details {
   db.check_is_open(week)
-  saved = access.plan(db, planner)
+  saved = access.week_plan(db, planner)
   typed = change.over(details(db, saved))
   if typed.closes_on != saved.closes_on and typed.closes_on is some(day) {
     check_is_ahead(day, tx.now)
@@ -56,27 +56,26 @@ export mutation save(
     check_can_be_met(state.total_after_cuts(minimums, cuts), supply)
   }
 
-  plan = Plan {
-    supply: typed.supply,
-    minimums,
-    cuts,
-    closes_on: typed.closes_on,
-    notice: typed.notice,
-  }
-
-  db.set_plan(plan)
-  details(db, plan)
+  var changed = WeekPlan { ..saved, closes_on: typed.closes_on, notice: typed.notice }
+  changed.plans[first_product_id] = Plan { supply: typed.supply, minimums, cuts }
+  db.set_week_plan(changed)
+  details(db, changed)
 }
 
 // What each distributor that takes part needs and is guaranteed, in line for odd cases.
-pub fn entries(db: State, planner: Staff) -> List<Entry> {
-  claim if db.is_valid() { audit.are_as_saved(db, access.plan(db, planner), result) }
-  claim result.all_distinct(entry => entry.distributor_id)
-  claim result.sum(entry => entry.minimum)
-    <= state.total_after_cuts(access.plan(db, planner).minimums, access.plan(db, planner).cuts)
+pub fn entries(db: State, planner: Staff, product_id: Str) -> List<Entry> {
+  claim if db.is_valid() {
+    audit.are_as_saved(db, product_id, access.plan(db, planner, product_id), result)
+  }
 
-  plan = access.plan(db, planner)
-  previous = access.closing(db, planner, db.last_week())?.split
+  claim result.all_distinct(entry => entry.distributor_id)
+  claim result.sum(entry => entry.minimum) <= state.total_after_cuts(
+    access.plan(db, planner, product_id).minimums,
+    access.plan(db, planner, product_id).cuts,
+  )
+
+  plan = access.plan(db, planner, product_id)
+  previous = access.split(db, planner, db.last_week(), product_id)
   in_line = previous?.next_in_line(db.active_distributors()) else db.active_distributors()
   proof minimums_are_counted_once(plan.minimums.entry_list(), plan.cuts, in_line)
   prove every id in in_line {
@@ -87,7 +86,7 @@ pub fn entries(db: State, planner: Staff) -> List<Entry> {
   in_line.map(id => Entry {
     distributor_id: id,
     carried: previous?.line_for(id)?.unmet() else 0,
-    request: access.request(db, planner, id),
+    request: access.request(db, planner, id, product_id),
     minimum: plan.minimum_for(id),
   })
 }
@@ -114,11 +113,12 @@ spec fn after_cut(minimums: [MapEntry<Text, Cases>], cuts: Map<Text, Cases>, id:
   cuts.get(id) else standing
 }
 
-fn details(db: State, plan: Plan) -> Details {
+fn details(db: State, week: WeekPlan) -> Details {
+  plan = week.plan_for(first_product_id)
   Details {
     supply: plan.supply,
-    closes_on: plan.closes_on,
-    notice: plan.notice,
+    closes_on: week.closes_on,
+    notice: week.notice,
     minimums: minimum_rows(db, plan),
   }
 }

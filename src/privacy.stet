@@ -9,14 +9,14 @@ import ../share/sheet { Request }
 import ./access
 import ./history
 import ./requests
-import ./state { Closing, Distributor, Plan, State, Submission, factory_id }
+import ./state { Closing, Distributor, State, Submission, WeekPlan, factory_id }
 
 // A change to one row. With none, the row is removed.
 pub type Secret =
-  | request(week: Int, distributor_id: Text, row: Private<Submission>?)
+  | request(week: Int, distributor_id: Text, product_id: Text, row: Private<Submission>?)
   | distributor(id: Text, row: Distributor?)
   | buyer(user_id: Text, distributor_id: Text?)
-  | plan(week: Int, was: Plan, now: Plan)
+  | plan(week: Int, was: WeekPlan, now: WeekPlan)
   | closing(week: Int, was: Closing, now: Closing)
 
 // Whether the change leaves alone all that the user may see. This doesn't call access.stet, or a
@@ -24,29 +24,40 @@ pub type Secret =
 fn is_hidden(db: State, user: User, secret: Secret) -> Bool {
   own = db.buyers.get(user.id)
   match secret {
-    :request(_, id, _) | :distributor(id, _) => own != id
+    :request(_, id, _, _) | :distributor(id, _) => own != id
     :buyer(user_id, _) => user_id != user.id
     :plan(week, was, now) => {
-      saved = db.plans.get(week) else Private(factory_id, Plan {})
+      saved = db.plans.get(week) else Private(factory_id, WeekPlan {})
       saved == Private(factory_id, was)
         and (own is not some(id)
-          or (now.minimums.get(id) == was.minimums.get(id)
-            and now.cuts.get(id) == was.cuts.get(id)
-            and now.closes_on == was.closes_on
-            and now.notice == was.notice))
+          or (now.closes_on == was.closes_on
+            and now.notice == was.notice
+            and have_same_terms(was, now, id)))
     }
     :closing(week, was, now) => {
       db.closings.get(week) == Private(factory_id, was)
-        and (own is not some(id)
-          or (now.at == was.at and now.split.line_for(id) == was.split.line_for(id)))
+        and (own is not some(id) or (now.at == was.at and have_same_lines(was, now, id)))
     }
   }
 }
 
+fn have_same_terms(was: WeekPlan, now: WeekPlan, id: Str) -> Bool {
+  (was.plans.keys() + now.plans.keys()).all(product_id => {
+    now.plans.get(product_id)?.minimums.get(id) == was.plans.get(product_id)?.minimums.get(id)
+      and now.plans.get(product_id)?.cuts.get(id) == was.plans.get(product_id)?.cuts.get(id)
+  })
+}
+
+fn have_same_lines(was: Closing, now: Closing, id: Str) -> Bool {
+  (was.splits.keys() + now.splits.keys()).all(product_id => {
+    now.splits.get(product_id)?.line_for(id) == was.splits.get(product_id)?.line_for(id)
+  })
+}
+
 fn change(edit db: State, secret: Secret) {
   match secret {
-    :request(week, id, some(row)) => db.requests.put((week, id), row)
-    :request(week, id, none) => db.requests.remove((week, id))
+    :request(week, id, product_id, some(row)) => db.requests.put((week, id, product_id), row)
+    :request(week, id, product_id, none) => db.requests.remove((week, id, product_id))
     :distributor(id, some(row)) => db.distributors.put(id, row)
     :distributor(id, none) => db.distributors.remove(id)
     :buyer(user_id, some(id)) => db.buyers.put(user_id, id)
@@ -79,9 +90,11 @@ pub fn this_week_keeps_secrets(
   // Taking the parts one at a time keeps the search short.
   if access.as_buyer(db, user) is some(buyer) {
     prove identical(access.as_buyer(old db, user), some(buyer))
-    prove buyer.terms(db) == buyer.terms(old db)
-    prove buyer.submission(db, db.open_week) == buyer.submission(old db, db.open_week)
-    prove buyer.allotment(db, db.last_week()) == buyer.allotment(old db, db.last_week())
+    prove buyer.terms(db, state.first_product_id) == buyer.terms(old db, state.first_product_id)
+    prove buyer.submission(db, db.open_week, state.first_product_id)
+      == buyer.submission(old db, db.open_week, state.first_product_id)
+    prove buyer.allotment(db, db.last_week(), state.first_product_id)
+      == buyer.allotment(old db, db.last_week(), state.first_product_id)
   }
 
   proof_only(identical(before, after))
@@ -98,7 +111,10 @@ pub fn history_keeps_secrets(edit db: State, user: User, secret: Secret) -> Proo
   if access.as_buyer(db, user) is some(buyer) {
     prove identical(access.as_buyer(old db, user), some(buyer))
     prove every week: Int {
-      identical(buyer.allotment(db, week), buyer.allotment(old db, week))
+      identical(
+        buyer.allotment(db, week, state.first_product_id),
+        buyer.allotment(old db, week, state.first_product_id),
+      )
     }
   }
 

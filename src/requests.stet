@@ -8,7 +8,7 @@ import ../share/rationing { Cases }
 import ../share/sheet { Entry, Request }
 import ./access { Allotment, Buyer }
 import ./account
-import ./state { State, Submission, database }
+import ./state { State, Submission, database, first_product_id }
 
 // Anyone can choose any name, so only the address tells a firm who saved its request.
 pub data Receipt { name: Text, email: Text, at: Moment }
@@ -34,18 +34,18 @@ export query this_week(user: User) -> OwnWeek? {
 pub fn own_week(user: User, db: State, accounts: Members) -> OwnWeek? {
   buyer = try access.as_buyer(db, user)
   distributor = buyer.distributor(db)
-  submission = buyer.submission(db, db.open_week)
-  terms = buyer.terms(db)
+  submission = buyer.submission(db, db.open_week, first_product_id)
+  terms = buyer.terms(db, first_product_id)
   OwnWeek {
     number: db.open_week,
     distributor: distributor.name,
     is_retired: distributor.is_retired,
-    closes_on: terms.closes_on,
-    notice: terms.notice,
+    closes_on: buyer.announcement(db).closes_on,
+    notice: buyer.announcement(db).notice,
     entry: own_entry(db, buyer),
     standing_minimum: terms.standing_minimum,
     receipt: submission.map(it => receipt(db, accounts, it)),
-    last_week: buyer.allotment(db, db.last_week()),
+    last_week: buyer.allotment(db, db.last_week(), first_product_id),
   }
 }
 
@@ -75,7 +75,7 @@ export mutation save(
   }
 
   submission = Submission { request, buyer_id: user.id, at: tx.now }
-  db.requests.put((week, distributor_id), Private(distributor_id, submission))
+  db.requests.put((week, distributor_id, first_product_id), Private(distributor_id, submission))
   request
 }
 
@@ -88,8 +88,8 @@ fn receipt(db: State, accounts: Members, submission: Submission) -> Receipt {
 fn own_entry(db: State, buyer: Buyer) -> Entry {
   Entry {
     distributor_id: buyer.distributor_id,
-    carried: buyer.allotment(db, db.last_week())?.line.unmet() else 0,
-    request: buyer.submission(db, db.open_week)?.request,
-    minimum: buyer.terms(db).minimum,
+    carried: buyer.allotment(db, db.last_week(), first_product_id)?.line.unmet() else 0,
+    request: buyer.submission(db, db.open_week, first_product_id)?.request,
+    minimum: buyer.terms(db, first_product_id).minimum,
   }
 }

@@ -9,7 +9,7 @@ import server/verbs { Verbs }
 import ../share/sheet { Sheet }
 import ./access
 import ./distributors
-import ./state { database }
+import ./state { database, first_product_id }
 
 pub fn add_download(edit router: backend.Router) {
   router.read(
@@ -17,7 +17,10 @@ pub fn add_download(edit router: backend.Router) {
     (planner: Staff, request: http.Request, number: Int) => {
       database.read(request, db => {
         closing = error.found(access.closing(db, planner, number))
-        sheets.download("week-{number}.csv", spreadsheet(closing.split, distributors.names(db)))
+        sheets.download(
+          "week-{number}.csv",
+          spreadsheet(closing.splits[first_product_id], distributors.names(db)),
+        )
       })
     },
   )

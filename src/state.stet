@@ -9,6 +9,7 @@ import server/store
 import ../share/rationing { Cases }
 import ../share/sheet { Request, Sheet }
 import ./audit
+import ./one_product
 import ./roles { Role }
 
 // A form shows the message that follows each `where`.
@@ -33,13 +34,11 @@ pub data Submission { request: Request, buyer_id: Text, at: Moment }
 
 pub type Notice = Text where it.char_count() <= 300, "Keep the notice to 300 characters."
 
-// `supply` is the week's output, or none until it's entered. `minimums` are the standing ones, and
-// a cut takes the place of one for this week. Both are by distributor.
+// One product's plan. `supply` is the week's output, or none until it's entered. `minimums` are the
+// standing ones, and a cut takes the place of one for this week. Both are by distributor.
 pub data Plan {
   supply: Cases? = none,
   minimums: Map<Text, Cases> = Map(),
-  closes_on: time.Date? = none,
-  notice: Notice = "",
   cuts: Map<Text, Cases> = Map(),
 }
   where cuts.all((id, cut) => cut <= (minimums.get(id) else 0))
@@ -67,7 +66,37 @@ pub fn Plan.without(self, distributor_id: Str) -> Plan {
   Plan { ..self, minimums, cuts }
 }
 
-pub data Closing { split: Sheet, planner_id: Text, at: Moment }
+// `plans` are by product.
+pub data WeekPlan {
+  plans: Map<Text, Plan> = Map(),
+  closes_on: time.Date? = none,
+  notice: Notice = "",
+}
+
+pub WeekPlan is store.Row {
+  version = 2
+  fn upgrade(take old: one_product.Plan) -> WeekPlan {
+    plan = Plan { supply: old.supply, minimums: old.minimums, cuts: old.cuts }
+    WeekPlan { plans: one_product.as_first(plan), closes_on: old.closes_on, notice: old.notice }
+  }
+}
+
+pub fn WeekPlan.plan_for(self, product_id: Str) -> Plan { @plans.get(product_id) else Plan {} }
+
+// Every product's plan, after `change`.
+pub fn WeekPlan.map_plans(self, change: fn(Plan) -> Plan) -> Map<Text, Plan> {
+  Map.of(@plans.keys(), id => (id, change(@plan_for(id))))
+}
+
+// `splits` are by product.
+pub data Closing { splits: Map<Text, Sheet>, planner_id: Text, at: Moment }
+
+pub Closing is store.Row {
+  version = 2
+  fn upgrade(take old: one_product.Closing) -> Closing {
+    Closing { splits: one_product.as_first(old.split), planner_id: old.planner_id, at: old.at }
+  }
+}
 
 // The owner of the private rows that are about every distributor. No distributor has this id.
 pub const factory_id = "factory"
@@ -81,15 +110,18 @@ pub type State {
   // Weeks are numbered from 1, and all those before this one are closed.
   pub open_week: Int = 1,
 
-  // By week and distributor, which owns the row.
-  pub requests: store.Table<(Int, Text), Private<Submission>> = store.Table(),
+  // By week, distributor and product. The distributor owns the row.
+  pub requests: store.Table<(Int, Text, Text), Private<Submission>> = store.Table(),
 
-  // By week. The factory owns the rows.
-  pub plans: store.Table<Int, Private<Plan>> = store.Table(),
+  // By week. The factory owns the rows. Each has every product's figures, so to look at one
+  // product use `read`, since `get` copies them all.
+  pub plans: store.Table<Int, Private<WeekPlan>> = store.Table(),
   pub closings: store.Table<Int, Private<Closing>> = store.Table(),
 }
 
-pub State is store.Tables
+pub State is store.Tables {
+  requests as store.key_version(2, by: one_product.request_key)
+}
 
 pub fn State.last_week(self) -> Int { @open_week - 1 }
 pub fn State.next_week(self) -> Int { @open_week + 1 }
@@ -116,7 +148,10 @@ pub fn State.active_distributors(self) -> List<Text> {
   @distributors.all().keys().filter(id => @is_active(id))
 }
 
-pub fn State.set_plan(edit self, take plan: Plan) {
+// The ids of the products that the open week rations.
+pub fn State.current_products(self) -> List<Text> { [first_product_id] }
+
+pub fn State.set_week_plan(edit self, take plan: WeekPlan) {
   @plans.put(@open_week, Private(factory_id, plan))
 }
 
@@ -177,8 +212,8 @@ pub State is saved_state.Stored {
     kept_retired = tx.keeps_rule("a retired distributor's request can't change", takes_part)
     proved require kept_retired
 
-    was_carried = requests.all_changes(before.requests, (_, _, row) => {
-      row is not some(submission) or audit.keeps_only_carried(before, submission)
+    was_carried = requests.all_changes(before.requests, (key, _, row) => {
+      row is not some(submission) or audit.keeps_only_carried(before, key.2, submission)
     })
 
     kept_carried = tx.keeps_rule("a buyer keeps no more cases than were carried", was_carried)
@@ -270,7 +305,7 @@ pub spec fn State.is_valid(self) -> Bool {
 pub proof fn new_state_is_valid() { claim State {}.is_valid() }
 
 spec fn State.has_right_owners(self) -> Bool {
-  (every key: (Int, Text) {
+  (every key: (Int, Text, Text) {
     if @requests.row(key) is some(row) { row.owner == key.1 }
   })
     and every week: Int {

@@ -3,6 +3,8 @@
 
 import ../share/sheet { Entry, Line }
 
+const flour = first_product_id
+
 // Ann buys for Alder and Bo for Birch. In week 1, Alder asked for 10 cases and got 4. Week 2 is
 // open, with an output of 8 and a minimum of 2 for Birch, which has asked for 9.
 fn sample_state() -> State {
@@ -12,11 +14,11 @@ fn sample_state() -> State {
     sample.buyers.put(buyer, id)
   }
 
-  sample.products.put("flour", Product { name: "Flour" })
-  sample.requests.put((1, "alder"), asking("alder", 10))
+  sample.products.put(flour, Product { name: "Flour" })
+  sample.requests.put((1, "alder", flour), asking("alder", 10))
   sample.closings.put(1, closed(sheet.split(4, [entry("alder", 0, 10, 0)])))
-  sample.plans.put(2, Private(factory_id, Plan { supply: 8, minimums: for_birch(2) }))
-  sample.requests.put((2, "birch"), asking("birch", 9))
+  sample.plans.put(2, planned(Plan { supply: 8, minimums: for_birch(2) }))
+  sample.requests.put((2, "birch", flour), asking("birch", 9))
   sample
 }
 
@@ -32,8 +34,16 @@ fn entry(distributor_id: Str, carried: Cases, asked: Cases?, minimum: Cases) -> 
   Entry { distributor_id, carried, request, minimum }
 }
 
+fn for_flour<T: Copy + Owned>(value: T) -> Map<Text, T> {
+  Map.of([flour], id => (Text(id), copy value))
+}
+
+fn planned(plan: Plan) -> Private<WeekPlan> {
+  Private(factory_id, WeekPlan { plans: for_flour(plan) })
+}
+
 fn closed(split: Sheet) -> Private<Closing> {
-  Private(factory_id, Closing { split, planner_id: "pat", at: Moment.epoch() })
+  Private(factory_id, Closing { splits: for_flour(split), planner_id: "pat", at: Moment.epoch() })
 }
 
 // Pat is the planner, and everyone else has a buyer's rank.
@@ -67,56 +77,63 @@ test "only a planner lists distributors and their buyers" {
 
 test "only a planner changes the products, though the server may add the first" {
   oats = Product { name: "Oats" }
-  expect is_allowed("pat", db => db.products.put(each("flour", "oats"), oats))
-  expect not is_allowed(
-    each("ann", ""),
-    db => db.products.put(each("flour", "oats", "first"), oats),
-  )
-  expect is_allowed("", db => db.products.put(first_product_id, first_product))
+  expect is_allowed("pat", db => db.products.put(each(flour, "oats"), oats))
+  expect not is_allowed(each("ann", ""), db => db.products.put(each(flour, "oats"), oats))
+  expect is_allowed_from(State {}, "", db => db.products.put(first_product_id, first_product))
 }
 
 test "only its own buyers change a distributor's request" {
-  expect is_allowed("ann", db => db.requests.put((2, "alder"), asking("alder", 5)))
+  expect is_allowed("ann", db => db.requests.put((2, "alder", flour), asking("alder", 5)))
   expect not is_allowed(
     each("bo", "pat", ""),
-    db => db.requests.put((2, "alder"), asking("alder", 5)),
+    db => db.requests.put((2, "alder", flour), asking("alder", 5)),
   )
-  expect not is_allowed("ann", db => db.requests.put((2, "alder"), asking("birch", 5)))
+  expect not is_allowed("ann", db => db.requests.put((2, "alder", flour), asking("birch", 5)))
 }
 
 test "a planner can't change a request, even if they're listed as its buyer" {
   var before = sample_state()
   before.buyers.put("pat", "alder")
-  expect broken_rule(before, "pat", db => db.requests.put((2, "alder"), asking("alder", 5)))
+  expect broken_rule(before, "pat", db => db.requests.put((2, "alder", flour), asking("alder", 5)))
     == "a planner can't change a request"
 }
 
 test "a retired distributor's request can't change" {
   var before = sample_state()
   before.distributors.put("birch", Distributor { name: "Birch", is_retired: true })
-  expect broken_rule(before, "bo", db => db.requests.put((2, "birch"), asking("birch", 5)))
+  expect broken_rule(before, "bo", db => db.requests.put((2, "birch", flour), asking("birch", 5)))
     == "a retired distributor's request can't change"
-  expect is_allowed_from(before, "ann", db => db.requests.put((2, "alder"), asking("alder", 5)))
+  expect is_allowed_from(
+    before,
+    "ann",
+    db => db.requests.put((2, "alder", flour), asking("alder", 5)),
+  )
 }
 
 test "a buyer keeps no more cases than were carried" {
-  expect is_allowed("ann", db => db.requests.put((2, "alder"), asking("alder", 5, kept_cases: 6)))
+  expect is_allowed(
+    "ann",
+    db => db.requests.put((2, "alder", flour), asking("alder", 5, kept_cases: 6)),
+  )
   for (buyer, id, kept_cases) in [("ann", "alder", 7), ("bo", "birch", 1)] {
     expect broken_rule(
       sample_state(),
       buyer,
-      db => db.requests.put((2, id), asking(id, 0, kept_cases: kept_cases)),
+      db => db.requests.put((2, id, flour), asking(id, 0, kept_cases: kept_cases)),
     ) == "a buyer keeps no more cases than were carried"
   }
 }
 
 test "requests lock when the week closes" {
-  expect not is_allowed("ann", db => db.requests.put((each(1, 3), "alder"), asking("alder", 5)))
-  expect not is_allowed("ann", db => db.requests.remove((1, "alder")))
+  expect not is_allowed(
+    "ann",
+    db => db.requests.put((each(1, 3), "alder", flour), asking("alder", 5)),
+  )
+  expect not is_allowed("ann", db => db.requests.remove((1, "alder", flour)))
 }
 
 test "only a planner changes a plan, and only while its week is open" {
-  plan = Private(factory_id, Plan { supply: 5 })
+  plan = planned(Plan { supply: 5 })
   expect is_allowed("pat", db => db.plans.put(2, plan))
   expect not is_allowed("ann", db => db.plans.put(2, plan))
   expect not is_allowed("pat", db => db.plans.put(each(1, 3), plan))
@@ -129,7 +146,7 @@ fn true_split() -> Sheet { sheet.split(8, [alder(), birch()]) }
 fn close(edit db: State, split: Sheet, standing: Cases = 2) {
   db.closings.put(2, closed(split))
   db.open_week = 3
-  db.set_plan(Plan { minimums: for_birch(standing) })
+  db.plans.put(3, planned(Plan { minimums: for_birch(standing) }))
 }
 
 test "a closed week is never changed" {
@@ -161,11 +178,7 @@ test "a week is split from what was saved and carried over" {
 
 test "a week is split from the cut, where there is one" {
   var before = sample_state()
-  before.plans.put(2, Private(factory_id, Plan {
-    supply: 8,
-    minimums: for_birch(5),
-    cuts: for_birch(2),
-  }))
+  before.plans.put(2, planned(Plan { supply: 8, minimums: for_birch(5), cuts: for_birch(2) }))
 
   uncut = sheet.split(8, [alder(), Entry { ..birch(), minimum: 5 }])
   expect is_allowed_from(before, "pat", db => close(edit db, true_split(), standing: 5))
@@ -182,7 +195,7 @@ test "a closing keeps the standing minimums, and ends the cuts" {
   for plan in wrong_plans {
     broken = broken_rule(sample_state(), "pat", db => {
       close(edit db, true_split())
-      db.set_plan(plan)
+      db.plans.put(db.open_week, planned(plan))
     })
 
     expect broken == "a closing keeps the standing minimums, and ends the cuts"
@@ -191,7 +204,7 @@ test "a closing keeps the standing minimums, and ends the cuts" {
 
 fn retire_birch(edit db: State, plan: Plan) {
   db.distributors.put("birch", Distributor { name: "Birch", is_retired: true })
-  db.set_plan(plan)
+  db.plans.put(db.open_week, planned(plan))
 }
 
 test "retirement ends a standing minimum and its cut" {
@@ -226,12 +239,11 @@ test "a closing can't put a newcomer first, or take the first week's line out of
 
 test "even a planner can't save rows that don't fit together" {
   before = sample_state()
-  expect broken_rule(before, "pat", db => db.plans.put(2, Private("alder", Plan {})))
+  expect broken_rule(before, "pat", db => db.plans.put(2, Private("alder", WeekPlan {})))
     == "a plan belongs to the factory"
   expect broken_rule(before, "pat", db => db.buyers.put("ann", "dune"))
     == "a buyer's distributor exists"
   expect broken_rule(before, "pat", db => db.distributors.remove("alder"))
     == "a distributor is never removed"
-  expect broken_rule(before, "pat", db => db.products.remove("flour"))
-    == "a product is never removed"
+  expect broken_rule(before, "pat", db => db.products.remove(flour)) == "a product is never removed"
 }

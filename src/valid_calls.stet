@@ -8,13 +8,13 @@ import ../share/sheet { Request }
 import ./access
 import ./plans
 import ./requests
-import ./state { State }
+import ./state { State, first_product_id }
 import ./weeks { Decision }
 
 // Once the output has been entered, a planner who has seen the current plan can close the week,
 // whatever else has been saved.
 pub fn a_planned_week_closes(planner: Staff, edit db: State, edit tx: Tx) {
-  proved require db.is_valid() and access.plan(db, planner).supply is not none
+  proved require db.is_valid() and access.plan(db, planner, first_product_id).supply is not none
   claim succeeds and db.open_week == old db.open_week + 1 and db.closings.has(old db.open_week)
 
   // The first two only panic if a week's number overflows, and the next two if the store is damaged
@@ -27,7 +27,7 @@ pub fn a_planned_week_closes(planner: Staff, edit db: State, edit tx: Tx) {
     store.panic_key_is_taken,
   ]
 
-  plan = access.plan(db, planner)
+  plan = access.plan(db, planner, first_product_id)
   seen = Decision {
     week: db.open_week,
     supply: plan.supply,

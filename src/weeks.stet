@@ -10,7 +10,7 @@ import ./account
 import ./audit
 import ./distributors
 import ./plans { Minimum }
-import ./state { Closing, Plan, State, factory_id }
+import ./state { Closing, Plan, State, WeekPlan, factory_id, first_product_id }
 
 // What a planner decides on when they close a week. The requests aren't part of it, since buyers
 // may change theirs until the last moment.
@@ -25,31 +25,46 @@ export mutation close(planner: Staff, edit db: State, edit tx: Tx, seen: Seen<De
     fail calls.invalid("Week {seen.value.week} has already been closed.")
   }
 
-  plan = access.plan(db, planner)
+  plan = access.plan(db, planner, first_product_id)
   seen.check_unchanged(
     Decision { week, supply: plan.supply, minimums: plans.minimum_rows(db, plan) },
     message: "The plan has changed since you saw it. Look it over, and then close the week again.",
   )
 
-  supply = plan.supply else fail calls.invalid("Enter the week's output before you close it.")
-  db.closings.insert(week, split_open_week(db, planner, supply, tx.now))
+  if db.current_products().any(id => access.plan(db, planner, id).supply is none) {
+    fail calls.invalid("Enter the week's output before you close it.")
+  }
+
+  closed_plan = access.week_plan(db, planner)
+  db.closings.insert(week, split_open_week(db, planner, tx.now))
   db.open_week = db.next_week()
-  db.set_plan(Plan {
-    minimums: plan.minimums,
-    cuts: Map(),
-    closes_on: next_closing_day(plan.closes_on, time.date(tx.now)),
+  db.set_week_plan(WeekPlan {
+    plans: closed_plan.map_plans(it => Plan { minimums: it.minimums, cuts: Map() }),
+    closes_on: next_closing_day(closed_plan.closes_on, time.date(tx.now)),
   })
 }
 
-fn split_open_week(db: State, planner: Staff, supply: Cases, now: Moment) -> Private<Closing> {
-  proved require access.plan(db, planner).supply == supply
+fn split_open_week(db: State, planner: Staff, now: Moment) -> Private<Closing> {
+  proved require every id in db.current_products() {
+    access.plan(db, planner, id).supply is not none
+  }
+
   claim result.owner == factory_id
   claim if db.is_valid() { audit.is_faithful(db, result) }
 
-  entries = plans.entries(db, planner)
+  splits = Map.of(db.current_products(), id => (id, split_product(db, planner, id)))
+  Private(factory_id, Closing { splits, planner_id: planner.id, at: now })
+}
+
+fn split_product(db: State, planner: Staff, product_id: Str) -> Sheet {
+  proved require access.plan(db, planner, product_id).supply is not none
+  claim if db.is_valid() { audit.is_faithful_split(db, product_id, result) }
+
+  supply = access.plan(db, planner, product_id).supply else panic("it has been entered")
+  entries = plans.entries(db, planner, product_id)
   split = sheet.split(supply, entries)
   prove identical(split.lines.map(line => line.entry), entries)
-  Private(factory_id, Closing { split, planner_id: planner.id, at: now })
+  split
 }
 
 // The same weekday in the following week, or in the first one that's still ahead.
@@ -67,7 +82,7 @@ export query closed(planner: Staff, db: State, number: Int) -> ClosedWeek {
   ClosedWeek {
     closed_by: account.name_of(db, closing.planner_id),
     closed_at: closing.at,
-    split: closing.split,
+    split: closing.splits[first_product_id],
     names: distributors.names(db),
   }
 }

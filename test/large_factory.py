@@ -1,59 +1,8 @@
 #!/usr/bin/env python3
 """Runs the built server for a year with 500 distributors, three of which ask for the most they can."""
-import http.client
-import json
-import os
-import re
-import subprocess
-import time
-import uuid
+from server import invited, running
 
 DISTRIBUTORS, WEEKS, MOST = 500, 52, 1_000_000_000
-PASSWORD = "a-long-test-password"
-
-
-class Client:
-    def __init__(self):
-        self.cookie = ""
-
-    def call(self, export, **arguments):
-        connection = http.client.HTTPConnection("127.0.0.1", int(os.environ["PORT"]), timeout=30)
-        headers = {
-            "content-type": "application/json",
-            "cookie": self.cookie,
-            "idempotency-key": str(uuid.uuid4()),
-            "origin": os.environ["URL"],
-        }
-        connection.request("POST", f"/_calls/{export}", json.dumps(arguments), headers)
-        reply = connection.getresponse()
-        body = reply.read()
-        connection.close()
-        assert reply.status in (200, 204), (export, reply.status, body)
-        self.cookie = reply.getheader("set-cookie", self.cookie).split(";")[0]
-        return json.loads(body) if body else None
-
-
-def eventually(attempt):
-    for _ in range(300):
-        try:
-            return attempt()
-        except (ConnectionError, IndexError):
-            time.sleep(0.1)
-    raise TimeoutError(attempt)
-
-
-def signed_in(email):
-    client = Client()
-    client.call("account/sign_in", email=email, password=PASSWORD)
-    return client
-
-
-def invited(planner, number, distributor_id):
-    email = f"buyer{number}@example.com"
-    planner.call("people/invite", name="Buyer", email=email, role="buyer", distributor_id=distributor_id)
-    code = eventually(lambda: re.findall(r"/reset#([\w.~-]+)", open("server.log").read())[number])
-    Client().call("reset/set_password", code=code, password=PASSWORD)
-    return signed_in(email)
 
 
 def ask_for_the_most(buyer):
@@ -80,8 +29,7 @@ def close_week(planner):
     planner.call("weeks/close", seen={"week": week["number"], "supply": MOST, "minimums": minimums})
 
 
-def play():
-    planner = eventually(lambda: signed_in("admin@example.com"))
+def play(planner):
     ids = [planner.call("distributors/add", name=f"Distributor {n}") for n in range(DISTRIBUTORS)]
     buyers = [invited(planner, n, ids[-1 - n]) for n in range(3)]
     for _ in range(WEEKS):
@@ -95,11 +43,5 @@ def play():
     assert [week["unmet"] for week in planner.call("history/totals")] == [2 * MOST] * WEEKS
 
 
-settings = dict(os.environ, ADMIN_EMAIL="admin@example.com", ADMIN_PASSWORD=PASSWORD, SMTP="log")
-with open("server.log", "w") as log:
-    server = subprocess.Popen([os.environ["PROGRAM"]], env=settings, stdout=log, stderr=log)
-    try:
-        play()
-    finally:
-        server.terminate()
-        server.wait()
+with running() as admin:
+    play(admin)

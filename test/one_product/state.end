@@ -1,0 +1,2 @@
+
+1266476521 19017 32 2 5008
