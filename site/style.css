@@ -18,7 +18,7 @@ fieldset[name=code] { display: contents }
 /* A week's number sorts as a number, but reads as a title. */
 .by-week tr > :first-child { text-align: start }
 .by-week th:first-child button { flex-direction: row; justify-content: start }
-.by-week a.row-link { font-weight: 600; color: var(--primary-text) }
+td a.row-link { font-weight: 600; color: var(--primary-text) }
 
 .two-lines { display: grid; line-height: 1.35 }
 .two-lines small:not(.warning) { color: var(--muted-foreground); font-weight: 400 }
@@ -32,11 +32,12 @@ fieldset[name=code] { display: contents }
 .notice { max-width: none; display: flex; gap: .75rem; align-items: center; overflow-wrap: anywhere }
 .notice svg { flex: none }
 
-.plan { max-width: none; grid-template-columns: minmax(0, 1fr) }
+.plan, .announcement { max-width: none; grid-template-columns: minmax(0, 1fr) }
 .plan > h2 { margin-top: .75rem }
 .plan-fields { display: flex; flex-wrap: wrap; gap: 1rem; align-items: start }
 .plan-fields > div { flex: 1 1 9rem }
-.plan-fields > div:nth-child(3) { flex: 3 1 14rem }
+.plan-fields > div:nth-child(2) { flex: 3 1 14rem }
+.plan .plan-fields > div { max-width: 16rem }
 .plan-fields > button { margin-top: calc(1lh + 6px) }
 .plan > p { max-width: none }
 input.minimum { width: 6.5rem; text-align: end; font-variant-numeric: tabular-nums }

@@ -274,7 +274,7 @@ fn set_up_users(name: Str) -> Customer {
     staff: [copy admin, copy clerk],  // They may see every user's data.
     staff_only: [
       "/_calls/people/*", "/_calls/distributors/*", "/_calls/plans/*", "/_calls/weeks/*",
-      "/weeks/*", "/_calls/history/totals", "/_calls/products/*",
+      "/weeks/*", "/_calls/history/totals", "/_calls/products/*", "/_calls/overview/*",
     ],
     refused: [(signed_out, "/_calls/account/profile"), (clerk, only_for_admins)],
     leavers: [(leaver, admin.new_call(Server.people.set_disabled(leaver_id, true)))],

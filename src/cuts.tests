@@ -8,16 +8,13 @@ import ./distributors
 import ./factory { Firm, allotments, close_week, closing, planning, rows, set_plan, three_firms }
 import ./main { play }
 import ./people { invited }
-import ./plans
 import ../share/rationing { Cases }
 
 fn contracts(firms: [Firm]) -> List<(Text, Cases)> { [(firms[0].id, 60), (firms[1].id, 30)] }
 
 // Each distributor's saved standing minimum and cut.
 fn saved() -> List<(Cases?, Cases?)> {
-  signed_in("admin")
-    .send(Server.plans.this_week()).plan.minimums
-    .map(row => (row.standing, row.cut))
+  factory.open_week().plan.minimums.map(row => (row.standing, row.cut))
 }
 
 test "a cut is the minimum for its week, and the standing minimum is back in the next"
@@ -86,6 +83,12 @@ test "a cut that races a closing counts in its own week, or in none" with scenar
 // What a buyer's page says of their minimum.
 fn promise(firm: Firm) -> List<Text> { firm.buyer.open_tab("/").texts(css(".request .status")) }
 
+// The browser asks before an unsaved plan is left, and a test's tab says no.
+fn is_kept_from_closing(tab: BrowserTab) -> Bool {
+  tab.click("All products")
+  not tab.is_visible("Close the week")
+}
+
 test "a buyer sees both figures while their minimum is cut, even to nothing"
     with scenarios, test_tabs {
   play(() => {
@@ -106,10 +109,10 @@ test "a typed cut outlasts a restart, and is the minimum in every record of its 
     with scenarios, test_tabs {
   play(() => {
     firms = three_firms()
-    tab = signed_in("admin").open_tab("/plan")
+    tab = signed_in("admin").open_tab("/plan/first")
     tab.type("Output in cases", "70")
     tab.type("Cut for Alder", "40")
-    expect tab.is_disabled("Close the week")
+    expect is_kept_from_closing(tab)
     tab.click("Save plan")
     kill()
     start([])
@@ -119,6 +122,7 @@ test "a typed cut outlasts a restart, and is the minimum in every record of its 
     expect not firms[1].buyer.open_tab("/").screen().lower_ascii().contains("cut")
 
     tab.reload()
+    tab.click("All products")
     tab.click("Close the week")
     tab.click("Close and allot")
     expect tab.texts(css("thead th")).filter(it => it.contains("inimum") or it.contains("Cut"))
@@ -140,7 +144,7 @@ test "the page previews and saves a cut only if it's within its standing minimum
     with scenarios, test_tabs {
   play(() => {
     _ = three_firms()
-    tab = signed_in("admin").open_tab("/plan")
+    tab = signed_in("admin").open_tab("/plan/first")
     tab.type("Cut for Alder", "40")
     tab.click("Save plan")
     expect allotments(tab) == ["57", "47", "16"]
@@ -158,7 +162,7 @@ test "the page previews and saves a cut only if it's within its standing minimum
     tab.type(field, text)
     expect allotments(tab) == ["–", "–", "–"] and tab.texts(css(".alert")) == [refusal]
     tab.click("Save plan")
-    expect saved() == [(60, 40), (30, none), (none, none)] and tab.is_disabled("Close the week")
+    expect saved() == [(60, 40), (30, none), (none, none)] and is_kept_from_closing(tab)
   })
 }
 
@@ -177,11 +181,11 @@ test "a planner who last saw the plan without a cut can't close the week on it"
 test "a cut that was typed but not saved isn't taken for the next week" with scenarios, test_tabs {
   play(() => {
     _ = three_firms()
-    tab = signed_in("admin").open_tab("/plan")
+    tab = signed_in("admin").open_tab("/plan/first")
     tab.type("Cut for Alder", "40")
     close_week()
     if each(true, false) { wait(15s) } else { tab.reload() }
-    expect tab.is_visible("Week 2") and tab.value("Cut for Alder") == ""
+    expect tab.has_text(css("hgroup"), "Week 2") and tab.value("Cut for Alder") == ""
   })
 }
 
@@ -193,16 +197,20 @@ fn typed(tab: BrowserTab, field: Str) -> List<Text> {
 
 // Saves and closes the week on the page, and returns what each distributor got.
 fn finish_week(tab: BrowserTab) -> List<Text> {
-  for button in ["Save plan", "Close the week", "Close and allot"] { tab.click(button) }
+  for button in ["Save plan", "All products", "Close the week", "Close and allot"] {
+    tab.click(button)
+  }
+
   given = allotments(tab)
   tab.click("This week")
+  tab.click("Product 1")
   given
 }
 
 test "the guarantees outlast a week with no output" with scenarios, test_tabs {
   play(() => {
     _ = three_firms()
-    tab = signed_in("admin").open_tab("/plan")
+    tab = signed_in("admin").open_tab("/plan/first")
     expect finish_week(tab) == ["70", "40", "10"]
 
     tab.type("Output in cases", "0")
@@ -223,7 +231,7 @@ test "Cut to fit ignores the requests, and saves nothing" with scenarios, test_t
     firms = three_firms()
     (asked, expected) = each((500, "34, 16, 0"), (10, "10, 28, 12"))
     firms[0].ask(asked)
-    tab = signed_in("admin").open_tab("/plan")
+    tab = signed_in("admin").open_tab("/plan/first")
     tab.type("Output in cases", "50")
     tab.click("Cut to fit")
     expect typed(tab, "Cut") == ["33", "16", ""] and allotments(tab).join(", ") == expected
@@ -236,7 +244,7 @@ test "Cut to fit goes by the standing minimums and the output as they're typed"
     with scenarios, test_tabs {
   play(() => {
     _ = three_firms()
-    tab = signed_in("admin").open_tab("/plan")
+    tab = signed_in("admin").open_tab("/plan/first")
     for output in ["90", "", "5o"] {
       tab.type("Output in cases", output)
       expect not tab.is_visible("Cut to fit")
@@ -262,7 +270,7 @@ test "Cut to fit goes by the standing minimums and the output as they're typed"
 test "Cut to fit is exact for the largest figures" with scenarios, test_tabs {
   play(() => {
     _ = three_firms()
-    tab = signed_in("admin").open_tab("/plan")
+    tab = signed_in("admin").open_tab("/plan/first")
     for name in ["Alder", "Birch"] { tab.type("Standing minimum for {name}", "1000000000") }
     tab.type("Output in cases", "999999999")
     tab.click("Cut to fit")

@@ -1,4 +1,4 @@
-// The people and the steps that the scenes share.
+// The people and the steps that the scenes share. A step that names no product is for the first.
 import calls { Edit, Seen }
 import test_tabs { BrowserTab, css }
 import server/scenarios { TestClient }
@@ -6,10 +6,13 @@ import ../share/rationing { Cases }
 import ../share/sheet { Request }
 import ./account { signed_in }
 import ./distributors
+import ./overview
 import ./people { invited }
-import ./plans { Details, Minimum }
+import ./plans { Details, Minimum, OpenWeek }
+import ./products
 import ./requests { OwnWeek }
-import ./weeks { Decision }
+import ./state { first_product_id }
+import ./weeks
 
 // A distributor, and one of its buyers.
 pub data Firm { id: Text, buyer: TestClient }
@@ -19,9 +22,13 @@ pub fn add_firm(name: Str, buyer: Str) -> Firm {
   Firm { id, buyer: invited(buyer, distributor_id: id).0 }
 }
 
+pub fn add_three_firms() -> List<Firm> {
+  [add_firm("Alder", "ann"), add_firm("Birch", "bo"), add_firm("Cedar", "cy")]
+}
+
 // Alder and Birch have minimums of 60 and 30, Cedar has none, and each asks for 500 of 120 cases.
 pub fn three_firms() -> List<Firm> {
-  firms: List<Firm> = [add_firm("Alder", "ann"), add_firm("Birch", "bo"), add_firm("Cedar", "cy")]
+  firms = add_three_firms()
   for firm in firms { firm.ask(500) }
   set_plan(120, [(firms[0].id, 60), (firms[1].id, 30)])
   firms
@@ -46,39 +53,49 @@ pub fn Firm.asking(self, new_cases: Cases, keeping: Cases? = none) -> calls.Expo
   Server.requests.save(@id, week.number, Edit.of(week.entry.stated(), request))
 }
 
-// Enters the open week's output, and its standing minimums and cuts by distributor id.
-pub fn set_plan(supply: Cases, minimums: [(Text, Cases)] = [], cuts: [(Text, Cases)] = []) {
-  _ = signed_in("admin").send(planning(supply, minimums, cuts))
+pub fn add_product(name: Str) -> Text { signed_in("admin").send(Server.products.add(name)) }
+
+// Renames the first product Flour, and adds Oats. Returns their ids.
+pub fn flour_and_oats() -> (Text, Text) {
+  _ = signed_in("admin")
+    .send(Server.products.rename(first_product_id, Edit.of("Product 1", "Flour")))
+  (Text(first_product_id), add_product("Oats"))
+}
+
+pub fn open_week(product: Str = first_product_id) -> OpenWeek {
+  signed_in("admin").send(Server.plans.this_week(product))
+}
+
+// Enters a product's output, and its standing minimums and cuts by distributor id.
+pub fn set_plan(
+  supply: Cases,
+  minimums: [(Text, Cases)] = [],
+  cuts: [(Text, Cases)] = [],
+  product: Str = first_product_id,
+) {
+  _ = signed_in("admin").send(planning(supply, minimums, cuts, product))
 }
 
 pub fn planning(
   supply: Cases,
   minimums: [(Text, Cases)] = [],
   cuts: [(Text, Cases)] = [],
+  product: Str = first_product_id,
 ) -> calls.ExportCall<Details> {
-  week = signed_in("admin").send(Server.plans.this_week())
+  week = open_week(product)
   rows = Set.of((minimums + cuts).map(it => it.0)).into_list().map(id => Minimum {
     distributor_id: id,
     standing: minimums.first_where(it => it.0 == id)?.1,
     cut: cuts.first_where(it => it.0 == id)?.1,
   })
 
-  Server.plans.save(week.number, Edit.of(week.plan, Details {
-    ..week.plan,
-    supply,
-    minimums: rows,
-  }))
+  Server.plans.save(week.number, product, Edit.of(week.plan, Details { supply, minimums: rows }))
 }
 
 pub fn close_week() { signed_in("admin").send(closing()) }
 
 pub fn closing() -> calls.ExportCall<()> {
-  week = signed_in("admin").send(Server.plans.this_week())
-  Server.weeks.close(Seen.of(Decision {
-    week: week.number,
-    supply: week.plan.supply,
-    minimums: week.plan.minimums,
-  }))
+  Server.weeks.close(Seen.of(signed_in("admin").send(Server.overview.this_week()).decision))
 }
 
 // ## Reading a page

@@ -57,7 +57,7 @@ test "a buyer sees only their own distributor's weeks" with scenarios, test_tabs
     tab.click("This week")
     expect tab.texts(css("nav [aria-current]")) == ["This week"] and tab.is_visible("Week 3")
 
-    tab.visit(each("/weeks", "/weeks/1", "/plan"))
+    tab.visit(each("/weeks", "/weeks/1", "/plan", "/plan/first"))
     expect figures(tab).is_empty() and not tab.received_text().contains("Birch")
   })
 }

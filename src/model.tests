@@ -7,7 +7,6 @@ import ./distributors
 import ./factory { Firm, add_firm, close_week, set_plan }
 import ./main { play }
 import ./weeks
-import ./plans
 
 // With small numbers, the stock often runs out right at someone's need.
 type Few = Int where 0 <= it <= 5
@@ -151,7 +150,7 @@ test "the server agrees with a plain model over six weeks" (weeks: [Week; 6]) wi
       expect_agreement(model, firms)
       expect signed_in("admin").send(Server.weeks.closed(number + 1)).split.left_over == left_over
 
-      in_line = signed_in("admin").send(Server.plans.this_week()).entries
+      in_line = factory.open_week().entries
       expect in_line.map(entry => entry.distributor_id) == model.line.map(who => firms[who].id)
     }
   })

@@ -1,54 +1,54 @@
-// A planner's side of the open week: the output, the minimums and cuts, and everyone's needs.
+// A planner's side of one product's open week: the output, the minimums and cuts, and everyone's
+// needs.
 import calls { Edit }
-import time
-import server/backend { Staff, Tx }
+import json { Json }
+import server/backend { Staff }
 import ../share/rationing { Cases }
 import ../share/sheet { Entry }
 import ./access
 import ./audit
 import ./distributors
-import ./state { Plan, State, WeekPlan, first_product_id }
-
-pub type Notice = state.Notice
+import ./state { Plan, State }
 
 pub data Minimum { key distributor_id: Text, standing: Cases?, cut: Cases? }
 
 // A plan as its form has it, with a row for each distributor that takes part.
-pub data Details { supply: Cases?, closes_on: time.Date?, notice: Notice, minimums: List<Minimum> }
+pub data Details { supply: Cases?, minimums: List<Minimum> }
+
+pub Minimum is Json
+pub Details is Json
 
 // The page works out its preview from `entries`, which are in line for odd cases.
 pub data OpenWeek {
   number: Int,
+  product: Text,
   plan: Details,
   entries: List<Entry>,
   names: Map<Text, Text>,
   left_last_week: Cases,
 }
 
-export query this_week(planner: Staff, db: State) -> OpenWeek {
+export query this_week(planner: Staff, db: State, product_id: Text) -> OpenWeek {
   OpenWeek {
     number: db.open_week,
-    plan: details(db, access.week_plan(db, planner)),
-    entries: entries(db, planner, first_product_id),
+    product: access.product(db, planner, product_id).name,
+    plan: details(db, access.plan(db, planner, product_id)),
+    entries: entries(db, planner, product_id),
     names: distributors.names(db),
-    left_last_week: access.split(db, planner, db.last_week(), first_product_id)?.left_over else 0,
+    left_last_week: access.split(db, planner, db.last_week(), product_id)?.left_over else 0,
   }
 }
 
 export mutation save(
   planner: Staff,
   edit db: State,
-  edit tx: Tx,
   week: Int,
+  product_id: Text,
   change: Edit<Details>,
 ) -> Details {
   db.check_is_open(week)
-  saved = access.week_plan(db, planner)
-  typed = change.over(details(db, saved))
-  if typed.closes_on != saved.closes_on and typed.closes_on is some(day) {
-    check_is_ahead(day, tx.now)
-  }
-
+  _ = access.product(db, planner, product_id)
+  typed = change.over(details(db, access.plan(db, planner, product_id)))
   minimums = by_distributor(db, typed.minimums, row => row.standing)
   cuts = by_distributor(db, typed.minimums, row => row.cut)
   check_cuts(db, planner, minimums, cuts)
@@ -56,10 +56,11 @@ export mutation save(
     check_can_be_met(state.total_after_cuts(minimums, cuts), supply)
   }
 
-  var changed = WeekPlan { ..saved, closes_on: typed.closes_on, notice: typed.notice }
-  changed.plans[first_product_id] = Plan { supply: typed.supply, minimums, cuts }
-  db.set_week_plan(changed)
-  details(db, changed)
+  plan = Plan { supply: typed.supply, minimums, cuts }
+  var week_plan = access.week_plan(db, planner)
+  week_plan.plans[product_id] = plan
+  db.set_week_plan(week_plan)
+  details(db, plan)
 }
 
 // What each distributor that takes part needs and is guaranteed, in line for odd cases.
@@ -113,22 +114,14 @@ spec fn after_cut(minimums: [MapEntry<Text, Cases>], cuts: Map<Text, Cases>, id:
   cuts.get(id) else standing
 }
 
-fn details(db: State, week: WeekPlan) -> Details {
-  plan = week.plan_for(first_product_id)
-  Details {
-    supply: plan.supply,
-    closes_on: week.closes_on,
-    notice: week.notice,
-    minimums: minimum_rows(db, plan),
-  }
-}
-
-pub fn minimum_rows(db: State, plan: Plan) -> List<Minimum> {
-  db.active_distributors().map(id => Minimum {
+pub fn details(db: State, plan: Plan) -> Details {
+  rows = db.active_distributors().map(id => Minimum {
     distributor_id: id,
     standing: plan.minimums.get(id),
     cut: plan.cuts.get(id),
   })
+
+  Details { supply: plan.supply, minimums: rows }
 }
 
 // Leaves out the blanks, and any row that isn't for a distributor that takes part.
@@ -162,12 +155,5 @@ fn check_can_be_met(total: Int, supply: Cases) {
       "The minimums come to {total.with_commas()}, which is more than the output of {supply.with_commas()}.",
       field: "supply",
     )
-  }
-}
-
-// The server doesn't know the planner's time zone, so a day is past once it has ended everywhere.
-fn check_is_ahead(day: time.Date, now: Moment) {
-  if day < time.date(now - 12h) {
-    fail calls.invalid("That closing day has already passed.", field: "closes_on")
   }
 }

@@ -20,7 +20,8 @@ test "minimums that the output can't meet are refused, even if nobody has asked 
 test "a buyer can't see or change the plan" with scenarios {
   play(() => {
     alder = add_firm("Alder", "ann")
-    expect alder.buyer.send(Server.plans.this_week()) fails e and e.kind is :forbidden
+    expect alder.buyer.send(Server.plans.this_week(state.first_product_id)) fails e
+      and e.kind is :forbidden
     expect alder.buyer.send(planning(50, [(alder.id, 50)])) fails e and e.kind is :forbidden
   })
 }
@@ -33,33 +34,12 @@ test "one planner doesn't overwrite another's plan" with scenarios {
   })
 }
 
-fn edit_plan(make_edit: fn(edit Details)) {
-  planner = signed_in("admin")
-  week = planner.send(Server.plans.this_week())
-  var edited = copy week.plan
-  make_edit(edit edited)
-  _ = planner.send(Server.plans.save(week.number, Edit.of(week.plan, edited)))
-}
-
-test "the closing day can't be moved into the past, but passing it locks nothing" with scenarios {
-  play(() => {
-    alder = add_firm("Alder", "ann")
-    expect edit_plan(plan => plan.closes_on = time.Date.of(2027, 2, 27)) fails e
-      and e.message == "That closing day has already passed."
-    edit_plan(plan => plan.closes_on = time.Date.of(2027, 3, 1))
-    wait(72h)
-    set_plan(10)
-    alder.ask(5)
-    expect alder.week().closes_on == time.Date.of(2027, 3, 1)
-  })
-}
-
 test "retiring a distributor ends its minimum, and leaves it out of the week" with scenarios {
   play(() => {
     (planner, alder) = (signed_in("admin"), add_firm("Alder", "ann"))
     set_plan(100, [(alder.id, 60)])
     planner.send(Server.distributors.set_retired(alder.id, true))
-    expect planner.send(Server.plans.this_week()).entries.is_empty()
+    expect factory.open_week().entries.is_empty()
     planner.send(Server.distributors.set_retired(alder.id, false))
     expect alder.week().entry.minimum == 0
   })
@@ -74,6 +54,7 @@ test "the preview follows what the planner types and what buyers ask for"
     alder.ask(200)
     birch.ask(80)
     tab = signed_in("admin").open_tab("/")
+    tab.click("Product 1")
     expect tab.has_text(css("hgroup"), "2 of 3 requests stated")
     expect tab.has_text(css("form"), "Distributors need 280 cases so far.")
 
@@ -99,7 +80,7 @@ test "a mistyped minimum or cut shows no allotments, and says whose it is"
     with scenarios, test_tabs {
   play(() => {
     _ = three_firms()
-    tab = signed_in("admin").open_tab("/plan")
+    tab = signed_in("admin").open_tab("/plan/first")
     (field, called, mended) =
       each(("Standing minimum for Alder", "standing minimum", "60"), ("Cut for Alder", "cut", ""))
 
@@ -134,7 +115,7 @@ test "the preview shows what the closing gives, or nothing if the plan can't be 
   set_time_limit(5m)
   play(() => {
     firms = three_firms()
-    tab = signed_in("admin").open_tab("/plan")
+    tab = signed_in("admin").open_tab("/plan/first")
     tab.type("Output in cases", "150")
     for i, name in ["Alder", "Birch", "Cedar"] {
       tab.type("Standing minimum for {name}", typings[i].text)
@@ -156,14 +137,16 @@ test "the preview shows what the closing gives, or nothing if the plan can't be 
 test "a saved plan reaches each buyer, without the output" with scenarios, test_tabs {
   play(() => {
     (alder, birch) = (add_firm("Alder", "ann"), add_firm("Birch", "bo"))
-    tab = signed_in("admin").open_tab("/plan")
+    tab = signed_in("admin").open_tab("/plan/first")
     tab.type("Output in cases", "20")
     tab.type("Standing minimum for Birch", "35")
     expect tab.is_visible("The minimums come to 35 cases, which the output can't meet.")
     tab.type("Output in cases", "7777")
+    tab.click("Save plan")
+    tab.click("All products")
     tab.type("Closing day", "2027-03-05")
     tab.type("Notice to all buyers", "Line 2 is down.")
-    tab.click("Save plan")
+    tab.click("Save announcement")
 
     (anns, bos) = (alder.buyer.open_tab("/"), birch.buyer.open_tab("/"))
     expect bos.is_visible("This week's plan guarantees you up to 35 cases.")
@@ -193,7 +176,7 @@ test "a minimum that's being typed stays with its distributor as others come and
   play(() => {
     (planner, alder, birch) =
       (signed_in("admin"), add_firm("Alder", "ann"), add_firm("Birch", "bo"))
-    tab = planner.open_tab("/plan")
+    tab = planner.open_tab("/plan/first")
     tab.type("Standing minimum for Birch", "35")
     planner.send(Server.distributors.set_retired(alder.id, true))
     cedar = add_firm("Cedar", "cy")
@@ -228,7 +211,7 @@ test "a minimum that's typed into a long, sorted table is saved whole" with scen
     alder.ask(5_000)
     yew.ask(510)
     set_plan(1_000)
-    tab = signed_in("admin").open_tab("/plan")
+    tab = signed_in("admin").open_tab("/plan/first")
     press_heading(tab, "Unmet", 2)
     tab.click("Standing minimum for Yew")
     for digit in ["4", "0", "0"] { tab.press(digit) }
@@ -249,7 +232,7 @@ test "typing a minimum moves no row, and saves just that, whatever the order or 
     alder.ask(5_000)
     yew.ask(510)
     set_plan(1_000)
-    tab = planner.open_tab("/plan")
+    tab = planner.open_tab("/plan/first")
     heading = each("Distributor", "Carried", "New", "Need", "Allotted", "Unmet")
     press_heading(tab, heading, each(1, 2))
     shown = shown_names(tab)
@@ -267,7 +250,7 @@ test "typing a minimum moves no row, and saves just that, whatever the order or 
     // After a newcomer, the first press only points out that the plan has changed.
     if has_newcomer { tab.click("Save plan") }
     tab.click("Save plan")
-    week = planner.send(Server.plans.this_week())
+    week = factory.open_week()
     [saved] = week.entries.filter(entry => entry.minimum > 0) else panic("one minimum was typed")
     expect week.names.get(saved.distributor_id) == name and saved.minimum == 400
   })
@@ -279,7 +262,7 @@ test "the plan sorts by need on one page, and a closed week by allotment on seve
     add_idle_distributors()
     add_firm("Yew", "yo").ask(510)
     set_plan(1_000)
-    tab = signed_in("admin").open_tab("/plan")
+    tab = signed_in("admin").open_tab("/plan/first")
     press_heading(tab, "Need", 2)
     expect shown_names(tab).size == 26 and shown_names(tab)[0] == "Yew"
 

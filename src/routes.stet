@@ -5,6 +5,7 @@ import ./account
 import ./account_mail
 import ./distributors
 import ./history
+import ./overview
 import ./people
 import ./plans
 import ./products
@@ -26,6 +27,7 @@ pub fn add(edit router: backend.Router) {
   account.add_routes(edit router)
   distributors.add_routes(edit router)
   history.add_routes(edit router)
+  overview.add_routes(edit router)
   people.add_routes(edit router)
   plans.add_routes(edit router)
   products.add_routes(edit router)

@@ -149,7 +149,7 @@ pub fn State.active_distributors(self) -> List<Text> {
 }
 
 // The ids of the products that the open week rations.
-pub fn State.current_products(self) -> List<Text> { [first_product_id] }
+pub fn State.current_products(self) -> List<Text> { @products.all().keys() }
 
 pub fn State.set_week_plan(edit self, take plan: WeekPlan) {
   @plans.put(@open_week, Private(factory_id, plan))

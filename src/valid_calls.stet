@@ -11,10 +11,14 @@ import ./requests
 import ./state { State, first_product_id }
 import ./weeks { Decision }
 
-// Once the output has been entered, a planner who has seen the current plan can close the week,
-// whatever else has been saved.
+// Once each product's output has been entered, a planner who has seen the current plans can close
+// the week, whatever else has been saved.
 pub fn a_planned_week_closes(planner: Staff, edit db: State, edit tx: Tx) {
-  proved require db.is_valid() and access.plan(db, planner, first_product_id).supply is not none
+  proved require db.is_valid()
+  proved require every id in db.current_products() {
+    access.plan(db, planner, id).supply is not none
+  }
+
   claim succeeds and db.open_week == old db.open_week + 1 and db.closings.has(old db.open_week)
 
   // The first two only panic if a week's number overflows, and the next two if the store is damaged
@@ -27,14 +31,7 @@ pub fn a_planned_week_closes(planner: Staff, edit db: State, edit tx: Tx) {
     store.panic_key_is_taken,
   ]
 
-  plan = access.plan(db, planner, first_product_id)
-  seen = Decision {
-    week: db.open_week,
-    supply: plan.supply,
-    minimums: plans.minimum_rows(db, plan),
-  }
-
-  weeks.close(planner, edit db, edit tx, Seen.of(seen))
+  weeks.close(planner, edit db, edit tx, Seen.of(weeks.decision(db, planner)))
 }
 
 // A buyer who has seen their current request can replace it, if their distributor takes part and

@@ -1,5 +1,8 @@
 // Closing a week, and what planners see of the closed ones.
 import calls { Seen }
+import codec
+import json
+import sha256
 import time
 import server/backend { Staff, Tx }
 import server/private_rows { Private }
@@ -9,14 +12,21 @@ import ./access
 import ./account
 import ./audit
 import ./distributors
-import ./plans { Minimum }
+import ./plans
 import ./state { Closing, Plan, State, WeekPlan, factory_id, first_product_id }
 
 // What a planner decides on when they close a week. The requests aren't part of it, since buyers
-// may change theirs until the last moment.
-pub data Decision { week: Int, supply: Cases?, minimums: List<Minimum> }
+// may change theirs until the last moment. `plans` is a hash of the current products' plans, which
+// together may be too long to send.
+pub data Decision { week: Int, plans: Text }
 
-// Locks the requests, splits the supply, and opens the next week with the standing minimums.
+pub fn decision(db: State, planner: Staff) -> Decision {
+  all_plans = db.current_products().map(id => (id, plans.details(db, access.plan(db, planner, id))))
+  Decision { week: db.open_week, plans: codec.hex(sha256.sha256(json.encode(all_plans))) }
+}
+
+// Locks the requests, splits each product's supply, and opens the next week with the standing
+// minimums.
 export mutation close(planner: Staff, edit db: State, edit tx: Tx, seen: Seen<Decision>) {
   claim if succeeds { audit.carries_minimums_on(old db, db) }
 
@@ -25,14 +35,15 @@ export mutation close(planner: Staff, edit db: State, edit tx: Tx, seen: Seen<De
     fail calls.invalid("Week {seen.value.week} has already been closed.")
   }
 
-  plan = access.plan(db, planner, first_product_id)
   seen.check_unchanged(
-    Decision { week, supply: plan.supply, minimums: plans.minimum_rows(db, plan) },
-    message: "The plan has changed since you saw it. Look it over, and then close the week again.",
+    decision(db, planner),
+    message: "A product or its plan has changed since you saw it. Look it over, and then close the week again.",
   )
 
-  if db.current_products().any(id => access.plan(db, planner, id).supply is none) {
-    fail calls.invalid("Enter the week's output before you close it.")
+  if db.current_products().first_where(id => access.plan(db, planner, id).supply is none)
+      is some(id) {
+    name = access.product(db, planner, id).name
+    fail calls.invalid("Enter the output for {name} before you close the week.")
   }
 
   closed_plan = access.week_plan(db, planner)

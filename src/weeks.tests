@@ -22,7 +22,8 @@ test "closing a week meets the minimums, shares the rest, and carries what's unm
 
     // The minimums stay, but the output has to be entered again.
     expect alder.week().number == 2 and alder.week().entry.minimum == 20
-    expect close_week() fails e and e.message == "Enter the week's output before you close it."
+    expect close_week() fails e
+      and e.message == "Enter the output for Product 1 before you close the week."
   })
 }
 
@@ -118,7 +119,7 @@ test "a week isn't closed by a buyer, or on a plan that has changed" with scenar
       else => set_plan(10, cuts: [(alder.id, 0)])
     }
 
-    expect signed_in("admin").send(as_seen) fails e and e.message.contains("The plan has changed")
+    expect signed_in("admin").send(as_seen) fails e and e.message.contains("plan has changed")
   })
 }
 
@@ -230,15 +231,20 @@ test "a planner saves the plan, closes the week, and sees the result" with scena
     alder.ask(1_000, keeping: 600)
 
     tab = signed_in("admin").open_tab("/plan")
-    expect tab.is_disabled("Close the week") and tab.is_visible("Enter the output first")
+    expect tab.is_disabled("Close the week")
+      and tab.is_visible("Enter the output for Product 1 first")
+    tab.click("Product 1")
     expect tab.has_text(css("form"), "Distributors need 2,100 cases so far.")
     tab.type("Output in cases", "1500")
     tab.type("Standing minimum for Birch", "100")
-    expect tab.is_disabled("Close the week") and tab.is_visible("Save the plan first")
+    tab.click("All products")
+    expect tab.browser_messages() == ["Leave without saving the plan?"]
+      and not tab.is_visible("Close the week")
     tab.click("Save plan")
+    tab.click("All products")
     tab.click("Close the week")
-    expect tab.has_text(css("dialog"), "1,500 cases")
-      and tab.has_text(css("dialog"), "1 distributor has")
+    expect tab.has_text(css("dialog"), "1,500 cases of Product 1")
+      and tab.has_text(css("dialog"), "1 request hasn't")
     tab.click("Close and allot")
 
     expect tab.address() == "/weeks/2" and tab.has_text(css("hgroup"), "Closed by Admin")
@@ -251,7 +257,9 @@ test "a planner saves the plan, closes the week, and sees the result" with scena
     expect tab.attribute("Download for shipping", "href") == "/weeks/2/allotments.csv"
 
     tab.click("This week")
-    expect tab.is_visible("Week 3") and tab.value("Output in cases") == ""
+    expect tab.is_visible("Week 3")
+    tab.click("Product 1")
+    expect tab.value("Output in cases") == ""
     expect tab.value("Standing minimum for Birch") == "100"
   })
 }
@@ -268,7 +276,9 @@ test "a closing whose reply is lost closes one week, and its left-over cases are
     tab.click("Close and allot")
     wait(45s)
     tab.visit("/plan")
-    expect tab.is_visible("Week 2") and tab.has_text(css("form"), "Last week left 6 cases over.")
+    expect tab.is_visible("Week 2")
+    tab.click("Product 1")
+    expect tab.has_text(css("form"), "Last week left 6 cases over.")
   })
 }
 

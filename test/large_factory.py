@@ -18,15 +18,15 @@ def ask_for_the_most(buyer):
 
 
 def close_week(planner):
-    week = planner.call("plans/this_week")
+    week = planner.call("plans/this_week", product_id="first")
     assert not any("cut" in row for row in week["plan"]["minimums"])
 
     # Everyone's minimum is 1,000, which in every other week is cut from the most that it can be.
     figures = {"standing": MOST, "cut": 1_000} if week["number"] % 2 else {"standing": 1_000}
     minimums = [dict(row, **figures) for row in week["plan"]["minimums"]]
     plan = dict(week["plan"], supply=MOST, minimums=minimums)
-    planner.call("plans/save", week=week["number"], change={"was": week["plan"], "now": plan})
-    planner.call("weeks/close", seen={"week": week["number"], "supply": MOST, "minimums": minimums})
+    planner.call("plans/save", week=week["number"], product_id="first", change={"was": week["plan"], "now": plan})
+    planner.call("weeks/close", seen=planner.call("overview/this_week")["decision"])
 
 
 def play(planner):

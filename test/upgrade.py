@@ -12,7 +12,7 @@ from server import running, signed_in
 
 def check_as_saved(planner):
     assert [product["name"] for product in planner.call("products/list")] == ["Product 1"]
-    week = planner.call("plans/this_week")
+    week = planner.call("plans/this_week", product_id="first")
     assert (week["number"], week["plan"]["supply"]) == (2, 70)
     assert minimums(week) == [(60, 40), (30, None), (None, None)]
     assert [entry["carried"] for entry in week["entries"]] == [430, 460, 490]
@@ -39,9 +39,8 @@ with running() as admin:
 # A second start mustn't upgrade anything again.
 with running() as admin:
     check_as_saved(admin)
-    plan = admin.call("plans/this_week")["plan"]
-    admin.call("weeks/close", seen={"week": 2, "supply": 70, "minimums": plan["minimums"]})
+    admin.call("weeks/close", seen=admin.call("overview/this_week")["decision"])
 
 with running() as admin:
     assert (allotted(admin, 1), allotted(admin, 2)) == ([70, 40, 10], [40, 30, 0])
-    assert minimums(admin.call("plans/this_week")) == [(60, None), (30, None), (None, None)]
+    assert minimums(admin.call("plans/this_week", product_id="first")) == [(60, None), (30, None), (None, None)]

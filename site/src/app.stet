@@ -4,6 +4,7 @@ import ./layout { Layout }
 import ./account_screen
 import ./distributors_screen
 import ./home_screen
+import ./overview_screen
 import ./people_screen
 import ./plan_screen
 import ./products_screen

@@ -1,21 +1,18 @@
 // The button that closes the open week.
 import calls
 import icons { Icon }
+import locale
 import router
 import widgets/dialog
-import ../../src/plans { OpenWeek }
-import ../../src/weeks { Decision }
+import ../../src/overview { Overview }
+import ../../src/weeks
 import ./words { cases }
 
-// `is_saved` is false while the form shows a plan that the closing wouldn't use.
-pub view CloseButton(week: OpenWeek, is_saved: Bool) {
-  live decision = calls.deciding_on(Decision {
-    week: week.number,
-    supply: week.plan.supply,
-    minimums: week.plan.minimums,
-  })
-
-  live is_ready = is_saved and week.plan.supply is not none
+// `is_saved` is false while the form shows a closing day or a notice that hasn't been saved.
+pub view CloseButton(week: Overview, is_saved: Bool) {
+  live decision = calls.deciding_on(week.decision)
+  live unplanned = week.products.filter(it => it.supply is none).map(it => it.name)
+  live is_ready = is_saved and @unplanned.is_empty()
 
   fn close() {
     number = week.number
@@ -32,7 +29,11 @@ pub view CloseButton(week: OpenWeek, is_saved: Bool) {
   <div class="row">
     if not @is_ready {
       <small class="muted">
-        if is_saved { "Enter the output first" } else { "Save the plan first" }
+        if is_saved {
+          "Enter the output for {first_few(@unplanned)} first"
+        } else {
+          "Save the announcement first"
+        }
       </small>
     }
     <button class.primary={@is_ready} disabled={not @is_ready} on.click={await close()}>
@@ -41,15 +42,23 @@ pub view CloseButton(week: OpenWeek, is_saved: Bool) {
   </div>
 }
 
-fn consequences(week: OpenWeek) -> Text {
+fn consequences(week: Overview) -> Text {
+  outputs = week.products.map(it => "{cases(it.supply else 0)} of {it.name}")
   var text: Text =
-    "This locks the requests and shares out {cases(week.plan.supply else 0)}. It can't be undone."
-  silent = week.entries.count(entry => entry.request is none)
+    "This locks the requests and shares out {first_few(outputs)}. It can't be undone."
+  silent = week.products.sum(it => it.taking_part - it.requests_stated)
   if silent > 0 {
     text.add(
-      " {silent.with_noun("distributor has", "distributors have")} stated no request, and will get only carried cases."
+      " {silent.with_noun("request hasn't", "requests haven't")} been stated, and will be for carried cases only."
     )
   }
 
   text
+}
+
+const products_named = 3
+
+fn first_few(products: [Text]) -> Text {
+  if products.size <= products_named + 1 { return locale.list(products) }
+  "{products[..products_named].join(", ")}, and {products.size - products_named} more products"
 }

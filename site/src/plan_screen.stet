@@ -1,32 +1,24 @@
-// Where a planner enters the open week's output, minimums and cuts, and sees the split as they
-// type.
+// Where a planner enters a product's output, minimums and cuts, and sees the split as they type.
 import editing { Draft }
+import icons { Icon }
+import router
 import widgets/toasts
 import ../../share/cuts
 import ../../share/rationing { Cases }
 import ../../share/sheet { Entry, Sheet }
 import ../../src/plans { Details, Minimum, OpenWeek }
-import ./close_button { CloseButton }
 import ./layout { Field, Shell }
 import ./sheet_table { SheetTable, SheetTotals }
-import ./words { ClosingDay, cases, figure }
+import ./words { cases, figure }
 
-view PlanScreen() at "/plan" in Shell {
-  live week = await Server.plans.this_week()
+view PlanScreen(product_id: Text) at "/plan/{product_id}" in Shell {
+  live week = await Server.plans.this_week(product_id)
 
-  <title>"Week {@week.number}"</title>
-  if @week.entries.is_empty() {
-    <h1>"Week {@week.number}"</h1>
-    <div class="empty">
-      <p>"Add the distributors that the factory supplies, and then invite their buyers."</p>
-      <a class="button primary" href="/distributors">"Add distributors"</a>
-    </div>
-  } else {
-    <PlanEditor week={@week} key={@week.number}/>
-  }
+  <title>"{@week.product}, week {@week.number}"</title>
+  <PlanEditor product_id={product_id} week={@week} key={@week.number}/>
 }
 
-view PlanEditor(week: OpenWeek) {
+view PlanEditor(product_id: Text, week: OpenWeek) {
   var draft = Draft.of(week.plan)
   live is_saved = @draft.value() == week.plan
   live places = Map.of(
@@ -48,29 +40,33 @@ view PlanEditor(week: OpenWeek) {
     none
   }
 
+  // The week is closed from another screen, and only on what has been saved.
+  task warn_of_unsaved_plan {
+    run while not @is_saved
+
+    await router.ask_before_leaving("Leave without saving the plan?")
+  }
+
   <header>
     <hgroup>
-      <h1>"Week {week.number}"</h1>
+      <h1>{week.product}</h1>
       <p>
-        "{week.entries.count(entry => entry.request is not none)} of {week.entries.size} requests stated"
-        <ClosingDay day={week.plan.closes_on}/>
+        "Week {week.number} · {week.entries.count(entry => entry.request is not none)} of {week.entries.size} requests stated"
       </p>
     </hgroup>
-    <CloseButton week={week} is_saved={@is_saved}/>
+    <a class="button" href="/plan"><Icon name={icons.arrow_left}/>"All products"</a>
   </header>
   <form
     class="plan"
     edits={edit @draft}
     key={week.number}
     on.submit={
-      await Server.plans.save(week.number, form)
+      await Server.plans.save(week.number, product_id, form)
       toasts.show("The plan is saved.", kind: :success)
     }
   >
     <div class="card plan-fields">
       <Field label="Output in cases" inputmode="numeric" value={edit @draft.supply}/>
-      <Field label="Closing day" type="date" value={edit @draft.closes_on}/>
-      <Field label="Notice to all buyers" placeholder="Optional" value={edit @draft.notice}/>
       <button class.primary={not @is_saved}>"Save plan"</button>
     </div>
     if week.left_last_week > 0 {
