@@ -23,11 +23,14 @@ td a.row-link { font-weight: 600; color: var(--primary-text) }
 .two-lines { display: grid; line-height: 1.35 }
 .two-lines small:not(.warning) { color: var(--muted-foreground); font-weight: 400 }
 
-.request .total { display: flex; justify-content: space-between; align-items: baseline; border-top: 1px solid var(--border); padding-top: 1rem }
-.request output { font-size: 1.5rem; font-weight: 650; font-variant-numeric: tabular-nums }
+.product-part { display: grid; gap: .75rem; border-top: 1px solid var(--border); padding-top: 1rem; overflow-wrap: anywhere }
+.product-part > :is(h3, p) { margin: 0 }
+.request-fields { display: grid; grid-template-columns: repeat(auto-fit, minmax(11rem, 1fr)); gap: .75rem }
+.request .total { display: flex; justify-content: space-between; align-items: baseline }
+.request output { font-size: 1.25rem; font-weight: 650; font-variant-numeric: tabular-nums }
 .request :is(p, header) { max-width: none; margin: 0 }
 .request .status { white-space: normal }
-.request .save { display: grid; gap: .5rem; justify-items: start; overflow-wrap: anywhere }
+.request .save { display: flex; flex-wrap: wrap; gap: .5rem 1rem; align-items: center; border-top: 1px solid var(--border); padding-top: 1rem }
 
 .notice { max-width: none; display: flex; gap: .75rem; align-items: center; overflow-wrap: anywhere }
 .notice svg { flex: none }
@@ -62,8 +65,8 @@ input.minimum { width: 6.5rem; text-align: end; font-variant-numeric: tabular-nu
 
 .buyer-week { align-items: start; --column-width: 20rem }
 .buyer-week > .request { max-width: none }
-.allotment .headline strong { font-size: 2.25rem; letter-spacing: -.02em; display: block }
-.allotment .need-bar { height: 1.5rem; border-radius: 4px; overflow: hidden }
+.allotment .headline strong { font-size: 1.5rem; letter-spacing: -.02em }
+.allotment .need-bar { border-radius: 4px; overflow: hidden }
 .parts { display: grid; gap: .5rem; margin: 0 }
 .parts div { display: flex; justify-content: space-between; gap: 1rem }
 .parts dt { display: flex; gap: .5rem; align-items: center; color: inherit; font-weight: 400 }

@@ -2,6 +2,7 @@
 // rows can only be opened here and in audit.stet, as a claim in main.stet makes sure.
 import calls
 import time
+import unicode
 import server/backend { Staff, User }
 import server/private_rows { Private }
 import ../share/rationing { Cases }
@@ -75,6 +76,20 @@ pub fn buyer_for(db: State, user: User, distributor_id: Str) -> Buyer {
 
 pub fn Buyer.distributor(self, db: State) -> Distributor {
   db.distributors.get(@distributor_id) else panic("a distributor is never removed")
+}
+
+// What a buyer may know of a product.
+pub data KnownProduct { key id: Text, name: Text }
+
+pub fn Buyer.product(self, db: State, id: Str) -> KnownProduct? {
+  row = try db.products.get(id)
+  KnownProduct { id, name: row.name }
+}
+
+// By name.
+pub fn Buyer.products(self, db: State) -> List<KnownProduct> {
+  known = db.products.all().keys().filter_map(id => @product(db, id))
+  known.sorted_by(it => unicode.name_key(it.name))
 }
 
 pub fn Buyer.submission(self, db: State, week: Int, product_id: Str) -> Submission? {

@@ -64,7 +64,7 @@ test "a buyer can't tell what another distributor asked for, before or after the
     )
 
     for outsider in outsiders { expect outsider.send(close) fails _ }
-    expect birch.week().entry.need() == 80
+    expect birch.product().entry.need() == 80
     close_week()
   })
 }
@@ -85,7 +85,7 @@ test "a buyer can't tell the output, or another distributor's minimum or allotme
       () => planner.post_call(ample),
     )
 
-    expect birch.week().entry.minimum == 0
+    expect birch.product().entry.minimum == 0
     expect birch.buyer.send(factory.closing()) fails e and e.kind is :forbidden
     close_week()
   })
@@ -107,7 +107,7 @@ test "a buyer can't tell whether another distributor's minimum is cut" with scen
       () => planner.post_call(cut),
     )
 
-    expect birch.week().entry.minimum == 30
+    expect birch.product().entry.minimum == 30
     try_to_close([birch.buyer])
     close_week()
   })
@@ -153,7 +153,7 @@ test "a buyer can't tell who saved another distributor's request" with scenarios
       () => al.post_call(asking),
     )
 
-    expect alder.week().receipt is not none
+    expect alder.product().receipt is not none
     expect birch.buyer.send(asking) fails e and e.kind is :forbidden
     play_on(birch, outsiders)
   })
@@ -235,7 +235,7 @@ test "a buyer who is moved to another distributor loses the first at once" with 
     expect alder.buyer.send(from_an_old_screen) fails e and e.kind is :forbidden
     expect alder.buyer.send(Server.history.own()).map(own => own.line.entry.distributor_id)
       == [birch.id]
-    expect birch.week().entry.request is none
+    expect birch.product().entry.request is none
   })
 }
 
@@ -263,7 +263,7 @@ fn set_up_users(name: Str) -> Customer {
   expect signed_out.post("/_calls/sign_out", "").status() == 204
   ((clerk, _), (leaver, leaver_id)) =
     (invited("clerk-{name}", :planner), invited("left-{name}", :planner))
-  id = own_week.entry.distributor_id
+  id = own_week.distributor_id
   (_, spare_id) = invited("spare-{name}")
   _ = admin.send(Server.people.set_distributor(spare_id, Edit<Text?>.of(none, id)))
 

@@ -3,14 +3,14 @@ import calls { Edit, Seen }
 import test_tabs { BrowserTab, css }
 import server/scenarios { TestClient }
 import ../share/rationing { Cases }
-import ../share/sheet { Request }
+import ../share/sheet { Line, Request }
 import ./account { signed_in }
 import ./distributors
 import ./overview
 import ./people { invited }
 import ./plans { Details, Minimum, OpenWeek }
 import ./products
-import ./requests { OwnWeek }
+import ./requests { Item, OwnProduct, OwnWeek }
 import ./state { first_product_id }
 import ./weeks
 
@@ -38,19 +38,44 @@ pub fn Firm.week(self) -> OwnWeek {
   @buyer.send(Server.requests.this_week()) else panic("they buy for a distributor")
 }
 
-// What it got in the week that has just closed.
-pub fn Firm.allotted(self) -> Int { @week().last_week?.line.allotted else panic("it took part") }
+pub fn Firm.product(self, id: Str = first_product_id) -> OwnProduct {
+  @week().products.first_where(it => it.id == id) else panic("it's on their form")
+}
+
+// Its line in the week that has just closed.
+pub fn Firm.last_line(self, product: Str = first_product_id) -> Line? {
+  @week().last_week.first_where(it => it.product_id == product)?.allotment.line
+}
+
+pub fn Firm.allotted(self, product: Str = first_product_id) -> Int {
+  @last_line(product)?.allotted else panic("it took part")
+}
 
 // Asks for new cases, and keeps all the carried ones unless `keeping` says otherwise.
-pub fn Firm.ask(self, new_cases: Cases, keeping: Cases? = none) {
-  _ = @buyer.send(@asking(new_cases, keeping))
+pub fn Firm.ask(self, new_cases: Cases, keeping: Cases? = none, product: Str = first_product_id) {
+  _ = @buyer.send(@asking(new_cases, keeping, product))
 }
 
 // The call that `ask` sends, for a scene to send later or as someone else.
-pub fn Firm.asking(self, new_cases: Cases, keeping: Cases? = none) -> calls.ExportCall<Request> {
+pub fn Firm.asking(
+  self,
+  new_cases: Cases,
+  keeping: Cases? = none,
+  product: Str = first_product_id,
+) -> calls.ExportCall<List<Item>> {
   week = @week()
-  request = Request { new_cases, kept_cases: keeping else week.entry.carried }
-  Server.requests.save(@id, week.number, Edit.of(week.entry.stated(), request))
+  entry = week.products.first_where(it => it.id == product)?.entry
+  was = Item {
+    product_id: product,
+    request: entry?.stated() else Request { new_cases: 0, kept_cases: 0 },
+  }
+
+  now = item(product, new_cases, keeping else entry?.carried else 0)
+  Server.requests.save(@id, week.number, Edit<List<Item>>.of([was], [now]))
+}
+
+pub fn item(product_id: Str, new_cases: Cases, kept_cases: Cases = 0) -> Item {
+  Item { product_id, request: Request { new_cases, kept_cases } }
 }
 
 pub fn add_product(name: Str) -> Text { signed_in("admin").send(Server.products.add(name)) }
@@ -60,6 +85,15 @@ pub fn flour_and_oats() -> (Text, Text) {
   _ = signed_in("admin")
     .send(Server.products.rename(first_product_id, Edit.of("Product 1", "Flour")))
   (Text(first_product_id), add_product("Oats"))
+}
+
+// Closes a week in which Flour is as in `three_firms`, and they ask for 10, 20 and 30 of 100 Oats.
+pub fn a_week_of_two_products() -> (List<Firm>, Text, Text) {
+  (firms, (flour, oats)) = (three_firms(), flour_and_oats())
+  for i, firm in firms { firm.ask(10 * (i + 1), product: oats) }
+  set_plan(100, product: oats)
+  close_week()
+  (firms, flour, oats)
 }
 
 pub fn open_week(product: Str = first_product_id) -> OpenWeek {

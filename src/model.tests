@@ -126,11 +126,11 @@ fn take_step(edit model: Model, firms: [Firm], step: Step) {
 
 fn expect_agreement(model: Model, firms: [Firm]) {
   for who, firm in firms {
-    (week, account) = (firm.week(), model.accounts[who])
-    expect (week.is_retired, week.entry.minimum) == (account.is_retired, account.minimum())
-    expect week.standing_minimum == account.standing
-    expect (week.entry.carried, week.entry.need()) == (account.carried, account.need())
-    expect week.last_week.map(own => Int(own.line.allotted)) == account.allotted
+    (own, account) = (firm.product(), model.accounts[who])
+    expect (firm.week().is_retired, own.entry.minimum) == (account.is_retired, account.minimum())
+    expect own.standing_minimum == account.standing
+    expect (own.entry.carried, own.entry.need()) == (account.carried, account.need())
+    expect firm.last_line().map(line => Int(line.allotted)) == account.allotted
   }
 }
 

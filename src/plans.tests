@@ -13,7 +13,7 @@ test "minimums that the output can't meet are refused, even if nobody has asked 
     expect set_plan(99, [(alder.id, 60), (birch.id, 40)]) fails e
       and e.message == "The minimums come to 100, which is more than the output of 99."
     set_plan(100, [(alder.id, 60), (birch.id, 40)])
-    expect (alder.week().entry.minimum, birch.week().entry.minimum) == (60, 40)
+    expect (alder.product().entry.minimum, birch.product().entry.minimum) == (60, 40)
   })
 }
 
@@ -41,7 +41,7 @@ test "retiring a distributor ends its minimum, and leaves it out of the week" wi
     planner.send(Server.distributors.set_retired(alder.id, true))
     expect factory.open_week().entries.is_empty()
     planner.send(Server.distributors.set_retired(alder.id, false))
-    expect alder.week().entry.minimum == 0
+    expect alder.product().entry.minimum == 0
   })
 }
 
@@ -72,7 +72,7 @@ test "the preview follows what the planner types and what buyers ask for"
 
     alder.ask(15)
     expect becomes_true(15s, () => figures(tab) == ["101", "95", "95", "6", "0"])
-    expect tab.is_visible("Nobody rationed") and alder.week().entry.minimum == 0
+    expect tab.is_visible("Nobody rationed") and alder.product().entry.minimum == 0
   })
 }
 
@@ -187,7 +187,7 @@ test "a minimum that's being typed stays with its distributor as others come and
     // The first press only points out that the plan has changed.
     tab.click("Save plan")
     tab.click("Save plan")
-    expect [alder, birch, cedar].map(firm => firm.week().entry.minimum) == [0, 35, 0]
+    expect [alder, birch, cedar].map(firm => firm.product().entry.minimum) == [0, 35, 0]
   })
 }
 
@@ -216,7 +216,7 @@ test "a minimum that's typed into a long, sorted table is saved whole" with scen
     tab.click("Standing minimum for Yew")
     for digit in ["4", "0", "0"] { tab.press(digit) }
     tab.click("Save plan")
-    expect yew.week().entry.minimum == 400
+    expect yew.product().entry.minimum == 400
   })
 }
 

@@ -8,7 +8,7 @@ import server/private_rows { Private }
 import ../share/sheet { Request }
 import ./access
 import ./history
-import ./requests
+import ./requests { Item }
 import ./state { Closing, Distributor, State, Submission, WeekPlan, factory_id }
 
 // A change to one row. With none, the row is removed.
@@ -129,7 +129,7 @@ pub fn saving_keeps_secrets(
   secret: Secret,
   distributor_id: Text,
   week: Int,
-  typed: Edit<Request>,
+  typed: Edit<List<Item>>,
 ) -> ProofOnly<Bool> fails nothing {
   claim result
 
@@ -152,7 +152,7 @@ pub fn a_rivals_request_is_unseen(
   rival: User,
   distributor_id: Text,
   week: Int,
-  typed: Edit<Request>,
+  typed: Edit<List<Item>>,
 ) -> ProofOnly<Bool> fails nothing {
   claim result
 

@@ -7,7 +7,7 @@ import server/store
 import ../share/sheet { Request }
 import ./access
 import ./plans
-import ./requests
+import ./requests { Item }
 import ./state { State, first_product_id }
 import ./weeks { Decision }
 
@@ -34,20 +34,27 @@ pub fn a_planned_week_closes(planner: Staff, edit db: State, edit tx: Tx) {
   weeks.close(planner, edit db, edit tx, Seen.of(weeks.decision(db, planner)))
 }
 
-// A buyer who has seen their current request can replace it, if their distributor takes part and
-// they keep no more than it carried. What they typed is what's saved.
-pub fn a_valid_request_is_saved(
+// A buyer who has seen their current requests can replace any of them, if their distributor takes
+// part and they keep no more than it carried. What they typed is what's saved.
+pub fn a_valid_order_is_saved(
   user: User,
   edit db: State,
   edit tx: Tx,
   accounts: Members,
-  typed: Request,
+  typed: [Request],
 ) -> Bool {
   claim succeeds and result
 
   week = requests.own_week(user, db, accounts) else return true
-  if week.is_retired or typed.kept_cases > week.entry.carried { return true }
-  change = Edit.of(week.entry.stated(), typed)
-  _ = requests.save(user, edit db, edit tx, week.entry.distributor_id, week.number, change)
-  requests.own_week(user, db, accounts)?.entry.request == typed
+  shown = week.products
+  if week.is_retired or typed.size != shown.size { return true }
+  for i, product in shown {
+    if typed[i].kept_cases > product.entry.carried { return true }
+  }
+
+  was = shown.map(product => Item { product_id: product.id, request: product.entry.stated() })
+  now = List.filled_by(shown.size, i => Item { product_id: shown[i].id, request: typed[i] })
+  _ = requests.save(user, edit db, edit tx, week.distributor_id, week.number, Edit.of(was, now))
+  saved = requests.own_week(user, db, accounts) else return false
+  saved.products.map(product => product.entry.request) == typed.map(request => some(request))
 }

@@ -18,12 +18,43 @@ test "closing a week meets the minimums, shares the rest, and carries what's unm
     kill()
     start([])
     expect [alder.allotted(), birch.allotted(), cedar.allotted()] == [55, 35, 10]
-    expect [alder, birch, cedar].map(firm => firm.week().entry.need()) == [35, 465, 0]
+    expect [alder, birch, cedar].map(firm => firm.product().entry.need()) == [35, 465, 0]
 
     // The minimums stay, but the output has to be entered again.
-    expect alder.week().number == 2 and alder.week().entry.minimum == 20
+    expect alder.week().number == 2 and alder.product().entry.minimum == 20
     expect close_week() fails e
       and e.message == "Enter the output for Product 1 before you close the week."
+  })
+}
+
+test "one closing splits each product by its own plan and requests" with scenarios {
+  play(() => {
+    (firms, flour, oats) = factory.a_week_of_two_products()
+    expect firms.map(firm => firm.allotted(flour)) == [70, 40, 10]
+    expect firms.map(firm => firm.allotted(oats)) == [10, 20, 30]
+    expect [flour, oats].map(id => factory.open_week(id).left_last_week) == [0, 40]
+    expect firms.map(firm => firm.product(flour).entry.carried) == [430, 460, 490]
+    expect firms.map(firm => firm.product(oats).entry.carried) == [0, 0, 0]
+  })
+}
+
+test "each product has its own line for odd cases" with scenarios {
+  play(() => {
+    (firms, (flour, oats)) = (factory.add_three_firms(), factory.flour_and_oats())
+    for firm in firms {
+      for product in [flour, oats] { firm.ask(500, product: product) }
+    }
+
+    for (oats_output, of_flour, of_oats) in [
+      (11, [4, 3, 3], [4, 4, 3]),
+      (10, [3, 4, 3], [3, 3, 4]),
+    ] {
+      set_plan(10, product: flour)
+      set_plan(oats_output, product: oats)
+      close_week()
+      expect firms.map(firm => firm.allotted(flour)) == of_flour
+      expect firms.map(firm => firm.allotted(oats)) == of_oats
+    }
   })
 }
 
@@ -71,7 +102,7 @@ test "carried need is filled later unless its buyer gives it up" with scenarios 
     set_plan(100)
     close_week()
     expect [alder.allotted(), birch.allotted()] == [30, 17]
-    expect alder.week().entry.carried == 0 and birch.week().entry.carried == 0
+    expect alder.product().entry.carried == 0 and birch.product().entry.carried == 0
   })
 }
 
@@ -87,7 +118,7 @@ test "a retired distributor gets nothing, and comes back with nothing carried" w
     set_plan(30)
     close_week()
     planner.send(Server.distributors.set_retired(alder.id, false))
-    expect birch.allotted() == 30 and alder.week().entry.carried == 0
+    expect birch.allotted() == 30 and alder.product().entry.carried == 0
   })
 }
 
@@ -103,7 +134,7 @@ test "a request, a plan or a closing that arrives late doesn't land in the next 
     expect alder.buyer.send(late_request) fails e and e.message == refusal
     expect planner.send(late_plan) fails e and e.message == refusal
     expect planner.send(late_closing) fails e and e.message == "Week 1 has already been closed."
-    expect alder.week().number == 2 and alder.week().entry.request is none
+    expect alder.week().number == 2 and alder.product().entry.request is none
   })
 }
 
@@ -141,7 +172,7 @@ test "when buyers race two closings, one closes the week, and each accepted requ
     expect statuses[3..].count(status => status == 200) == 1
     for i, firm in firms {
       expect firm.allotted() == if statuses[i] == 200 { 7 } else { 0 }
-      expect firm.week().number == 2 and firm.week().entry.need() == 0
+      expect firm.week().number == 2 and firm.product().entry.need() == 0
     }
   })
 }
@@ -164,10 +195,10 @@ test "a request that races a retirement and a closing counts only if its distrib
     expect week.number == if statuses[1] == 200 { 2 } else { 1 }
     if statuses[1] == 200 {
       expect alder.allotted() == if statuses[0] == 200 { 7 } else { 0 }
-      expect week.entry.need() == 0
+      expect alder.product().entry.need() == 0
     } else {
-      expect week.last_week is none
-      expect week.entry.need() == if statuses[0] == 200 { 7 } else { 0 }
+      expect week.last_week.is_empty()
+      expect alder.product().entry.need() == if statuses[0] == 200 { 7 } else { 0 }
     }
   })
 }
@@ -180,7 +211,7 @@ test "a week is closed once, even if the server crashes or its disk fails" with 
     (planner, call) = (signed_in("admin").with_header("idempotency-key", "close-1"), closing())
     _ = simulate(() => planner.post_call(call))
     planner.send(call)
-    expect (alder.week().number, alder.allotted(), alder.week().entry.carried) == (2, 10, 20)
+    expect (alder.week().number, alder.allotted(), alder.product().entry.carried) == (2, 10, 20)
   })
 }
 
@@ -205,7 +236,7 @@ test "every case that's asked for is allotted or still carried" (drawn: [u8; 20]
       expect allotted.sum() == min(supply, owed.sum()) and allotted.sum() + left_over == supply
       for i, firm in firms {
         owed[i] -= allotted[i]
-        expect firm.week().entry.carried == owed[i]
+        expect firm.product().entry.carried == owed[i]
       }
     }
   })

@@ -7,11 +7,13 @@ DISTRIBUTORS, WEEKS, MOST = 500, 52, 1_000_000_000
 
 def ask_for_the_most(buyer):
     week = buyer.call("requests/this_week")
-    carried = week["entry"]["carried"]
-    was, now = ({"new_cases": new, "kept_cases": carried} for new in (0, MOST - carried))
+    carried = week["products"][0]["entry"]["carried"]
+    was, now = (
+        [{"product_id": "first", "request": {"new_cases": new, "kept_cases": carried}}] for new in (0, MOST - carried)
+    )
     buyer.call(
         "requests/save",
-        distributor_id=week["entry"]["distributor_id"],
+        distributor_id=week["distributor_id"],
         week=week["number"],
         change={"was": was, "now": now},
     )

@@ -20,8 +20,8 @@ def check_as_saved(planner):
 
     own = signed_in("buyer1@example.com").call("requests/this_week")
     assert (own["notice"], own["closes_on"]) == ("Line 2 is down.", "2099-03-06")
-    assert own["entry"]["request"] == {"new_cases": 5, "kept_cases": 460}
-    assert own["receipt"]["email"] == "buyer1@example.com"
+    assert own["products"][0]["entry"]["request"] == {"new_cases": 5, "kept_cases": 460}
+    assert own["products"][0]["receipt"]["email"] == "buyer1@example.com"
 
 
 def minimums(week):

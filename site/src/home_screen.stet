@@ -3,7 +3,7 @@ import icons { Icon }
 import router
 import ../../src/account
 import ../../src/requests { OwnWeek }
-import ./allotment_card { AllotmentCard, NoAllotmentYet }
+import ./allotment_card { AllotmentCard }
 import ./layout { Shell }
 import ./request_form { RequestForm }
 import ./words { ClosingDay }
@@ -52,11 +52,7 @@ view BuyerWeek(week: OwnWeek) {
   } else {
     <div class="columns buyer-week">
       <RequestForm week={week}/>
-      if week.last_week is some(allotment) {
-        <AllotmentCard allotment={allotment}/>
-      } else {
-        <NoAllotmentYet/>
-      }
+      <AllotmentCard received={week.last_week}/>
     </div>
   }
 }
