@@ -15,6 +15,8 @@ fieldset[name=code] { display: contents }
 .distributor, .product { min-width: 12rem; overflow-wrap: anywhere }
 .distributor small.warning { color: var(--warning) }
 
+.product-picker { width: auto; min-width: 10rem; max-width: min(20rem, 100%) }
+
 /* A week's number sorts as a number, but reads as a title. */
 .by-week tr > :first-child { text-align: start }
 .by-week th:first-child button { flex-direction: row; justify-content: start }

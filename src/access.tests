@@ -233,7 +233,7 @@ test "a buyer who is moved to another distributor loses the first at once" with 
     )
 
     expect alder.buyer.send(from_an_old_screen) fails e and e.kind is :forbidden
-    expect alder.buyer.send(Server.history.own()).map(own => own.line.entry.distributor_id)
+    expect alder.buyer.send(Server.history.own()).weeks.map(own => own.line.entry.distributor_id)
       == [birch.id]
     expect birch.product().entry.request is none
   })

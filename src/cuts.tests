@@ -134,7 +134,7 @@ test "a typed cut outlasts a restart, and is the minimum in every record of its 
     ]
 
     file = signed_in("admin").get("/weeks/1/allotments.csv").body
-    expect csv.rows(file, ',')[1].join("|") == "Alder|500|40|40|460"
+    expect csv.rows(file, ',')[1].join("|") == "Alder|Product 1|500|40|40|460"
     expect rows(firms[0].buyer.open_tab("/history"))
       == ["Week 1 | Mar 1, 2027 | 0 | 500 | 500 | 40 | 40 | 460"]
   })

@@ -1,9 +1,15 @@
-// The closed weeks, newest first: all of them for a planner, and a distributor's own for its
+// A product's closed weeks: their totals for a planner, and a distributor's own part for its
 // buyers.
 import calls
 import server/backend { Staff, User }
 import ./access { Allotment }
-import ./state { State, first_product_id }
+import ./naming { Named }
+import ./products
+import ./state { Closing, State }
+
+// `weeks` are newest first, and `products` are those to choose from. A query that names none gets
+// the first.
+pub data History<Week> { products: List<Named>, product_id: Text?, weeks: List<Week> }
 
 pub data WeekTotals {
   week: Int,
@@ -16,26 +22,46 @@ pub data WeekTotals {
   unmet: Int,
 }
 
-export query totals(planner: Staff, db: State) -> List<WeekTotals> {
-  db.closings.all().reversed().map(row => {
+export query totals(planner: Staff, db: State, product_id: Text? = none) -> History<WeekTotals> {
+  choices = naming.in_order(products.names(db))
+  id = chosen(choices, product_id) else panic("a factory has a product")
+  weeks = db.closings.all().reversed().map(row => {
     stored = row.value()
-    closing = access.open(planner, stored)
-    split = closing.splits[first_product_id]
-    WeekTotals {
-      week: row.key(),
-      closed_at: closing.at,
-      supply: split.supply,
-      need: split.need(),
-      allotted: split.allotted(),
-      from_minimums: split.lines.sum(line => line.from_minimum()),
-      left_over: split.left_over,
-      unmet: split.unmet(),
-    }
+    week_totals(row.key(), access.open(planner, stored), id)
   })
+
+  History { products: choices, product_id: id, weeks: weeks.filter_map(week => week) }
 }
 
-export query own(user: User, db: State) -> List<Allotment> {
+export query own(user: User, db: State, product_id: Text? = none) -> History<Allotment> {
   buyer = access.as_buyer(db, user) else fail calls.forbidden("You don't buy for a distributor.")
+  choices = buyer.products(db).map(it => Named { id: it.id, name: it.name })
+  id = chosen(choices, product_id) else return History { products: [], product_id: none, weeks: [] }
   weeks = List.filled_by(db.last_week(), weeks_ago => db.last_week() - weeks_ago)
-  weeks.map(week => buyer.allotment(db, week, first_product_id)).filter_map(allotment => allotment)
+  allotments = weeks.map(week => buyer.allotment(db, week, id))
+  History {
+    products: choices,
+    product_id: id,
+    weeks: allotments.filter_map(allotment => allotment),
+  }
+}
+
+fn chosen(choices: [Named], wanted: Text?) -> Text? {
+  if wanted is none { return choices.first()?.id }
+  if not choices.any(it => it.id == wanted) { fail calls.not_found("There's no such product.") }
+  wanted
+}
+
+fn week_totals(week: Int, closing: Closing, product_id: Str) -> WeekTotals? {
+  split = try closing.splits.get(product_id)
+  WeekTotals {
+    week,
+    closed_at: closing.at,
+    supply: split.supply,
+    need: split.need(),
+    allotted: split.allotted(),
+    from_minimums: split.lines.sum(line => line.from_minimum()),
+    left_over: split.left_over,
+    unmet: split.unmet(),
+  }
 }

@@ -1,7 +1,10 @@
 import test_tabs { BrowserTab, css }
 import server/scenarios
 import ./account { joined, signed_in }
-import ./factory { Firm, add_firm, close_week, figures, rows, set_plan }
+import ./factory {
+  Firm, a_week_of_two_products, add_firm, add_product, allotments, close_week, figures, rows,
+  set_plan,
+}
 import ./main { play }
 
 // A short week, and then one with cases to spare. Returns Alder.
@@ -64,7 +67,9 @@ test "a buyer sees only their own distributor's weeks" with scenarios, test_tabs
 
 test "with no closed week, each history says so" with scenarios, test_tabs {
   play(() => {
-    expect signed_in("admin").open_tab("/weeks").is_visible("No week has closed yet.")
+    expect signed_in("admin")
+      .open_tab("/weeks")
+      .is_visible("No week has closed with this product yet.")
     expect add_firm("Alder", "ann").buyer
       .open_tab("/history")
       .has_text(css("main"), "first allotment")
@@ -82,5 +87,39 @@ test "the chart has the last twelve weeks, and the table has them all" with scen
     tab = signed_in("admin").open_tab("/weeks")
     expect tab.texts(css(".week > small")) == List.filled_by(12, i => Text("Week {i + 2}"))
     expect rows(tab).size == 13
+  })
+}
+
+test "a planner sees the history and a closed week one product at a time"
+    with scenarios, test_tabs {
+  play(() => {
+    (_, barley) = (a_week_of_two_products(), add_product("Barley"))
+    tab = signed_in("admin").open_tab("/weeks")
+    expect tab.texts(css("option")) == ["Barley", "Flour", "Oats"]
+    expect tab.is_visible("No week has closed with this product yet.")
+    tab.type("Shown product", "Flour")
+    expect rows(tab) == ["Week 1 | Mar 1, 2027 | 120 | 1,500 | 120 | 0 | 1,380"]
+    tab.type("Shown product", "Oats")
+    expect rows(tab) == ["Week 1 | Mar 1, 2027 | 100 | 60 | 60 | 40 | 0"]
+
+    tab.click(css("a", text: "Week 1"))
+    expect tab.texts(css("option")) == ["Flour", "Oats"]
+    expect figures(tab) == ["100", "60", "60", "40", "0"] and allotments(tab) == ["10", "20", "30"]
+    tab.type("Shown product", "Flour")
+    expect allotments(tab) == ["70", "40", "10"]
+    tab.visit("/weeks/1?product={barley}")
+    expect tab.is_visible("Week 1 closed without that product.")
+  })
+}
+
+test "a buyer's history never adds two products together" with scenarios, test_tabs {
+  play(() => {
+    (firms, _, _) = a_week_of_two_products()
+    tab = firms[1].buyer.open_tab("/history")
+    expect figures(tab) == ["500", "40", "0 of 1"]
+    tab.type("Shown product", "Oats")
+    expect figures(tab) == ["20", "20", "1 of 1"]
+    tab.reload()
+    expect rows(tab) == ["Week 1 | Mar 1, 2027 | 0 | 20 | 20 | 0 | 20 | 0"]
   })
 }

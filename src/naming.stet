@@ -3,6 +3,13 @@ import calls
 import unicode
 import ./state { Name }
 
+pub data Named { key id: Text, name: Text }
+
+// `names` is by id.
+pub fn in_order(names: Map<Text, Text>) -> List<Named> {
+  names.map((id, name) => Named { id, name }).sorted_by(it => unicode.name_key(it.name))
+}
+
 // Trims a name, and refuses it if another in `names`, which is by id, reads the same. `kind` says
 // what they're the names of.
 pub fn free_name(kind: Str, names: Map<Text, Text>, id: Str, typed: Str) -> Name {

@@ -1,15 +1,15 @@
 // A closed week's allotments as a spreadsheet, for whoever loads the trucks.
 import csv
 import error
-import unicode
 import server/backend { Staff }
 import server/http
 import server/sheets
 import server/verbs { Verbs }
-import ../share/sheet { Sheet }
 import ./access
 import ./distributors
-import ./state { database, first_product_id }
+import ./naming
+import ./products
+import ./state { Closing, State, database }
 
 pub fn add_download(edit router: backend.Router) {
   router.read(
@@ -17,30 +17,30 @@ pub fn add_download(edit router: backend.Router) {
     (planner: Staff, request: http.Request, number: Int) => {
       database.read(request, db => {
         closing = error.found(access.closing(db, planner, number))
-        sheets.download(
-          "week-{number}.csv",
-          spreadsheet(closing.splits[first_product_id], distributors.names(db)),
-        )
+        sheets.download("week-{number}.csv", spreadsheet(db, closing))
       })
     },
   )
 }
 
-fn spreadsheet(split: Sheet, names: Map<Text, Text>) -> csv.Writer {
-  var rows = List<List<Text>>()
-  for line in split.lines {
-    name = names.get(line.entry.distributor_id) else panic("a distributor is never removed")
-    rows.push([
-      name,
-      "{line.entry.need()}",
-      "{line.entry.minimum}",
-      "{line.allotted}",
-      "{line.unmet()}",
-    ])
+// A distributor's rows are together, as its truck's load is.
+fn spreadsheet(db: State, closing: Closing) -> csv.Writer {
+  var writer = csv.Writer.for_people(',', [:words, :words])
+  writer.write_row(["Distributor", "Product", "Need", "Minimum", "Allotted", "Unmet"])
+  all_products = naming.in_order(products.names(db))
+  for distributor in naming.in_order(distributors.names(db)) {
+    for product in all_products {
+      line = closing.splits.get(product.id)?.line_for(distributor.id) else continue
+      writer.write_row([
+        distributor.name,
+        product.name,
+        "{line.entry.need()}",
+        "{line.entry.minimum}",
+        "{line.allotted}",
+        "{line.unmet()}",
+      ])
+    }
   }
 
-  var writer = csv.Writer.for_people(',', [:words])
-  writer.write_row(["Distributor", "Need", "Minimum", "Allotted", "Unmet"])
-  for row in rows.sorted_by(cells => unicode.name_key(cells[0])) { writer.write_row(row) }
   writer
 }

@@ -1,7 +1,7 @@
 import csv
 import server/scenarios { anonymous }
 import ./account { signed_in }
-import ./factory { add_firm, close_week, set_plan }
+import ./factory { a_week_of_two_products, add_firm, add_product, close_week, set_plan }
 import ./main { play }
 
 test "a planner downloads a closed week's allotments, and nobody else can" with scenarios {
@@ -13,10 +13,48 @@ test "a planner downloads a closed week's allotments, and nobody else can" with 
     close_week()
 
     file = signed_in("admin").get("/weeks/1/allotments.csv").body
-    expect csv.rows(file, ',').map(row => row.join("|"))
-      == ["Distributor|Need|Minimum|Allotted|Unmet", "Alder|90|20|60|30", "Birch, Inc.|70|0|40|30"]
+    expect csv.rows(file, ',').map(row => row.join("|")) == [
+      "Distributor|Product|Need|Minimum|Allotted|Unmet",
+      "Alder|Product 1|90|20|60|30",
+      "Birch, Inc.|Product 1|70|0|40|30",
+    ]
     expect signed_in("admin").get("/weeks/2/allotments.csv").status() == 404
     expect alder.buyer.get("/weeks/1/allotments.csv").status() == 403
     expect anonymous().get("/weeks/1/allotments.csv").status() == 401
+  })
+}
+
+fn rows_of_week(number: Int) -> List<Text> {
+  file = signed_in("admin").get("/weeks/{number}/allotments.csv").body
+  csv.rows(file, ',')[1..].map(row => row.join(","))
+}
+
+test "a week's one spreadsheet goes by distributor and then by product" with scenarios {
+  play(() => {
+    (_, flour, oats) = a_week_of_two_products()
+    barley = add_product("barley")
+    expect rows_of_week(1) == [
+      "Alder,Flour,500,60,70,430",
+      "Alder,Oats,10,0,10,0",
+      "Birch,Flour,500,30,40,460",
+      "Birch,Oats,20,0,20,0",
+      "Cedar,Flour,500,0,10,490",
+      "Cedar,Oats,30,0,30,0",
+    ]
+
+    for product in [flour, oats, barley] { set_plan(0, product: product) }
+    close_week()
+    expect rows_of_week(2)[..3]
+      == ["Alder,barley,0,0,0,0", "Alder,Flour,430,0,0,430", "Alder,Oats,0,0,0,0"]
+  })
+}
+
+test "a product's name can't run as a formula" with scenarios {
+  play(() => {
+    _ = add_firm("Alder", "ann")
+    set_plan(0)
+    set_plan(0, product: add_product("=1+1"))
+    close_week()
+    expect rows_of_week(1)[0] == "Alder,'=1+1,0,0,0,0"
   })
 }

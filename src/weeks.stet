@@ -12,8 +12,10 @@ import ./access
 import ./account
 import ./audit
 import ./distributors
+import ./naming { Named }
 import ./plans
-import ./state { Closing, Plan, State, WeekPlan, factory_id, first_product_id }
+import ./products
+import ./state { Closing, Plan, State, WeekPlan, factory_id }
 
 // What a planner decides on when they close a week. The requests aren't part of it, since buyers
 // may change theirs until the last moment. `plans` is a hash of the current products' plans, which
@@ -85,15 +87,34 @@ fn next_closing_day(announced: time.Date?, today: time.Date) -> time.Date? {
   day.plus_days(7 * (weeks_late + 1))
 }
 
-pub data ClosedWeek { closed_by: Text, closed_at: Moment, split: Sheet, names: Map<Text, Text> }
+// One product's part of a closed week. `products` are all that it closed.
+pub data ClosedWeek {
+  closed_by: Text,
+  closed_at: Moment,
+  products: List<Named>,
+  product_id: Text,
+  split: Sheet,
+  names: Map<Text, Text>,
+}
 
-export query closed(planner: Staff, db: State, number: Int) -> ClosedWeek {
+// With no product, this gives the first by name.
+export query closed(
+  planner: Staff,
+  db: State,
+  number: Int,
+  product_id: Text? = none,
+) -> ClosedWeek {
   closing = access.closing(db, planner, number)
     else fail calls.not_found("Week {number} hasn't been closed.")
+  choices = naming.in_order(products.names(db)).filter(it => closing.splits.has(it.id))
+  product = choices.first_where(it => product_id is none or it.id == product_id)
+    else fail calls.not_found("Week {number} closed without that product.")
   ClosedWeek {
     closed_by: account.name_of(db, closing.planner_id),
     closed_at: closing.at,
-    split: closing.splits[first_product_id],
+    products: choices,
+    product_id: product.id,
+    split: closing.splits[product.id],
     names: distributors.names(db),
   }
 }

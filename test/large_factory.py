@@ -40,9 +40,9 @@ def play(planner):
         close_week(planner)
 
     # Each week has one odd case, so the three take turns at it.
-    received = [sum(own["line"]["allotted"] for own in buyer.call("history/own")) for buyer in buyers]
+    received = [sum(own["line"]["allotted"] for own in buyer.call("history/own")["weeks"]) for buyer in buyers]
     assert sum(received) == WEEKS * MOST and max(received) - min(received) == 1, received
-    assert [week["unmet"] for week in planner.call("history/totals")] == [2 * MOST] * WEEKS
+    assert [week["unmet"] for week in planner.call("history/totals")["weeks"]] == [2 * MOST] * WEEKS
 
 
 with running() as admin:

@@ -5,6 +5,7 @@ import extra/data_table
 import ../../src/access { Allotment }
 import ../../src/history
 import ./layout { Shell }
+import ./product_picker { ProductPicker }
 import ./week_chart { Column, WeekChart }
 import ./words { figure }
 
@@ -37,13 +38,19 @@ fn Row.new(allotment: Allotment) -> Row {
   }
 }
 
-view StatementScreen() at "/history" in Shell {
-  live allotments = await Server.history.own()
+view StatementScreen(edit product: Text? = none) at "/history" in Shell {
+  live past = await Server.history.own(@product)
+  live allotments = @past.weeks
   live rows = @allotments.map(allotment => Row(allotment))
 
   <title>"History"</title>
   <header>
     <hgroup><h1>"History"</h1><p>"What you asked for and got in each closed week."</p></hgroup>
+    <ProductPicker
+      products={@past.products}
+      shown_id={@past.product_id}
+      on.pick={@product = value}
+    />
   </header>
   if @rows.is_empty() {
     <p class="empty">"Your first allotment will be listed here when the week closes."</p>

@@ -4,6 +4,7 @@ import locale
 import extra/data_table
 import ../../src/history { WeekTotals }
 import ./layout { Shell }
+import ./product_picker { ProductPicker }
 import ./week_chart { Column, WeekChart }
 import ./words { figure }
 
@@ -11,8 +12,9 @@ data Row { totals: WeekTotals }
 
 Row is fields.Fields
 
-view WeeksScreen() at "/weeks" in Shell {
-  live weeks = await Server.history.totals()
+view WeeksScreen(edit product: Text? = none) at "/weeks" in Shell {
+  live past = await Server.history.totals(@product)
+  live weeks = @past.weeks
   live columns = [
     data_table.column("totals.week", "Week", cell_class: "card-top"),
     data_table.column("totals.closed_at", "Closed"),
@@ -28,9 +30,17 @@ view WeeksScreen() at "/weeks" in Shell {
   <title>"History"</title>
   <header>
     <hgroup><h1>"History"</h1><p>"Open a week to see what each distributor got."</p></hgroup>
+    <ProductPicker
+      products={@past.products}
+      shown_id={@past.product_id}
+      on.pick={@product = value}
+    />
   </header>
+
+  product_id = @past.product_id else return
+
   if @weeks.is_empty() {
-    <p class="empty">"No week has closed yet."</p>
+    <p class="empty">"No week has closed with this product yet."</p>
     return
   }
   <WeekChart newest_first={@weeks.map(chart_column)}/>
@@ -38,7 +48,9 @@ view WeeksScreen() at "/weeks" in Shell {
     view cell(row, field) {
       week = row.totals
       match field {
-        "totals.week" => <a class="row-link" href="/weeks/{week.week}">"Week {week.week}"</a>
+        "totals.week" => <a class="row-link" href="/weeks/{week.week}?product={product_id}">
+          "Week {week.week}"
+        </a>
         "totals.closed_at" => "{locale.moment_date(week.closed_at)}"
         "totals.supply" => "{figure(week.supply)}"
         "totals.need" => "{figure(week.need)}"
