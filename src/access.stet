@@ -78,12 +78,14 @@ pub fn Buyer.distributor(self, db: State) -> Distributor {
   db.distributors.get(@distributor_id) else panic("a distributor is never removed")
 }
 
-// What a buyer may know of a product.
-pub data KnownProduct { key id: Text, name: Text }
+// What a buyer may know of a product. It doesn't say who else is offered it.
+pub data KnownProduct { key id: Text, name: Text, is_offered: Bool }
 
+// One that was never offered to them is none, like one that doesn't exist.
 pub fn Buyer.product(self, db: State, id: Str) -> KnownProduct? {
   row = try db.products.get(id)
-  KnownProduct { id, name: row.name }
+  if not row.is_known_to(@distributor_id) { return none }
+  KnownProduct { id, name: row.name, is_offered: row.is_offered_to(@distributor_id) }
 }
 
 // By name.

@@ -3,7 +3,7 @@
 // both.
 import server/private_rows { Private, read_as }
 import ../share/sheet { Entry, Sheet }
-import ./state { Closing, Plan, State, Submission, WeekPlan, factory_id }
+import ./state { Closing, Plan, Product, State, Submission, WeekPlan, factory_id }
 
 // Whether this has the right split of each current product, and of no other. `db` is the State
 // before the closing.
@@ -26,7 +26,7 @@ pub fn is_faithful_split(db: State, product_id: Str, split: Sheet) -> Bool {
 // that the week before left.
 pub fn are_as_saved(db: State, product_id: Str, plan: Plan, entries: [Entry]) -> Bool {
   previous = previous_split(db, product_id)
-  taking_part = db.active_distributors()
+  taking_part = db.taking_part(product_id)
   in_line = if previous is some(split) { split.next_in_line(taking_part) } else { taking_part }
   entries.map(entry => entry.distributor_id) == in_line
     and entries.all(entry => is_as_saved(db, product_id, plan, previous, entry))
@@ -49,7 +49,7 @@ pub fn keeps_only_carried(db: State, product_id: Str, stored: Private<Submission
 // Whether the week that has just opened has the last one's standing minimums, and no cuts.
 pub fn carries_minimums_on(before: State, after: State) -> Bool {
   (closed, opened) = (week_plan(before), week_plan(after))
-  closed.plans.all((product_id, _) => opened.plans.has(product_id))
+  closed.plans.all((product_id, plan) => plan.minimums.is_empty() or opened.plans.has(product_id))
     and opened.plans.all((product_id, plan) => {
       plan.minimums == closed.plan_for(product_id).minimums and plan.cuts.is_empty()
     })
@@ -58,6 +58,19 @@ pub fn carries_minimums_on(before: State, after: State) -> Bool {
 pub fn has_no_minimum(db: State, distributor_id: Str) -> Bool {
   week_plan(db).plans
     .all((_, plan) => not plan.minimums.has(distributor_id) and not plan.cuts.has(distributor_id))
+}
+
+// Whether nobody who has just lost this product is left with a minimum or a cut for it.
+pub fn ends_minimums_with_offer(before: State, after: State, product_id: Str) -> Bool {
+  plan = open_plan(after, product_id)
+  (plan.minimums.keys() + plan.cuts.keys()).all(id => after.is_offered(product_id, id) or not before.is_offered(product_id, id))
+}
+
+// Whether those who knew of a product still do, and only its offer tells anyone else.
+pub fn remembers_offers(db: State, was: Product?, now: Product) -> Bool {
+  earlier = was else return now.once_offered.is_empty()
+  now.once_offered.all(id => earlier.is_known_to(id))
+    and db.distributors.all().keys().all(id => now.is_known_to(id) or not earlier.is_known_to(id))
 }
 
 fn contents<T>(stored: Private<T>) -> read T {

@@ -11,7 +11,7 @@ import ./people { invited }
 import ./plans { Details, Minimum, OpenWeek }
 import ./products
 import ./requests { Item, OwnProduct, OwnWeek }
-import ./state { first_product_id }
+import ./state { Offer, first_product_id }
 import ./weeks
 
 // A distributor, and one of its buyers.
@@ -78,7 +78,17 @@ pub fn item(product_id: Str, new_cases: Cases, kept_cases: Cases = 0) -> Item {
   Item { product_id, request: Request { new_cases, kept_cases } }
 }
 
-pub fn add_product(name: Str) -> Text { signed_in("admin").send(Server.products.add(name)) }
+pub fn add_product(name: Str, offer: Offer = :everyone) -> Text {
+  signed_in("admin").send(Server.products.add(name, offer))
+}
+
+pub fn set_offer(product: Str, offer: Offer) { _ = signed_in("admin").send(offering(product, offer)) }
+
+pub fn offering(product: Str, offer: Offer) -> calls.ExportCall<Offer> {
+  listed = signed_in("admin").send(Server.products.list())
+  was = listed.first_where(it => it.id == product)?.offer else panic("it's listed")
+  Server.products.set_offer(product, Edit.of(was, offer))
+}
 
 // Renames the first product Flour, and adds Oats. Returns their ids.
 pub fn flour_and_oats() -> (Text, Text) {

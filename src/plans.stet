@@ -32,7 +32,7 @@ export query this_week(planner: Staff, db: State, product_id: Text) -> OpenWeek 
   OpenWeek {
     number: db.open_week,
     product: access.product(db, planner, product_id).name,
-    plan: details(db, access.plan(db, planner, product_id)),
+    plan: details(db, product_id, access.plan(db, planner, product_id)),
     entries: entries(db, planner, product_id),
     names: distributors.names(db),
     left_last_week: access.split(db, planner, db.last_week(), product_id)?.left_over else 0,
@@ -48,19 +48,24 @@ export mutation save(
 ) -> Details {
   db.check_is_open(week)
   _ = access.product(db, planner, product_id)
-  typed = change.over(details(db, access.plan(db, planner, product_id)))
-  minimums = by_distributor(db, typed.minimums, row => row.standing)
-  cuts = by_distributor(db, typed.minimums, row => row.cut)
+  typed = change.over(details(db, product_id, access.plan(db, planner, product_id)))
+  minimums = by_distributor(db, product_id, typed.minimums, row => row.standing)
+  cuts = by_distributor(db, product_id, typed.minimums, row => row.cut)
   check_cuts(db, planner, minimums, cuts)
   if typed.supply is some(supply) {
     check_can_be_met(state.total_after_cuts(minimums, cuts), supply)
   }
 
   plan = Plan { supply: typed.supply, minimums, cuts }
+  put(edit db, planner, product_id, plan)
+  details(db, product_id, plan)
+}
+
+// Replaces one product's plan for the open week.
+pub fn put(edit db: State, planner: Staff, product_id: Str, take plan: Plan) {
   var week_plan = access.week_plan(db, planner)
   week_plan.plans[product_id] = plan
   db.set_week_plan(week_plan)
-  details(db, plan)
 }
 
 // What each distributor that takes part needs and is guaranteed, in line for odd cases.
@@ -77,7 +82,8 @@ pub fn entries(db: State, planner: Staff, product_id: Str) -> List<Entry> {
 
   plan = access.plan(db, planner, product_id)
   previous = access.split(db, planner, db.last_week(), product_id)
-  in_line = previous?.next_in_line(db.active_distributors()) else db.active_distributors()
+  taking_part = db.taking_part(product_id)
+  in_line = previous?.next_in_line(taking_part) else taking_part
   proof minimums_are_counted_once(plan.minimums.entry_list(), plan.cuts, in_line)
   prove every id in in_line {
     plan.minimum_for(id) == after_cut(plan.minimums.entry_list(), plan.cuts, id)
@@ -114,8 +120,8 @@ spec fn after_cut(minimums: [MapEntry<Text, Cases>], cuts: Map<Text, Cases>, id:
   cuts.get(id) else standing
 }
 
-pub fn details(db: State, plan: Plan) -> Details {
-  rows = db.active_distributors().map(id => Minimum {
+pub fn details(db: State, product_id: Str, plan: Plan) -> Details {
+  rows = db.taking_part(product_id).map(id => Minimum {
     distributor_id: id,
     standing: plan.minimums.get(id),
     cut: plan.cuts.get(id),
@@ -125,10 +131,10 @@ pub fn details(db: State, plan: Plan) -> Details {
 }
 
 // Leaves out the blanks, and any row that isn't for a distributor that takes part.
-fn by_distributor(db: State, typed: [Minimum], column: fn(Minimum) -> Cases?) -> Map<Text, Cases> {
+fn by_distributor(db: State, product_id: Str, typed: [Minimum], column: fn(Minimum) -> Cases?) -> Map<Text, Cases> {
   var figures = Map<Text, Cases>()
   for row in typed {
-    if column(row) is some(cases) and db.is_active(row.distributor_id) {
+    if column(row) is some(cases) and db.is_active(row.distributor_id) and db.is_offered(product_id, row.distributor_id) {
       figures[row.distributor_id] = cases
     }
   }

@@ -5,7 +5,8 @@ import server/backend { Staff, Tx }
 import server/rules
 import ./access
 import ./naming
-import ./state { Product, State, database, first_product, first_product_id }
+import ./plans
+import ./state { Offer, Product, State, database, first_product, first_product_id }
 
 pub type ProductName = state.Name
 
@@ -15,21 +16,31 @@ pub fn add_first() {
   database.change(rules.no_caller(), (db, _) => db.products.insert(first_product_id, first_product))
 }
 
-pub data Listed { key id: Text, name: ProductName }
+pub data Listed { key id: Text, name: ProductName, offer: Offer }
 
 export query list(_planner: Staff, db: State) -> List<Listed> {
   var listed = List<Listed>()
   for row in db.products.all() {
-    Product { name } = row.value()
-    listed.push(Listed { id: row.key(), name })
+    Product { name, offer, .. } = row.value()
+    listed.push(Listed { id: row.key(), name, offer })
   }
 
   listed.sorted_by(it => unicode.name_key(it.name))
 }
 
-export mutation add(_planner: Staff, edit db: State, edit tx: Tx, name: ProductName) -> Text {
+export mutation add(
+  planner: Staff,
+  edit db: State,
+  edit tx: Tx,
+  name: ProductName,
+  offer: Offer,
+) -> Text {
   id = tx.new_id()
-  db.products.insert(id, Product { name: free_name(db, id, name) })
+  db.products.insert(id, Product {
+    name: free_name(db, id, name),
+    offer: checked(db, planner, offer),
+  })
+
   id
 }
 
@@ -43,6 +54,29 @@ export mutation rename(
   product.name = free_name(db, id, name.over(product.name))
   db.products.put(id, product)
   product.name
+}
+
+export mutation set_offer(planner: Staff, edit db: State, id: Text, change: Edit<Offer>) -> Offer {
+  product = access.product(db, planner, id)
+  offer = checked(db, planner, change.over(product.offer))
+  offer_anew(edit db, planner, id, product, Product { ..product, offer })
+  offer
+}
+
+// Saves a change in who is offered a product. Those who lose it lose their minimums and cuts too.
+fn offer_anew(edit db: State, planner: Staff, id: Str, was: Product, now: Product) {
+  once_offered = db.distributors.all().keys().filter(it => was.is_known_to(it))
+  db.products.put(id, Product { ..now, once_offered })
+  plan = access.plan(db, planner, id).only_for(it => now.is_offered_to(it))
+  plans.put(edit db, planner, id, plan)
+}
+
+// Refuses an id that isn't a distributor's. The rest are put in order, so that the same choice is
+// always the same value.
+fn checked(db: State, planner: Staff, offer: Offer) -> Offer {
+  :only(ids) = offer else return :everyone
+  for id in ids { _ = access.distributor(db, planner, id) }
+  :only(Set.of(ids).into_list().sorted())
 }
 
 // Every product's name, by its id.

@@ -1,6 +1,7 @@
 // What the server saves, and the rules that it follows. Rows are held in memory, and each change is
 // synced to a log on disk before the reply is sent.
 import calls
+import json { Json }
 import time
 import server/members
 import server/private_rows { Private }
@@ -23,12 +24,29 @@ pub type Name = Text
 // A retired distributor takes no part in a week. It's never removed, since closed weeks name it.
 pub data Distributor { name: Name, is_retired: Bool = false }
 
-// A product is never removed either.
-pub data Product { name: Name }
+// `everyone` includes distributors that are added later, and `only` has ids.
+pub type Offer = everyone | only(List<Text>)
+
+pub Offer is Json
+
+// A product is never removed either. `once_offered` has the distributors that any earlier offer was
+// for, whose buyers may still read its name.
+pub data Product { name: Name, offer: Offer, once_offered: List<Text> = [] }
+
+pub fn Product.is_offered_to(self, distributor_id: Str) -> Bool {
+  match @offer {
+    :everyone => true
+    :only(ids) => ids.has(distributor_id)
+  }
+}
+
+pub fn Product.is_known_to(self, distributor_id: Str) -> Bool {
+  @is_offered_to(distributor_id) or @once_offered.has(distributor_id)
+}
 
 // The product that every factory starts with.
 pub const first_product_id = "first"
-pub const first_product = Product { name: "Product 1" }
+pub const first_product = Product { name: "Product 1", offer: :everyone }
 
 pub data Submission { request: Request, buyer_id: Text, at: Moment }
 
@@ -57,13 +75,14 @@ pub fn Plan.minimum_for(self, distributor_id: Str) -> Cases {
   @cuts.get(distributor_id) else @standing_minimum_for(distributor_id)
 }
 
-// Ends a distributor's standing minimum and its cut together, since a plan with just one of them
-// may not be valid.
-pub fn Plan.without(self, distributor_id: Str) -> Plan {
-  var minimums = copy @minimums, cuts = copy @cuts
-  _ = minimums.swap_remove(distributor_id)
-  _ = cuts.swap_remove(distributor_id)
-  Plan { ..self, minimums, cuts }
+// Ends the standing minimums and cuts of those that don't stay. It ends both together, since a plan
+// with just one of them may not be valid.
+pub fn Plan.only_for(self, stays: fn(Text) -> Bool) -> Plan {
+  Plan {
+    ..self,
+    minimums: @minimums.filter((id, _) => stays(id)),
+    cuts: @cuts.filter((id, _) => stays(id)),
+  }
 }
 
 // `plans` are by product.
@@ -140,12 +159,28 @@ pub fn State.is_active(self, distributor_id: Str) -> Bool {
   @distributors.get(distributor_id)?.is_retired == false
 }
 
-// The ids of the distributors that take part in the open week, oldest first.
+// The ids of the distributors that aren't retired, oldest first.
 pub fn State.active_distributors(self) -> List<Text> {
   claim result.all_distinct(id => id)
   claim every id: Text { result.has(id) == @is_active(id) }
 
   @distributors.all().keys().filter(id => @is_active(id))
+}
+
+pub fn State.is_offered(self, product_id: Str, distributor_id: Str) -> Bool {
+  claim result == (@products.row(product_id) is some(row) and row.is_offered_to(distributor_id))
+
+  @products.read(product_id, product => product.is_offered_to(distributor_id)) == true
+}
+
+// The ids of the distributors that take part in a product's open week, oldest first.
+pub fn State.taking_part(self, product_id: Str) -> List<Text> {
+  claim result.all_distinct(id => id)
+  claim every id: Text {
+    result.has(id) == (@is_active(id) and @is_offered(product_id, id))
+  }
+
+  @active_distributors().filter(id => @is_offered(product_id, id))
 }
 
 // The ids of the products that the open week rations.
@@ -196,6 +231,14 @@ pub State is saved_state.Stored {
     kept_products = tx.keeps_rule("only a planner changes the products", listed_by_planner)
     proved require kept_products
 
+    remembers_offers = products.all_changes(before.products, (_, was, row) => {
+      row is not some(now) or audit.remembers_offers(before, was, now)
+    })
+
+    kept_offers =
+      tx.keeps_rule("a product is known to just those that were offered it", remembers_offers)
+    proved require kept_offers
+
     by_own_buyer = requests.all_changes(before.requests, (key, _, row) => {
       before.buyers.get(tx.user_id) == key.1 and row?.owner == key.1
     })
@@ -211,6 +254,11 @@ pub State is saved_state.Stored {
     takes_part = requests.all_changes(before.requests, (key, _, _) => before.is_active(key.1))
     kept_retired = tx.keeps_rule("a retired distributor's request can't change", takes_part)
     proved require kept_retired
+
+    is_offered =
+      requests.all_changes(before.requests, (key, _, _) => before.is_offered(key.2, key.1))
+    kept_offered = tx.keeps_rule("a request only changes while its product is offered", is_offered)
+    proved require kept_offered
 
     was_carried = requests.all_changes(before.requests, (key, _, row) => {
       row is not some(submission) or audit.keeps_only_carried(before, key.2, submission)
@@ -253,6 +301,12 @@ pub State is saved_state.Stored {
 
     tx.guard_rule("retirement ends a standing minimum and its cut", ends_at_retirement)
 
+    ends_with_offer = products.all_changes(
+      before.products,
+      (id, _, _) => audit.ends_minimums_with_offer(before, after, id),
+    )
+    tx.guard_rule("taking a product away ends its standing minimum and cut", ends_with_offer)
+
     is_faithful = closings.all_changes(before.closings, (_, _, row) => {
       row is some(closing) and audit.is_faithful(before, closing)
     })
@@ -261,6 +315,7 @@ pub State is saved_state.Stored {
     if not tx.skips_proof {
       proved require if before.is_valid() { carries_on }
       proved require if before.is_valid() { ends_at_retirement }
+      proved require if before.is_valid() { ends_with_offer }
       proved require if before.is_valid() { is_faithful }
     }
   }

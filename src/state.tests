@@ -14,7 +14,7 @@ fn sample_state() -> State {
     sample.buyers.put(buyer, id)
   }
 
-  sample.products.put(flour, Product { name: "Flour" })
+  sample.products.put(flour, Product { name: "Flour", offer: :everyone })
   sample.requests.put((1, "alder", flour), asking("alder", 10))
   sample.closings.put(1, closed(sheet.split(4, [entry("alder", 0, 10, 0)])))
   sample.plans.put(2, planned(Plan { supply: 8, minimums: for_birch(2) }))
@@ -76,7 +76,7 @@ test "only a planner lists distributors and their buyers" {
 }
 
 test "only a planner changes the products, though the server may add the first" {
-  oats = Product { name: "Oats" }
+  oats = Product { name: "Oats", offer: :everyone }
   expect is_allowed("pat", db => db.products.put(each(flour, "oats"), oats))
   expect not is_allowed(each("ann", ""), db => db.products.put(each(flour, "oats"), oats))
   expect is_allowed_from(State {}, "", db => db.products.put(first_product_id, first_product))
@@ -215,6 +215,64 @@ test "retirement ends a standing minimum and its cut" {
   }
 }
 
+fn for_alder_alone() -> Product {
+  Product { name: "Flour", offer: :only(["alder"]), once_offered: ["birch"] }
+}
+
+test "taking a product away ends its standing minimum and cut" {
+  for plan in [Plan {}, Plan { minimums: for_birch(2) }, Plan { cuts: for_birch(0) }] {
+    broken = broken_rule(sample_state(), "pat", db => {
+      db.products.put(flour, for_alder_alone())
+      db.plans.put(2, planned(plan))
+    })
+
+    expect broken
+      == if plan != Plan {} {
+        "taking a product away ends its standing minimum and cut"
+      } else {
+        none
+      }
+  }
+}
+
+test "a distributor that isn't offered a product can't ask for it, or be in its split" {
+  var before = sample_state()
+  before.products.put(flour, for_alder_alone())
+  expect broken_rule(before, "bo", db => db.requests.put((2, "birch", flour), asking("birch", 5)))
+    == "a request only changes while its product is offered"
+  expect is_allowed_from(before, "pat", db => close(edit db, sheet.split(8, [alder()])))
+  expect not is_allowed_from(before, "pat", db => close(edit db, true_split()))
+}
+
+test "a product is known to just those that were offered it" {
+  (id, product) =
+    each(("gold", for_alder_alone()), (flour, Product { ..for_alder_alone(), once_offered: [] }))
+  expect broken_rule(sample_state(), "pat", db => db.products.put(id, product))
+    == "a product is known to just those that were offered it"
+}
+
+test "a closing has every product, each from its own figures" {
+  var before = sample_state()
+  before.products.put("oats", Product { name: "Oats", offer: :everyone })
+  var plans = for_flour(Plan { supply: 8, minimums: for_birch(2) })
+  plans["oats"] = Plan { supply: 8 }
+  before.set_week_plan(WeekPlan { plans })
+  true_oats = sheet.split(8, [entry("alder", 0, none, 0), entry("birch", 0, none, 0)])
+  oats: Sheet? = each(true_oats, true_split(), none)
+  var splits = for_flour(true_split())
+  if oats is some(split) { splits["oats"] = split }
+  is_saved = is_allowed_from(before, "pat", db => {
+    close(edit db, true_split())
+    db.closings.put(2, Private(factory_id, Closing {
+      splits,
+      planner_id: "pat",
+      at: Moment.epoch(),
+    }))
+  })
+
+  expect is_saved == (oats == true_oats)
+}
+
 test "a closing can't give the odd case to the same distributor again" {
   var before = sample_state()
   week_1 = sheet.split(5, [entry("alder", 0, 9, 0), entry("birch", 0, 9, 0)])
@@ -245,5 +303,8 @@ test "even a planner can't save rows that don't fit together" {
     == "a buyer's distributor exists"
   expect broken_rule(before, "pat", db => db.distributors.remove("alder"))
     == "a distributor is never removed"
-  expect broken_rule(before, "pat", db => db.products.remove(flour)) == "a product is never removed"
+  var with_oats = sample_state()
+  with_oats.products.put("oats", Product { name: "Oats", offer: :everyone })
+  expect broken_rule(with_oats, "pat", db => db.products.remove("oats"))
+    == "a product is never removed"
 }

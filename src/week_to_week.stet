@@ -11,12 +11,12 @@ import ./state { Closing, State, factory_id }
 pub proof fn a_closing_follows_the_last(db: State, product_id: Str, split: Sheet, last: Closing) {
   require audit.is_faithful_split(db, product_id, split)
   require is_last_closing(db, last) and last.splits.has(product_id)
-  claim follows(split, last.splits[product_id], db.active_distributors())
+  claim follows(split, last.splits[product_id], db.taking_part(product_id))
 
   previous = last.splits[product_id]
   a_closing_is_fair(db, product_id, split)
   prove identical(audit.previous_split(db, product_id), some(previous))
-  prove many_weeks.ids(split) == previous.next_in_line(db.active_distributors())
+  prove many_weeks.ids(split) == previous.next_in_line(db.taking_part(product_id))
   prove every line in split.lines {
     line.entry.carried == (previous.line_for(line.entry.distributor_id)?.unmet() else 0)
   }
@@ -33,12 +33,12 @@ pub proof fn the_first_closing_follows_an_empty_week(
   require audit.is_faithful_split(db, product_id, split) and empty.lines.is_empty()
   require db.closings.row(db.open_week - 1) is none
     or (is_last_closing(db, last) and not last.splits.has(product_id))
-  claim follows(split, empty, db.active_distributors())
+  claim follows(split, empty, db.taking_part(product_id))
 
   a_closing_is_fair(db, product_id, split)
   prove audit.previous_split(db, product_id) is none
-  prove many_weeks.ids(split) == db.active_distributors()
-  prove empty.next_in_line(db.active_distributors()) == db.active_distributors()
+  prove many_weeks.ids(split) == db.taking_part(product_id)
+  prove empty.next_in_line(db.taking_part(product_id)) == db.taking_part(product_id)
 }
 
 spec fn is_last_closing(db: State, last: Closing) -> Bool {

@@ -18,12 +18,15 @@ import ./products
 import ./state { Closing, Plan, State, WeekPlan, factory_id }
 
 // What a planner decides on when they close a week. The requests aren't part of it, since buyers
-// may change theirs until the last moment. `plans` is a hash of the current products' plans, which
-// together may be too long to send.
+// may change theirs until the last moment. `plans` is a hash of the current products' offers and
+// plans, which together may be too long to send.
 pub data Decision { week: Int, plans: Text }
 
 pub fn decision(db: State, planner: Staff) -> Decision {
-  all_plans = db.current_products().map(id => (id, plans.details(db, access.plan(db, planner, id))))
+  all_plans = db.current_products().map(id => {
+    (id, access.product(db, planner, id).offer, plans.details(db, id, access.plan(db, planner, id)))
+  })
+
   Decision { week: db.open_week, plans: codec.hex(sha256.sha256(json.encode(all_plans))) }
 }
 

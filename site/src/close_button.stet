@@ -6,7 +6,7 @@ import router
 import widgets/dialog
 import ../../src/overview { Overview }
 import ../../src/weeks
-import ./words { cases }
+import ./words { cases, first_few }
 
 // `is_saved` is false while the form shows a closing day or a notice that hasn't been saved.
 pub view CloseButton(week: Overview, is_saved: Bool) {
@@ -30,7 +30,7 @@ pub view CloseButton(week: Overview, is_saved: Bool) {
     if not @is_ready {
       <small class="muted">
         if is_saved {
-          "Enter the output for {first_few(@unplanned)} first"
+          "Enter the output for {first_few(@unplanned, "products")} first"
         } else {
           "Save the announcement first"
         }
@@ -45,7 +45,7 @@ pub view CloseButton(week: Overview, is_saved: Bool) {
 fn consequences(week: Overview) -> Text {
   outputs = week.products.map(it => "{cases(it.supply else 0)} of {it.name}")
   var text: Text =
-    "This locks the requests and shares out {first_few(outputs)}. It can't be undone."
+    "This locks the requests and shares out {first_few(outputs, "products")}. It can't be undone."
   silent = week.products.sum(it => it.taking_part - it.requests_stated)
   if silent > 0 {
     text.add(
@@ -54,11 +54,4 @@ fn consequences(week: Overview) -> Text {
   }
 
   text
-}
-
-const products_named = 3
-
-fn first_few(products: [Text]) -> Text {
-  if products.size <= products_named + 1 { return locale.list(products) }
-  "{products[..products_named].join(", ")}, and {products.size - products_named} more products"
 }

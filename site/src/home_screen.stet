@@ -51,7 +51,11 @@ view BuyerWeek(week: OwnWeek) {
     </p>
   } else {
     <div class="columns buyer-week">
-      <RequestForm week={week}/>
+      if week.products.is_empty() {
+        <p class="empty">"The factory offers {week.distributor} no product at present."</p>
+      } else {
+        <RequestForm week={week}/>
+      }
       <AllotmentCard received={week.last_week}/>
     </div>
   }

@@ -1,12 +1,16 @@
-// Where a planner keeps the list of products.
+// Where a planner keeps the list of products, and says who is offered each.
 import editing { Draft }
-import widgets/dialog
+import ../../src/distributors
 import ../../src/products { Listed }
-import ./layout { Field, Shell }
+import ./layout { Shell }
+import ./product_dialogs { AddDialog, OfferDialog }
+import ./words { first_few }
 
 view ProductsScreen() at "/products" in Shell {
   live listed = await Server.products.list()
+  live firms = await Server.distributors.list()
   var is_adding = false
+  var offering_id: Text? = none
 
   <title>"Products"</title>
   <header>
@@ -17,12 +21,15 @@ view ProductsScreen() at "/products" in Shell {
     <button class="primary" on.click={@is_adding = true}>"Add a product"</button>
   </header>
   <ul class="list">
-    for product in @listed { <ProductRow product={product}/> }
+    for product in @listed { <ProductRow product={product} firms={@firms} on.offer={@offering_id = product.id}/> }
   </ul>
-  if @is_adding { <AddDialog on.close={@is_adding = false}/> }
+  if @is_adding { <AddDialog firms={@firms} on.close={@is_adding = false}/> }
+  if @listed.first_where(it => it.id == @offering_id) is some(product) {
+    <OfferDialog product={product} firms={@firms} on.close={@offering_id = none}/>
+  }
 }
 
-view ProductRow(product: Listed) {
+view ProductRow(product: Listed, firms: List<distributors.Listed>, on.offer) {
   live name = product.name
   var is_renaming = false
 
@@ -30,12 +37,19 @@ view ProductRow(product: Listed) {
     if @is_renaming {
       <RenameForm product={product} on.close={@is_renaming = false}/>
     } else {
-      <div class="product"><strong>{@name}</strong></div>
+      <div class="product"><strong>{@name}</strong><small>"For {audience(product, firms)}"</small></div>
+      <button class="small" aria-label="Change who is offered {@name}" on.click={on.offer()}>"Offer to…"</button>
       <button class="ghost small" aria-label="Rename {@name}" on.click={@is_renaming = true}>
         "Rename"
       </button>
     }
   </li>
+}
+
+fn audience(product: Listed, firms: [distributors.Listed]) -> Text {
+  :only(ids) = product.offer else return "every distributor"
+  if ids.is_empty() { return "no distributor" }
+  "{first_few(firms.filter(it => ids.has(it.id)).map(it => Text(it.name)), "distributors")} only"
 }
 
 view RenameForm(product: Listed, on.close) {
@@ -54,22 +68,4 @@ view RenameForm(product: Listed, on.close) {
     <button class="primary">"Save"</button>
     <button type="button" on.click={on.close()}>"Cancel"</button>
   </form>
-}
-
-view AddDialog(on.close) {
-  <dialog.Dialog aria-label="New product" on.close={on.close()}>
-    <form
-      on.submit={
-        _ = await Server.products.add(form)
-        on.close()
-      }
-    >
-      <h2>"New product"</h2>
-      <Field label="Its name" name="name" required autocomplete="off"/>
-      <footer>
-        <button type="button" on.click={on.close()}>"Cancel"</button>
-        <button class="primary">"Add"</button>
-      </footer>
-    </form>
-  </dialog.Dialog>
 }
