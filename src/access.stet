@@ -22,6 +22,12 @@ pub fn product(db: State, _planner: Staff, id: Str) -> Product {
   db.products.get(id) else fail calls.not_found("There's no such product.")
 }
 
+pub fn current_product(db: State, planner: Staff, id: Str) -> Product {
+  found = product(db, planner, id)
+  if found.is_discontinued { fail calls.not_found("{found.name} has been discontinued.") }
+  found
+}
+
 // A planner may read any private row.
 pub fn open<T>(_planner: Staff, stored: Private<T>) -> read T {
   from stored

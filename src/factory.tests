@@ -90,6 +90,10 @@ pub fn offering(product: Str, offer: Offer) -> calls.ExportCall<Offer> {
   Server.products.set_offer(product, Edit.of(was, offer))
 }
 
+pub fn set_discontinued(product: Str, is_discontinued: Bool) {
+  signed_in("admin").send(Server.products.set_discontinued(product, is_discontinued))
+}
+
 // Renames the first product Flour, and adds Oats. Returns their ids.
 pub fn flour_and_oats() -> (Text, Text) {
   _ = signed_in("admin")

@@ -31,7 +31,7 @@ pub data OpenWeek {
 export query this_week(planner: Staff, db: State, product_id: Text) -> OpenWeek {
   OpenWeek {
     number: db.open_week,
-    product: access.product(db, planner, product_id).name,
+    product: access.current_product(db, planner, product_id).name,
     plan: details(db, product_id, access.plan(db, planner, product_id)),
     entries: entries(db, planner, product_id),
     names: distributors.names(db),
@@ -47,7 +47,7 @@ export mutation save(
   change: Edit<Details>,
 ) -> Details {
   db.check_is_open(week)
-  _ = access.product(db, planner, product_id)
+  _ = access.current_product(db, planner, product_id)
   typed = change.over(details(db, product_id, access.plan(db, planner, product_id)))
   minimums = by_distributor(db, product_id, typed.minimums, row => row.standing)
   cuts = by_distributor(db, product_id, typed.minimums, row => row.cut)

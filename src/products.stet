@@ -16,13 +16,13 @@ pub fn add_first() {
   database.change(rules.no_caller(), (db, _) => db.products.insert(first_product_id, first_product))
 }
 
-pub data Listed { key id: Text, name: ProductName, offer: Offer }
+pub data Listed { key id: Text, name: ProductName, offer: Offer, is_discontinued: Bool }
 
 export query list(_planner: Staff, db: State) -> List<Listed> {
   var listed = List<Listed>()
   for row in db.products.all() {
-    Product { name, offer, .. } = row.value()
-    listed.push(Listed { id: row.key(), name, offer })
+    Product { name, offer, is_discontinued, .. } = row.value()
+    listed.push(Listed { id: row.key(), name, offer, is_discontinued })
   }
 
   listed.sorted_by(it => unicode.name_key(it.name))
@@ -61,6 +61,15 @@ export mutation set_offer(planner: Staff, edit db: State, id: Text, change: Edit
   offer = checked(db, planner, change.over(product.offer))
   offer_anew(edit db, planner, id, product, Product { ..product, offer })
   offer
+}
+
+export mutation set_discontinued(planner: Staff, edit db: State, id: Text, is_discontinued: Bool) {
+  product = access.product(db, planner, id)
+  if is_discontinued and db.current_products().all(current => current == id) {
+    fail calls.invalid("{product.name} is the last current product, so it can't be discontinued.")
+  }
+
+  offer_anew(edit db, planner, id, product, Product { ..product, is_discontinued })
 }
 
 // Saves a change in who is offered a product. Those who lose it lose their minimums and cuts too.

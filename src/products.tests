@@ -252,3 +252,82 @@ test "a buyer whose product is taken as they save is told which, and can save th
     expect tab.is_visible("The factory offers Alder no product at present.")
   })
 }
+
+// ## Discontinuing
+
+test "a discontinued product loses its minimums at once, and its requests at the closing"
+    with scenarios, test_tabs {
+  play(() => {
+    (firms, (_, oats)) = (add_three_firms(), flour_and_oats())
+    cedar = firms[2]
+    set_plan(9, [(cedar.id, 5)], product: oats)
+    cedar.ask(8, product: oats)
+    tab = signed_in("admin").open_tab("/products")
+    for button in ["Discontinue Oats", "Discontinue", "Discontinue Flour", "Discontinue"] {
+      tab.click(button)
+    }
+
+    expect tab.is_visible("Flour is the last current product, so it can't be discontinued.")
+    expect tab.texts(css("li:has(.badge) strong")) == ["Oats"] and on_form(cedar) == ["Flour"]
+    expect cedar.ask(1, product: oats) fails e and e.message.contains("requests for Oats")
+
+    tab.click("Bring back Oats")
+    expect (cedar.product(oats).entry.need(), cedar.product(oats).standing_minimum) == (8, 0)
+    plan = open_week(oats).plan
+    clearing_output =
+      Server.plans.save(1, oats, Edit.of(plan, plans.Details { ..plan, supply: none }))
+    _ = signed_in("admin").send(clearing_output)
+    factory.set_discontinued(oats, true)
+    expect signed_in("admin").send(clearing_output) fails e
+      and e.message == "Oats has been discontinued."
+    set_plan(10)
+    close_week()
+    spreadsheet = signed_in("admin").get("/weeks/1/allotments.csv")
+    expect spreadsheet.contains("Flour") and not spreadsheet.contains("Oats")
+
+    factory.set_discontinued(oats, false)
+    expect cedar.product(oats).entry.need() == 0
+  })
+}
+
+test "a discontinued product keeps its history, and a later distributor never hears of it"
+    with scenarios {
+  play(() => {
+    (firms, _, oats) = factory.a_week_of_two_products()
+    factory.set_discontinued(oats, true)
+    dune = add_firm("Dune", "di")
+    set_offer(oats, :only([dune.id]))
+    factory.set_discontinued(oats, true)
+    expect history_of(firms[2], oats) == [(1, 30)]
+    expect history_of(dune, oats) fails e and e.kind is :not_found
+    expect dune.ask(1, product: oats) fails e and e.kind is :not_found
+
+    factory.set_discontinued(oats, false)
+    expect on_form(dune) == ["Flour", "Oats"] and on_form(firms[2]) == ["Flour"]
+  })
+}
+
+test "a week isn't closed on a list of products that has changed" with scenarios {
+  play(() => {
+    (flour, oats) = flour_and_oats()
+    for product in [flour, oats] { set_plan(10, product: product) }
+    was_discontinued = each(false, true)
+    factory.set_discontinued(oats, was_discontinued)
+    as_seen = closing()
+    factory.set_discontinued(oats, not was_discontinued)
+    expect signed_in("admin").send(as_seen) fails e and e.code == "changed_elsewhere"
+  })
+}
+
+test "when two planners discontinue the last two products at once, one is left" with scenarios {
+  play(() => {
+    (planner, (flour, oats)) = (signed_in("admin"), flour_and_oats())
+    ids = [flour, oats]
+    statuses = simulate(only: [], () => tasks.map_index(2, i => {
+      planner.post_call(Server.products.set_discontinued(ids[i], true)).status()
+    }))
+
+    expect statuses.count(status => status == 200) == 1
+    expect planner.send(Server.products.list()).count(it => it.is_discontinued) == 1
+  })
+}

@@ -31,9 +31,15 @@ pub Offer is Json
 
 // A product is never removed either. `once_offered` has the distributors that any earlier offer was
 // for, whose buyers may still read its name.
-pub data Product { name: Name, offer: Offer, once_offered: List<Text> = [] }
+pub data Product {
+  name: Name,
+  offer: Offer,
+  is_discontinued: Bool = false,
+  once_offered: List<Text> = [],
+}
 
 pub fn Product.is_offered_to(self, distributor_id: Str) -> Bool {
+  if @is_discontinued { return false }
   match @offer {
     :everyone => true
     :only(ids) => ids.has(distributor_id)
@@ -183,8 +189,19 @@ pub fn State.taking_part(self, product_id: Str) -> List<Text> {
   @active_distributors().filter(id => @is_offered(product_id, id))
 }
 
+pub fn State.is_current(self, product_id: Str) -> Bool {
+  claim result == (@products.row(product_id) is some(row) and not row.is_discontinued)
+
+  @products.read(product_id, product => product.is_discontinued) == false
+}
+
 // The ids of the products that the open week rations.
-pub fn State.current_products(self) -> List<Text> { @products.all().keys() }
+pub fn State.current_products(self) -> List<Text> {
+  claim result.all_distinct(id => id)
+  claim every id: Text { result.has(id) == @is_current(id) }
+
+  @products.all().keys().filter(id => @is_current(id))
+}
 
 pub fn State.set_week_plan(edit self, take plan: WeekPlan) {
   @plans.put(@open_week, Private(factory_id, plan))
@@ -230,6 +247,13 @@ pub State is saved_state.Stored {
 
     kept_products = tx.keeps_rule("only a planner changes the products", listed_by_planner)
     proved require kept_products
+
+    one_is_left = products.all_changes(before.products, (_, _, row) => {
+      row?.is_discontinued != true or not after.current_products().is_empty()
+    })
+
+    kept_one = tx.keeps_rule("the last current product isn't discontinued", one_is_left)
+    proved require kept_one
 
     remembers_offers = products.all_changes(before.products, (_, was, row) => {
       row is not some(now) or audit.remembers_offers(before, was, now)

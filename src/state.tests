@@ -244,6 +244,18 @@ test "a distributor that isn't offered a product can't ask for it, or be in its 
   expect not is_allowed_from(before, "pat", db => close(edit db, true_split()))
 }
 
+test "the last current product isn't discontinued" {
+  discontinued = Product {
+    name: "Flour",
+    offer: :everyone,
+    is_discontinued: true,
+    once_offered: ["alder", "birch"],
+  }
+
+  expect broken_rule(sample_state(), "pat", db => db.products.put(flour, discontinued))
+    == "the last current product isn't discontinued"
+}
+
 test "a product is known to just those that were offered it" {
   (id, product) =
     each(("gold", for_alder_alone()), (flour, Product { ..for_alder_alone(), once_offered: [] }))
