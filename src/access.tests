@@ -10,6 +10,7 @@ import ./people { id_of, invited }
 import ./requests
 import ./history
 import ./distributors
+import ./products
 
 // This fails if a user can see or change what's another's, or use what's only for staff. It finds
 // each export by itself.
@@ -217,6 +218,47 @@ test "a buyer can't tell whether another distributor is there" with scenarios {
     id = planner.send(Server.distributors.add("Birch"))
     _ = planner.send(Server.people.set_distributor(bo_id, Edit<Text?>.of(none, id)))
     play_on(Firm { id, buyer: copy bo }, [bo])
+  })
+}
+
+// Oats is added afterward, so its id mustn't count the products that came before it either.
+test "a buyer can't tell whether another distributor has its own brand" with scenarios {
+  set_time_limit(5m)
+  two_worlds.run(play, worlds => {
+    (planner, alder, birch) =
+      (signed_in("admin"), add_firm("Alder", "ann"), add_firm("Birch", "bo"))
+    outsiders = [copy birch.buyer, joined("mal")]
+    _ = worlds.secretly(
+      owner: planner,
+      outsiders: outsiders,
+      () => planner.post_call(Server.products.add("Alder Gold", :only([alder.id]))),
+    )
+
+    birch.ask(10, product: factory.add_product("Oats"))
+    for product in alder.week().products {
+      alder.ask(30, product: product.id)
+      set_plan(50, product: product.id)
+    }
+
+    try_to_close(outsiders)
+    expect birch.week().products.size == 2
+    close_week()
+  })
+}
+
+test "a buyer can't tell who else is offered their product" with scenarios {
+  set_time_limit(5m)
+  two_worlds.run(play, worlds => {
+    (planner, alder, birch) =
+      (signed_in("admin"), add_firm("Alder", "ann"), add_firm("Birch", "bo"))
+    alder.ask(70)
+    narrowing = factory.offering(state.first_product_id, :only([birch.id]))
+    _ = worlds.secretly(
+      owner: planner,
+      outsiders: [copy birch.buyer],
+      () => planner.post_call(narrowing),
+    )
+    play_on(birch, [birch.buyer])
   })
 }
 

@@ -63,7 +63,9 @@ pub fn has_no_minimum(db: State, distributor_id: Str) -> Bool {
 // Whether nobody who has just lost this product is left with a minimum or a cut for it.
 pub fn ends_minimums_with_offer(before: State, after: State, product_id: Str) -> Bool {
   plan = open_plan(after, product_id)
-  (plan.minimums.keys() + plan.cuts.keys()).all(id => after.is_offered(product_id, id) or not before.is_offered(product_id, id))
+  (plan.minimums.keys() + plan.cuts.keys()).all(
+    id => after.is_offered(product_id, id) or not before.is_offered(product_id, id)
+  )
 }
 
 // Whether those who knew of a product still do, and only its offer tells anyone else.

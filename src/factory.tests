@@ -82,7 +82,9 @@ pub fn add_product(name: Str, offer: Offer = :everyone) -> Text {
   signed_in("admin").send(Server.products.add(name, offer))
 }
 
-pub fn set_offer(product: Str, offer: Offer) { _ = signed_in("admin").send(offering(product, offer)) }
+pub fn set_offer(product: Str, offer: Offer) {
+  _ = signed_in("admin").send(offering(product, offer))
+}
 
 pub fn offering(product: Str, offer: Offer) -> calls.ExportCall<Offer> {
   listed = signed_in("admin").send(Server.products.list())

@@ -1,10 +1,15 @@
 // Plays drawn steps on the server and on a plain model of NOTES.md, and compares them after each.
 // The model uses no code from share/: it deals out one case at a time.
+import calls { Edit }
 import server/scenarios { kill, start }
 import ../share/rationing { Cases }
 import ./account { signed_in }
 import ./distributors
-import ./factory { Firm, add_firm, close_week, set_plan }
+import ./factory {
+  Firm, add_firm, close_week, flour_and_oats, item, open_week, set_discontinued, set_offer,
+  set_plan,
+}
+import ./requests { Item }
 import ./main { play }
 import ./weeks
 
@@ -12,19 +17,26 @@ import ./weeks
 type Few = Int where 0 <= it <= 5
 type Who = Int where 0 <= it <= 2
 
+type Which = Int where 0 <= it <= 1
+
 type Step =
-  | ask(Who, new_cases: Few, giving_up: Few)
-  | set_minimum(Who, Few)
-  | set_cut(Who, Few?)
+  | ask(Which, Who, new_cases: Few, giving_up: Few)
+  | ask_for_both(Who, new_cases: Few)
+  | set_minimum(Which, Who, Few)
+  | set_cut(Which, Who, Few?)
+  | offer(Which, to_all_but: Who?)
+  | set_discontinued(Which, Bool)
   | retire(Who)
   | restore(Who)
   | crash
 
-type Steps = List<Step> where it.size <= 5
-data Week { steps: Steps, spare: Few }
+type Steps = List<Step> where it.size <= 8
+data Week { steps: Steps, spare: [Few; 2] }
 
+// One distributor's figures for one product.
 data Account {
   is_retired: Bool = false,
+  is_picked: Bool = true,
   carried: Int = 0,
   stated: Int? = none,
   standing: Int = 0,
@@ -35,13 +47,31 @@ data Account {
 fn Account.need(self) -> Int { @stated else @carried }
 fn Account.minimum(self) -> Int { @cut else @standing }
 
-data Model { accounts: List<Account> = List.filled(3, Account {}), line: List<Int> = [] }
+// One product, which knows nothing of the other.
+data Model {
+  id: Text,
+  is_discontinued: Bool = false,
+  accounts: List<Account> = List.filled(3, Account {}),
+  line: List<Int> = [],
+}
+
+fn Model.is_offered_to(self, who: Int) -> Bool { not @is_discontinued and @accounts[who].is_picked }
+
+fn Model.takes_part(self, who: Int) -> Bool {
+  @is_offered_to(who) and not @accounts[who].is_retired
+}
+
+fn Model.end_lost_minimums(edit self) {
+  for who in 0..3 {
+    if not @takes_part(who) { (@accounts[who].standing, @accounts[who].cut) = (0, none) }
+  }
+}
 
 // Returns the cases that are left over.
 fn Model.close(edit self, supply: Int) -> Int {
   newcomers = [0, 1, 2].filter(who => not @line.has(who))
-  @line = (@line + newcomers).filter(who => not @accounts[who].is_retired)
-  var hands = @accounts.map(it => if it.is_retired { 0 } else { min(it.minimum(), it.need()) })
+  @line = (@line + newcomers).filter(who => @takes_part(who))
+  var hands = @accounts.map(it => min(it.minimum(), it.need()))
   var stock = supply - hands.sum(), to_the_back = List<Int>()
   for round in 0..supply {
     var reached = List<Int>()
@@ -59,10 +89,10 @@ fn Model.close(edit self, supply: Int) -> Int {
   @line = @line.filter(who => not to_the_back.has(who)) + to_the_back
   for who in 0..3 {
     was = @accounts[who]
-    @accounts[who] = if was.is_retired {
-      Account { is_retired: true }
-    } else {
+    @accounts[who] = if @takes_part(who) {
       Account { carried: was.need() - hands[who], standing: was.standing, allotted: hands[who] }
+    } else {
+      Account { is_retired: was.is_retired, is_picked: was.is_picked }
     }
   }
 
@@ -77,12 +107,12 @@ fn save_plan(model: Model, firms: [Firm], spare: Int) -> Int {
     who => model.accounts[who].cut.map(cut => (Text(firms[who].id), Cases(cut)))
   )
   supply = model.accounts.sum(it => it.minimum()) + spare
-  set_plan(supply, minimums, cuts)
+  set_plan(supply, minimums, cuts, model.id)
   supply
 }
 
 fn change_plan(edit model: Model, firms: [Firm], who: Who, make_edit: fn(edit Account)) {
-  if model.accounts[who].is_retired { return }
+  if not model.takes_part(who) { return }
   var changed = copy model
   make_edit(edit changed.accounts[who])
   if changed.accounts[who].minimum() > changed.accounts[who].standing {
@@ -93,65 +123,114 @@ fn change_plan(edit model: Model, firms: [Firm], who: Who, make_edit: fn(edit Ac
   }
 }
 
-fn take_step(edit model: Model, firms: [Firm], step: Step) {
+fn ask_for_both(edit models: [Model], firm: Firm, who: Who, new_cases: Few) {
+  week = firm.week()
+  was = week.products.map(it => Item { product_id: it.id, request: it.entry.stated() })
+  now = models.map(model => item(model.id, new_cases, model.accounts[who].carried))
+  reply = firm.buyer.post_call(Server.requests.save(firm.id, week.number, Edit.of(was, now)))
+  is_accepted = models.all(model => model.takes_part(who))
+  expect reply.status() == if is_accepted { 200 } else { 403 }
+  if is_accepted {
+    for edit model in models {
+      model.accounts[who].stated = new_cases + model.accounts[who].carried
+    }
+  }
+}
+
+fn take_step(edit models: [Model], firms: [Firm], step: Step) {
   match step {
-    :ask(who, new_cases, giving_up) => {
+    :ask(which, who, new_cases, giving_up) => {
+      edit model = models[which]
       kept = max(0, model.accounts[who].carried - giving_up)
-      if model.accounts[who].is_retired {
-        expect firms[who].ask(new_cases, keeping: kept) fails e and e.kind is :forbidden
-      } else {
-        firms[who].ask(new_cases, keeping: kept)
+      if model.takes_part(who) {
+        firms[who].ask(new_cases, keeping: kept, product: model.id)
         model.accounts[who].stated = new_cases + kept
+      } else {
+        expect firms[who].ask(new_cases, keeping: kept, product: model.id) fails e
+          and e.kind is :forbidden
       }
     }
-    :set_minimum(who, cases) => change_plan(edit model, firms, who, it => it.standing = cases)
-    :set_cut(who, cases) =>
-      change_plan(edit model, firms, who, it => it.cut = cases.map(cut => Int(cut)))
-    :retire(who) => {
-      signed_in("admin").send(Server.distributors.set_retired(firms[who].id, true))
-      model.accounts[who].is_retired = true
-      model.accounts[who].standing = 0
-      model.accounts[who].cut = none
+    :ask_for_both(who, new_cases) => ask_for_both(edit models, firms[who], who, new_cases)
+    :set_minimum(which, who, cases) =>
+      change_plan(edit models[which], firms, who, it => it.standing = cases)
+    :set_cut(which, who, cases) =>
+      change_plan(edit models[which], firms, who, it => it.cut = cases.map(cut => Int(cut)))
+    :offer(which, left_out) => {
+      picked = [0, 1, 2].filter(who => left_out != who).map(who => firms[who].id)
+      set_offer(models[which].id, if left_out is none { :everyone } else { :only(picked) })
+      for who in 0..3 { models[which].accounts[who].is_picked = left_out != who }
     }
-    :restore(who) => {
-      signed_in("admin").send(Server.distributors.set_retired(firms[who].id, false))
-      model.accounts[who].is_retired = false
+    :set_discontinued(which, true) if models[1 - which].is_discontinued => {
+      expect set_discontinued(models[which].id, true) fails e and e.message.contains("last current")
+    }
+    :set_discontinued(which, is_discontinued) => {
+      set_discontinued(models[which].id, is_discontinued)
+      models[which].is_discontinued = is_discontinued
+    }
+    :retire(who) | :restore(who) => {
+      is_retired = step is :retire(_)
+      signed_in("admin").send(Server.distributors.set_retired(firms[who].id, is_retired))
+      for edit model in models { model.accounts[who].is_retired = is_retired }
     }
     :crash => {
       kill()
       start([])
     }
   }
+
+  for edit model in models { model.end_lost_minimums() }
 }
 
-fn expect_agreement(model: Model, firms: [Firm]) {
+fn expect_agreement(models: [Model], firms: [Firm]) {
   for who, firm in firms {
-    (own, account) = (firm.product(), model.accounts[who])
-    expect (firm.week().is_retired, own.entry.minimum) == (account.is_retired, account.minimum())
-    expect own.standing_minimum == account.standing
-    expect (own.entry.carried, own.entry.need()) == (account.carried, account.need())
-    expect firm.last_line().map(line => Int(line.allotted)) == account.allotted
+    week = firm.week()
+    for model in models {
+      account = model.accounts[who]
+      expect week.is_retired == account.is_retired
+      received = week.last_week.first_where(it => it.product_id == model.id)
+      expect received.map(it => Int(it.allotment.line.allotted)) == account.allotted
+
+      on_form = week.products.first_where(it => it.id == model.id)
+      expect (on_form is not none) == model.is_offered_to(who)
+      own = on_form else continue
+      expect (own.entry.minimum, own.standing_minimum) == (account.minimum(), account.standing)
+      expect (own.entry.carried, own.entry.need()) == (account.carried, account.need())
+    }
   }
 }
 
 test "the server agrees with a plain model over six weeks" (weeks: [Week; 6]) with scenarios {
   set_time_limit(5m)
   play(() => {
-    firms = ["ann", "bo", "cy"].map(name => add_firm(name, name))
-    var model = Model {}
+    (firms, (flour, oats)) =
+      (["ann", "bo", "cy"].map(name => add_firm(name, name)), flour_and_oats())
+    var models = [Model { id: flour }, Model { id: oats }]
     for number, week in weeks {
       for step in week.steps {
-        take_step(edit model, firms, step)
-        expect_agreement(model, firms)
+        take_step(edit models, firms, step)
+        expect_agreement(models, firms)
       }
 
-      left_over = model.close(save_plan(model, firms, week.spare))
-      close_week()
-      expect_agreement(model, firms)
-      expect signed_in("admin").send(Server.weeks.closed(number + 1)).split.left_over == left_over
+      var left_over = [0, 0]
+      for which in 0..2 {
+        edit model = models[which]
+        supply = if model.is_discontinued { 0 } else { save_plan(model, firms, week.spare[which]) }
+        left_over[which] = model.close(supply)
+      }
 
-      in_line = factory.open_week().entries
-      expect in_line.map(entry => entry.distributor_id) == model.line.map(who => firms[who].id)
+      close_week()
+      expect_agreement(models, firms)
+      for which, model in models {
+        reading = Server.weeks.closed(number + 1, model.id)
+        if model.is_discontinued {
+          expect signed_in("admin").send(reading) fails e and e.kind is :not_found
+          continue
+        }
+
+        expect signed_in("admin").send(reading).split.left_over == left_over[which]
+        in_line = open_week(model.id).entries
+        expect in_line.map(entry => entry.distributor_id) == model.line.map(who => firms[who].id)
+      }
     }
   })
 }

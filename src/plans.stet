@@ -131,10 +131,17 @@ pub fn details(db: State, product_id: Str, plan: Plan) -> Details {
 }
 
 // Leaves out the blanks, and any row that isn't for a distributor that takes part.
-fn by_distributor(db: State, product_id: Str, typed: [Minimum], column: fn(Minimum) -> Cases?) -> Map<Text, Cases> {
+fn by_distributor(
+  db: State,
+  product_id: Str,
+  typed: [Minimum],
+  column: fn(Minimum) -> Cases?,
+) -> Map<Text, Cases> {
   var figures = Map<Text, Cases>()
   for row in typed {
-    if column(row) is some(cases) and db.is_active(row.distributor_id) and db.is_offered(product_id, row.distributor_id) {
+    if column(row) is some(cases)
+        and db.is_active(row.distributor_id)
+        and db.is_offered(product_id, row.distributor_id) {
       figures[row.distributor_id] = cases
     }
   }

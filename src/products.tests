@@ -8,7 +8,6 @@ import ./factory {
 }
 import ./distributors
 import ./history
-import ./weeks
 import ./main { play }
 
 test "a factory starts with one product, which a planner renames and adds to"

@@ -52,7 +52,9 @@ pub fn own_week(user: User, db: State, accounts: Members) -> OwnWeek? {
     is_retired: distributor.is_retired,
     closes_on: announcement.closes_on,
     notice: announcement.notice,
-    products: known.filter(product => product.is_offered).map(product => own_product(db, accounts, buyer, product)),
+    products: known
+      .filter(product => product.is_offered)
+      .map(product => own_product(db, accounts, buyer, product)),
     last_week: known.map(product => received(db, buyer, product)).filter_map(it => it),
   }
 }
@@ -94,7 +96,9 @@ fn accept(db: State, buyer: Buyer, seen: [Item], typed: Item) -> Item {
   product =
     buyer.product(db, typed.product_id) else fail calls.not_found("There's no such product.")
   if not product.is_offered {
-    fail calls.forbidden("The factory isn't taking your requests for {product.name}. Ask its planner.")
+    fail calls.forbidden(
+      "The factory isn't taking your requests for {product.name}. Ask its planner."
+    )
   }
 
   entry = own_entry(db, buyer, product.id)

@@ -16,6 +16,10 @@ class Client:
         self.cookie = ""
 
     def call(self, export, **arguments):
+        body = self.send("POST", f"/_calls/{export}", json.dumps(arguments))
+        return json.loads(body) if body else None
+
+    def send(self, method, path, sent=None):
         connection = http.client.HTTPConnection("127.0.0.1", int(os.environ["PORT"]), timeout=30)
         headers = {
             "content-type": "application/json",
@@ -23,13 +27,13 @@ class Client:
             "idempotency-key": str(uuid.uuid4()),
             "origin": os.environ["URL"],
         }
-        connection.request("POST", f"/_calls/{export}", json.dumps(arguments), headers)
+        connection.request(method, path, sent, headers)
         reply = connection.getresponse()
         body = reply.read()
         connection.close()
-        assert reply.status in (200, 204), (export, reply.status, body)
+        assert reply.status in (200, 204), (path, reply.status, body)
         self.cookie = reply.getheader("set-cookie", self.cookie).split(";")[0]
-        return json.loads(body) if body else None
+        return body
 
 
 def eventually(attempt):

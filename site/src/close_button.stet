@@ -1,7 +1,6 @@
 // The button that closes the open week.
 import calls
 import icons { Icon }
-import locale
 import router
 import widgets/dialog
 import ../../src/overview { Overview }

@@ -60,11 +60,17 @@ pub view OfferDialog(product: Listed, firms: List<distributors.Listed>, on.close
 view OfferFields(edit offer: Draft<Offer>, firms: List<distributors.Listed>) {
   var search = ""
   live picked = @offer.only.map(id => Text(id.text()))
-  live options = firms.map(it => Option { value: it.id, label: if it.is_retired { "{it.name} (retired)" } else { it.name } })
+  live options = firms.map(it => Option {
+    value: it.id,
+    label: if it.is_retired { "{it.name} (retired)" } else { it.name },
+  })
 
   <fieldset>
     <legend>"Offered to"</legend>
-    <label><input type="radio" value="everyone" checked={edit @offer}/> "Every distributor, including later ones"</label>
+    <label>
+      <input type="radio" value="everyone" checked={edit @offer}/>
+      "Every distributor, including later ones"
+    </label>
     <label><input type="radio" value="only" checked={edit @offer}/> "Only those that I pick"</label>
   </fieldset>
   if @offer.only.is_on() {

@@ -22,9 +22,13 @@ view ProductsScreen() at "/products" in Shell {
     <button class="primary" on.click={@is_adding = true}>"Add a product"</button>
   </header>
   <ul class="list">
-    for product in @listed.sorted_by(it => it.is_discontinued) { <ProductRow product={product} firms={@firms} on.offer={@offering_id = product.id}/> }
+    for product in @listed.sorted_by(it => it.is_discontinued) {
+      <ProductRow product={product} firms={@firms} on.offer={@offering_id = product.id}/>
+    }
   </ul>
-  if @is_adding { <AddDialog firms={@firms} on.close={@is_adding = false}/> }
+  if @is_adding {
+    <AddDialog firms={@firms} on.close={@is_adding = false}/>
+  }
   if @listed.first_where(it => it.id == @offering_id) is some(product) {
     <OfferDialog product={product} firms={@firms} on.close={@offering_id = none}/>
   }
@@ -36,7 +40,12 @@ view ProductRow(product: Listed, firms: List<distributors.Listed>, on.offer) {
 
   fn discontinue() {
     detail = "Its standing minimums and cuts end, and nobody can order it until it's brought back. If a week closes meanwhile, its requests and carried need are lost too."
-    if await dialog.confirm("Discontinue {@name}?", detail: detail, accept: "Discontinue", is_destructive: true) {
+    if await dialog.confirm(
+      "Discontinue {@name}?",
+      detail: detail,
+      accept: "Discontinue",
+      is_destructive: true,
+    ) {
       await Server.products.set_discontinued(product.id, true)
     }
   }
@@ -45,16 +54,28 @@ view ProductRow(product: Listed, firms: List<distributors.Listed>, on.offer) {
     if @is_renaming {
       <RenameForm product={product} on.close={@is_renaming = false}/>
     } else {
-      <div class="product"><strong>{@name}</strong><small>"For {audience(product, firms)}"</small></div>
+      <div class="product">
+        <strong>{@name}</strong><small>"For {audience(product, firms)}"</small>
+      </div>
       if product.is_discontinued { <span class="badge">"Discontinued"</span> }
-      <button class="small" aria-label="Change who is offered {@name}" on.click={on.offer()}>"Offer to…"</button>
+      <button class="small" aria-label="Change who is offered {@name}" on.click={on.offer()}>
+        "Offer to…"
+      </button>
       <button class="ghost small" aria-label="Rename {@name}" on.click={@is_renaming = true}>
         "Rename"
       </button>
       if product.is_discontinued {
-        <button class="ghost small" aria-label="Bring back {@name}" on.click={await Server.products.set_discontinued(product.id, false)}>"Bring back"</button>
+        <button
+          class="ghost small"
+          aria-label="Bring back {@name}"
+          on.click={await Server.products.set_discontinued(product.id, false)}
+        >
+          "Bring back"
+        </button>
       } else {
-        <button class="ghost small" aria-label="Discontinue {@name}" on.click={await discontinue()}>"Discontinue"</button>
+        <button class="ghost small" aria-label="Discontinue {@name}" on.click={await discontinue()}>
+          "Discontinue"
+        </button>
       }
     }
   </li>
