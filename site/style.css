@@ -2,6 +2,20 @@
 
 @palette { color: #1f5f8b; gray: cool }
 
+/* In the top bar, a long name gives way to the links. */
+.shell > header > .account { flex: 1 1 0; min-width: 0; justify-content: end }
+.account a { overflow: hidden; text-overflow: ellipsis; white-space: nowrap }
+.account button { flex: none }
+/* A planner's six links get a row of their own on a tablet, and smaller words on a small phone. */
+@media screen and (48rem < width < 70rem) {
+  .shell > .planner-bar { flex-wrap: wrap; height: auto; padding-block: .5rem }
+  .shell > .planner-bar nav { order: 1; flex: 0 0 100% }
+  :root:has(.planner-bar) { scroll-padding-top: 6rem }
+}
+@media (width < 22.5rem) {
+  .shell > .planner-bar nav a { font-size: 3vw }
+}
+
 .short-form { max-width: 26rem }
 
 .sign-in { width: 100%; max-width: 24rem; margin-inline: auto }

@@ -30,7 +30,7 @@ pub view Shell(children: view()) in Layout {
   task live { await Server.follow_changes() }
 
   <div class="shell">
-    <header>
+    <header class.planner-bar={@me.role is not :buyer}>
       <a class="brand" href="/"><Icon name={icons.scale}/>"Evenhand"</a>
       <nav>
         if @me.role is :buyer {
@@ -45,7 +45,7 @@ pub view Shell(children: view()) in Layout {
         }
         <NavLink to="/rule" label="How it works"><Icon name={icons.lightbulb}/></NavLink>
       </nav>
-      <div class="row">
+      <div class="row account">
         <a href="/account">{@me.name}</a>
         // This waits for unfinished saves itself, and holds even if the tab is closed meanwhile.
         <button class="ghost small" on.click={Server.sign_out("/")}>"Sign out"</button>
