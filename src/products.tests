@@ -227,6 +227,14 @@ test "a planner has to say who is offered a product, and its plan has just those
     }
 
     expect firms.all(firm => on_form(firm).has("Gold"))
+
+    for button in ["Change who is offered Gold", "Only those that I pick", "Pick all"] {
+      tab.click(button)
+    }
+
+    tab.click(css(".chip:first-child .chip-remove"))
+    tab.click("Save")
+    expect firms.map(firm => on_form(firm).has("Gold")) == [false, true, true]
   })
 }
 

@@ -82,5 +82,9 @@ view OfferFields(edit offer: Draft<Offer>, firms: List<distributors.Listed>) {
       on.search={@search = value}
       on.change={@offer.only.set(value.map(it => it.value))}
     />
+    // So that taking it from one of 200 distributors isn't 199 picks.
+    <div>
+      <button type="button" class="small" on.click={@offer.only.set(firms.map(it => it.id))}>"Pick all"</button>
+    </div>
   }
 }
