@@ -12,6 +12,12 @@ import ./state {
   Closing, Distributor, Notice, Plan, Product, State, Submission, WeekPlan, factory_id,
 }
 
+fn contents<T>(stored: Private<T>) -> read T {
+  from stored
+
+  stored.read(private_rows.read_as(stored.owner)) else panic("that's its owner")
+}
+
 // ## Planners
 
 pub fn distributor(db: State, _planner: Staff, id: Str) -> Distributor {
@@ -32,7 +38,7 @@ pub fn current_product(db: State, planner: Staff, id: Str) -> Product {
 pub fn open<T>(_planner: Staff, stored: Private<T>) -> read T {
   from stored
 
-  stored.read(private_rows.read_as(stored.owner)) else panic("that's its owner")
+  contents(stored)
 }
 
 pub fn week_plan(db: State, planner: Staff) -> WeekPlan {
@@ -94,9 +100,19 @@ pub fn Buyer.product(self, db: State, id: Str) -> KnownProduct? {
   KnownProduct { id, name: row.name, is_offered: row.is_offered_to(@distributor_id) }
 }
 
+pub fn Buyer.product_ids(self, db: State) -> List<Text> {
+  claim result.strictly_sorted((a, b) => a < b)
+  claim every id: Text { result.has(id) == (@product(db, id) is not none) }
+
+  db.products.all().keys().filter(id => @product(db, id) is not none)
+}
+
 // By name.
 pub fn Buyer.products(self, db: State) -> List<KnownProduct> {
-  known = db.products.all().keys().filter_map(id => @product(db, id))
+  claim result.all_distinct(it => it.id)
+  claim every it in result { identical(@product(db, it.id), some(it)) }
+
+  known = @product_ids(db).map(id => @product(db, id) else panic("it's listed"))
   known.sorted_by(it => unicode.name_key(it.name))
 }
 
@@ -110,7 +126,7 @@ pub data Announcement { closes_on: time.Date? = none, notice: Notice = "" }
 
 pub fn Buyer.announcement(self, db: State) -> Announcement {
   db.plans.read(db.open_week, stored => {
-    whole = stored.read(private_rows.read_as(factory_id)) else panic("the factory owns every plan")
+    whole = contents(stored)
     Announcement { closes_on: whole.closes_on, notice: whole.notice }
   }) else Announcement {}
 }
@@ -121,7 +137,7 @@ pub data Terms { minimum: Cases = 0, standing_minimum: Cases = 0 }
 
 pub fn Buyer.terms(self, db: State, product_id: Str) -> Terms {
   db.plans.read(db.open_week, stored => {
-    whole = stored.read(private_rows.read_as(factory_id)) else panic("the factory owns every plan")
+    whole = contents(stored)
     part = whole.plans.get(product_id) else return Terms {}
     Terms {
       minimum: part.minimum_for(@distributor_id),
@@ -137,8 +153,7 @@ pub fn Buyer.allotment(self, db: State, week: Int, product_id: Str) -> Allotment
   claim if result is some(own) { own.line.entry.distributor_id == @distributor_id }
 
   try db.closings.read(week, stored => {
-    whole =
-      stored.read(private_rows.read_as(factory_id)) else panic("the factory owns every closing")
+    whole = contents(stored)
     line = try whole.splits.get(product_id)?.line_for(@distributor_id)
     some(Allotment { week, closed_at: whole.at, line })
   })

@@ -9,8 +9,33 @@ import ./state { Closing, Plan, Product, State, Submission, WeekPlan, factory_id
 // before the closing.
 pub fn is_faithful(db: State, stored: Private<Closing>) -> Bool {
   closing = stored.read(read_as(factory_id)) else return false
-  closing.splits.keys() == db.current_products()
-    and closing.splits.all((product_id, split) => is_faithful_split(db, product_id, split))
+  has_every_product(db, closing.splits) and first_wrong(db, closing.splits) is none
+}
+
+fn has_every_product(db: State, splits: Map<Text, Sheet>) -> Bool {
+  claim result == every id: Text { splits.has(id) or not db.is_current(id) }
+
+  db.current_products().all(id => splits.has(id))
+}
+
+// The first product that isn't current, or whose split is wrong.
+pub fn first_wrong(db: State, splits: Map<Text, Sheet>) -> Text? {
+  claim if result is some(id) {
+    splits.has(id)
+      and (not db.is_current(id)
+        or (is_faithful_split(db, id, splits[id]) returns _
+          and not is_faithful_split(db, id, splits[id])))
+  } else {
+    every id, split in splits { db.is_current(id) and is_faithful_split(db, id, split) }
+  }
+
+  for product_id, split in splits {
+    if not db.is_current(product_id) or not is_faithful_split(db, product_id, split) {
+      return product_id
+    }
+  }
+
+  none
 }
 
 // Whether this is the split of a product's saved output among the right entries.
@@ -43,7 +68,11 @@ fn is_as_saved(db: State, product_id: Str, plan: Plan, previous: Sheet?, entry: 
 // Whether this request for the open week keeps no more than the week before left unmet.
 pub fn keeps_only_carried(db: State, product_id: Str, stored: Private<Submission>) -> Bool {
   submission = stored.read(read_as(stored.owner)) else return false
-  submission.request.kept_cases <= left_unmet(previous_split(db, product_id), stored.owner)
+  submission.request.kept_cases <= carried(db, product_id, stored.owner)
+}
+
+pub fn carried(db: State, product_id: Str, distributor_id: Str) -> Int {
+  left_unmet(previous_split(db, product_id), distributor_id)
 }
 
 // Whether the week that has just opened has the last one's standing minimums, and no cuts.
@@ -86,7 +115,7 @@ fn week_plan(db: State) -> WeekPlan {
   contents(stored)
 }
 
-fn open_plan(db: State, product_id: Str) -> Plan {
+pub fn open_plan(db: State, product_id: Str) -> Plan {
   db.plans.read(db.open_week, stored => contents(stored).plan_for(product_id)) else Plan {}
 }
 

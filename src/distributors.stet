@@ -54,13 +54,7 @@ export mutation set_retired(planner: Staff, edit db: State, id: Text, is_retired
   db.distributors.put(id, Distributor { ..distributor, is_retired })
 
   // A plan's form has no row for a retired distributor, so its minimum couldn't be lowered there.
-  if is_retired {
-    week = access.week_plan(db, planner)
-    db.set_week_plan(WeekPlan {
-      ..week,
-      plans: week.map_plans(plan => plan.only_for(other => other != id)),
-    })
-  }
+  if is_retired { db.set_week_plan(access.week_plan(db, planner).without(id)) }
 }
 
 // Every distributor's name, by its id.

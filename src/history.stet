@@ -2,7 +2,7 @@
 // buyers.
 import calls
 import server/backend { Staff, User }
-import ./access { Allotment }
+import ./access { Allotment, Buyer }
 import ./naming { Named }
 import ./products
 import ./state { Closing, State }
@@ -37,13 +37,12 @@ export query own(user: User, db: State, product_id: Text? = none) -> History<All
   buyer = access.as_buyer(db, user) else fail calls.forbidden("You don't buy for a distributor.")
   choices = buyer.products(db).map(it => Named { id: it.id, name: it.name })
   id = chosen(choices, product_id) else return History { products: [], product_id: none, weeks: [] }
+  History { products: choices, product_id: id, weeks: own_weeks(db, buyer, id) }
+}
+
+fn own_weeks(db: State, buyer: Buyer, product_id: Str) -> List<Allotment> {
   weeks = List.filled_by(db.last_week(), weeks_ago => db.last_week() - weeks_ago)
-  allotments = weeks.map(week => buyer.allotment(db, week, id))
-  History {
-    products: choices,
-    product_id: id,
-    weeks: allotments.filter_map(allotment => allotment),
-  }
+  weeks.map(week => buyer.allotment(db, week, product_id)).filter_map(allotment => allotment)
 }
 
 fn chosen(choices: [Named], wanted: Text?) -> Text? {

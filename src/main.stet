@@ -14,6 +14,7 @@ import server/private_rows
 import server/saved_state
 import ../share/many_weeks
 import ./access
+import ./independence
 import ./people
 import ./privacy
 import ./products

@@ -62,7 +62,9 @@ export mutation save(
 }
 
 // Replaces one product's plan for the open week.
-pub fn put(edit db: State, planner: Staff, product_id: Str, take plan: Plan) {
+pub fn put(edit db: State, planner: Staff, product_id: Str, plan: Plan) {
+  claim identical(access.plan(db, planner, product_id), plan)
+
   var week_plan = access.week_plan(db, planner)
   week_plan.plans[product_id] = plan
   db.set_week_plan(week_plan)

@@ -74,9 +74,26 @@ export mutation set_discontinued(planner: Staff, edit db: State, id: Text, is_di
 
 // Saves a change in who is offered a product. Those who lose it lose their minimums and cuts too.
 fn offer_anew(edit db: State, planner: Staff, id: Str, was: Product, now: Product) {
+  // Those who keep it keep theirs.
+  claim every other: Text {
+    (before, after) = (access.plan(old db, planner, id), access.plan(db, planner, id))
+    if now.is_offered_to(other) {
+      after.minimums.get(other) == before.minimums.get(other)
+        and after.cuts.get(other) == before.cuts.get(other)
+    }
+  }
+
   once_offered = db.distributors.all().keys().filter(it => was.is_known_to(it))
   db.products.put(id, Product { ..now, once_offered })
   plan = access.plan(db, planner, id).only_for(it => now.is_offered_to(it))
+  prove every other: Text {
+    saved = access.plan(old db, planner, id)
+    if now.is_offered_to(other) {
+      plan.minimums.get(other) == saved.minimums.get(other)
+        and plan.cuts.get(other) == saved.cuts.get(other)
+    }
+  }
+
   plans.put(edit db, planner, id, plan)
 }
 

@@ -108,9 +108,42 @@ pub WeekPlan is store.Row {
 
 pub fn WeekPlan.plan_for(self, product_id: Str) -> Plan { @plans.get(product_id) else Plan {} }
 
-// Every product's plan, after `change`.
-pub fn WeekPlan.map_plans(self, change: fn(Plan) -> Plan) -> Map<Text, Plan> {
-  Map.of(@plans.keys(), id => (id, change(@plan_for(id))))
+// Ends a distributor's standing minimums and cuts, for every product.
+pub fn WeekPlan.without(self, distributor_id: Str) -> WeekPlan {
+  claim every id, plan in result.plans {
+    @plans.has(id) and plan.is_without(@plan_for(id), distributor_id)
+  }
+
+  claim every id, _ in @plans { result.plans.has(id) }
+
+  WeekPlan {
+    ..self,
+    plans: Map.of(@plans.keys(), id => (id, @plan_for(id).without(distributor_id))),
+  }
+}
+
+fn Plan.without(self, distributor_id: Str) -> Plan {
+  claim result.is_without(self, distributor_id)
+
+  @only_for(id => id != distributor_id)
+}
+
+pub spec fn Plan.is_without(self, was: Plan, distributor_id: Str) -> Bool {
+  not @minimums.has(distributor_id) and not @cuts.has(distributor_id) and every id: Text {
+    id == distributor_id
+      or (@minimums.get(id) == was.minimums.get(id) and @cuts.get(id) == was.cuts.get(id))
+  }
+}
+
+// What's left of each product's plan when the week closes.
+pub fn WeekPlan.standing_plans(self) -> Map<Text, Plan> {
+  claim every id, plan in result {
+    plan.minimums == @plan_for(id).minimums and plan.cuts.is_empty()
+  }
+
+  claim every id, _ in @plans { result.has(id) }
+
+  Map.of(@plans.keys(), id => (id, Plan { minimums: @plan_for(id).minimums, cuts: Map() }))
 }
 
 // `splits` are by product.
@@ -248,8 +281,8 @@ pub State is saved_state.Stored {
     kept_products = tx.keeps_rule("only a planner changes the products", listed_by_planner)
     proved require kept_products
 
-    one_is_left = products.all_changes(before.products, (_, _, row) => {
-      row?.is_discontinued != true or not after.current_products().is_empty()
+    one_is_left = products.all_changes(before.products, (id, _, _) => {
+      after.is_current(id) or not before.is_current(id) or not after.current_products().is_empty()
     })
 
     kept_one = tx.keeps_rule("the last current product isn't discontinued", one_is_left)

@@ -54,7 +54,29 @@ pub fn a_valid_order_is_saved(
 
   was = shown.map(product => Item { product_id: product.id, request: product.entry.stated() })
   now = List.filled_by(shown.size, i => Item { product_id: shown[i].id, request: typed[i] })
-  _ = requests.save(user, edit db, edit tx, week.distributor_id, week.number, Edit.of(was, now))
+  buyer = access.as_buyer(db, user) else return false
+  positions = requests.on_form(db, buyer)
+  prove positions.all_distinct(it => it.product.id)
+  prove now.all_distinct(it => it.product_id) and was.all_distinct(it => it.product_id)
+  prove every i in 0..shown.size { typed[i].kept_cases <= shown[i].entry.carried }
+  prove every i in 0..shown.size {
+    positions[i].product.is_offered
+      and identical(requests.look_up(db, buyer, now[i].product_id), some(positions[i]))
+  }
+
+  prove every i in 0..shown.size {
+    identical(was.first_where(it => it.product_id == now[i].product_id), some(was[i]))
+  }
+
+  looked_up = requests.look_up_all(db, buyer, now)
+  prove every i in 0..shown.size { identical(looked_up[i], some(positions[i])) }
+  prove every i in 0..shown.size { requests.is_valid(looked_up[i], was, now[i]) }
+
+  change = Edit.of(was, now)
+  prove identical(change.stand_in().was, was) and identical(change.stand_in().now, now)
+  stated = requests.save(user, edit db, edit tx, week.distributor_id, week.number, change)
+  prove identical(stated, now)
+  prove identical(buyer.products(db), buyer.products(old db))
   saved = requests.own_week(user, db, accounts) else return false
   saved.products.map(product => product.entry.request) == typed.map(request => some(request))
 }

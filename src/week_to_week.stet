@@ -1,5 +1,5 @@
 // Proves that each product's weeks are the kind that share/many_weeks.stet is about. `State.rules`
-// saves only a closing whose every split `audit.is_faithful_split` accepts. Nothing calls this
+// saves only a closing that `audit.is_faithful` accepts. Nothing calls this
 // code.
 import server/private_rows { Private }
 import ../share/many_weeks { follows }
@@ -8,6 +8,19 @@ import ./audit
 import ./state { Closing, State, factory_id }
 
 // `db` is the State before the closing.
+pub proof fn each_current_product_is_closed(db: State, closing: Closing, product_id: Str) {
+  require audit.is_faithful(db, Private(factory_id, closing))
+  claim closing.splits.has(product_id) == db.is_current(product_id)
+  claim if closing.splits.get(product_id) is some(split) {
+    audit.is_faithful_split(db, product_id, split)
+  }
+
+  prove identical(
+    Private(factory_id, closing).read(private_rows.read_as(factory_id)),
+    some(closing),
+  )
+}
+
 pub proof fn a_closing_follows_the_last(db: State, product_id: Str, split: Sheet, last: Closing) {
   require audit.is_faithful_split(db, product_id, split)
   require is_last_closing(db, last) and last.splits.has(product_id)

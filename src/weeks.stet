@@ -51,12 +51,18 @@ export mutation close(planner: Staff, edit db: State, edit tx: Tx, seen: Seen<De
     fail calls.invalid("Enter the output for {name} before you close the week.")
   }
 
-  closed_plan = access.week_plan(db, planner)
   db.closings.insert(week, split_open_week(db, planner, tx.now))
+  open_next_week(edit db, planner, time.date(tx.now))
+}
+
+fn open_next_week(edit db: State, planner: Staff, today: time.Date) {
+  claim audit.carries_minimums_on(old db, db)
+
+  closed_plan = access.week_plan(db, planner)
   db.open_week = db.next_week()
   db.set_week_plan(WeekPlan {
-    plans: closed_plan.map_plans(it => Plan { minimums: it.minimums, cuts: Map() }),
-    closes_on: next_closing_day(closed_plan.closes_on, time.date(tx.now)),
+    plans: closed_plan.standing_plans(),
+    closes_on: next_closing_day(closed_plan.closes_on, today),
   })
 }
 
@@ -66,9 +72,24 @@ fn split_open_week(db: State, planner: Staff, now: Moment) -> Private<Closing> {
   }
 
   claim result.owner == factory_id
-  claim if db.is_valid() { audit.is_faithful(db, result) }
+  claim if audit.is_faithful(db, result) returns is_right { is_right or not db.is_valid() }
 
-  splits = Map.of(db.current_products(), id => (id, split_product(db, planner, id)))
+  current = db.current_products()
+  var splits = Map<Text, Sheet>()
+  for at, product_id in current {
+    invariant every id in current[..at] { splits.has(id) }
+    invariant every id, split in splits {
+      db.is_current(id)
+        and if audit.is_faithful_split(db, id, split) returns is_right {
+          is_right or not db.is_valid()
+        }
+    }
+
+    splits[product_id] = split_product(db, planner, product_id)
+  }
+
+  prove every id: Text { splits.has(id) == db.is_current(id) }
+  prove if db.is_valid() { audit.first_wrong(db, splits) is none }
   Private(factory_id, Closing { splits, planner_id: planner.id, at: now })
 }
 

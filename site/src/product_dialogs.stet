@@ -84,7 +84,9 @@ view OfferFields(edit offer: Draft<Offer>, firms: List<distributors.Listed>) {
     />
     // So that taking it from one of 200 distributors isn't 199 picks.
     <div>
-      <button type="button" class="small" on.click={@offer.only.set(firms.map(it => it.id))}>"Pick all"</button>
+      <button type="button" class="small" on.click={@offer.only.set(firms.map(it => it.id))}>
+        "Pick all"
+      </button>
     </div>
   }
 }
