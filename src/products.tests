@@ -1,6 +1,6 @@
 import tasks
 import test_tabs { css }
-import server/scenarios { kill, start }
+import server/scenarios { kill, start, wait }
 import ./account { signed_in }
 import ./factory {
   Firm, add_firm, add_product, add_three_firms, close_week, closing, flour_and_oats, offering,
@@ -336,5 +336,27 @@ test "when two planners discontinue the last two products at once, one is left" 
 
     expect statuses.count(status => status == 200) == 1
     expect planner.send(Server.products.list()).count(it => it.is_discontinued) == 1
+  })
+}
+
+test "what a buyer has typed stays with its product as others are renamed or taken away"
+    with scenarios, test_tabs {
+  play(() => {
+    (alder, (flour, _)) = (add_firm("Alder", "ann"), flour_and_oats())
+    tab = alder.buyer.open_tab("/")
+    tab.type("New cases needed of Flour", "70")
+    tab.type("New cases needed of Oats", "40")
+    is_renamed = each(true, false)
+    if is_renamed {
+      _ = signed_in("admin").send(Server.products.rename(flour, Edit.of("Flour", "Wheat")))
+    } else {
+      factory.set_discontinued(flour, true)
+    }
+
+    // The first press only points out that the form has changed.
+    wait(each(0s, 5s))
+    for _ in 0..3 { tab.click("Save request") }
+    expect alder.week().products.map(it => "{it.name} {it.entry.need()}").join(", ")
+      == if is_renamed { "Oats 40, Wheat 70" } else { "Oats 40" }
   })
 }

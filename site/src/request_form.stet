@@ -14,6 +14,14 @@ pub view RequestForm(week: OwnWeek) {
     @draft.any(item => item.product_id.text() == product.id and item.value() is none)
   })
 
+  // The form would keep a row that has been typed in, though its product can no longer be ordered.
+  // It has no fields then, and would stop every save.
+  task drop_lost_products {
+    restart on @draft.count(item => not is_offered(week, item))
+
+    @draft.retain(item => is_offered(week, item))
+  }
+
   <form
     class="card request"
     edits={edit @draft}
@@ -39,6 +47,10 @@ pub view RequestForm(week: OwnWeek) {
       }
     </div>
   </form>
+}
+
+fn is_offered(week: OwnWeek, item: Draft<Item>) -> Bool {
+  week.products.any(product => product.id == item.product_id.text())
 }
 
 view ProductFields(product: OwnProduct, edit request: Draft<Request>) {
