@@ -66,10 +66,10 @@ None.
 
 ### Ordering
 - A buyer has one form for all of their products. Saving states each product that's on it, or else saves nothing and names the product that was refused. A product that was offered after the form was drawn stays unstated.
-- A request that was already stated, and that the buyer didn't change, is left as it's saved, with its saver and time. One that they did change is refused if a colleague has changed it meanwhile. If a colleague's change to another product reaches the form while they're typing, the first press of Save only points it out.
+- A request that was already stated, and that the buyer didn't change, is left as it's saved, with its saver and time. One that they did change is refused if a colleague has changed it meanwhile. If a colleague's change to another product, or a change in the list of products, reaches the form while they're typing, the first press of Save only points it out.
 
 ### The plan
-- Each product's plan is saved by itself. The closing day and the notice are for the whole week, and are saved on its overview, where the week is also closed.
+- Each product's plan is saved by itself. The closing day and the notice are for the whole week, and are saved on its overview, where the week is also closed. A plan's page asks before it's left unsaved.
 - The output has to be entered each week, and may be 0. A planner may change the plan until the closing.
 - A blank cut is no cut. A plan with a cut above its standing minimum is refused, naming the distributor. A blank standing minimum counts as 0.
 - **Cut to fit** is offered while the typed standing minimums come to more than the typed output. For each that's above 0, it fills in that minimum times the output, divided by their total and rounded down, in place of any cut that was there. It ignores the requests, and saves nothing.

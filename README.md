@@ -1,6 +1,6 @@
 # Evenhand
 
-A web app that shares a factory's scarce output among its distributors, under a rule that gives a rationed buyer nothing extra for inflating an order. Each week, buyers privately state how many cases they need, and a planner enters the output and any guaranteed minimums, which can be cut for one bad week. Closing the week meets the minimums, raises everyone evenly until the stock runs out, and carries unmet need into the next week. NOTES.md has the rules.
+A web app that shares a factory's scarce output among its distributors, under a rule that gives a rationed buyer nothing extra for inflating an order. Each week, buyers privately state how many cases they need of each product that they're offered, and a planner enters each product's output and any guaranteed minimums, which can be cut for one bad week. One closing then splits every product by itself: it meets the minimums, raises everyone evenly until the stock runs out, and carries unmet need into the next week. NOTES.md has the rules.
 
 ## Starting it
 
@@ -8,13 +8,13 @@ A web app that shares a factory's scarce output among its distributors, under a 
     stet test     # runs the tests, which need Node 22.15 or later
     stet prove    # proves the claims
 
-Open http://127.0.0.1:8081 and sign in as that admin. Add the distributors, and invite a buyer for each. With no mail settings, each invitation's link is printed. Then enter the output under This week, and close the week once the requests are in. The server also starts with no settings, but has no planner until it's given an admin.
+Open http://127.0.0.1:8081 and sign in as that admin. Add the distributors, and invite a buyer for each. Under Products, rename "Product 1" and add any others. With no mail settings, each invitation's link is printed. Then open each product under This week and enter its output, and close the week once the requests are in. The server also starts with no settings, but has no planner until it's given an admin.
 
 Anyone can create an account, and sees no figures until a planner says which distributor they buy for. Planners are trusted: they see every request, and could invite a second address of their own as a buyer. So a buyer's page gives the address of whoever last saved the request (NOTES.md, Distributors and people). Admins give out roles, and can demote or disable each other.
 
 ## What's proved, and what's tested
 
-**Proved of the split,** for any requests, and any supply that covers the week's minimums (share/rationing.stet and share/sheet.stet):
+**Proved of each product's split,** for any requests, and any supply that covers the week's minimums (share/rationing.stet and share/sheet.stet):
 - It always returns an answer.
 - Nobody gets more than they asked for. Everyone gets this week's minimum, or their whole need if that's less.
 - Cases allotted and left over add up to the supply, and none is left over while anyone is short.
@@ -28,48 +28,59 @@ Anyone can create an account, and sees no figures until a planner says which dis
 - Nobody is overtaken by a newcomer, or by a distributor that was raised as far as they were.
 - Over any number of weeks, padding changes nobody's allotment or place in line, whether the buyer keeps it or gives it up. That takes the plans and the rivals' requests to be the same either way. It stops at the first week in which the buyer's real need would have been met and it's sent padding on top (NOTES.md, Padding). It doesn't cover asking for less, which can win an odd case (NOTES.md, Sharing).
 
-Those suppose that each week is split fairly, and takes its line and its carried need from the one before. Every closing that the server can save is proved to be such a week, including the first (src/week_to_week.stet).
+Those suppose that each week is split fairly, and takes its line and its carried need from the one before. Each product's part of every closing that the server can save is proved to be such a week, including its first (src/week_to_week.stet).
+
+**Proved between products** (src/independence.stet): a product's split depends only on the distributors, and on its own offer, plan, requests and last split. Saving another product's plan or offer, discontinuing it or bringing it back changes none of those, and nor does an order for other products. The split has the allotments, and settles next week's carried need and line.
 
 **Proved of every change that the server can save** (src/state.stet):
 - Only a distributor's own buyers change its request, and only for the open week. A planner never does, even if they're listed as a buyer.
-- A retired distributor's request can't change, and no request is saved that keeps more cases than were carried.
-- Only a planner changes the distributors, their buyers or the plan, and a plan only while its week is open.
+- A request can't change while its distributor is retired or isn't offered the product, and no request is saved that keeps more cases than were carried.
+- Only a planner changes the distributors, their buyers, the products or a plan, and a plan only while its week is open. The one exception is that the server adds "Product 1".
 - Only a planner closes a week. Weeks close in order, and a closed one is never changed.
-- A closing opens the next week with the same standing minimums, and no cuts.
-- Retiring a distributor ends its standing minimum and its cut.
-- A week is split from the saved output and requests, and from each cut or else the standing minimum. It has one line for each distributor that takes part. Its line for odd cases and its carried need come from the week before (src/audit.stet).
-- A distributor is never removed, and each buyer's distributor exists.
+- A closing has a split for every current product, and for no other. It opens the next week with the same standing minimums, and no cuts.
+- Retiring a distributor ends its standing minimums and its cuts. Taking a product from it, or discontinuing one, ends those for that product.
+- A product counts as known to a distributor only once it has been offered to it, and then stays known.
+- Each product is split from its saved output and requests, and from each cut or else the standing minimum. It has one line for each distributor that takes part. Its line for odd cases and its carried need come from the week before (src/audit.stet).
+- The last current product isn't discontinued.
+- No distributor or product is ever removed, and each buyer's distributor exists.
 
-Each of those is checked as a change is saved, too. Retiring or restoring a distributor is also proved to change no other minimum or cut (src/distributors.stet). The proofs trust Stet's store, and its sign-in for who the caller is. Of the rows that an earlier release saved, a start checks only the last rule, each private row's owner, and that the open week has no closing yet.
+Each of those is checked as a change is saved, too. Retiring or restoring a distributor is also proved to change no other minimum or cut (src/distributors.stet), and changing an offer to leave alone those of everyone who keeps the product (src/products.stet). The proofs trust Stet's store, and its sign-in for who the caller is. Of the rows that an earlier release saved, a start checks only the last rule, each private row's owner, and that the open week has no closing yet.
 
 **Checked at each change, and not proved:** only a planner sets someone else's name, no cut is above its standing minimum, and the week's minimums are within the output.
 
 **Proved to be accepted** (src/valid_calls.stet), though getting a call to the server and onto its disk is only tested:
-- Once the output has been entered, a planner who has seen the current plan can close the week. No request, minimum, cut or carried need can make that fail or panic.
-- A buyer who has seen their current request can replace it with any valid one, and it reads back as they typed it.
+- Once every current product has an output, a planner who has seen the current plans can close the week. No request, minimum, cut or carried need can make that fail or panic.
+- A buyer who has seen their current form can save any valid request for each product on it, and each reads back as they typed it.
 
-**Proved of what a buyer is sent** (src/privacy.stet): their week, their history and the answer to saving a request, including any refusal, stay the same whatever changes in:
+**Proved of what a buyer is sent** (src/privacy.stet): their week, their history of any product and the answer to saving an order, including any refusal, stay the same whatever changes in:
 - another distributor's request, who buys for it, its name, or whether it's there or retired;
-- the output, or another distributor's standing minimum or cut;
-- any part of a closed week but their own line and the time that it closed.
+- a product that was never offered to their distributor, including whether it exists;
+- who else is offered one of their products;
+- any output, or another distributor's standing minimum or cut;
+- any part of a closed week but their own lines and the time that it closed.
 
-That covers only those three calls, and not how long they take. It leaves out people's names and addresses, so it's only tested that a buyer is sent just those of whoever saved their own request. Requests, plans and closed weeks are also private rows, and the compiler checks that only five functions open them. That no other reply gives anything away is tested, by playing weeks twice with different secrets and comparing all that a rival is sent. A rationed buyer's own allotment does show how large the even share was, and their own cut roughly how deep a shortfall is.
+That covers only those three calls, and not how long they take. It leaves out people's names and addresses, so it's only tested that a buyer is sent just those of whoever saved their own request. Requests, plans and closed weeks are also private rows, and the compiler checks that only six functions open them. That no other reply gives anything away is tested, by playing weeks twice with different secrets and comparing all that a rival is sent. A rationed buyer's own allotment does show how large the even share was, and their own cut roughly how deep a shortfall is.
 
-**Only tested:** that the plan which is saved is the one that the planner typed, that a buyer is sent the right allotment, minimums and carried need, that a planner's other actions leave the standing minimums alone, that distributors' names are unique, that a planner isn't listed as a buyer, that the other valid changes are accepted, the accounts and invitations, the spreadsheet, and all that the page shows. The tests compare the server with a plain model over drawn runs of weeks (src/model.tests). They also include out-of-date screens, races, lost replies and crashes, and a year of 500 distributors on the built server.
+**Only tested:** that the plan which is saved is the one that the planner typed, that a buyer is sent the right allotment, minimums and carried need, that a planner's other actions leave the standing minimums alone, that colleagues who change different products don't undo each other, that an unchanged request keeps its saver, that a closing is refused on plans or offers that have changed, that older data becomes the first product's, that names are unique, that a planner isn't listed as a buyer, that the other valid changes are accepted, the accounts and invitations, the overview, the spreadsheet, and all that the page shows. The tests compare the server with a plain model over drawn runs of weeks with two products (src/model.tests). They also include out-of-date screens, races, lost replies and crashes, and a year on the built server, both with 500 distributors and with 200 and 30 products. That the top bar fits was measured by hand, from 280 to 1,500 pixels.
 
-The plan's page suits up to about 500 distributors, for which a save takes about a second in Chromium. The browser's work grows with the square of the rows: a save takes about 15 seconds with 1,000, and times out with 2,000.
+In a year in which 200 distributors ordered all of 30 products each week, an order took about 1 ms on the server, the overview 13 ms and a closing 21 ms. The server ended with about 260 MB of memory and 250 MB on disk, and restarted in a second.
+
+A plan's page suits up to about 500 distributors, for which a save takes about a second in Chromium. The browser's work grows with the square of the rows: a save takes about 15 seconds with 1,000, and times out with 2,000.
 
 ## Finding your way
 
 - share/ has the rule and the line for odd cases. The server closes weeks with it, and the page previews with it. The page also takes Cut to fit from there.
 - src/ is the server. Start at state.stet, for the data and its rules, and access.stet, for who sees what.
-- share/many_weeks.stet, and privacy.stet, valid_calls.stet and week_to_week.stet in src/, have only proofs.
+- share/many_weeks.stet, and independence.stet, privacy.stet, valid_calls.stet and week_to_week.stet in src/, have only proofs.
+- src/one_product.stet has the types that were saved before there were products, and test/one_product/ has such data.
 - site/src/ is the page, with a file for each screen.
 
-The page uses Stet's look, data tables, dialogs, menus, toasts and icons. It leaves three parts that might have fitted. The table's `grid` would keep the minimums outside the form that saves them together with the output. A plain select serves in place of `combobox`, since a factory's list of distributors is short. Times are given in full and not by `relative_time`, since they show whether a request was made before a closing.
+The page uses Stet's look, data tables, dialogs, menus, toasts and icons, and `MultiSelect` for picking distributors. It leaves four parts that might have fitted. The table's `grid` would keep the minimums outside the form that saves them together with the output. For choosing one distributor or product, a plain select serves in place of `combobox`, since those lists are short, and of `tabs`, since thirty wouldn't fit in a row. Times are given in full and not by `relative_time`, since they show whether a request was made before a closing.
 
 ## Putting it online
 Stet's pages are experimental, and `stet doc KNOWN.pages` lists their known bugs.
+
+Back up data from before there were products, since the first start upgrades it, and the older version then refuses it.
 
 For a hosting service, run `stet release --verify --target x86_64-linux-gnu` and then `stet deploy docker`, which adds a Dockerfile and out/backup. Ship everything in out/, and give it these settings. `stet doc DEPLOY BACKUPS` has the rest.
 - HOST=0.0.0.0 serves other machines, and PORT is 8080 by default. HOSTS lists the names that people call it by, separated by commas, such as notes.example.com or a router's nas.lan or nas.fritz.box. The server refuses any other, apart from an address or a local name such as localhost.

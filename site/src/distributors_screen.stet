@@ -58,7 +58,7 @@ view DistributorRow(distributor: Listed, buyers: List<Person>, on.invite) {
   var is_renaming = false
 
   fn retire() {
-    detail = "It loses its standing minimum and any cut, and gets no cases until it's restored. If a week closes meanwhile, it loses its carried need too."
+    detail = "It loses its standing minimums and any cuts, and gets no product until it's restored. If a week closes meanwhile, it loses its carried need too."
     if await dialog.confirm(
       "Retire {@name}?",
       detail: detail,
