@@ -65,11 +65,13 @@ export mutation set_offer(planner: Staff, edit db: State, id: Text, change: Edit
 
 export mutation set_discontinued(planner: Staff, edit db: State, id: Text, is_discontinued: Bool) {
   product = access.product(db, planner, id)
-  if is_discontinued and db.current_products().all(current => current == id) {
+  another = db.current_products().first_where(current => current != id)
+  if is_discontinued and another is none {
     fail calls.invalid("{product.name} is the last current product, so it can't be discontinued.")
   }
 
   offer_anew(edit db, planner, id, product, Product { ..product, is_discontinued })
+  prove if another is some(other) { db.is_current(other) }
 }
 
 // Saves a change in who is offered a product. Those who lose it lose their minimums and cuts too.

@@ -232,6 +232,7 @@ pub fn State.is_current(self, product_id: Str) -> Bool {
 pub fn State.current_products(self) -> List<Text> {
   claim result.all_distinct(id => id)
   claim every id: Text { result.has(id) == @is_current(id) }
+  claim every id: Text { not @is_current(id) or not result.is_empty() }
 
   @products.all().keys().filter(id => @is_current(id))
 }
