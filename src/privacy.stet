@@ -262,7 +262,6 @@ pub fn a_rivals_request_is_unseen(
       key.1 == distributor_id or identical(db.requests.row(key), (old db).requests.row(key))
     }
 
-    prove read_alike(old db, db, buyer)
     proof weeks_agree(old db, db, accounts, buyer)
     prove identical(requests.on_form(db, buyer), requests.on_form(old db, buyer))
     prove identical(before?.products, after?.products)

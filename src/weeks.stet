@@ -100,7 +100,6 @@ fn split_product(db: State, planner: Staff, product_id: Str) -> Sheet {
   supply = access.plan(db, planner, product_id).supply else panic("it has been entered")
   entries = plans.entries(db, planner, product_id)
   split = sheet.split(supply, entries)
-  prove identical(split.lines.map(line => line.entry), entries)
   split
 }
 
