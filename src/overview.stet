@@ -12,6 +12,7 @@ import ./weeks { Decision }
 pub data Summary {
   key product_id: Text,
   name: Text,
+  last_supply: Cases?,
   supply: Cases?,
   minimums: Int,
   need: Int,
@@ -61,6 +62,7 @@ fn summary(db: State, planner: Staff, product_id: Str) -> Summary {
   Summary {
     product_id,
     name: access.product(db, planner, product_id).name,
+    last_supply: access.last_supply(db, planner, product_id),
     supply: access.plan(db, planner, product_id).supply,
     minimums: entries.sum(entry => entry.minimum),
     need: entries.sum(entry => entry.need()),

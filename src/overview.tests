@@ -3,8 +3,8 @@ import test_tabs { css }
 import server/scenarios { wait }
 import ./account { signed_in }
 import ./factory {
-  add_firm, add_product, add_three_firms, close_week, closing, flour_and_oats, open_week, planning,
-  rows, set_plan, three_firms,
+  a_week_of_two_products, add_firm, add_product, add_three_firms, close_week, closing,
+  flour_and_oats, open_week, planning, rows, set_plan, three_firms,
 }
 import ./main { play }
 import ./people { invited }
@@ -86,7 +86,7 @@ test "the overview has each product's figures, and marks those without an output
     (_, (_, oats)) = (three_firms(), flour_and_oats())
     tab = signed_in("admin").open_tab("/")
     expect rows(tab)
-      == ["Flour | 120 | 90 | 1,500 | 3 of 3", "Oats | No output yet | 0 | 0 | 0 of 3"]
+      == ["Flour | – | 120 | 90 | 1,500 | 3 of 3", "Oats | – | No output yet | 0 | 0 | 0 of 3"]
     expect tab.is_disabled("Close the week") and tab.is_visible("Enter the output for Oats first")
 
     tab.click("Oats")
@@ -94,7 +94,7 @@ test "the overview has each product's figures, and marks those without an output
     tab.type("Output in cases", "4")
     tab.type("Standing minimum for Cedar", "5")
     for button in ["Cut to fit", "Save plan", "All products"] { tab.click(button) }
-    expect rows(tab) == ["Flour | 120 | 90 | 1,500 | 3 of 3", "Oats | 4 | 4 | 0 | 0 of 3"]
+    expect rows(tab) == ["Flour | – | 120 | 90 | 1,500 | 3 of 3", "Oats | – | 4 | 4 | 0 | 0 of 3"]
 
     tab.type("Closing day", "2027-03-05")
     expect tab.is_disabled("Close the week") and tab.is_visible("Save the announcement first")
@@ -103,6 +103,20 @@ test "the overview has each product's figures, and marks those without an output
     expect tab.has_text(css("dialog"), "120 cases of Flour and 4 cases of Oats")
     tab.click("Close and allot")
     expect (open_week().left_last_week, open_week(oats).left_last_week) == (0, 4)
+  })
+}
+
+test "the overview has last week's outputs beside this week's, or a dash"
+    with scenarios, test_tabs {
+  play(() => {
+    (_, _, oats) = a_week_of_two_products()
+    set_plan(7, product: oats)
+    _ = add_product("Rye")
+    expect rows(signed_in("admin").open_tab("/plan")) == [
+      "Flour | 120 | No output yet | 90 | 1,380 | 0 of 3",
+      "Oats | 100 | 7 | 0 | 0 | 0 of 3",
+      "Rye | – | No output yet | 0 | 0 | 0 of 3",
+    ]
   })
 }
 

@@ -62,6 +62,7 @@ view ProductTable(products: List<Summary>) {
   var chosen = Query {}
   live columns = [
     data_table.column("product.name", "Product", cell_class: "wrap"),
+    data_table.column("product.last_supply", "Last week's output"),
     data_table.column("product.supply", "Output"),
     data_table.column("product.minimums", "Minimums"),
     data_table.column("product.need", "Need"),
@@ -81,6 +82,7 @@ view ProductTable(products: List<Summary>) {
       product = row.product
       match field {
         "product.name" => <a class="row-link" href="/plan/{product.product_id}">{product.name}</a>
+        "product.last_supply" => "{figure(product.last_supply)}"
         "product.supply" => if product.supply is none {
           <span class="badge warning">"No output yet"</span>
         } else {
