@@ -64,7 +64,10 @@ pub fn split(db: State, planner: Staff, week: Int, product_id: Str) -> Sheet? {
 
 // A product's output in the week that has just closed, if it was current then.
 pub fn last_supply(db: State, planner: Staff, product_id: Str) -> Cases? {
-  try db.closings.read(db.last_week(), stored => open(planner, stored).splits.get(product_id)?.supply)
+  try db.closings.read(
+    db.last_week(),
+    stored => open(planner, stored).splits.get(product_id)?.supply,
+  )
 }
 
 pub fn closing(db: State, planner: Staff, week: Int) -> Closing? {

@@ -317,6 +317,7 @@ fn set_up_users(name: Str) -> Customer {
     staff_only: [
       "/_calls/people/*", "/_calls/distributors/*", "/_calls/plans/*", "/_calls/weeks/*",
       "/weeks/*", "/_calls/history/totals", "/_calls/products/*", "/_calls/overview/*",
+      "/_calls/repeating/*",
     ],
     refused: [(signed_out, "/_calls/account/profile"), (clerk, only_for_admins)],
     leavers: [(leaver, admin.new_call(Server.people.set_disabled(leaver_id, true)))],

@@ -10,6 +10,7 @@ import ./overview
 import ./people { invited }
 import ./plans { Details, Minimum, OpenWeek }
 import ./products
+import ./repeating
 import ./requests { Item, OwnProduct, OwnWeek }
 import ./state { Offer, first_product_id }
 import ./weeks
@@ -140,6 +141,12 @@ pub fn planning(
   })
 
   Server.plans.save(week.number, product, Edit.of(week.plan, Details { supply, minimums: rows }))
+}
+
+// Returns how many outputs were copied.
+pub fn press_repeat() -> Int {
+  planner = signed_in("admin")
+  planner.send(Server.repeating.repeat_outputs(planner.send(Server.overview.this_week()).number))
 }
 
 pub fn close_week() { signed_in("admin").send(closing()) }

@@ -9,6 +9,7 @@ import ./overview
 import ./people
 import ./plans
 import ./products
+import ./repeating
 import ./requests
 import ./reset
 import ./shipping
@@ -31,6 +32,7 @@ pub fn add(edit router: backend.Router) {
   people.add_routes(edit router)
   plans.add_routes(edit router)
   products.add_routes(edit router)
+  repeating.add_routes(edit router)
   requests.add_routes(edit router)
   reset.add_routes(edit router)
   weeks.add_routes(edit router)

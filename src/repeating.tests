@@ -1,0 +1,161 @@
+import calls { Edit }
+import tasks
+import server/scenarios { kill, start }
+import ./account { signed_in }
+import ./factory {
+  Firm, a_week_of_two_products, add_product, add_three_firms, close_week, closing, flour_and_oats,
+  open_week, planning, press_repeat, set_discontinued, set_plan, three_firms,
+}
+import ./main { play }
+import ./overview
+import ./people { invited }
+import ./plans
+
+// The open week's outputs, by the products' names.
+fn outputs() -> List<Cases?> {
+  signed_in("admin").send(Server.overview.this_week()).products.map(it => it.supply)
+}
+
+// Closes week 1 with these outputs of Flour and Oats, and returns their ids.
+fn close_first_week(of_flour: Cases, of_oats: Cases) -> (Text, Text) {
+  (_, (flour, oats)) = (add_three_firms(), flour_and_oats())
+  set_plan(of_flour, product: flour)
+  set_plan(of_oats, product: oats)
+  close_week()
+  (flour, oats)
+}
+
+// Saves a cut for the first distributor, and leaves the rest of Flour's plan as it is.
+fn cut_for_alder(cut: Cases) {
+  week = open_week()
+  var typed = copy week.plan
+  typed.minimums[0].cut = cut
+  _ = signed_in("admin")
+    .send(Server.plans.save(week.number, state.first_product_id, Edit.of(week.plan, typed)))
+}
+
+fn allotted(firms: [Firm]) -> List<Int> { firms.map(firm => firm.allotted()) }
+
+test "outputs are copied without left-over cases, for one week, and only by a press"
+    with scenarios {
+  play(() => {
+    (firms, _, oats) = a_week_of_two_products()
+    expect outputs() == [none, none] and open_week(oats).left_last_week == 40
+    expect press_repeat() == 2
+    kill()
+    start([])
+    expect outputs() == [120, 100] and open_week().number == 2
+
+    close_week()
+    expect allotted(firms) == [70, 40, 10] and open_week(oats).left_last_week == 100
+    expect outputs() == [none, none]
+  })
+}
+
+test "a copied output leaves the standing minimums and a cut as they were" with scenarios {
+  play(() => {
+    (firms, _, _) = a_week_of_two_products()
+    cut_for_alder(40)
+    expect press_repeat() == 2 and outputs() == [120, 100]
+    expect open_week().plan.minimums.map(row => (row.standing, row.cut))
+      == [(60, 40), (30, none), (none, none)]
+    close_week()
+    expect allotted(firms) == [57, 47, 16]
+  })
+}
+
+test "a product that missed last week's closing gets nothing, whatever it had earlier"
+    with scenarios {
+  play(() => {
+    (flour, oats) = close_first_week(120, 100)
+    set_discontinued(oats, true)
+    set_plan(90, product: flour)
+    close_week()
+    set_discontinued(oats, false)
+    expect press_repeat() == 1 and outputs() == [90, none]
+  })
+}
+
+test "a discontinued product gets nothing until it's brought back" with scenarios {
+  play(() => {
+    (_, oats) = close_first_week(120, 100)
+    set_discontinued(oats, true)
+    expect press_repeat() == 1
+    set_discontinued(oats, false)
+    expect outputs() == [120, none]
+    expect press_repeat() == 1 and outputs() == [120, 100]
+  })
+}
+
+// Closes a week with 100 of Oats, and with 70 of Flour, whose minimums of 90 were cut to fit.
+fn close_a_week_with_a_cut() {
+  (firms, (_, oats)) = (three_firms(), flour_and_oats())
+  set_plan(70, [(firms[0].id, 60), (firms[1].id, 30)], [(firms[0].id, 40)])
+  set_plan(100, product: oats)
+  close_week()
+}
+
+test "an output that's below this week's minimums isn't copied, and the others are" with scenarios {
+  play(() => {
+    close_a_week_with_a_cut()
+    expect press_repeat() == 1 and outputs() == [none, 100]
+    cut_for_alder(41)
+    expect press_repeat() == 0 and outputs() == [none, 100]
+    cut_for_alder(40)
+    expect press_repeat() == 1 and outputs() == [70, 100]
+  })
+}
+
+test "an output that's saved just before the press stays" with scenarios {
+  play(() => {
+    (flour, _) = close_first_week(120, 100)
+    (pat, _) = invited("pat", :planner)
+    set_plan(80, product: flour)
+    expect pat.send(Server.repeating.repeat_outputs(2)) == 1 and outputs() == [80, 100]
+  })
+}
+
+test "of two presses and a plan at the same time, each output is entered once" with scenarios {
+  play(() => {
+    (flour, _) = close_first_week(120, 100)
+    planners = [signed_in("admin"), invited("pat", :planner).0, invited("pia", :planner).0]
+    typing = planning(80, product: flour)
+    entered = simulate(only: [], () => tasks.map_index(3, i => {
+      if i > 0 { return planners[i].send(Server.repeating.repeat_outputs(2)) }
+      _ = planners[i].send(typing) catch e {
+        expect e.code == "changed_elsewhere"
+        return 0
+      }
+
+      1
+    }))
+
+    expect entered.sum() == 2 and outputs() == [if entered[0] == 1 { 80 } else { 120 }, 100]
+  })
+}
+
+test "a press is refused from a buyer, and for a week that isn't open" with scenarios {
+  play(() => {
+    (firms, _, _) = a_week_of_two_products()
+    (planner, for_week_2) = (signed_in("admin"), Server.repeating.repeat_outputs(2))
+    expect firms[0].buyer.send(for_week_2) fails e and e.kind is :forbidden
+    expect planner.send(Server.repeating.repeat_outputs(3)) fails e
+      and e.message == "Week 3 hasn't opened yet."
+    expect outputs() == [none, none]
+
+    _ = press_repeat()
+    close_week()
+    expect planner.send(for_week_2) fails e
+      and e.message == "Week 2 has closed, so it can't be changed."
+    expect outputs() == [none, none]
+  })
+}
+
+test "a week isn't closed on copied outputs that the planner hasn't seen" with scenarios {
+  play(() => {
+    _ = close_first_week(120, 100)
+    as_seen = closing()
+    _ = press_repeat()
+    expect signed_in("admin").send(as_seen) fails e and e.code == "changed_elsewhere"
+  })
+}
