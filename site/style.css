@@ -51,6 +51,8 @@ td a.row-link { font-weight: 600; color: var(--primary-text) }
 .notice { max-width: none; display: flex; gap: .75rem; align-items: center; overflow-wrap: anywhere }
 .notice svg { flex: none }
 
+.repeat p { flex: 1 1 100%; max-width: none; margin: 0; overflow-wrap: anywhere }
+
 .plan, .announcement { max-width: none; grid-template-columns: minmax(0, 1fr) }
 .plan > h2 { margin-top: .75rem }
 .plan-fields { display: flex; flex-wrap: wrap; gap: 1rem; align-items: start }

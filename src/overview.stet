@@ -6,6 +6,7 @@ import server/backend { Staff, Tx }
 import ../share/rationing { Cases }
 import ./access { Announcement }
 import ./plans
+import ./repeating
 import ./state { State, WeekPlan }
 import ./weeks { Decision }
 
@@ -14,6 +15,7 @@ pub data Summary {
   name: Text,
   last_supply: Cases?,
   supply: Cases?,
+  can_repeat: Bool,
   minimums: Int,
   need: Int,
   requests_stated: Int,
@@ -64,6 +66,7 @@ fn summary(db: State, planner: Staff, product_id: Str) -> Summary {
     name: access.product(db, planner, product_id).name,
     last_supply: access.last_supply(db, planner, product_id),
     supply: access.plan(db, planner, product_id).supply,
+    can_repeat: repeating.output_to_copy(db, planner, product_id) is not none,
     minimums: entries.sum(entry => entry.minimum),
     need: entries.sum(entry => entry.need()),
     requests_stated: entries.count(entry => entry.request is not none),

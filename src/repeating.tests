@@ -1,10 +1,11 @@
 import calls { Edit }
 import tasks
-import server/scenarios { kill, start }
+import test_tabs { BrowserTab, css }
+import server/scenarios { kill, start, wait }
 import ./account { signed_in }
 import ./factory {
   Firm, a_week_of_two_products, add_product, add_three_firms, close_week, closing, flour_and_oats,
-  open_week, planning, press_repeat, set_discontinued, set_plan, three_firms,
+  open_week, planning, press_repeat, rows, set_discontinued, set_plan, three_firms,
 }
 import ./main { play }
 import ./overview
@@ -65,14 +66,17 @@ test "a copied output leaves the standing minimums and a cut as they were" with 
 }
 
 test "a product that missed last week's closing gets nothing, whatever it had earlier"
-    with scenarios {
+    with scenarios, test_tabs {
   play(() => {
     (flour, oats) = close_first_week(120, 100)
     set_discontinued(oats, true)
     set_plan(90, product: flour)
     close_week()
     set_discontinued(oats, false)
-    expect press_repeat() == 1 and outputs() == [90, none]
+    tab = signed_in("admin").open_tab("/plan")
+    tab.click(button)
+    expect messages(tab) == ["1 output was copied. There's still no output for Oats."]
+    expect outputs() == [90, none]
   })
 }
 
@@ -157,5 +161,149 @@ test "a week isn't closed on copied outputs that the planner hasn't seen" with s
     as_seen = closing()
     _ = press_repeat()
     expect signed_in("admin").send(as_seen) fails e and e.code == "changed_elsewhere"
+  })
+}
+
+// ## Through the page
+
+const button = "Repeat last week's outputs"
+
+fn messages(tab: BrowserTab) -> List<Text> { tab.texts(css(".repeat p")) }
+
+test "one press fills in the overview, even if its reply is lost" with scenarios, test_tabs {
+  play(() => {
+    _ = a_week_of_two_products()
+    tab = signed_in("admin").open_tab("/plan")
+    expect rows(tab) == [
+      "Flour | 120 | No output yet | 90 | 1,380 | 0 of 3",
+      "Oats | 100 | No output yet | 0 | 0 | 0 of 3",
+    ]
+    expect messages(tab).is_empty()
+
+    tab.set_network(each(:ok, :lost_reply(1)))
+    always(
+      () => not tab.has_text(css("main"), "still no output"),
+      () => {
+        tab.click(button)
+        wait(45s)
+      },
+    )
+
+    expect messages(tab) == ["2 outputs were copied."] and tab.is_visible("Week 2")
+    expect rows(tab)
+      == ["Flour | 120 | 120 | 90 | 1,380 | 0 of 3", "Oats | 100 | 100 | 0 | 0 | 0 of 3"]
+
+    for step in ["Close the week", "Close and allot", "This week"] { tab.click(step) }
+    expect tab.is_visible("Week 3") and tab.is_visible(button) and messages(tab).is_empty()
+  })
+}
+
+test "an output of 0 isn't replaced, and a copied one can be changed" with scenarios, test_tabs {
+  play(() => {
+    (_, oats) = close_first_week(120, 100)
+    set_plan(0, product: oats)
+    tab = signed_in("admin").open_tab("/plan")
+    tab.click(button)
+    expect messages(tab) == ["1 output was copied."] and outputs() == [120, 0]
+    expect not tab.is_visible(button)
+
+    tab.click("Flour")
+    expect tab.value("Output in cases") == "120"
+    tab.type("Output in cases", "90")
+    tab.click("Save plan")
+    expect outputs() == [90, 0]
+  })
+}
+
+test "an output of 0 is copied, and a new product is named until it has one"
+    with scenarios, test_tabs {
+  play(() => {
+    _ = close_first_week(0, 50)
+    rye = add_product("Rye")
+    tab = signed_in("admin").open_tab("/plan")
+    tab.click(button)
+    expect messages(tab) == ["2 outputs were copied. There's still no output for Rye."]
+    expect rows(tab) == [
+      "Flour | 0 | 0 | 0 | 0 | 0 of 3",
+      "Oats | 50 | 50 | 0 | 0 | 0 of 3",
+      "Rye | – | No output yet | 0 | 0 | 0 of 3",
+    ]
+    expect tab.is_disabled("Close the week") and not tab.is_visible(button)
+
+    set_plan(5, product: rye)
+    wait(5s)
+    expect messages(tab) == ["2 outputs were copied."] and tab.is_enabled("Close the week")
+  })
+}
+
+test "every product that's still without an output is named" with scenarios, test_tabs {
+  play(() => {
+    _ = close_first_week(120, 100)
+    for name in ["Teff", "Rye", "Spelt", "Corn", "Bran"] { _ = add_product(name) }
+    tab = signed_in("admin").open_tab("/plan")
+    tab.click(button)
+    expect messages(tab)
+      == ["2 outputs were copied. There's still no output for Bran, Corn, Rye, Spelt, and Teff."]
+  })
+}
+
+test "the page says why an output can't be repeated, until a cut makes room"
+    with scenarios, test_tabs {
+  play(() => {
+    close_a_week_with_a_cut()
+    tab = signed_in("admin").open_tab("/plan")
+    tab.click(button)
+    expect messages(tab) == [
+      "1 output was copied. There's still no output for Flour.",
+      "Last week's output can't be repeated for Flour, since this week's minimums come to more.",
+    ]
+    expect not tab.is_visible(button)
+
+    cut_for_alder(40)
+    wait(5s)
+    tab.click(button)
+    expect messages(tab) == ["1 output was copied."] and outputs() == [70, 100]
+  })
+}
+
+test "the button isn't offered in week 1" with scenarios, test_tabs {
+  play(() => {
+    _ = add_three_firms()
+    tab = signed_in("admin").open_tab("/plan")
+    expect tab.is_visible("Week 1") and not tab.is_visible(button) and messages(tab).is_empty()
+    expect press_repeat() == 0 and outputs() == [none]
+  })
+}
+
+test "a slow press says that a colleague has done it, or has closed the week"
+    with scenarios, test_tabs {
+  play(() => {
+    _ = close_first_week(120, 100)
+    tab = signed_in("admin").open_tab("/plan")
+    tab.set_network(:late_request(5s), only: "/_calls/repeating/repeat_outputs")
+    tab.click(button)
+    expect press_repeat() == 2
+    is_closed = each(false, true)
+    if is_closed { close_week() }
+    wait(15s)
+    if is_closed {
+      expect tab.has_text(css("body"), "Week 2 has closed") and outputs() == [none, none]
+      expect messages(tab).is_empty()
+    } else {
+      expect messages(tab) == ["0 outputs were copied."]
+    }
+  })
+}
+
+test "a plan that was open during the press keeps the copied output" with scenarios, test_tabs {
+  play(() => {
+    _ = a_week_of_two_products()
+    tab = signed_in("admin").open_tab("/plan/{state.first_product_id}")
+    tab.type("Cut for Alder", "40")
+    _ = press_repeat()
+
+    // The first press only points out that the plan has changed.
+    for _ in 0..3 { tab.click("Save plan") }
+    expect outputs() == [120, 100] and open_week().plan.minimums[0].cut == 40
   })
 }

@@ -6,6 +6,7 @@ import widgets/toasts
 import ../../src/overview { Overview, Summary }
 import ./close_button { CloseButton }
 import ./layout { Field, Shell }
+import ./repeat_button { RepeatButton }
 import ./words { ClosingDay, figure }
 
 data Row { product: Summary }
@@ -54,6 +55,7 @@ view WeekOverview(week: Overview) {
       <button class.primary={not @is_saved}>"Save announcement"</button>
     </div>
   </form>
+  <RepeatButton week={week}/>
   <ProductTable products={week.products}/>
 }
 
