@@ -46,7 +46,19 @@ td a.row-link { font-weight: 600; color: var(--primary-text) }
 .request output { font-size: 1.25rem; font-weight: 650; font-variant-numeric: tabular-nums }
 .request :is(p, header) { max-width: none; margin: 0 }
 .request .status { white-space: normal }
-.request .save { display: flex; flex-wrap: wrap; gap: .5rem 1rem; align-items: center; border-top: 1px solid var(--border); padding-top: 1rem }
+
+/* Save request stays at the foot of the window, above a phone's bottom bar. Scrolling to a field
+   stops clear of both. */
+:root { --bottom-bar: 0rem }
+@media (width <= 48rem) { :root { --bottom-bar: 3.5rem } }
+:root:has(.request) { scroll-padding-bottom: calc(var(--bottom-bar) + 5.5rem) }
+.request .save { display: flex; gap: 1rem; align-items: center; border-top: 1px solid var(--border); padding-block: .75rem; background: inherit }
+.request .save button { flex: none }
+@media screen {
+  .request .save { position: sticky; bottom: var(--bottom-bar) }
+  /* A long list of mistakes mustn't grow over the field that's being mended. */
+  .request .save small { display: -webkit-box; -webkit-box-orient: vertical; -webkit-line-clamp: 3; overflow: hidden; overflow-wrap: anywhere }
+}
 
 .notice { max-width: none; display: flex; gap: .75rem; align-items: center; overflow-wrap: anywhere }
 .notice svg { flex: none }
