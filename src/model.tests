@@ -6,11 +6,13 @@ import ../share/rationing { Cases }
 import ./account { signed_in }
 import ./distributors
 import ./factory {
-  Firm, add_firm, close_week, flour_and_oats, item, open_week, set_discontinued, set_offer,
-  set_plan,
+  Firm, add_firm, close_week, flour_and_oats, item, open_week, press_repeat, set_discontinued,
+  set_offer, set_plan,
 }
 import ./requests { Item }
 import ./main { play }
+import ./overview
+import ./plans { Details }
 import ./weeks
 
 // With small numbers, the stock often runs out right at someone's need.
@@ -24,6 +26,8 @@ type Step =
   | ask_for_both(Who, new_cases: Few)
   | set_minimum(Which, Who, Few)
   | set_cut(Which, Who, Few?)
+  | clear_output(Which)
+  | repeat_outputs
   | offer(Which, to_all_but: Who?)
   | set_discontinued(Which, Bool)
   | retire(Who)
@@ -53,6 +57,9 @@ data Model {
   is_discontinued: Bool = false,
   accounts: List<Account> = List.filled(3, Account {}),
   line: List<Int> = [],
+  supply: Int? = none,
+  is_copied: Bool = false,
+  last_supply: Int? = none,
 }
 
 fn Model.is_offered_to(self, who: Int) -> Bool { not @is_discontinued and @accounts[who].is_picked }
@@ -67,8 +74,18 @@ fn Model.end_lost_minimums(edit self) {
   }
 }
 
+fn Model.can_repeat(self) -> Bool {
+  not @is_discontinued
+    and @supply is none
+    and @last_supply is some(last)
+    and last >= @accounts.sum(it => it.minimum())
+}
+
 // Returns the cases that are left over.
-fn Model.close(edit self, supply: Int) -> Int {
+fn Model.close(edit self) -> Int {
+  @last_supply = if @is_discontinued { none } else { @supply }
+  (@supply, @is_copied) = (none, false)
+  supply = @last_supply else 0
   newcomers = [0, 1, 2].filter(who => not @line.has(who))
   @line = (@line + newcomers).filter(who => @takes_part(who))
   var hands = @accounts.map(it => min(it.minimum(), it.need()))
@@ -100,15 +117,15 @@ fn Model.close(edit self, supply: Int) -> Int {
 }
 
 // Enters the model's minimums and cuts, and an output that's `spare` cases more than this week's
-// minimums. Returns that output.
-fn save_plan(model: Model, firms: [Firm], spare: Int) -> Int {
+// minimums.
+fn save_plan(edit model: Model, firms: [Firm], spare: Int) {
   minimums = [0, 1, 2].map(who => (Text(firms[who].id), Cases(model.accounts[who].standing)))
   cuts = [0, 1, 2].filter_map(
     who => model.accounts[who].cut.map(cut => (Text(firms[who].id), Cases(cut)))
   )
   supply = model.accounts.sum(it => it.minimum()) + spare
   set_plan(supply, minimums, cuts, model.id)
-  supply
+  (model.supply, model.is_copied) = (supply, false)
 }
 
 fn change_plan(edit model: Model, firms: [Firm], who: Who, make_edit: fn(edit Account)) {
@@ -116,9 +133,10 @@ fn change_plan(edit model: Model, firms: [Firm], who: Who, make_edit: fn(edit Ac
   var changed = copy model
   make_edit(edit changed.accounts[who])
   if changed.accounts[who].minimum() > changed.accounts[who].standing {
-    expect save_plan(changed, firms, 0) fails e and e.message.contains("above its standing minimum")
+    expect save_plan(edit changed, firms, 0) fails e
+      and e.message.contains("above its standing minimum")
   } else {
-    _ = save_plan(changed, firms, 0)
+    save_plan(edit changed, firms, 0)
     model = changed
   }
 }
@@ -155,6 +173,19 @@ fn take_step(edit models: [Model], firms: [Firm], step: Step) {
       change_plan(edit models[which], firms, who, it => it.standing = cases)
     :set_cut(which, who, cases) =>
       change_plan(edit models[which], firms, who, it => it.cut = cases.map(cut => Int(cut)))
+    :clear_output(which) => if not models[which].is_discontinued {
+      edit model = models[which]
+      week = open_week(model.id)
+      change = Edit.of(week.plan, Details { ..week.plan, supply: none })
+      _ = signed_in("admin").send(Server.plans.save(week.number, model.id, change))
+      (model.supply, model.is_copied) = (none, false)
+    }
+    :repeat_outputs => {
+      expect press_repeat() == models.count(model => model.can_repeat())
+      for edit model in models {
+        if model.can_repeat() { (model.supply, model.is_copied) = (model.last_supply, true) }
+      }
+    }
     :offer(which, left_out) => {
       picked = [0, 1, 2].filter(who => left_out != who).map(who => firms[who].id)
       set_offer(models[which].id, if left_out is none { :everyone } else { :only(picked) })
@@ -182,6 +213,15 @@ fn take_step(edit models: [Model], firms: [Firm], step: Step) {
 }
 
 fn expect_agreement(models: [Model], firms: [Firm]) {
+  summaries = signed_in("admin").send(Server.overview.this_week()).products
+  for model in models {
+    shown = summaries.first_where(it => it.product_id == model.id)
+    expect (shown is none) == model.is_discontinued
+    summary = shown else continue
+    expect summary.supply == model.supply and summary.last_supply == model.last_supply
+    expect summary.can_repeat == model.can_repeat()
+  }
+
   for who, firm in firms {
     week = firm.week()
     for model in models {
@@ -214,8 +254,11 @@ test "the server agrees with a plain model over six weeks" (weeks: [Week; 6]) wi
       var left_over = [0, 0]
       for which in 0..2 {
         edit model = models[which]
-        supply = if model.is_discontinued { 0 } else { save_plan(model, firms, week.spare[which]) }
-        left_over[which] = model.close(supply)
+        if not model.is_discontinued and not model.is_copied {
+          save_plan(edit model, firms, week.spare[which])
+        }
+
+        left_over[which] = model.close()
       }
 
       close_week()

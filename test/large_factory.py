@@ -34,6 +34,13 @@ def save_plan(planner, product_id):
     planner.call("plans/save", week=week["number"], product_id=product_id, change={"was": week["plan"], "now": plan})
 
 
+def repeat_outputs(planner, products):
+    """The last week had no cuts, so every one of its outputs meets the minimums."""
+    assert planner.call("repeating/repeat_outputs", week=WEEKS + 1) == len(products)
+    summaries = planner.call("overview/this_week")["products"]
+    assert [(it["last_supply"], it["supply"]) for it in summaries] == [(MOST, MOST)] * len(products)
+
+
 def play(planner, distributor_count, product_count):
     ids = [planner.call("distributors/add", name=f"Distributor {n}") for n in range(distributor_count)]
     products = ["first"]
@@ -56,6 +63,7 @@ def play(planner, distributor_count, product_count):
 
     spreadsheet = planner.send("GET", f"/weeks/{WEEKS}/allotments.csv")
     assert len(spreadsheet.splitlines()) == 1 + distributor_count * product_count
+    repeat_outputs(planner, products)
 
 
 for distributor_count, product_count in [(500, 1), (200, 30)]:
