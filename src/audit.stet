@@ -110,7 +110,7 @@ fn contents<T>(stored: Private<T>) -> read T {
   stored.read(read_as(stored.owner)) else panic("that's its owner")
 }
 
-fn week_plan(db: State) -> WeekPlan {
+pub fn week_plan(db: State) -> WeekPlan {
   stored = db.plans.get(db.open_week) else return WeekPlan {}
   contents(stored)
 }

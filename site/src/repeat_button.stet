@@ -17,7 +17,9 @@ pub view RepeatButton(week: Overview) {
     }
     // This isn't a toast, since the planner may have a long list to work through.
     <div role="status">
-      if @copied is some(count) { <p class="alert">{outcome(count, @unplanned.map(it => it.name))}</p> }
+      if @copied is some(count) {
+        <p class="alert">{outcome(count, @unplanned.map(it => it.name))}</p>
+      }
     </div>
     if not @too_low.is_empty() {
       <p class="alert warning">
