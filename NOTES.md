@@ -70,7 +70,7 @@
 
 ### Ordering
 - A buyer has one form for all of their products. Saving states each product that's on it, or else saves nothing and names the product that was refused. A product that was offered after the form was drawn stays unstated.
-- **Save request** stays in view for as long as the form does, on a phone too. It hides neither the field that's being typed in nor the phone's bottom bar.
+- **Save request** stays in view for as long as the form does, on a phone too. It hides neither the field that's being typed in nor the phone's bottom bar, so the list of mistyped products beside it is cut off after three lines.
 - A request that was already stated, and that the buyer didn't change, is left as it's saved, with its saver and time. One that they did change is refused if a colleague has changed it meanwhile. If a colleague's change to another product, or a change in the list of products, reaches the form while they're typing, the first press of Save only points it out.
 
 ### The plan
@@ -78,7 +78,7 @@
 - The output has to be typed or repeated each week, and may be 0. A planner may change the plan until the closing.
 - The overview shows each product's output from last week, which is the one that has just closed. A product that wasn't in that closing has a dash, whatever it had earlier.
 - **Repeat last week's outputs** saves that figure, without any left-over cases, for each current product that has no output yet, unless this week's minimums come to more. Nothing is copied until a planner presses it, and a copied output is like a typed one.
-- That button is offered only while it would copy something. Afterward the page says how many outputs were copied, and names every product that's still without one. A press is refused once its week has closed. One that finds nothing left to copy says so.
+- That button is offered only while it would copy something. Afterward the page says how many outputs were copied, and names every product that's still without one. A press is refused once its week has closed. One that finds nothing left to copy says so. Whenever the minimums stop an output from being repeated, the overview names the product.
 - A blank cut is no cut. A plan with a cut above its standing minimum is refused, naming the distributor. A blank standing minimum counts as 0.
 - **Cut to fit** is offered while the typed standing minimums come to more than the typed output. For each that's above 0, it fills in that minimum times the output, divided by their total and rounded down, in place of any cut that was there. It ignores the requests, and saves nothing.
 - While a minimum or a cut can't be read, or a cut is above its standing minimum, the preview shows no allotments, and says whose it is.

@@ -5,10 +5,10 @@ A web app that shares a factory's scarce output among its distributors, under a 
 ## Starting it
 
     ADMIN_EMAIL=you@example.com ADMIN_PASSWORD='a long password' stet run --watch
-    stet test     # runs the tests, which need Node 22.15 or later
+    stet test     # runs the tests, which need Node 22.15 or later, and Chromium
     stet prove    # proves the claims
 
-Open http://127.0.0.1:8081 and sign in as that admin. Add the distributors, and invite a buyer for each. Under Products, rename "Product 1" and add any others. With no mail settings, each invitation's link is printed. Then open each product under This week and enter its output, and close the week once the requests are in. The server also starts with no settings, but has no planner until it's given an admin.
+Open http://127.0.0.1:8081 and sign in as that admin. Add the distributors, and invite a buyer for each. Under Products, rename "Product 1" and add any others. With no mail settings, each invitation's link is printed. Then open each product under This week and enter its output, and close the week once the requests are in. In later weeks, **Repeat last week's outputs** fills in the missing ones with one press. The server also starts with no settings, but has no planner until it's given an admin.
 
 Anyone can create an account, and sees no figures until a planner says which distributor they buy for. Planners are trusted: they see every request, and could invite a second address of their own as a buyer. So a buyer's page gives the address of whoever last saved the request (NOTES.md, Distributors and people). Admins give out roles, and can demote or disable each other.
 
@@ -22,6 +22,13 @@ Anyone can create an account, and sees no figures until a planner says which dis
 - Within one week, a rationed buyer gets no more by asking for any other amount. If they ask for more, nobody's allotment changes.
 
 **Proved of Cut to fit** (share/cuts.stet): each cut is its standing minimum's share of the output, rounded down. None is above its standing minimum, and together they're within the output. That the page passes it the typed figures, and fills in the right rows, is only tested.
+
+**Proved of Repeat last week's outputs** (src/repeating.stet):
+- It never replaces an output that has been entered, and changes nothing in the factory's data but the open week's missing outputs.
+- Each current product without an output gets exactly the one that it had in the last closing, if it was in that and the figure meets this week's minimums. No other product gets one. Adding up those minimums is only tested.
+- The number that it reports is how many it copied, and it refuses a press for any week but the open one.
+
+When the button is offered, and what the page says afterward, are only tested.
 
 **Proved from week to week** (share/turns.stet and share/many_weeks.stet):
 - If one distributor gets an odd case while another goes short without one, the second stands ahead of the first next week.
@@ -63,7 +70,9 @@ That covers only those three calls, and not how long they take. It leaves out pe
 
 **Only tested:** that the plan which is saved is the one that the planner typed, that a buyer is sent the right allotment, minimums and carried need, that a planner's other actions leave the standing minimums alone, that colleagues who change different products don't undo each other, that an unchanged request keeps its saver, that a closing is refused on plans or offers that have changed, that older data becomes the first product's, that names are unique, that a planner isn't listed as a buyer, that the other valid changes are accepted, the accounts and invitations, the overview, the spreadsheet, and all that the page shows. The tests compare the server with a plain model over drawn runs of weeks with two products (src/model.tests). They also include out-of-date screens, races, lost replies and crashes, and a year on the built server, both with 500 distributors and with 200 and 30 products. That the top bar fits was measured by hand, from 280 to 1,500 pixels.
 
-In a year in which 200 distributors ordered all of 30 products each week, an order took about 1 ms on the server, the overview 13 ms and a closing 21 ms. The server ended with about 260 MB of memory and 250 MB on disk, and restarted in a second.
+That Save request stays in view is tested in Chromium, with 30 products, at a desktop's size and a phone's. No real phone's keyboard was tried. The page asks that a keyboard shrink the window, and is tested in one that small. A browser that ignores this, as Safari on an iPhone may, can show its keyboard over the button.
+
+In a year in which 200 distributors ordered all of 30 products each week, an order took about 1 ms on the server, the overview 13 ms, repeating the outputs 5 ms and a closing 21 ms. The server ended with about 260 MB of memory and 250 MB on disk, and restarted in a second.
 
 A plan's page suits up to about 500 distributors, for which a save takes about a second in Chromium. The browser's work grows with the square of the rows: a save takes about 15 seconds with 1,000, and times out with 2,000.
 

@@ -56,6 +56,7 @@ export mutation repeat_outputs(planner: Staff, edit db: State, week: Int) -> Int
     copied += 1
   }
 
+  // Without these steps, the proof's search takes a minute.
   prove every id: Text { current[..current.size].has(id) == db.is_current(id) }
   spec filled_in = week_plan
   db.set_week_plan(week_plan)
