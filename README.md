@@ -14,6 +14,8 @@ Anyone can create an account, and sees no figures until a planner says which dis
 
 ## What's proved, and what's tested
 
+*Odd cases* are the last few, which are too few to give one more to everyone who is short. Distributors stand in a *line* for them. *Padding* is asking for more than you need.
+
 **Proved of each product's split,** for any requests, and any supply that covers the week's minimums (share/rationing.stet and share/sheet.stet):
 - It always returns an answer.
 - Nobody gets more than they asked for. Everyone gets this week's minimum, or their whole need if that's less.
@@ -32,12 +34,12 @@ When the button is offered, and what the page says afterward, are only tested.
 
 **Proved from week to week** (share/turns.stet and share/many_weeks.stet):
 - If one distributor gets an odd case while another goes short without one, the second stands ahead of the first next week.
-- Nobody is overtaken by a newcomer, or by a distributor that was raised as far as they were.
-- Over any number of weeks, padding changes nobody's allotment or place in line, whether the buyer keeps it or gives it up. That takes the plans and the rivals' requests to be the same either way. It stops at the first week in which the buyer's real need would have been met and it's sent padding on top (NOTES.md, Padding). It doesn't cover asking for less, which can win an odd case (NOTES.md, Sharing).
+- Nobody is overtaken in line by a newcomer, or by a distributor that got at least as many cases above its minimum as they did.
+- Until a buyer is sent more than it really needs, its padding changes nobody's allotment or place in line, however many weeks that lasts. This supposes that the plans and the rivals' requests are the same either way.
 
-Those suppose that each week is split fairly, and takes its line and its carried need from the one before. Each product's part of every closing that the server can save is proved to be such a week, including its first (src/week_to_week.stet).
+Those hold for each product in every closing that the server can save (src/week_to_week.stet). They don't promise that odd cases even out: a distributor can lose its place in a week when nobody is short, and so miss every one, and asking for less can win one (NOTES.md, Sharing). Padding that is delivered comes out of the share of any rival who is short (NOTES.md, Padding).
 
-**Proved between products** (src/independence.stet): a product's split depends only on the distributors, and on its own offer, plan, requests and last split. Saving another product's plan or offer, discontinuing it or bringing it back changes none of those, and nor does an order for other products. The split has the allotments, and settles next week's carried need and line.
+**Proved between products** (src/independence.stet): a product's split depends only on the distributors, and on its own offer, plan, requests and last split. The split settles its allotments, and next week's carried need and line. Saving another product's plan or offer, discontinuing it or bringing it back changes none of that, and nor does an order that leaves this product out. But the order form sends all of a buyer's products together, so it's only tested that changing one there leaves the others alone.
 
 **Proved of every change that the server can save** (src/state.stet):
 - Only a distributor's own buyers change its request, and only for the open week. A planner never does, even if they're listed as a buyer.
@@ -46,12 +48,14 @@ Those suppose that each week is split fairly, and takes its line and its carried
 - Only a planner closes a week. Weeks close in order, and a closed one is never changed.
 - A closing has a split for every current product, and for no other. It opens the next week with the same standing minimums, and no cuts.
 - Retiring a distributor ends its standing minimums and its cuts. Taking a product from it, or discontinuing one, ends those for that product.
-- A product counts as known to a distributor only once it has been offered to it, and then stays known.
-- Each product is split from its saved output and requests, and from each cut or else the standing minimum. It has one line for each distributor that takes part. Its line for odd cases and its carried need come from the week before (src/audit.stet).
+- A distributor may know of a product only once it has been offered it, and from then on.
+- Each product is split from its saved output and requests, and from each cut or else the standing minimum. Each distributor that takes part is counted once. Its line for odd cases and its carried need come from the week before (src/audit.stet).
 - The last current product isn't discontinued.
 - No distributor or product is ever removed, and each buyer's distributor exists.
 
-Each of those is checked as a change is saved, too. Retiring or restoring a distributor is also proved to change no other minimum or cut (src/distributors.stet), and changing an offer to leave alone those of everyone who keeps the product (src/products.stet). The proofs trust Stet's store, and its sign-in for who the caller is. Of the rows that an earlier release saved, a start checks only the last rule, each private row's owner, and that the open week has no closing yet.
+Each of those is checked as a change is saved, too. It's also proved that retiring or restoring a distributor changes nobody else's minimum or cut (src/distributors.stet), and that those who keep a product keep theirs when its offer changes (src/products.stet).
+
+The proofs trust Stet's store, and its sign-in for who the caller is. Data that an earlier release saved is mostly trusted too. A start checks only that each buyer's distributor exists, that each private row has the right owner, and that the open week has no closing yet.
 
 **Checked at each change, and not proved:** only a planner sets someone else's name, no cut is above its standing minimum, and the week's minimums are within the output.
 
@@ -64,11 +68,20 @@ Each of those is checked as a change is saved, too. Retiring or restoring a dist
 - a product that was never offered to their distributor, including whether it exists;
 - who else is offered one of their products;
 - any output, or another distributor's standing minimum or cut;
-- any part of a closed week but their own lines and the time that it closed.
+- any part of a closed week but their own figures and the time that it closed.
 
 That covers only those three calls, and not how long they take. It leaves out people's names and addresses, so it's only tested that a buyer is sent just those of whoever saved their own request. Requests, plans and closed weeks are also private rows, and the compiler checks that only six functions open them. That no other reply gives anything away is tested, by playing weeks twice with different secrets and comparing all that a rival is sent. A rationed buyer's own allotment does show how large the even share was, and their own cut roughly how deep a shortfall is.
 
-**Only tested:** that the plan which is saved is the one that the planner typed, that a buyer is sent the right allotment, minimums and carried need, that a planner's other actions leave the standing minimums alone, that colleagues who change different products don't undo each other, that an unchanged request keeps its saver, that a closing is refused on plans or offers that have changed, that older data becomes the first product's, that names are unique, that a planner isn't listed as a buyer, that the other valid changes are accepted, the accounts and invitations, the overview, the spreadsheet, and all that the page shows. The tests compare the server with a plain model over drawn runs of weeks with two products (src/model.tests). They also include out-of-date screens, races, lost replies and crashes, and a year on the built server, both with 500 distributors and with 200 and 30 products. That the top bar fits was measured by hand, from 280 to 1,500 pixels.
+**Only tested:**
+- The plan that's saved is the one that the planner typed, and their other actions leave the standing minimums alone.
+- A buyer's form has every product that they're offered, and they're sent the right allotment, minimums and carried need.
+- Colleagues who change different products don't undo each other, and an unchanged request keeps its saver.
+- A closing is refused on plans or offers that have changed.
+- Older data becomes the first product's.
+- Names are unique, a planner isn't listed as a buyer, and the other valid changes are accepted.
+- The accounts and invitations, the overview, the spreadsheet, and all that the page shows.
+
+The tests compare the server with a plain model over drawn runs of weeks with two products (src/model.tests). They also include out-of-date screens, races, lost replies and crashes, and a year on the built server, both with 500 distributors and with 200 and 30 products. That the top bar fits was measured by hand, from 280 to 1,500 pixels.
 
 That Save request stays in view is tested in Chromium, with 30 products, at a desktop's size and a phone's. No real phone's keyboard was tried. The page asks that a keyboard shrink the window, and is tested in one that small. A browser that ignores this, as Safari on an iPhone may, can show its keyboard over the button.
 
