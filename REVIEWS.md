@@ -39,3 +39,41 @@ The first is new. README.md or NOTES.md names the rest, and each was tried.
 - **A plan's page is slow with 1,000 distributors.** Adding them, opening the plan and saving it took 33 seconds in all, against 4 with 200.
 
 A real phone's keyboard wasn't tried.
+
+## 2027-01-09, second review, at 71e4a48
+There are three new bugs. The first loses saved data, and the other two are small. The code hasn't changed since the review above, so its bugs are still open, and weren't tried again.
+
+### Tried
+All of this was on the built server, with Chromium for the page.
+- The dialogs for offers, invitations and buyers, and the forms that rename, by keyboard and mouse, and while a colleague changes the same thing.
+- Joining while being invited, odd addresses, a planner acting on an admin's invitation, and people who are demoted, disabled or moved with a page open. Two people on one browser saw nothing of each other's, and a buyer's open page was sent nothing when a rival's request or the output changed.
+- Back and Forward between two plans, nine plans in tabs, a product that's taken and given back during typing, saving while offline or while the server is down, three time zones and four other languages.
+- A data file that's cut short, damaged or missing, a second server on the same data, a linked data folder, data from before there were products, and a mail relay that's down across a restart or refuses one address.
+- History and the spreadsheet with 30 products, for three years with 200 distributors and nine weeks with 1,000. Each call took under 0.1 seconds.
+
+### Bugs
+Each starts in week 1 with Alder, Birch and Cedar, who each ask for 500 of Flour, which is offered to everyone. Its saved plan has an output of 120, and standing minimums of 60, 30 and none.
+
+**1. Enter in "Find a distributor" saves the half-made offer if the search has no match, which erases standing minimums.**
+- Input: under Products, a planner presses Offer to… for Flour, and chooses "Only those that I pick". They type `Adler`, and press Enter, which is the key that picks a name that's spelled right.
+- Right: nothing is picked or saved, and the dialog stays open. The planner was searching, and hasn't chosen to take Flour from anyone.
+- Seen: the dialog closes, Flour is "For no distributor", and every standing minimum for it is gone. Offering it to everyone again doesn't bring them back, and the closing then gives 40, 40 and 40 in place of 70, 40 and 10.
+- `Birch` with a space after it finds no match either, and does the same. So does a slip partway through a list: `Alder`, Enter, `Brich`, Enter leaves Flour to Alder alone, and erases Birch's 30.
+- In Add a product, it gives a name away. A planner names it "Own brand", chooses "Only those that I pick", presses Pick all, and types `Birch` and Enter to find the one to leave out. A name that's already picked has no match, so the product is added for all three. Birch's buyer still sees "Own brand" under History once the offer is corrected.
+
+**2. The closing day can be moved to yesterday.**
+- Input: a planner in Tokyo, at 10:31 on January 9, saves a closing day of January 8. That day has ended in UTC too.
+- Right: it's refused, since "the day can't be moved into the past" (NOTES.md).
+- Seen: "The announcement is saved", under a heading that says "Was due to close on Jan 8, 2027, and is still open". It was accepted in Berlin too. A comment in the code allows yesterday until 12:00 UTC on purpose, but NOTES.md has no such exception.
+
+**3. One invisible character makes a second Alder.**
+- Input: a planner adds a distributor by pasting `Alder` followed by U+2800, the blank Braille pattern. Its buyer asks for 500.
+- Right: it's refused, since two names can't be the same, whatever "any invisible characters" in them (NOTES.md). A zero-width space is refused.
+- Seen: the list has two rows that both read Alder, and each gets a share at the closing. U+2800 alone is accepted too, and gives a row with no name. This is unlikely to happen by accident.
+
+### For the owner to decide
+The first is new. NOTES.md names or implies the rest, and each was tried.
+- **An invitation outlives the admin who sent it.** An admin invited a second address as an admin, and was then disabled. The link still worked, and the new account disabled the first admin. People lists the invitation, but not who sent it.
+- **A retired distributor's buyers go on learning the factory's news.** After Birch was retired, its buyer saw the week's notice, and the name of a product that was then added for everyone.
+- **Retiring a distributor by mistake can't be fully undone.** Restoring Birch in the same week left it without its standing minimum of 30. The dialog does warn that minimums are lost.
+- **A name that only looks the same gets a share of its own,** as Alder with a Cyrillic A did.
