@@ -8,7 +8,7 @@ import ./products
 
 const search = "Picked distributors"
 
-fn picked(tab: BrowserTab) -> List<Text> { tab.texts(css(".chip")) }
+fn picked(tab: BrowserTab) -> List<Text> { tab.texts(css(".chip")).map(it => it.replace(" ×", "")) }
 
 fn offers() -> List<products.Listed> { signed_in("admin").send(Server.products.list()) }
 
@@ -55,5 +55,69 @@ test "searching for the distributor to leave out doesn't show it an own brand"
     bos = firms[1].buyer.open_tab("/")
     bos.click("History")
     expect not bos.received_text().contains("Own brand")
+  })
+}
+
+// ## Whatever is pressed
+
+// This goes through the dialog by Tab, so a control that's added later is tried too.
+test "no key on any control but Save or Add changes an offer" with scenarios, test_tabs {
+  set_time_limit(5m)
+  play(() => {
+    _ = factory.add_three_firms()
+    (tab, before) = (signed_in("admin").open_tab("/products"), offers())
+    (opener, first, last) = each(
+      ("Add a product", "Its name", "Add"),
+      ("Change who is offered Product 1", "Only those that I pick", "Save"),
+    )
+
+    keys =
+      each("enter enter", "z enter", "b shift+enter ctrl+enter", "space up enter", "left enter")
+    for stop in 0..20 {
+      tab.click(opener)
+      if tab.is_visible("Its name") { tab.type("Its name", "Own brand") }
+      for button in ["Only those that I pick", "Pick all", "Remove: Birch"] { tab.click(button) }
+      tab.focus(first)
+      for _ in 0..stop { tab.press("tab") }
+      if tab.is_focused(last) { return }
+      for key in keys.words() {
+        if tab.is_visible(css("dialog")) { tab.press(key) }
+      }
+
+      expect offers() == before
+      if tab.is_visible(css("dialog")) { tab.press_in("Cancel", "enter") }
+    }
+
+    panic("Tab never reached {last}")
+  })
+}
+
+test "Enter picks just what the search matches, whatever spaces are around it"
+    with scenarios, test_tabs {
+  set_time_limit(2m)
+  play(() => {
+    _ = factory.add_three_firms()
+    tab = signed_in("admin").open_tab("/products")
+    (before, after) = each(("", ""), (" ", ""), ("", "  "), ("\u{a0}", "\u{3000}"))
+    tab.click("Change who is offered Product 1")
+    tab.click("Only those that I pick")
+    for (typed, expected) in [
+      ("", ""),
+      ("Adler", ""),
+      ("ced", "Cedar"),
+      ("Cedar", "Cedar"),
+      ("", "Cedar"),
+      ("Birch", "Birch, Cedar"),
+    ] {
+      tab.click(search)
+      tab.type(search, "{before}{typed}{after}")
+      tab.press("enter")
+      expect tab.is_visible(css("dialog")) and picked(tab).join(", ") == expected
+    }
+
+    // The keyboard can still pick from the whole list, and save.
+    for key in ["down", "enter"] { tab.press(key) }
+    tab.press_in("Save", "enter")
+    expect tab.texts(css("li small")) == ["For Alder, Birch, and Cedar only"]
   })
 }
