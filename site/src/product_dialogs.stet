@@ -1,6 +1,8 @@
 // The forms that add a product, and say who is offered it.
+import browser
 import editing { Draft }
 import text_search
+import unicode
 import widgets/combobox { Option }
 import widgets/dialog
 import ../../src/distributors
@@ -59,12 +61,28 @@ pub view OfferDialog(product: Listed, firms: List<distributors.Listed>, on.close
 
 view OfferFields(edit offer: Draft<Offer>, firms: List<distributors.Listed>) {
   var search = ""
+  var is_after_arrow = false
   live picked = @offer.only.map(id => Text(id.text()))
   live options = firms.map(it => Option {
     value: it.id,
     label: if it.is_retired { "{it.name} (retired)" } else { it.name },
   })
 
+  // An empty search lists everyone, and MultiSelect would take Enter to mean the first of them. So
+  // this hears each key before it does, and lets that Enter through only if an arrow led to it.
+  fn ignore_idle_enter(field: HTMLElement) {
+    field.on_keydown(pressed => {
+      if pressed.key == "Enter" and @search.is_empty() and not @is_after_arrow {
+        pressed.stop_propagation()
+      }
+
+      @is_after_arrow = pressed.key is "ArrowDown" | "ArrowUp"
+    }, capture: true)
+  }
+
+  // Enter in any of a form's fields presses its first submit button. That mustn't be Save or Add,
+  // since a half-made offer ends minimums and shows names for good.
+  <button type="submit" hidden on.click={event.prevent_default()}>"Do nothing"</button>
   <fieldset>
     <legend>"Offered to"</legend>
     <label>
@@ -79,7 +97,8 @@ view OfferFields(edit offer: Draft<Offer>, firms: List<distributors.Listed>) {
       placeholder="Find a distributor"
       chosen={@options.filter(it => @picked.has(it.value))}
       options={@options.filter(it => text_search.contains(it.label, @search))}
-      on.search={@search = value}
+      on.mount={ignore_idle_enter(element)}
+      on.search={@search = unicode.trim(value)}
       on.change={@offer.only.set(value.map(it => it.value))}
     />
     // So that taking it from one of 200 distributors isn't 199 picks.
