@@ -5,6 +5,7 @@ import ./account { signed_in }
 import ./distributors
 import ./factory { Firm, allotments, close_week, set_offer, three_firms }
 import ./main { play }
+import ./people { invited }
 import ./state { first_product_id }
 
 type Departure = retired | no_longer_offered
@@ -65,3 +66,127 @@ test "a mistyped figure goes with its distributor" with scenarios, test_tabs {
     expect save_and_close(tab, firms) == [130, 70]
   })
 }
+
+test "a refusal that counted a distributor goes with it" with scenarios, test_tabs {
+  play(() => {
+    (firms, tab) = (three_firms(), signed_in("admin").open_tab("/plan/first"))
+    (field, text, refusal) = each(
+      ("Cut for Birch", "31", "The cut for Birch is above"),
+      ("Output in cases", "70", "The minimums come to 90, which is more"),
+    )
+
+    tab.type(field, text)
+    tab.click("Save plan")
+    expect tab.has_text(css(".form-error, .field-error"), refusal)
+    remove(firms, 1, :retired)
+    expect not tab.screen().contains(refusal)
+  })
+}
+
+test "a question about a distributor's figure goes with it" with scenarios, test_tabs {
+  play(() => {
+    (firms, tab) = (three_firms(), signed_in("admin").open_tab("/plan/first"))
+    tab.type("Output in cases", "200")
+    tab.type("Standing minimum for Birch", "20")
+    factory.set_plan(120, [(firms[0].id, 60), (firms[1].id, 25)])
+    tab.click("Save plan")
+    expect tab.is_visible("Keep mine")
+    remove(firms, 1, :retired)
+    expect not tab.is_visible("Keep mine") and save_and_close(tab, firms) == [130, 70]
+  })
+}
+
+test "a save that crosses a departure says that it was refused, and works at the next press"
+    with scenarios, test_tabs {
+  play(() => {
+    (firms, tab) = (three_firms(), signed_in("admin").open_tab("/plan/first"))
+    tab.type("Output in cases", "200")
+    tab.type("Cut for Birch", "5")
+    signed_in("admin").send(Server.distributors.set_retired(firms[1].id, true))
+    tab.click("Save plan")
+    wait(5s)
+    expect tab.has_text(css(".form-error"), "has changed since you saw it")
+    tab.click("Save plan")
+    expect factory.open_week().plan.supply == 200
+  })
+}
+
+test "a distributor that comes back has a blank row, which can be typed in and saved"
+    with scenarios, test_tabs {
+  play(() => {
+    (firms, tab) = (three_firms(), signed_in("admin").open_tab("/plan/first"))
+    tab.type("Cut for Birch", "1x")
+    tab.type("Cut for Alder", "40")
+    remove(firms, 1, :no_longer_offered)
+    set_offer(first_product_id, :everyone)
+    wait(5s)
+    expect (tab.value("Standing minimum for Birch"), tab.value("Cut for Birch")) == ("", "")
+
+    // Its standing minimum has ended since the form began, so the form asks which to keep.
+    tab.type("Standing minimum for Birch", "20")
+    for button in ["Save plan", "Keep mine"] { tab.click(button) }
+    expect save_and_close(tab, firms) == [60, 20] and firms[1].allotted() == 40
+  })
+}
+
+// ## Whatever was typed
+
+table Figure | text: Str? {
+  untouched  | none
+  blank      | ""
+  small      | "10"
+  large      | "70"
+  mistyped   | "1x"
+}
+
+data Row { standing: Figure, cut: Figure }
+
+const names: List<Text> = ["Alder", "Birch", "Cedar"]
+
+// Types in each of the rows that the page has.
+fn fill_in(tab: BrowserTab, output: Int, rows: [Row]) {
+  tab.type("Output in cases", "{output}")
+  for i, name in names {
+    if not tab.is_visible("Cut for {name}") { continue }
+    if rows[i].standing.text is some(text) { tab.type("Standing minimum for {name}", text) }
+    if rows[i].cut.text is some(text) { tab.type("Cut for {name}", text) }
+  }
+}
+
+type Place = Int where 0 <= it < 3
+
+test "a plan that a distributor leaves is just as if it had been typed afterward" (
+  rows: [Row; 3],
+  output: u8,
+  who: Place,
+  how: Departure,
+) with scenarios, test_tabs {
+  set_time_limit(5m)
+  play(() => {
+    (firms, early) = (three_firms(), signed_in("admin").open_tab("/plan/first"))
+    fill_in(early, output, rows)
+    remove(firms, who, how)
+    late = invited("pat", :planner).0.open_tab("/plan/first")
+    fill_in(late, output, rows)
+    expect plan_shown(early) == plan_shown(late)
+
+    for tab in [early, late] {
+      if tab.is_visible("Cut to fit") { tab.click("Cut to fit") }
+    }
+
+    expect plan_shown(early) == plan_shown(late)
+
+    // It's saved exactly when it can be previewed.
+    (previewed, before) = (allotments(late), factory.open_week().plan)
+    for _ in 0..2 { early.click("Save plan") }
+    if previewed.has("–") {
+      expect factory.open_week().plan == before
+    } else {
+      close_week()
+      expect firms.filter_map(firm => firm.last_line()).map(it => "{it.allotted}") == previewed
+    }
+  })
+}
+
+// All that the screen shows below its address and the top bar, with what's in the fields.
+fn plan_shown(tab: BrowserTab) -> Text { tab.screen().lines()[2..].join("\n") }
