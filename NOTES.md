@@ -31,6 +31,7 @@
 - A distributor's minimum for the week is its **cut** if it has one, and otherwise its **standing minimum**. The split, the preview, closed weeks and spreadsheets all use that.
 - A standing minimum changes only when a planner changes it, or its distributor stops taking part.
 - A cut is from 0 up to its standing minimum. It ends at the closing, or when its distributor stops taking part, so none outlasts its week.
+- A distributor that takes no part in a product has no effect on its Cut to fit, or on whether its plan can be saved.
 - The week's minimums come to no more than the output, even if some wouldn't be used. The standing ones may come to more.
 
 ### The weeks
@@ -84,6 +85,7 @@
 - A blank cut is no cut. A plan with a cut above its standing minimum is refused, naming the distributor. A blank standing minimum counts as 0.
 - **Cut to fit** is offered while the typed standing minimums come to more than the typed output. For each that's above 0, it fills in that minimum times the output, divided by their total and rounded down, in place of any cut that was there. It ignores the requests, and saves nothing.
 - While a minimum or a cut can't be read, or a cut is above its standing minimum, the preview shows no allotments, and says whose it is.
+- If a distributor stops taking part while a plan is being typed, its figures go with its row, and so does any earlier refusal of the plan. The other figures stay, even cuts that were made to fit its minimum. As after any change by a colleague, the first press of Save plan only points out that the plan has changed.
 - While the week is open, a buyer whose minimum is cut sees both figures. A cut that equals the standing minimum lowers nothing, so the buyer sees just the one.
 - The open week's table has every distributor on one page, and can't be sorted by the allotments that it previews, so that a row stays put while its minimum is typed.
 - A planner can show all buyers a notice, which lasts until the week closes.

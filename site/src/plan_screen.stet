@@ -1,6 +1,7 @@
 // Where a planner enters a product's output, minimums and cuts, and sees the split as they type.
 import editing { Draft }
 import icons { Icon }
+import notices
 import router
 import widgets/toasts
 import ../../share/cuts
@@ -21,6 +22,7 @@ view PlanScreen(product_id: Text) at "/plan/{product_id}" in Shell {
 view PlanEditor(product_id: Text, week: OpenWeek) {
   var draft = Draft.of(week.plan)
   live is_saved = @draft.value() == week.plan
+  live taking_part = Set.of(week.entries.map(entry => entry.distributor_id))
   live places = Map.of(
     List.filled_by(@draft.minimums.size, at => at),
     at => (Text(@draft.minimums[at].distributor_id.text()), at),
@@ -40,6 +42,23 @@ view PlanEditor(product_id: Text, week: OpenWeek) {
     none
   }
 
+  // The form would keep a row that has been typed in, though its distributor has left. It has no
+  // fields then, but would still count.
+  task drop_departed_rows {
+    restart on @draft.minimums.count(row => not @taking_part.has(row.distributor_id.text()))
+
+    @draft.minimums.retain(row => @taking_part.has(row.distributor_id.text()))
+  }
+
+  // An earlier refusal may name a distributor that has since left, or count its minimum.
+  task drop_old_refusals {
+    restart on @taking_part
+
+    for notice in notices.all.filter(it => it.form == "plan" and it.kind is :invalid) {
+      notice.choose(:dismiss)
+    }
+  }
+
   // The week is closed from another screen, and only on what has been saved.
   task warn_of_unsaved_plan {
     run while not @is_saved
@@ -57,6 +76,7 @@ view PlanEditor(product_id: Text, week: OpenWeek) {
     <a class="button" href="/plan"><Icon name={icons.arrow_left}/>"All products"</a>
   </header>
   <form
+    id="plan"
     class="plan"
     edits={edit @draft}
     key={week.number}
