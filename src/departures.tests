@@ -61,6 +61,9 @@ test "a mistyped figure goes with its distributor" with scenarios, test_tabs {
     (firms, tab) = (three_firms(), signed_in("admin").open_tab("/plan/first"))
     tab.type(each("Cut for Birch", "Standing minimum for Birch"), "1x")
     remove(firms, 1, :retired)
+
+    // The page drops keys that may have been meant for the field that has gone, until a click.
+    tab.click("Output in cases")
     tab.type("Output in cases", "200")
     expect allotments(tab) == ["130", "70"] and not tab.screen().contains("can't be read")
     expect save_and_close(tab, firms) == [130, 70]
