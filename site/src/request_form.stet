@@ -1,6 +1,7 @@
 // The form in which a buyer says how many cases of each product they need.
 import editing { Draft }
 import locale
+import router
 import widgets/toasts
 import ../../share/sheet { Request }
 import ../../src/requests { Item, OwnProduct, OwnWeek }
@@ -20,6 +21,12 @@ pub view RequestForm(week: OwnWeek) {
     restart on @draft.count(item => not is_offered(week, item))
 
     @draft.retain(item => is_offered(week, item))
+  }
+
+  task warn_of_unsaved_request {
+    run while @draft.value() != @stated
+
+    await router.ask_before_leaving("Leave without saving your request?")
   }
 
   <form
