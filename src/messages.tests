@@ -4,7 +4,6 @@ import server/scenarios { wait }
 import ./account { signed_in }
 import ./factory { add_firm, add_product, close_week, set_plan }
 import ./main { play }
-import ./state { first_product_id }
 
 const messages = ".toast, #notices > *, .form-error"
 
@@ -17,6 +16,12 @@ fn expect_readable_and_clear(tab: BrowserTab, width: Int, height: Int) {
     expect box.y >= 0.0 and box.y + box.height <= F64(height)
     expect not controls.any(control => box.overlaps(control))
     expect not boxes[..i].any(other => box.overlaps(other))
+  }
+
+  if tab.is_visible(css("#notices > *")) {
+    (frame, last) =
+      (tab.bounding_box(css("#notices")), tab.bounding_box(css("#notices > :last-child")))
+    expect last.y + last.height <= frame.y + frame.height
   }
 }
 
@@ -44,5 +49,107 @@ test "on a phone, neither two saves nor a closing hides Save request" with scena
     wait(each(2s, 1m))
     expect tab.has_text(css("#notices"), "your text may not have been saved. You had typed: “70”")
     expect_readable_and_clear(tab, 390, 800)
+  })
+}
+
+// ## Any message, in any window
+
+// The third is what's left of a phone's above its keyboard, and the fourth has no bottom bar.
+fn each_window() -> (Int, Int) {
+  each((390, 800), (320, 640), (390, 450), (780, 600), (1280, 800))
+}
+
+// Save request can be anywhere in the window when its form is short, or is scrolled to its end.
+test "no message covers Save request, a link or another message, wherever the page is scrolled"
+    with scenarios, test_tabs {
+  set_time_limit(5m)
+  play(() => {
+    alder = add_firm("Alder", "ann")
+    plan_products(each(2, 30))
+    (tab, (width, height)) = (alder.buyer.open_tab("/"), each_window())
+    tab.resize(width, height)
+    for _ in 0..3 {
+      tab.click("Save request")
+      expect_readable_and_clear(tab, width, height)
+      wait(1s)
+    }
+
+    wait(5s)
+    fields = tab.texts(css(".request h3")).map(name => "New cases needed of {name}")
+    for field in fields { tab.type(field, "70") }
+    close_week()
+    wait(5s)
+    tab.click("Save request")
+    expect tab.is_visible(css(".toast")) and tab.is_visible(css("#notices > *"))
+    expect_readable_and_clear(tab, width, height)
+
+    wait(10s)
+    for field in [fields[0], fields[1], fields[fields.size - 1]] {
+      tab.focus(field)
+      expect_readable_and_clear(tab, width, height)
+    }
+
+    for _ in 0..8 {
+      tab.scroll_by(css(".brand"), 0.0, 60.0)
+      expect_readable_and_clear(tab, width, height)
+    }
+  })
+}
+
+test "a save that waits and then fails says so in the clear" with scenarios, test_tabs {
+  set_time_limit(5m)
+  play(() => {
+    alder = add_firm("Alder", "ann")
+    plan_products(each(2, 30))
+    (tab, (width, height)) = (alder.buyer.open_tab("/"), each_window())
+    tab.resize(width, height)
+    tab.set_network(:offline)
+    tab.click("Save request")
+    wait(10s)
+    expect tab.has_text(css("#notices"), "Waiting for the server.")
+    expect_readable_and_clear(tab, width, height)
+    wait(1m)
+    expect tab.is_visible(css(".form-error")) and tab.is_visible(css("#notices > *"))
+    expect_readable_and_clear(tab, width, height)
+  })
+}
+
+test "a refusal isn't covered by the news of an earlier save" with scenarios, test_tabs {
+  play(() => {
+    alder = factory.three_firms()[0]
+    close_week()
+    tab = alder.buyer.open_tab("/")
+    tab.resize(390, 450)
+    tab.click("Save request")
+    wait(1s)
+    tab.type("Carried cases still needed of Product 1", "431")
+    tab.click("Save request")
+    expect tab.has_text(css(".form-error"), "can't keep more than that")
+    expect_readable_and_clear(tab, 390, 450)
+  })
+}
+
+test "a planner's messages leave the links and each other uncovered too" with scenarios, test_tabs {
+  set_time_limit(2m)
+  play(() => {
+    _ = factory.three_firms()
+    (tab, (width, height)) = (signed_in("admin").open_tab("/plan/first"), each_window())
+    tab.resize(width, height)
+    tab.click("Save plan")
+    expect_readable_and_clear(tab, width, height)
+
+    wait(5s)
+    tab.type("Cut for Alder", "40")
+    close_week()
+    wait(5s)
+    tab.click("Save plan")
+    expect tab.is_visible(css(".toast")) and tab.is_visible(css("#notices > *"))
+    expect_readable_and_clear(tab, width, height)
+
+    tab.set_network(:offline)
+    tab.click("Save plan")
+    wait(1m)
+    expect tab.is_visible(css(".form-error"))
+    expect_readable_and_clear(tab, width, height)
   })
 }
