@@ -73,7 +73,8 @@
 
 ### Ordering
 - A buyer has one form for all of their products. Saving states each product that's on it, or else saves nothing and names the product that was refused. A product that was offered after the form was drawn stays unstated.
-- **Save request** stays in view for as long as the form does, on a phone too. It hides neither the field that's being typed in nor the phone's bottom bar, so the list of mistyped products beside it is cut off after three lines.
+- **Save request** stays in view for as long as the form does, and on a phone it's always at the foot of the window. It hides neither the field that's being typed in nor the phone's bottom bar, so the list of mistyped products beside it is cut off after three lines.
+- No message covers Save request or a phone's bottom bar. Toasts go above those, and notices go below the top bar, where one that's too long for the window scrolls. A form's refusal hides the toasts of earlier saves.
 - The form asks before it's left or reloaded with a figure that isn't as it's saved. Staying keeps every figure, and so does a reload.
 - A request that was already stated, and that the buyer didn't change, is left as it's saved, with its saver and time. One that they did change is refused if a colleague has changed it meanwhile. If a colleague's change to another product, or a change in the list of products, reaches the form while they're typing, the first press of Save only points it out.
 

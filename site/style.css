@@ -6,11 +6,12 @@
 .shell > header > .account { flex: 1 1 0; min-width: 0; justify-content: end }
 .account a { overflow: hidden; text-overflow: ellipsis; white-space: nowrap }
 .account button { flex: none }
+:root { --head: 3.75rem }
 /* A planner's six links get a row of their own on a tablet, and smaller words on a small phone. */
 @media screen and (48rem < width < 70rem) {
   .shell > .planner-bar { flex-wrap: wrap; height: auto; padding-block: .5rem }
   .shell > .planner-bar nav { order: 1; flex: 0 0 100% }
-  :root:has(.planner-bar) { scroll-padding-top: 6rem }
+  :root:has(.planner-bar) { --head: 6rem; scroll-padding-top: var(--head) }
 }
 @media (width < 22.5rem) {
   .shell > .planner-bar nav a { font-size: 3vw }
@@ -48,10 +49,10 @@ td a.row-link { font-weight: 600; color: var(--primary-text) }
 .request .status { white-space: normal }
 
 /* Save request stays at the foot of the window, above a phone's bottom bar. Scrolling to a field
-   stops clear of both. */
-:root { --bottom-bar: 0rem }
+   or a refusal stops clear of both. */
+:root { --bottom-bar: 0rem; --foot: calc(var(--bottom-bar) + 1rem); scroll-padding-bottom: var(--foot) }
 @media (width <= 48rem) { :root { --bottom-bar: 3.5rem } }
-:root:has(.request) { scroll-padding-bottom: calc(var(--bottom-bar) + 5.5rem) }
+:root:has(.request) { --foot: calc(var(--bottom-bar) + 5.5rem) }
 .request .save { display: flex; gap: 1rem; align-items: center; border-top: 1px solid var(--border); padding-block: .75rem; background: inherit }
 .request .save button { flex: none }
 @media screen {
@@ -59,6 +60,21 @@ td a.row-link { font-weight: 600; color: var(--primary-text) }
   /* A long list of mistakes mustn't grow over the field that's being mended. */
   .request .save small { display: -webkit-box; -webkit-box-orient: vertical; -webkit-line-clamp: 3; overflow: hidden; overflow-wrap: anywhere }
 }
+
+/* Toasts go above that foot, and notices below the top bar, so that neither lands on the other. */
+.toasts { --toasts-inset: auto 1rem var(--foot) auto }
+#notices { top: var(--head); bottom: auto; max-height: calc(100dvh - var(--head) - var(--foot) - 4rem); overflow-y: auto }
+/* A notice would quote a long order with a line for each figure. */
+:root:has(.request) #notices * { white-space: normal }
+/* "Saved" is out of date once a later save is refused, and could cover the refusal. */
+:root:has(.form-error) .toasts { visibility: hidden }
+/* At its form's end, Save request would rise in among the messages. So a phone keeps it at the
+   foot, and a wider window keeps the messages to its side. */
+@media screen and (width <= 48rem) {
+  .request .save { position: fixed; inset-inline: 0; padding-inline: 1rem }
+  main:has(.request) { margin-bottom: 5.5rem }
+}
+@media (width > 48rem) { #notices { max-width: min(32rem, 100vw - 24rem) } }
 
 .notice { max-width: none; display: flex; gap: .75rem; align-items: center; overflow-wrap: anywhere }
 .notice svg { flex: none }
