@@ -5,6 +5,8 @@ import ./factory { add_firm }
 import ./main { play }
 import ./people { id_of }
 
+const has_control = "A name can't have a line break, a tab or any other control character."
+
 test "a planner adds, renames, retires and restores distributors" with scenarios, test_tabs {
   play(() => {
     tab = signed_in("admin").open_tab("/distributors")
@@ -69,6 +71,26 @@ test "a second space doesn't make a new name" with scenarios {
     _ = planner.send(Server.distributors.add("Alder Foods"))
     expect planner.send(Server.distributors.add("Alder  Foods")) fails e
       and e.message == "There's already a distributor called Alder Foods."
+  })
+}
+
+test "a blank Braille pattern or a control character doesn't make a new name" with scenarios {
+  play(() => {
+    planner = signed_in("admin")
+    _ = planner.send(Server.distributors.add("Alder"))
+    birch = planner.send(Server.distributors.add("Birch"))
+    (name, refusal) = each(
+      ("Alder\u{2800}", "There's already a distributor called Alder."),
+      ("Alder\u{7}", has_control),
+      ("\u{2800}", "Enter a name."),
+      ("Du\nne", has_control),
+    )
+
+    expect planner.send(Server.distributors.add(name)) fails e and e.message == refusal
+    expect planner.send(Server.distributors.rename(birch, Edit.of("Birch", name))) fails e
+      and e.message == refusal
+    _ = planner.send(Server.distributors.add("Dune\n"))
+    expect planner.send(Server.distributors.list()).map(it => it.name) == ["Alder", "Birch", "Dune"]
   })
 }
 

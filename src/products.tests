@@ -38,6 +38,9 @@ test "a product's name follows the rules for a distributor's, in a list of its o
     (name, refusal) = each(
       (" flour ", "There's already a product called Flour."),
       ("Flo\u{200b}ur", "There's already a product called Flour."),
+      ("Flour\u{2800}", "There's already a product called Flour."),
+      ("\u{2800}", "Enter a name."),
+      ("Flo\nur", "A name can't have a line break, a tab or any other control character."),
     )
 
     expect planner.send(Server.products.add(name, :everyone)) fails e and e.message == refusal
