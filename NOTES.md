@@ -98,6 +98,7 @@
 ### Distributors and people
 - A retired distributor takes no part in any product. It loses its standing minimums and its cuts at once, and its carried need if a week closes without it. Its buyers can still read its history.
 - Two distributors can't have the same name, whatever its case, its spacing or any invisible characters in it. Letters that only look alike, such as a Latin and a Cyrillic A, count as different.
+- The blank Braille pattern, U+2800, counts as a space in a name, and is saved as one. A name is trimmed, and is then refused if it has a line break, a tab or any other control character. Names that were saved before those rules stay as they are, even two that read the same.
 - Renaming a distributor or a product renames it in closed weeks and their spreadsheets too.
 - Planners are trusted, and add buyers without an admin's approval, under any name. So a buyer's page gives the email address of whoever last saved the request, beside their name.
 - An address that's already invited can't be invited again. Whoever may withdraw an invitation can **Send again**, which replaces the link and nothing else. Someone who is disabled has to be enabled first.

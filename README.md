@@ -12,6 +12,8 @@ Open http://127.0.0.1:8081 and sign in as that admin. Add the distributors, and 
 
 Anyone can create an account, and sees no figures until a planner says which distributor they buy for. Planners are trusted: they see every request, and could invite a second address of their own as a buyer. So a buyer's page gives the address of whoever last saved the request (NOTES.md, Distributors and people). Admins give out roles, and can demote or disable each other.
 
+Two distributors, or two products, can't have the same name, whatever its case, spacing or invisible characters. But names that only look alike count as different, so "Alder" with a Cyrillic A would be a second distributor, with a share of its own.
+
 ## What's proved, and what's tested
 
 *Odd cases* are the last few, which are too few to give one more to everyone who is short. Distributors stand in a *line* for them. *Padding* is asking for more than you need.

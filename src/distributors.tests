@@ -101,6 +101,8 @@ table Stray        | text: Str  | is_gap: Bool {
   line_break       | "\n"       | true
   no_break_space   | "\u{a0}"   | true
   wide_space       | "\u{3000}" | true
+  braille_blank    | "\u{2800}" | true
+  bell             | "\u{7}"    | false
   zero_width_space | "\u{200b}" | false
   soft_hyphen      | "\u{ad}"   | false
   direction_mark   | "\u{200e}" | false
@@ -111,6 +113,18 @@ type Strays = List<Stray> where it.size <= 4
 
 fn spelled(strays: [Stray]) -> Text { strays.map(stray => stray.text).join("") }
 
+fn alder_foods(parts: [List<Stray>]) -> Text {
+  "{spelled(parts[0])}alder{spelled(parts[1])}FOODS{spelled(parts[2])}"
+}
+
+fn is_control(stray: Stray) -> Bool { stray is :tab | :line_break | :bell }
+
+// What trimming leaves of the strays at one end of a name, which are given from the outside in.
+fn untrimmed(strays: [Stray]) -> List<Stray> {
+  first = strays.find_where(it => not it.is_gap and it is not :byte_order_mark) else return []
+  strays[first..]
+}
+
 test "a name is taken if it reads the same as another, and free if it doesn't" (
   before: Strays,
   between: Strays,
@@ -118,7 +132,14 @@ test "a name is taken if it reads the same as another, and free if it doesn't" (
 ) with scenarios {
   play(() => {
     planner = signed_in("admin")
-    pasted: Text = "{spelled(before)}alder{spelled(between)}FOODS{spelled(after)}"
+    var parts: List<List<Stray>> = [before, between, after]
+    if (untrimmed(before) + between + untrimmed(after.reversed())).any(is_control) {
+      expect planner.send(Server.distributors.add(alder_foods(parts))) fails e
+        and e.message == has_control
+      parts = parts.map(part => part.filter(stray => not is_control(stray)))
+    }
+
+    pasted = alder_foods(parts)
     (first, second) = if each(true, false) {
       ("Alder Foods", pasted[..])
     } else {
@@ -133,7 +154,7 @@ test "a name is taken if it reads the same as another, and free if it doesn't" (
       planner.post_call(Server.distributors.rename(birch, Edit.of("Birch", second)))
     }
 
-    if between.any(stray => stray.is_gap) {
+    if parts[1].any(stray => stray.is_gap) {
       expect reply.contains("already a distributor called")
     } else {
       expect reply.status() == 200
