@@ -1,7 +1,7 @@
 # Notes
 
 ## Open questions about the spec
-- What should **Repeat last week's outputs** do if last week's output is below this week's minimums? That's usual after a bad week, since its cuts end at the closing. The ticket would copy the figure, but the minimums may never exceed the output, and repeating may not cut them. So for now that product is left without an output, the page says why, and the others are copied.
+- Should the first press of **Save plan** go through when the only change by a colleague is that a distributor has left? For now it only points out that the plan has changed, as it does for any change, and the second press saves. That gives the planner a chance to ease cuts that were made to fit the lost minimum.
 
 ## Rules that must always hold
 ### Who may see and do what
@@ -82,16 +82,16 @@
 - Each product's plan is saved by itself. The closing day and the notice are for the whole week, and are saved on its overview, where the week is also closed. A plan's page asks before it's left unsaved.
 - The output has to be typed or repeated each week, and may be 0. A planner may change the plan until the closing.
 - The overview shows each product's output from last week, which is the one that has just closed. A product that wasn't in that closing has a dash, whatever it had earlier.
-- **Repeat last week's outputs** saves that figure, without any left-over cases, for each current product that has no output yet, unless this week's minimums come to more. Nothing is copied until a planner presses it, and a copied output is like a typed one.
+- **Repeat last week's outputs** saves that figure, without any left-over cases, for each current product that has no output yet. It skips a product whose minimums are above last week's output, says why, and copies the others. Nothing is copied until a planner presses it, and a copied output is like a typed one.
 - That button is offered only while it would copy something. Afterward the page says how many outputs were copied, and names every product that's still without one. A press is refused once its week has closed. One that finds nothing left to copy says so. Whenever the minimums stop an output from being repeated, the overview names the product.
 - A blank cut is no cut. A plan with a cut above its standing minimum is refused, naming the distributor. A blank standing minimum counts as 0.
 - **Cut to fit** is offered while the typed standing minimums come to more than the typed output. For each that's above 0, it fills in that minimum times the output, divided by their total and rounded down, in place of any cut that was there. It ignores the requests, and saves nothing.
 - While a minimum or a cut can't be read, or a cut is above its standing minimum, the preview shows no allotments, and says whose it is.
-- If a distributor stops taking part while a plan is being typed, its figures go with its row, and so does any earlier refusal of the plan. The other figures stay, even cuts that were made to fit its minimum. As after any change by a colleague, the first press of Save plan only points out that the plan has changed.
+- If a distributor stops taking part while a plan is being typed, its figures go with its row, and so does any earlier refusal of the plan. The other figures stay, even cuts that were made to fit its minimum.
 - While the week is open, a buyer whose minimum is cut sees both figures. A cut that equals the standing minimum lowers nothing, so the buyer sees just the one.
 - The open week's table has every distributor on one page, and can't be sorted by the allotments that it previews, so that a row stays put while its minimum is typed.
 - A planner can show all buyers a notice, which lasts until the week closes.
-- The closing day is an announcement. Requests are accepted until a planner closes the week, whether that's early or late. The day can't be moved into the past, and next week's falls on the same weekday.
+- The closing day is an announcement. Requests are accepted until a planner closes the week, whether that's early or late. The day can't be moved into the past, which it's in only once it has ended in every time zone. Next week's falls on the same weekday.
 - A planner can't close a week if any product's plan, the list of current products, or who is offered them has changed since the overview showed it. A new name, notice or closing day doesn't count as a change. A request that arrives just before the closing counts.
 - A week has one spreadsheet, whose rows go by distributor and then by product, both by name. Other records of closed weeks show one product at a time, beginning with the first by name.
 
@@ -102,4 +102,5 @@
 - Renaming a distributor or a product renames it in closed weeks and their spreadsheets too.
 - Planners are trusted, and add buyers without an admin's approval, under any name. So a buyer's page gives the email address of whoever last saved the request, beside their name.
 - An address that's already invited can't be invited again. Whoever may withdraw an invitation can **Send again**, which replaces the link and nothing else. Someone who is disabled has to be enabled first.
+- An invitation stays good after its sender is disabled, until it's withdrawn or expires.
 - A buyer who is made a planner stops buying for their distributor.

@@ -29,6 +29,18 @@ test "the closing day can't be moved into the past, but passing it locks nothing
   })
 }
 
+// The scene starts just after 09:00 UTC on March 1, and February 28 ends last at 12:00.
+test "a closing day is past only once it has ended in every time zone" with scenarios {
+  play(() => {
+    wait(179m)
+    announce_day(time.Date.of(2027, 2, 28))
+    announce_day(none)
+    wait(1m)
+    expect announce_day(time.Date.of(2027, 2, 28)) fails e
+      and e.message == "That closing day has already passed."
+  })
+}
+
 test "two planners plan a product each, and only one who has seen both closes the week"
     with scenarios {
   play(() => {

@@ -255,6 +255,16 @@ test "an invited planner whose link expired accepts by a new one, as a planner" 
   })
 }
 
+test "an invitation stays good after its sender is disabled" with scenarios {
+  play(() => {
+    ((pat, pat_id), since) = (invited("pat", :planner), checkpoint())
+    pat.send(Server.people.invite("Dee", "dee@example.com", :buyer))
+    signed_in("admin").send(Server.people.set_disabled(pat_id, true))
+    anonymous().send(Server.reset.set_password(mailed_code("dee", since), "a-password"))
+    expect signed_in("dee").send(Server.account.profile()).role is :buyer
+  })
+}
+
 test "Send again doesn't bring back someone who was disabled or withdrawn" with scenarios {
   play(() => {
     admin = signed_in("admin")
