@@ -80,12 +80,15 @@ That covers only those three calls, and not how long they take. It leaves out pe
 - Colleagues who change different products don't undo each other, and an unchanged request keeps its saver.
 - A closing is refused on plans or offers that have changed.
 - Older data becomes the first product's.
-- Names are unique, a planner isn't listed as a buyer, and the other valid changes are accepted.
+- Only Save or Add changes an offer, whatever keys are pressed in its dialog.
+- A distributor that leaves while a plan is being typed stops counting in it.
+- The order form asks before it's left unsaved.
+- Names are unique and have no control characters, a planner isn't listed as a buyer, and the other valid changes are accepted.
 - The accounts and invitations, the overview, the spreadsheet, and all that the page shows.
 
 The tests compare the server with a plain model over drawn runs of weeks with two products (src/model.tests). They also include out-of-date screens, races, lost replies and crashes, and a year on the built server, both with 500 distributors and with 200 and 30 products. That the top bar fits was measured by hand, from 280 to 1,500 pixels.
 
-That Save request stays in view is tested in Chromium, with 30 products, at a desktop's size and a phone's. No real phone's keyboard was tried. The page asks that a keyboard shrink the window, and is tested in one that small. A browser that ignores this, as Safari on an iPhone may, can show its keyboard over the button.
+That Save request stays in view is tested in Chromium, with 30 products, at a desktop's size and a phone's. That no message covers it, the bottom bar or another message is tested in five sizes of window. No real phone's keyboard was tried. The page asks that a keyboard shrink the window, and is tested in one that small. A browser that ignores this, as Safari on an iPhone may, can show its keyboard over the button.
 
 In a year in which 200 distributors ordered all of 30 products each week, an order took about 1 ms on the server, the overview 13 ms, repeating the outputs 5 ms and a closing 21 ms. The server ended with about 260 MB of memory and 250 MB on disk, and restarted in a second.
 
