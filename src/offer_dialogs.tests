@@ -121,3 +121,30 @@ test "Enter picks just what the search matches, whatever spaces are around it"
     expect tab.texts(css("li small")) == ["For Alder, Birch, and Cedar only"]
   })
 }
+
+test "Enter goes by what the search shows, after it has been left or drawn afresh"
+    with scenarios, test_tabs {
+  play(() => {
+    _ = factory.add_three_firms()
+    tab = signed_in("admin").open_tab("/products")
+    for button in ["Change who is offered Product 1", "Only those that I pick"] {
+      tab.click(button)
+    }
+
+    tab.type(search, "Bir")
+    for target in ["Every distributor, including later ones", "Only those that I pick", search] {
+      tab.click(target)
+    }
+
+    tab.press("enter")
+    expect tab.value(search) == "" and picked(tab).is_empty()
+
+    // Alder and Cedar both match. Tab and Escape close the list of matches.
+    tab.type(search, "d")
+    (keys, expected) =
+      each(("", "Alder"), ("down", "Cedar"), ("tab shift+tab", "Alder"), ("escape", "Alder"))
+    for key in keys.words() { tab.press(key) }
+    tab.press("enter")
+    expect picked(tab) == [expected]
+  })
+}
