@@ -66,7 +66,7 @@
 - Products' names follow the rules for distributors' names, and a discontinued product keeps its name taken. A product may have a distributor's name.
 - A new factory starts with "Product 1", offered to everyone. Whatever was saved before there were products is that one's.
 - A product is offered to every distributor, including later ones, or only to those that a planner picks. The form has no default for that choice, since a name that has been shown can't be taken back. One that's offered to nobody is still current, and needs an output.
-- Enter in a field of those dialogs saves nothing, even in the product's name. In **Find a distributor** it picks the highlighted match, and otherwise does nothing. Spaces around a search don't count. An empty search lists everyone, and Enter picks from that list only after an arrow key.
+- Enter in a field of Add a product or of an offer saves nothing, even in the product's name. In **Find a distributor** it picks the first match, or the one that the arrows have reached, and otherwise does nothing. Spaces around a search don't count. An empty search lists everyone, and Enter picks from that list only after an arrow key.
 - Taking a product from a distributor works as retirement does, for that product alone. Discontinuing it does that for everyone. Its buyers can still read its history, under whatever name it has now.
 - A discontinued product has no plan to see or save. It comes back with the offer that it has then, and with its output if that's in the same week. A distributor that's added while it's discontinued learns nothing of it until then.
 - Retirement doesn't change who is offered what, so a restored distributor has its products back, along with any that were added for everyone meanwhile.

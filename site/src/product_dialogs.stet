@@ -60,6 +60,21 @@ pub view OfferDialog(product: Listed, firms: List<distributors.Listed>, on.close
 }
 
 view OfferFields(edit offer: Draft<Offer>, firms: List<distributors.Listed>) {
+  // Enter in any of a form's fields presses its first submit button. That mustn't be Save or Add,
+  // since a half-made offer ends minimums and shows names for good.
+  <button type="submit" hidden on.click={event.prevent_default()}>"Do nothing"</button>
+  <fieldset>
+    <legend>"Offered to"</legend>
+    <label>
+      <input type="radio" value="everyone" checked={edit @offer}/>
+      "Every distributor, including later ones"
+    </label>
+    <label><input type="radio" value="only" checked={edit @offer}/> "Only those that I pick"</label>
+  </fieldset>
+  if @offer.only.is_on() { <DistributorPicker offer={edit @offer} firms={firms}/> }
+}
+
+view DistributorPicker(edit offer: Draft<Offer>, firms: List<distributors.Listed>) {
   var search = ""
   var is_after_arrow = false
   live picked = @offer.only.map(id => Text(id.text()))
@@ -67,6 +82,8 @@ view OfferFields(edit offer: Draft<Offer>, firms: List<distributors.Listed>) {
     value: it.id,
     label: if it.is_retired { "{it.name} (retired)" } else { it.name },
   })
+
+  live matches = @options.filter(it => text_search.contains(it.label, @search))
 
   // An empty search lists everyone, and MultiSelect would take Enter to mean the first of them. So
   // this hears each key before it does, and lets that Enter through only if an arrow led to it.
@@ -80,32 +97,28 @@ view OfferFields(edit offer: Draft<Offer>, firms: List<distributors.Listed>) {
     }, capture: true)
   }
 
-  // Enter in any of a form's fields presses its first submit button. That mustn't be Save or Add,
-  // since a half-made offer ends minimums and shows names for good.
-  <button type="submit" hidden on.click={event.prevent_default()}>"Do nothing"</button>
-  <fieldset>
-    <legend>"Offered to"</legend>
-    <label>
-      <input type="radio" value="everyone" checked={edit @offer}/>
-      "Every distributor, including later ones"
-    </label>
-    <label><input type="radio" value="only" checked={edit @offer}/> "Only those that I pick"</label>
-  </fieldset>
-  if @offer.only.is_on() {
-    <combobox.MultiSelect
-      aria-label="Picked distributors"
-      placeholder="Find a distributor"
-      chosen={@options.filter(it => @picked.has(it.value))}
-      options={@options.filter(it => text_search.contains(it.label, @search))}
-      on.mount={ignore_idle_enter(element)}
-      on.search={@search = unicode.trim(value)}
-      on.change={@offer.only.set(value.map(it => it.value))}
-    />
-    // So that taking it from one of 200 distributors isn't 199 picks.
-    <div>
-      <button type="button" class="small" on.click={@offer.only.set(firms.map(it => it.id))}>
-        "Pick all"
-      </button>
-    </div>
+  // MultiSelect's own pick clears the search, but it makes none once Escape or Tab closes its list.
+  fn pick_if_still_searching() {
+    if @search.is_empty() { return }
+    found = @matches.first_where(it => not @picked.has(it.value)) else return
+    @offer.only.set(@picked + [found.value])
   }
+
+  <combobox.MultiSelect
+    aria-label="Picked distributors"
+    placeholder="Find a distributor"
+    chosen={@options.filter(it => @picked.has(it.value))}
+    options={@matches}
+    on.mount={ignore_idle_enter(element)}
+    on.keydown.enter={pick_if_still_searching()}
+    on.search={@search = unicode.trim(value)}
+    on.change={@offer.only.set(value.map(it => it.value))}
+  />
+
+  // So that taking it from one of 200 distributors isn't 199 picks.
+  <div>
+    <button type="button" class="small" on.click={@offer.only.set(firms.map(it => it.id))}>
+      "Pick all"
+    </button>
+  </div>
 }
