@@ -62,12 +62,12 @@ td a.row-link { font-weight: 600; color: var(--primary-text) }
 }
 
 /* Toasts go above that foot, and notices below the top bar, so that neither lands on the other. */
-.toasts { --toasts-inset: auto 1rem var(--foot) auto }
+.toasts { --toasts-inset: auto 1rem var(--foot) auto; visibility: var(--toasts-visibility, inherit) }
 #notices { top: var(--head); bottom: auto; max-height: calc(100dvh - var(--head) - var(--foot) - 4rem); overflow-y: auto }
 /* A notice would quote a long order with a line for each figure. */
-:root:has(.request) #notices * { white-space: normal }
+#notices * { white-space: normal }
 /* "Saved" is out of date once a later save is refused, and could cover the refusal. */
-:root:has(.form-error) .toasts { visibility: hidden }
+:root:has(.form-error) { --toasts-visibility: hidden }
 /* At its form's end, Save request would rise in among the messages. So a phone keeps it at the
    foot, and a wider window keeps the messages to its side. */
 @media screen and (width <= 48rem) {
