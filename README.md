@@ -10,7 +10,7 @@ A web app that shares a factory's scarce output among its distributors, under a 
 
 Open http://127.0.0.1:8081 and sign in as that admin. Add the distributors, and invite a buyer for each. Under Products, rename "Product 1" and add any others. With no mail settings, each invitation's link is printed. Then open each product under This week and enter its output, and close the week once the requests are in. In later weeks, **Repeat last week's outputs** fills in the missing ones with one press. The server also starts with no settings, but has no planner until it's given an admin.
 
-Anyone can create an account, and sees no figures until a planner says which distributor they buy for. Planners are trusted: they see every request, and could invite a second address of their own as a buyer. So a buyer's page gives the address of whoever last saved the request (NOTES.md, Distributors and people). Admins give out roles, and can demote or disable each other.
+Anyone can create an account, and sees no figures until a planner says which distributor they buy for. Planners are trusted: they see every request, and could invite a second address of their own as a buyer. So a buyer's page gives the address of whoever last saved the request (NOTES.md, Ordering). Admins give out roles, and can demote or disable each other.
 
 Two distributors, or two products, can't have the same name, whatever its case, spacing or invisible characters. But names that only look alike count as different, so "Alder" with a Cyrillic A would be a second distributor, with a share of its own.
 
@@ -39,7 +39,7 @@ When the button is offered, and what the page says afterward, are only tested.
 - Nobody is overtaken in line by a newcomer, or by a distributor that got at least as many cases above its minimum as they did.
 - Until a buyer is sent more than it really needs, its padding changes nobody's allotment or place in line, however many weeks that lasts. This supposes that the plans and the rivals' requests are the same either way.
 
-Those hold for each product in every closing that the server can save (src/week_to_week.stet). They don't promise that odd cases even out: a distributor can lose its place in a week when nobody is short, and so miss every one, and asking for less can win one (NOTES.md, Sharing). Padding that is delivered comes out of the share of any rival who is short (NOTES.md, Padding).
+Those hold for each product in every closing that the server can save (src/week_to_week.stet). They don't promise that odd cases even out: a distributor can lose its place in a week when nobody is short, and so miss every one, and asking for less can win one (NOTES.md, Sharing). Padding that is delivered comes out of the share of any rival who is short (NOTES.md, Sharing).
 
 **Proved between products** (src/independence.stet): a product's split depends only on the distributors, and on its own offer, plan, requests and last split. The split settles its allotments, and next week's carried need and line. Saving another product's plan or offer, discontinuing it or bringing it back changes none of that, and nor does an order that leaves this product out. But the order form sends all of a buyer's products together, so it's only tested that changing one there leaves the others alone.
 
