@@ -3,14 +3,14 @@ import server/access_test { Customer }
 import server/scenarios { TestClient, anonymous }
 import server/two_worlds
 import ../share/rationing { Cases }
-import ./account { joined, signed_in }
-import ./factory { Firm, add_firm, close_week, planning, set_plan }
-import ./main { play }
-import ./people { id_of, invited }
+import ./factory {
+  Firm, add_firm, close_week, id_of, invited, joined, planning, play, set_plan, signed_in,
+}
 import ./requests
 import ./history
 import ./distributors
 import ./products
+import ./people
 
 // This fails if a user can see or change what's another's, or use what's only for staff. It finds
 // each export by itself.

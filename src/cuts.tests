@@ -3,11 +3,11 @@ import csv
 import tasks
 import test_tabs { BrowserTab, css }
 import server/scenarios { kill, start, wait }
-import ./account { signed_in }
+import ./factory {
+  Firm, allotments, close_week, closing, invited, planning, play, rows, set_plan, signed_in,
+  three_firms,
+}
 import ./distributors
-import ./factory { Firm, allotments, close_week, closing, planning, rows, set_plan, three_firms }
-import ./main { play }
-import ./people { invited }
 import ../share/rationing { Cases }
 
 fn contracts(firms: [Firm]) -> List<(Text, Cases)> { [(firms[0].id, 60), (firms[1].id, 30)] }

@@ -1,11 +1,8 @@
 // A distributor that stops taking part while its product's plan is being typed.
 import test_tabs { BrowserTab, css }
 import server/scenarios { wait }
-import ./account { signed_in }
+import ./factory { Firm, allotments, close_week, invited, play, set_offer, signed_in, three_firms }
 import ./distributors
-import ./factory { Firm, allotments, close_week, set_offer, three_firms }
-import ./main { play }
-import ./people { invited }
 import ./state { first_product_id }
 
 type Departure = retired | no_longer_offered

@@ -1,9 +1,7 @@
 import test_tabs { css }
 import server/scenarios
-import ./account { joined, signed_in }
-import ./factory { add_firm }
-import ./main { play }
-import ./people { id_of }
+import ./factory { add_firm, id_of, joined, play, signed_in }
+import ./people
 
 const has_control = "A name can't have a line break, a tab or any other control character."
 

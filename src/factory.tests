@@ -1,19 +1,94 @@
-// The people and the steps that the scenes share. A step that names no product is for the first.
+// Every step that scenes share. One that names no product is for the first.
+//
+// `Server.FILE.NAME(…)` makes the call that the page would. A client's `send` sends it and returns
+// the result, or fails as it would on the page. `post_call` returns the whole reply.
 import calls { Edit, Seen }
 import test_tabs { BrowserTab, css }
-import server/scenarios { TestClient }
+import server/scenarios {
+  Checkpoint, Reply, TestClient, anonymous, as_user, becomes_true, checkpoint, last_as_reply,
+}
 import ../share/rationing { Cases }
 import ../share/sheet { Line, Request }
-import ./account { signed_in }
+import ../share/joining { anyone_may_join }
+import ./account
 import ./distributors
+import ./main
 import ./overview
-import ./people { invited }
+import ./people
 import ./plans { Details, Minimum, OpenWeek }
 import ./products
 import ./repeating
 import ./requests { Item, OwnProduct, OwnWeek }
+import ./reset
+import ./roles { Role }
 import ./state { Offer, first_product_id }
 import ./weeks
+
+// Runs a scene against the real main, on a simulated network, disk and clock.
+pub fn play(scene: fn()) {
+  settings: [Str] = [
+    "ADMIN_EMAIL=admin@example.com",
+    "ADMIN_PASSWORD=a-password",
+    "SMTP={scenarios.mail_relay_address("smtp")}",
+    "MAIL_FROM=app@example.com",
+    "SITE_URL=https://app.example",
+  ]
+
+  scenarios.run(main.main, settings: settings, scene)
+}
+
+// ## Accounts
+
+pub fn joined(name: Str) -> TestClient {
+  if not anyone_may_join { return invited(name).0 }
+  since = checkpoint()
+  _ = post_join(name, none)
+  as_user(name).with_login(post_join(name, mailed_code(name, since)))
+}
+
+pub fn post_join(name: Str, code: Text?) -> Reply {
+  anonymous().post_call(Server.account.join(name, "{name}@example.com", "a-password", code))
+}
+
+// Returns the code in the newest mail to them, which starts with that or with a link that ends in
+// it.
+pub fn mailed_code(name: Str, since: Checkpoint) -> Text {
+  code_mailed_to("{name.lower_ascii()}@example.com", since)
+}
+
+pub fn code_mailed_to(email: Str, since: Checkpoint) -> Text {
+  to_them: Text = "MAIL {email}"
+  expect becomes_true(20s, () => not since.outgoing_calls(to_them).is_empty())
+  line = copy last_as_reply(since.outgoing_calls(to_them)).body.lines()[0]
+  Text(line.cut('#').1 else line)
+}
+
+// The settings in `play` add an admin, who is `signed_in("admin")`.
+pub fn signed_in(name: Str) -> TestClient {
+  signing_in = Server.account.sign_in("{name}@example.com", "a-password")
+  as_user(name).with_login(anonymous().post_call(signing_in))
+}
+
+// Returns someone whom the admin has invited, and their account's id.
+pub fn invited(name: Str, role: Role = :buyer, distributor_id: Text? = none) -> (TestClient, Text) {
+  (admin, since) = (signed_in("admin"), checkpoint())
+  admin.send(Server.people.invite(name, "{name}@example.com", role, distributor_id))
+  anonymous().send(Server.reset.set_password(mailed_code(name, since), "a-password"))
+  (signed_in(name), id_of(admin, name))
+}
+
+pub fn id_of(staff: TestClient, name: Str) -> Text {
+  everyone = staff.send(Server.people.list())
+  copy (everyone.first_where(it => it.email == "{name}@example.com") else panic("not listed")).id
+}
+
+pub fn sign_in_by_form(tab: BrowserTab, name: Str, password: Str) {
+  tab.type("Email", "{name}@example.com")
+  tab.type("Password", password)
+  tab.click("Sign in")
+}
+
+// ## Distributors and their orders
 
 // A distributor, and one of its buyers.
 pub data Firm { id: Text, buyer: TestClient }
@@ -79,6 +154,8 @@ pub fn item(product_id: Str, new_cases: Cases, kept_cases: Cases = 0) -> Item {
   Item { product_id, request: Request { new_cases, kept_cases } }
 }
 
+// ## Products
+
 pub fn add_product(name: Str, offer: Offer = :everyone) -> Text {
   signed_in("admin").send(Server.products.add(name, offer))
 }
@@ -112,6 +189,8 @@ pub fn a_week_of_two_products() -> (List<Firm>, Text, Text) {
   close_week()
   (firms, flour, oats)
 }
+
+// ## Plans and closings
 
 pub fn open_week(product: Str = first_product_id) -> OpenWeek {
   signed_in("admin").send(Server.plans.this_week(product))

@@ -1,11 +1,9 @@
 import test_tabs { BrowserTab, css }
 import server/scenarios
-import ./account { joined, signed_in }
 import ./factory {
-  Firm, a_week_of_two_products, add_firm, add_product, allotments, close_week, figures, rows,
-  set_plan,
+  Firm, a_week_of_two_products, add_firm, add_product, allotments, close_week, figures, joined,
+  play, rows, set_plan, signed_in,
 }
-import ./main { play }
 
 // A short week, and then one with cases to spare. Returns Alder.
 fn two_weeks() -> Firm {

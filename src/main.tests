@@ -1,20 +1,6 @@
-// Scenes run the real main on a simulated network, disk and clock.
 import test_tabs { css, open_tab }
 import server/scenarios
-import ./account { joined, signed_in }  // so that stet eval has these
-
-// Starts the server and runs a scene.
-pub fn play(scene: fn()) {
-  settings: [Str] = [
-    "ADMIN_EMAIL=admin@example.com",
-    "ADMIN_PASSWORD=a-password",
-    "SMTP={scenarios.mail_relay_address("smtp")}",
-    "MAIL_FROM=app@example.com",
-    "SITE_URL=https://app.example",
-  ]
-
-  scenarios.run(main, settings: settings, scene)
-}
+import ./factory { joined, play }
 
 test "anyone can see that padding an order pays in proportion, and not here"
     with scenarios, test_tabs {

@@ -1,9 +1,7 @@
 // Where the page's messages go: toasts, Stet's notices, and a form's refusal.
 import test_tabs { BrowserTab, css }
 import server/scenarios { wait }
-import ./account { signed_in }
-import ./factory { add_firm, add_product, close_week, set_plan }
-import ./main { play }
+import ./factory { add_firm, add_product, close_week, play, set_plan, signed_in }
 
 const messages = ".toast, #notices > *, .form-error"
 

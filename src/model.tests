@@ -3,14 +3,12 @@
 import calls { Edit }
 import server/scenarios { kill, start }
 import ../share/rationing { Cases }
-import ./account { signed_in }
-import ./distributors
 import ./factory {
-  Firm, add_firm, close_week, flour_and_oats, item, open_week, press_repeat, set_discontinued,
-  set_offer, set_plan,
+  Firm, add_firm, close_week, flour_and_oats, item, open_week, play, press_repeat, set_discontinued,
+  set_offer, set_plan, signed_in,
 }
+import ./distributors
 import ./requests { Item }
-import ./main { play }
 import ./overview
 import ./plans { Details }
 import ./weeks

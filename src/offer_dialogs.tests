@@ -1,9 +1,7 @@
 // The dialogs that add a product and change its offer.
 import test_tabs { BrowserTab, css }
 import server/scenarios
-import ./account { signed_in }
-import ./factory { close_week, three_firms }
-import ./main { play }
+import ./factory { close_week, play, signed_in, three_firms }
 import ./products
 
 const search = "Picked distributors"

@@ -1,13 +1,10 @@
 import tasks
 import test_tabs { css }
 import server/scenarios { wait }
-import ./account { signed_in }
 import ./factory {
   a_week_of_two_products, add_firm, add_product, add_three_firms, close_week, closing,
-  flour_and_oats, open_week, planning, rows, set_plan, three_firms,
+  flour_and_oats, invited, open_week, planning, play, rows, set_plan, signed_in, three_firms,
 }
-import ./main { play }
-import ./people { invited }
 
 fn announce_day(day: time.Date?) {
   planner = signed_in("admin")

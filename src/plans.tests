@@ -1,10 +1,9 @@
 import test_tabs { BrowserTab, css }
 import server/scenarios { becomes_true, wait }
-import ./account { signed_in }
 import ./factory {
-  add_firm, allotments, bar_widths, close_week, figures, planning, rows, set_plan, three_firms,
+  add_firm, allotments, bar_widths, close_week, figures, planning, play, rows, set_plan, signed_in,
+  three_firms,
 }
-import ./main { play }
 
 test "minimums that the output can't meet are refused, even if nobody has asked for them"
     with scenarios {

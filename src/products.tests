@@ -1,14 +1,12 @@
 import tasks
 import test_tabs { css }
 import server/scenarios { kill, start, wait }
-import ./account { signed_in }
 import ./factory {
   Firm, add_firm, add_product, add_three_firms, close_week, closing, flour_and_oats, offering,
-  open_week, rows, set_offer, set_plan,
+  open_week, play, rows, set_offer, set_plan, signed_in,
 }
 import ./distributors
 import ./history
-import ./main { play }
 
 test "a factory starts with one product, which a planner renames and adds to"
     with scenarios, test_tabs {

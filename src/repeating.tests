@@ -2,14 +2,12 @@ import calls { Edit }
 import tasks
 import test_tabs { BrowserTab, css }
 import server/scenarios { kill, start, wait }
-import ./account { signed_in }
 import ./factory {
   Firm, a_week_of_two_products, add_product, add_three_firms, close_week, closing, flour_and_oats,
-  open_week, planning, press_repeat, rows, set_discontinued, set_plan, three_firms,
+  invited, open_week, planning, play, press_repeat, rows, set_discontinued, set_plan, signed_in,
+  three_firms,
 }
-import ./main { play }
 import ./overview
-import ./people { invited }
 import ./plans
 
 // The open week's outputs, by the products' names.

@@ -1,12 +1,13 @@
 import tasks
 import test_tabs { BrowserTab, css }
 import server/scenarios { anonymous, as_user, becomes_true, checkpoint, kill, start, wait }
-import ./account { code_mailed_to, joined, signed_in }
+import ./factory {
+  Firm, add_firm, bar_widths, close_week, code_mailed_to, flour_and_oats, invited, item, joined,
+  play, set_plan, signed_in,
+}
 import ./distributors
-import ./factory { Firm, add_firm, bar_widths, close_week, flour_and_oats, item, set_plan }
-import ./main { play }
-import ./people { invited }
 import ./reset
+import ./people
 
 test "a buyer states a request, mends a mistake, and finds it after a restart"
     with scenarios, test_tabs {

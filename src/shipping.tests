@@ -1,8 +1,8 @@
 import csv
 import server/scenarios { anonymous }
-import ./account { signed_in }
-import ./factory { a_week_of_two_products, add_firm, add_product, close_week, set_plan }
-import ./main { play }
+import ./factory {
+  a_week_of_two_products, add_firm, add_product, close_week, play, set_plan, signed_in,
+}
 
 test "a planner downloads a closed week's allotments, and nobody else can" with scenarios {
   play(() => {

@@ -2,9 +2,9 @@
 import calls { Edit }
 import test_tabs { BrowserTab }
 import server/scenarios { wait }
-import ./account { signed_in }
-import ./factory { Firm, add_product, close_week, set_offer, set_plan, three_firms }
-import ./main { play }
+import ./factory {
+  Firm, add_product, close_week, play, set_offer, set_plan, signed_in, three_firms,
+}
 import ./products
 
 const question = "Leave without saving your request?"

@@ -1,10 +1,10 @@
 import tasks
 import test_tabs { css }
 import server/scenarios { kill, start, wait }
-import ./account { signed_in }
+import ./factory {
+  add_firm, close_week, closing, figures, planning, play, rows, set_plan, signed_in,
+}
 import ./distributors
-import ./factory { add_firm, close_week, closing, figures, planning, rows, set_plan }
-import ./main { play }
 
 test "closing a week meets the minimums, shares the rest, and carries what's unmet" with scenarios {
   play(() => {
