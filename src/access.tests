@@ -4,7 +4,7 @@ import server/scenarios { TestClient, anonymous }
 import server/two_worlds
 import ../share/rationing { Cases }
 import ./factory {
-  Firm, add_firm, close_week, id_of, invited, joined, planning, play, set_plan, signed_in,
+  Firm, add_firm, close_week, id_of, invited, joined, planning, play, retiring, set_plan, signed_in,
 }
 import ./requests
 import ./history
@@ -196,7 +196,7 @@ test "a buyer can't tell whether another distributor is retired" with scenarios 
     _ = worlds.secretly(
       owner: planner,
       outsiders: outsiders,
-      () => planner.post_call(Server.distributors.set_retired(alder.id, true)),
+      () => planner.post_call(retiring(alder.id)),
     )
 
     expect birch.buyer.send(asking) fails e and e.kind is :forbidden

@@ -4,10 +4,9 @@ import tasks
 import test_tabs { BrowserTab, css }
 import server/scenarios { kill, start, wait }
 import ./factory {
-  Firm, allotments, close_week, closing, invited, planning, play, rows, set_plan, signed_in,
-  three_firms,
+  Firm, allotments, close_week, closing, invited, planning, play, rows, set_plan, set_retired,
+  signed_in, three_firms,
 }
-import ./distributors
 import ../share/rationing { Cases }
 
 fn contracts(firms: [Firm]) -> List<(Text, Cases)> { [(firms[0].id, 60), (firms[1].id, 30)] }
@@ -47,13 +46,11 @@ test "a cut above its standing minimum is refused, naming the distributor" with 
 
 test "retiring a distributor ends its cut, and nobody else's" with scenarios {
   play(() => {
-    (firms, planner) = (three_firms(), signed_in("admin"))
+    firms = three_firms()
     set_plan(50, contracts(firms), [(firms[0].id, 33), (firms[1].id, 16), (firms[2].id, 0)])
     var expected = saved()
     who = each(0..3)
-    for is_retired in [true, false] {
-      planner.send(Server.distributors.set_retired(firms[who].id, is_retired))
-    }
+    for is_retired in [true, false] { set_retired(firms[who].id, is_retired) }
 
     expected[who] = (none, none)
     expect saved() == expected

@@ -1,8 +1,9 @@
 // A distributor that stops taking part while its product's plan is being typed.
 import test_tabs { BrowserTab, css }
 import server/scenarios { wait }
-import ./factory { Firm, allotments, close_week, invited, play, set_offer, signed_in, three_firms }
-import ./distributors
+import ./factory {
+  Firm, allotments, close_week, invited, play, set_offer, set_retired, signed_in, three_firms,
+}
 import ./state { first_product_id }
 
 type Departure = retired | no_longer_offered
@@ -11,7 +12,7 @@ type Departure = retired | no_longer_offered
 fn remove(firms: [Firm], who: Int, how: Departure) {
   id = firms[who].id
   match how {
-    :retired => signed_in("admin").send(Server.distributors.set_retired(id, true))
+    :retired => set_retired(id, true)
     :no_longer_offered =>
       set_offer(first_product_id, :only(firms.map(it => it.id).filter(it => it != id)))
   }
@@ -102,7 +103,7 @@ test "a save that crosses a departure says that it was refused, and works at the
     (firms, tab) = (three_firms(), signed_in("admin").open_tab("/plan/first"))
     tab.type("Output in cases", "200")
     tab.type("Cut for Birch", "5")
-    signed_in("admin").send(Server.distributors.set_retired(firms[1].id, true))
+    set_retired(firms[1].id, true)
     tab.click("Save plan")
     wait(5s)
     expect tab.has_text(css(".form-error"), "has changed since you saw it")

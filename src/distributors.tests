@@ -1,6 +1,6 @@
 import test_tabs { css }
 import server/scenarios
-import ./factory { add_firm, id_of, joined, play, signed_in }
+import ./factory { add_distributor, add_firm, id_of, joined, play, retiring, signed_in }
 import ./people
 
 const has_control = "A name can't have a line break, a tab or any other control character."
@@ -32,7 +32,7 @@ test "each distributor shows its buyers, and one can be invited from there"
     with scenarios, test_tabs {
   play(() => {
     _ = add_firm("Alder", "ann")
-    _ = signed_in("admin").send(Server.distributors.add("Birch"))
+    _ = add_distributor("Birch")
     tab = signed_in("admin").open_tab("/distributors")
     expect tab.texts(css("li small")) == ["ann", "Nobody buys for it yet"]
     tab.click("Invite a buyer for Birch")
@@ -163,16 +163,15 @@ test "a name is taken if it reads the same as another, and free if it doesn't" (
 test "a name has to have something to read" (strays: Strays) with scenarios {
   play(() => {
     name = DistributorName.of(spelled(strays)) else return
-    expect signed_in("admin").send(Server.distributors.add(name)) fails e
-      and e.message == "Enter a name."
+    expect add_distributor(name) fails e and e.message == "Enter a name."
   })
 }
 
 test "a buyer can't see or change the list" with scenarios {
   play(() => {
-    (ann, alder) = (joined("ann"), signed_in("admin").send(Server.distributors.add("Alder")))
+    (ann, alder) = (joined("ann"), add_distributor("Alder"))
     expect ann.send(Server.distributors.list()) fails e and e.kind is :forbidden
     expect ann.send(Server.distributors.add("Mine")) fails e and e.kind is :forbidden
-    expect ann.send(Server.distributors.set_retired(alder, true)) fails e and e.kind is :forbidden
+    expect ann.send(retiring(alder)) fails e and e.kind is :forbidden
   })
 }

@@ -1,4 +1,5 @@
 // Every step that scenes share. One that names no product is for the first.
+// A step such as `retiring` returns its call unsent, for a scene to send later or as someone else.
 //
 // `Server.FILE.NAME(…)` makes the call that the page would. A client's `send` sends it and returns
 // the result, or fails as it would on the page. `post_call` returns the whole reply.
@@ -21,7 +22,7 @@ import ./repeating
 import ./requests { Item, OwnProduct, OwnWeek }
 import ./reset
 import ./roles { Role }
-import ./state { Offer, first_product_id }
+import ./state { Name, Offer, first_product_id }
 import ./weeks
 
 // Runs a scene against the real main, on a simulated network, disk and clock.
@@ -93,8 +94,10 @@ pub fn sign_in_by_form(tab: BrowserTab, name: Str, password: Str) {
 // A distributor, and one of its buyers.
 pub data Firm { id: Text, buyer: TestClient }
 
+pub fn add_distributor(name: Str) -> Text { signed_in("admin").send(Server.distributors.add(name)) }
+
 pub fn add_firm(name: Str, buyer: Str) -> Firm {
-  id = signed_in("admin").send(Server.distributors.add(name))
+  id = add_distributor(name)
   Firm { id, buyer: invited(buyer, distributor_id: id).0 }
 }
 
@@ -108,6 +111,14 @@ pub fn three_firms() -> List<Firm> {
   for firm in firms { firm.ask(500) }
   set_plan(120, [(firms[0].id, 60), (firms[1].id, 30)])
   firms
+}
+
+pub fn set_retired(distributor_id: Str, is_retired: Bool) {
+  signed_in("admin").send(retiring(distributor_id, is_retired))
+}
+
+pub fn retiring(distributor_id: Str, is_retired: Bool = true) -> calls.ExportCall<()> {
+  Server.distributors.set_retired(distributor_id, is_retired)
 }
 
 pub fn Firm.week(self) -> OwnWeek {
@@ -132,7 +143,6 @@ pub fn Firm.ask(self, new_cases: Cases, keeping: Cases? = none, product: Str = f
   _ = @buyer.send(@asking(new_cases, keeping, product))
 }
 
-// The call that `ask` sends, for a scene to send later or as someone else.
 pub fn Firm.asking(
   self,
   new_cases: Cases,
@@ -160,6 +170,15 @@ pub fn add_product(name: Str, offer: Offer = :everyone) -> Text {
   signed_in("admin").send(Server.products.add(name, offer))
 }
 
+// Adds products from Mix 11 on, until there are this many. Returns their ids, with the first's.
+pub fn have_products(count: Int) -> List<Text> {
+  [Text(first_product_id)] + List.filled_by(count - 1, i => add_product("Mix {11 + i}"))
+}
+
+pub fn rename_product(product: Str, was: Str, now: Str) {
+  _ = signed_in("admin").send(Server.products.rename(product, Edit<Name>.of(was, now)))
+}
+
 pub fn set_offer(product: Str, offer: Offer) {
   _ = signed_in("admin").send(offering(product, offer))
 }
@@ -176,8 +195,7 @@ pub fn set_discontinued(product: Str, is_discontinued: Bool) {
 
 // Renames the first product Flour, and adds Oats. Returns their ids.
 pub fn flour_and_oats() -> (Text, Text) {
-  _ = signed_in("admin")
-    .send(Server.products.rename(first_product_id, Edit.of("Product 1", "Flour")))
+  rename_product(first_product_id, "Product 1", "Flour")
   (Text(first_product_id), add_product("Oats"))
 }
 
@@ -212,14 +230,25 @@ pub fn planning(
   cuts: [(Text, Cases)] = [],
   product: Str = first_product_id,
 ) -> calls.ExportCall<Details> {
-  week = open_week(product)
   rows = Set.of((minimums + cuts).map(it => it.0)).into_list().map(id => Minimum {
     distributor_id: id,
     standing: minimums.first_where(it => it.0 == id)?.1,
     cut: cuts.first_where(it => it.0 == id)?.1,
   })
 
-  Server.plans.save(week.number, product, Edit.of(week.plan, Details { supply, minimums: rows }))
+  amending_plan(product, plan => plan = Details { supply, minimums: rows })
+}
+
+// Changes part of a product's saved plan, and leaves the rest as it is.
+pub fn amend_plan(product: Str, make_edit: fn(edit Details)) {
+  _ = signed_in("admin").send(amending_plan(product, make_edit))
+}
+
+pub fn amending_plan(product: Str, make_edit: fn(edit Details)) -> calls.ExportCall<Details> {
+  week = open_week(product)
+  var typed = copy week.plan
+  make_edit(edit typed)
+  Server.plans.save(week.number, product, Edit.of(week.plan, typed))
 }
 
 // Returns how many outputs were copied.

@@ -1,7 +1,7 @@
 // Where the page's messages go: toasts, Stet's notices, and a form's refusal.
 import test_tabs { BrowserTab, css }
 import server/scenarios { wait }
-import ./factory { add_firm, add_product, close_week, play, set_plan, signed_in }
+import ./factory { add_firm, close_week, have_products, play, set_plan, signed_in }
 
 const messages = ".toast, #notices > *, .form-error"
 
@@ -23,10 +23,8 @@ fn expect_readable_and_clear(tab: BrowserTab, width: Int, height: Int) {
   }
 }
 
-// Adds products from Mix 11 on, until there are this many, and gives them all an output.
 fn plan_products(count: Int) {
-  set_plan(100)
-  for number in 11..10 + count { set_plan(100, product: add_product("Mix {number}")) }
+  for product in have_products(count) { set_plan(100, product: product) }
 }
 
 test "on a phone, neither two saves nor a closing hides Save request" with scenarios, test_tabs {

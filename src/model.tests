@@ -4,13 +4,11 @@ import calls { Edit }
 import server/scenarios { kill, start }
 import ../share/rationing { Cases }
 import ./factory {
-  Firm, add_firm, close_week, flour_and_oats, item, open_week, play, press_repeat, set_discontinued,
-  set_offer, set_plan, signed_in,
+  Firm, add_firm, amend_plan, close_week, flour_and_oats, item, open_week, play, press_repeat,
+  set_discontinued, set_offer, set_plan, set_retired, signed_in,
 }
-import ./distributors
 import ./requests { Item }
 import ./overview
-import ./plans { Details }
 import ./weeks
 
 // With small numbers, the stock often runs out right at someone's need.
@@ -173,9 +171,7 @@ fn take_step(edit models: [Model], firms: [Firm], step: Step) {
       change_plan(edit models[which], firms, who, it => it.cut = cases.map(cut => Int(cut)))
     :clear_output(which) => if not models[which].is_discontinued {
       edit model = models[which]
-      week = open_week(model.id)
-      change = Edit.of(week.plan, Details { ..week.plan, supply: none })
-      _ = signed_in("admin").send(Server.plans.save(week.number, model.id, change))
+      amend_plan(model.id, plan => plan.supply = none)
       (model.supply, model.is_copied) = (none, false)
     }
     :repeat_outputs => {
@@ -198,7 +194,7 @@ fn take_step(edit models: [Model], firms: [Firm], step: Step) {
     }
     :retire(who) | :restore(who) => {
       is_retired = step is :retire(_)
-      signed_in("admin").send(Server.distributors.set_retired(firms[who].id, is_retired))
+      set_retired(firms[who].id, is_retired)
       for edit model in models { model.accounts[who].is_retired = is_retired }
     }
     :crash => {

@@ -3,7 +3,8 @@ import test_tabs { css }
 import server/scenarios { wait }
 import ./factory {
   a_week_of_two_products, add_firm, add_product, add_three_firms, close_week, closing,
-  flour_and_oats, invited, open_week, planning, play, rows, set_plan, signed_in, three_firms,
+  flour_and_oats, have_products, invited, open_week, planning, play, rows, set_plan, signed_in,
+  three_firms,
 }
 
 fn announce_day(day: time.Date?) {
@@ -131,7 +132,7 @@ test "the overview has last week's outputs beside this week's, or a dash"
 
 test "the overview has all of thirty products on one page" with scenarios, test_tabs {
   play(() => {
-    for number in 11..40 { _ = add_product("Mix {number}") }
+    _ = have_products(30)
     tab = signed_in("admin").open_tab("/plan")
     expect rows(tab).size == 30 and tab.is_visible("Add distributors")
     _ = add_firm("Alder", "ann")

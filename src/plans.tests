@@ -1,8 +1,8 @@
 import test_tabs { BrowserTab, css }
 import server/scenarios { becomes_true, wait }
 import ./factory {
-  add_firm, allotments, bar_widths, close_week, figures, planning, play, rows, set_plan, signed_in,
-  three_firms,
+  add_firm, allotments, bar_widths, close_week, figures, planning, play, rows, set_plan,
+  set_retired, signed_in, three_firms,
 }
 
 test "minimums that the output can't meet are refused, even if nobody has asked for them"
@@ -35,11 +35,11 @@ test "one planner doesn't overwrite another's plan" with scenarios {
 
 test "retiring a distributor ends its minimum, and leaves it out of the week" with scenarios {
   play(() => {
-    (planner, alder) = (signed_in("admin"), add_firm("Alder", "ann"))
+    alder = add_firm("Alder", "ann")
     set_plan(100, [(alder.id, 60)])
-    planner.send(Server.distributors.set_retired(alder.id, true))
+    set_retired(alder.id, true)
     expect factory.open_week().entries.is_empty()
-    planner.send(Server.distributors.set_retired(alder.id, false))
+    set_retired(alder.id, false)
     expect alder.product().entry.minimum == 0
   })
 }
@@ -177,7 +177,7 @@ test "a minimum that's being typed stays with its distributor as others come and
       (signed_in("admin"), add_firm("Alder", "ann"), add_firm("Birch", "bo"))
     tab = planner.open_tab("/plan/first")
     tab.type("Standing minimum for Birch", "35")
-    planner.send(Server.distributors.set_retired(alder.id, true))
+    set_retired(alder.id, true)
     cedar = add_firm("Cedar", "cy")
     wait(15s)
     expect tab.value("Standing minimum for Birch") == "35"

@@ -2,10 +2,9 @@ import tasks
 import test_tabs { css }
 import server/scenarios { kill, start, wait }
 import ./factory {
-  Firm, add_firm, add_product, add_three_firms, close_week, closing, flour_and_oats, offering,
-  open_week, play, rows, set_offer, set_plan, signed_in,
+  Firm, add_firm, add_product, add_three_firms, amending_plan, close_week, closing, flour_and_oats,
+  offering, open_week, play, rename_product, rows, set_offer, set_plan, set_retired, signed_in,
 }
-import ./distributors
 import ./history
 
 test "a factory starts with one product, which a planner renames and adds to"
@@ -45,7 +44,7 @@ test "a product's name follows the rules for a distributor's, in a list of its o
     expect planner.send(
       Server.products.rename(first_product_id, Edit.of("Product 1", name))
     ) fails e and e.message == refusal
-    _ = planner.send(Server.products.rename(flour, Edit.of("Flour", "FLOUR")))
+    rename_product(flour, "Flour", "FLOUR")
     _ = planner.send(Server.products.add("Alder", :everyone))
     expect planner.send(Server.products.list()).map(it => it.name)
       == ["Alder", "FLOUR", "Product 1"]
@@ -134,19 +133,18 @@ test "a product that's given back before the closing has lost only its minimum a
 
 test "retiring a distributor covers all of its products" with scenarios {
   play(() => {
-    (planner, alder, (flour, oats)) =
-      (signed_in("admin"), add_firm("Alder", "ann"), flour_and_oats())
+    (alder, (flour, oats)) = (add_firm("Alder", "ann"), flour_and_oats())
     for product in [flour, oats] {
       set_plan(9, [(alder.id, 20)], [(alder.id, 9)], product: product)
     }
 
-    planner.send(Server.distributors.set_retired(alder.id, true))
+    set_retired(alder.id, true)
     for product in [flour, oats] {
       expect open_week(product).entries.is_empty()
       expect alder.ask(1, product: product) fails e and e.kind is :forbidden
     }
 
-    planner.send(Server.distributors.set_retired(alder.id, false))
+    set_retired(alder.id, false)
     expect alder.week().products.map(it => (it.standing_minimum, it.entry.minimum))
       == [(0, 0), (0, 0)]
   })
@@ -187,7 +185,7 @@ test "a week isn't closed on an offer that has changed, though a new name is no 
 
     seen_again = closing()
     expect set_offer(first_product_id, :only(["nobody"])) fails e and e.kind is :not_found
-    _ = planner.send(Server.products.rename(first_product_id, Edit.of("Product 1", "Flour")))
+    rename_product(first_product_id, "Product 1", "Flour")
     planner.send(seen_again)
   })
 }
@@ -281,9 +279,7 @@ test "a discontinued product loses its minimums at once, and its requests at the
 
     tab.click("Bring back Oats")
     expect (cedar.product(oats).entry.need(), cedar.product(oats).standing_minimum) == (8, 0)
-    plan = open_week(oats).plan
-    clearing_output =
-      Server.plans.save(1, oats, Edit.of(plan, plans.Details { ..plan, supply: none }))
+    clearing_output = amending_plan(oats, plan => plan.supply = none)
     _ = signed_in("admin").send(clearing_output)
     factory.set_discontinued(oats, true)
     expect signed_in("admin").send(clearing_output) fails e
@@ -349,7 +345,7 @@ test "what a buyer has typed stays with its product as others are renamed or tak
     tab.type("New cases needed of Oats", "40")
     is_renamed = each(true, false)
     if is_renamed {
-      _ = signed_in("admin").send(Server.products.rename(flour, Edit.of("Flour", "Wheat")))
+      rename_product(flour, "Flour", "Wheat")
     } else {
       factory.set_discontinued(flour, true)
     }

@@ -1,14 +1,13 @@
-import calls { Edit }
 import tasks
 import test_tabs { BrowserTab, css }
 import server/scenarios { kill, start, wait }
 import ./factory {
-  Firm, a_week_of_two_products, add_product, add_three_firms, close_week, closing, flour_and_oats,
-  invited, open_week, planning, play, press_repeat, rows, set_discontinued, set_plan, signed_in,
-  three_firms,
+  Firm, a_week_of_two_products, add_product, add_three_firms, amend_plan, close_week, closing,
+  flour_and_oats, invited, open_week, planning, play, press_repeat, rows, set_discontinued,
+  set_plan, signed_in, three_firms,
 }
 import ./overview
-import ./plans
+import ./state { first_product_id }
 
 // The open week's outputs, by the products' names.
 fn outputs() -> List<Cases?> {
@@ -24,13 +23,8 @@ fn close_first_week(of_flour: Cases, of_oats: Cases) -> (Text, Text) {
   (flour, oats)
 }
 
-// Saves a cut for the first distributor, and leaves the rest of Flour's plan as it is.
 fn cut_for_alder(cut: Cases) {
-  week = open_week()
-  var typed = copy week.plan
-  typed.minimums[0].cut = cut
-  _ = signed_in("admin")
-    .send(Server.plans.save(week.number, state.first_product_id, Edit.of(week.plan, typed)))
+  amend_plan(first_product_id, plan => plan.minimums[0].cut = cut)
 }
 
 fn allotted(firms: [Firm]) -> List<Int> { firms.map(firm => firm.allotted()) }
@@ -296,7 +290,7 @@ test "a slow press says that a colleague has done it, or has closed the week"
 test "a plan that was open during the press keeps the copied output" with scenarios, test_tabs {
   play(() => {
     _ = a_week_of_two_products()
-    tab = signed_in("admin").open_tab("/plan/{state.first_product_id}")
+    tab = signed_in("admin").open_tab("/plan/{first_product_id}")
     tab.type("Cut for Alder", "40")
     _ = press_repeat()
 

@@ -2,10 +2,9 @@ import tasks
 import test_tabs { BrowserTab, css }
 import server/scenarios { anonymous, as_user, becomes_true, checkpoint, kill, start, wait }
 import ./factory {
-  Firm, add_firm, bar_widths, close_week, code_mailed_to, flour_and_oats, invited, item, joined,
-  play, set_plan, signed_in,
+  Firm, add_distributor, add_firm, bar_widths, close_week, code_mailed_to, flour_and_oats,
+  have_products, invited, item, joined, play, set_plan, set_retired, signed_in,
 }
-import ./distributors
 import ./reset
 import ./people
 
@@ -73,8 +72,7 @@ fn invite_ann(email: Str, distributor_id: Text) -> Firm {
 test "a buyer is told the address of a namesake who changed their request, and a rival isn't"
     with scenarios, test_tabs {
   play(() => {
-    (id, birch) =
-      (signed_in("admin").send(Server.distributors.add("Alder")), add_firm("Birch", "bo"))
+    (id, birch) = (add_distributor("Alder"), add_firm("Birch", "bo"))
     (ann, outsider) = (invite_ann("ann@alder.example", id), invite_ann("ann@other.example", id))
     ann.ask(500)
     birch.ask(500)
@@ -111,7 +109,7 @@ test "only its own buyers can change a distributor's request" with scenarios {
 test "a retired distributor can't ask for anything" with scenarios, test_tabs {
   play(() => {
     alder = add_firm("Alder", "ann")
-    signed_in("admin").send(Server.distributors.set_retired(alder.id, true))
+    set_retired(alder.id, true)
     expect not alder.buyer.open_tab("/").is_visible("Save request")
     expect alder.ask(5) fails e and e.message.contains("isn't taking requests")
   })
@@ -331,7 +329,7 @@ test "a buyer sees each product's own allotment, carried cases and minimum"
 // The order form of a buyer with thirty products, from Mix 11 to Mix 39 and then Product 1.
 fn long_form(width: Int, height: Int) -> BrowserTab {
   alder = add_firm("Alder", "ann")
-  for number in 11..40 { _ = factory.add_product("Mix {number}") }
+  _ = have_products(30)
   tab = alder.buyer.open_tab("/")
   tab.resize(width, height)
   tab

@@ -1,11 +1,9 @@
 // Leaving the order form before it's saved.
-import calls { Edit }
 import test_tabs { BrowserTab }
 import server/scenarios { wait }
 import ./factory {
-  Firm, add_product, close_week, play, set_offer, set_plan, signed_in, three_firms,
+  Firm, add_product, close_week, play, rename_product, set_offer, set_plan, three_firms,
 }
-import ./products
 
 const question = "Leave without saving your request?"
 const flour = "New cases needed of Product 1"
@@ -127,8 +125,7 @@ test "other people's changes leave a buyer nothing to be asked about" with scena
     match each(News.all) {
       :colleague_saves => alder.ask(9)
       :product_added => _ = add_product("Rye")
-      :product_renamed =>
-        _ = signed_in("admin").send(Server.products.rename(oats, Edit.of("Oats", "Rye")))
+      :product_renamed => rename_product(oats, "Oats", "Rye")
       :typed_product_taken => {
         tab.type(fields[2], "7x")
         set_offer(oats, :only([]))

@@ -2,9 +2,9 @@ import tasks
 import test_tabs { css }
 import server/scenarios { kill, start, wait }
 import ./factory {
-  add_firm, close_week, closing, figures, planning, play, rows, set_plan, signed_in,
+  add_firm, close_week, closing, figures, planning, play, retiring, rows, set_plan, set_retired,
+  signed_in,
 }
-import ./distributors
 
 test "closing a week meets the minimums, shares the rest, and carries what's unmet" with scenarios {
   play(() => {
@@ -108,16 +108,15 @@ test "carried need is filled later unless its buyer gives it up" with scenarios 
 
 test "a retired distributor gets nothing, and comes back with nothing carried" with scenarios {
   play(() => {
-    (planner, alder, birch) =
-      (signed_in("admin"), add_firm("Alder", "ann"), add_firm("Birch", "bo"))
+    (alder, birch) = (add_firm("Alder", "ann"), add_firm("Birch", "bo"))
     alder.ask(50)
     birch.ask(50)
     set_plan(20)
     close_week()
-    planner.send(Server.distributors.set_retired(alder.id, true))
+    set_retired(alder.id, true)
     set_plan(30)
     close_week()
-    planner.send(Server.distributors.set_retired(alder.id, false))
+    set_retired(alder.id, false)
     expect birch.allotted() == 30 and alder.product().entry.carried == 0
   })
 }
@@ -186,7 +185,7 @@ test "a request that races a retirement and a closing counts only if its distrib
     statuses = simulate(only: [], () => tasks.map_index(3, i => match i {
       0 => alder.buyer.post_call(asking).status()
       1 => planner.post_call(close).status()
-      else => planner.post_call(Server.distributors.set_retired(alder.id, true)).status()
+      else => planner.post_call(retiring(alder.id)).status()
     }))
 
     // Retiring it first takes its row out of the plan, so the planner is asked to look again.
