@@ -2,7 +2,8 @@
 import test_tabs { BrowserTab, css }
 import server/scenarios { wait }
 import ./factory {
-  Firm, allotments, close_week, invited, play, set_offer, set_retired, signed_in, three_firms,
+  Firm, allotments, close_week, invited, play, press_save, save_at_second_press, set_offer,
+  set_retired, signed_in, three_firms,
 }
 import ./state { first_product_id }
 
@@ -20,9 +21,8 @@ fn remove(firms: [Firm], who: Int, how: Departure) {
   wait(5s)
 }
 
-// Returns what Alder and Cedar get. The first press only points out that the plan has changed.
-fn save_and_close(tab: BrowserTab, firms: [Firm]) -> List<Int> {
-  for _ in 0..2 { tab.click("Save plan") }
+// Returns what Alder and Cedar get.
+fn close_without_birch(firms: [Firm]) -> List<Int> {
   close_week()
   [firms[0].allotted(), firms[2].allotted()]
 }
@@ -36,7 +36,9 @@ test "Cut to fit no longer counts a distributor that has left" with scenarios, t
     remove(firms, 1, :retired)
     expect tab.has_text(css("form"), "The standing minimums come to 60 cases.")
     tab.click("Cut to fit")
-    expect tab.value("Cut for Alder") == "45" and save_and_close(tab, firms) == [45, 0]
+    expect tab.value("Cut for Alder") == "45"
+    save_at_second_press(tab, "Save plan")
+    expect close_without_birch(firms) == [45, 0]
   })
 }
 
@@ -50,7 +52,8 @@ test "Cut to fit goes once the minimums that are left fit, and its cuts stay"
     remove(firms, 1, :no_longer_offered)
     expect not tab.is_visible("Cut to fit") and tab.value("Cut for Alder") == "46"
     tab.type("Cut for Alder", "")
-    expect save_and_close(tab, firms) == [65, 5]
+    save_at_second_press(tab, "Save plan")
+    expect close_without_birch(firms) == [65, 5]
   })
 }
 
@@ -64,7 +67,8 @@ test "a mistyped figure goes with its distributor" with scenarios, test_tabs {
     tab.click("Output in cases")
     tab.type("Output in cases", "200")
     expect allotments(tab) == ["130", "70"] and not tab.screen().contains("can't be read")
-    expect save_and_close(tab, firms) == [130, 70]
+    save_at_second_press(tab, "Save plan")
+    expect close_without_birch(firms) == [130, 70]
   })
 }
 
@@ -93,7 +97,9 @@ test "a question about a distributor's figure goes with it" with scenarios, test
     tab.click("Save plan")
     expect tab.is_visible("Keep mine")
     remove(firms, 1, :retired)
-    expect not tab.is_visible("Keep mine") and save_and_close(tab, firms) == [130, 70]
+    expect not tab.is_visible("Keep mine")
+    save_at_second_press(tab, "Save plan")
+    expect close_without_birch(firms) == [130, 70]
   })
 }
 
@@ -107,8 +113,7 @@ test "a save that crosses a departure says that it was refused, and works at the
     tab.click("Save plan")
     wait(5s)
     expect tab.has_text(css(".form-error"), "has changed since you saw it")
-    tab.click("Save plan")
-    expect factory.open_week().plan.supply == 200
+    expect press_save(tab, "Save plan") == :saved and factory.open_week().plan.supply == 200
   })
 }
 
@@ -125,8 +130,11 @@ test "a distributor that comes back has a blank row, which can be typed in and s
 
     // Its standing minimum has ended since the form began, so the form asks which to keep.
     tab.type("Standing minimum for Birch", "20")
-    for button in ["Save plan", "Keep mine"] { tab.click(button) }
-    expect save_and_close(tab, firms) == [60, 20] and firms[1].allotted() == 40
+    expect press_save(tab, "Save plan") == :stopped
+    tab.click("Keep mine")
+    expect press_save(tab, "Save plan") == :saved
+    close_week()
+    expect firms.map(firm => firm.allotted()) == [60, 40, 20]
   })
 }
 
@@ -179,10 +187,11 @@ test "a plan that a distributor leaves is just as if it had been typed afterward
 
     // It's saved exactly when it can be previewed.
     (previewed, before) = (allotments(late), factory.open_week().plan)
-    for _ in 0..2 { early.click("Save plan") }
     if previewed.has("–") {
-      expect factory.open_week().plan == before
+      expect press_save(early, "Save plan") is :stopped | :refused(_)
+      expect press_save(early, "Save plan") is :refused(_) and factory.open_week().plan == before
     } else {
+      save_at_second_press(early, "Save plan")
       close_week()
       expect firms.filter_map(firm => firm.last_line()).map(it => "{it.allotted}") == previewed
     }

@@ -263,6 +263,26 @@ pub fn closing() -> calls.ExportCall<()> {
   Server.weeks.close(Seen.of(signed_in("admin").send(Server.overview.this_week()).decision))
 }
 
+// ## Using a page
+
+// A press is `stopped` if it only points out a colleague's change. It's never sent then.
+pub type Press = saved | stopped | refused(Text)
+
+// Presses Save plan or Save request, and returns what the page says came of it.
+pub fn press_save(tab: BrowserTab, button: Str) -> Press {
+  earlier_saves = tab.count(css(".toast"), showing: "is saved.")
+  tab.click(button)
+  if tab.count(css(".toast"), showing: "is saved.") > earlier_saves { return :saved }
+  reason = tab.texts(css(".form-error, .field-error")).join(" ")
+  if reason.contains("this has changed since you opened it") { :stopped } else { :refused(reason) }
+}
+
+// For a form that a colleague's change has reached while it was being typed in.
+pub fn save_at_second_press(tab: BrowserTab, button: Str) {
+  expect press_save(tab, button) == :stopped
+  expect press_save(tab, button) == :saved
+}
+
 // ## Reading a page
 
 // Each row of the screen's table, as its cells that aren't blank.

@@ -1,8 +1,8 @@
 import test_tabs { BrowserTab, css }
 import server/scenarios { becomes_true, wait }
 import ./factory {
-  add_firm, allotments, bar_widths, close_week, figures, planning, play, rows, set_plan,
-  set_retired, signed_in, three_firms,
+  add_firm, allotments, bar_widths, close_week, figures, planning, play, press_save, rows,
+  save_at_second_press, set_plan, set_retired, signed_in, three_firms,
 }
 
 test "minimums that the output can't meet are refused, even if nobody has asked for them"
@@ -183,9 +183,7 @@ test "a minimum that's being typed stays with its distributor as others come and
     expect tab.value("Standing minimum for Birch") == "35"
       and tab.value("Standing minimum for Cedar") == ""
 
-    // The first press only points out that the plan has changed.
-    tab.click("Save plan")
-    tab.click("Save plan")
+    save_at_second_press(tab, "Save plan")
     expect [alder, birch, cedar].map(firm => firm.product().entry.minimum) == [0, 35, 0]
   })
 }
@@ -246,9 +244,8 @@ test "typing a minimum moves no row, and saves just that, whatever the order or 
     for _ in 0..2 { tab.press("0") }
     expect shown_names(tab) == before
 
-    // After a newcomer, the first press only points out that the plan has changed.
-    if has_newcomer { tab.click("Save plan") }
-    tab.click("Save plan")
+    if has_newcomer { expect press_save(tab, "Save plan") == :stopped }
+    expect press_save(tab, "Save plan") == :saved
     week = factory.open_week()
     [saved] = week.entries.filter(entry => entry.minimum > 0) else panic("one minimum was typed")
     expect week.names.get(saved.distributor_id) == name and saved.minimum == 400

@@ -3,7 +3,8 @@ import test_tabs { css }
 import server/scenarios { kill, start, wait }
 import ./factory {
   Firm, add_firm, add_product, add_three_firms, amending_plan, close_week, closing, flour_and_oats,
-  offering, open_week, play, rename_product, rows, set_offer, set_plan, set_retired, signed_in,
+  offering, open_week, play, press_save, rename_product, rows, save_at_second_press, set_offer,
+  set_plan, set_retired, signed_in,
 }
 import ./history
 
@@ -237,6 +238,8 @@ test "a planner has to say who is offered a product, and its plan has just those
   })
 }
 
+const flour_is_gone = "The factory isn't taking your requests for Flour. Ask its planner."
+
 test "a buyer whose product is taken as they save is told which, and can save the rest"
     with scenarios, test_tabs {
   play(() => {
@@ -244,13 +247,9 @@ test "a buyer whose product is taken as they save is told which, and can save th
     tab = alder.buyer.open_tab("/")
     tab.type("New cases needed of Oats", "40")
     set_offer(flour, :only([]))
-    tab.click("Save request")
-    expect tab.has_text(css("body"), "isn't taking your requests for Flour")
-      and alder.product(oats).receipt is none
-
-    // The first press only points out that the form has changed.
-    tab.click("Save request")
-    tab.click("Save request")
+    expect press_save(tab, "Save request") == :refused(flour_is_gone)
+    expect alder.product(oats).receipt is none
+    save_at_second_press(tab, "Save request")
     expect alder.product(oats).entry.need() == 40
 
     set_offer(oats, :only([]))
@@ -350,10 +349,20 @@ test "what a buyer has typed stays with its product as others are renamed or tak
       factory.set_discontinued(flour, true)
     }
 
-    // The first press only points out that the form has changed.
-    wait(each(0s, 5s))
-    for _ in 0..3 { tab.click("Save request") }
-    expect alder.week().products.map(it => "{it.name} {it.entry.need()}").join(", ")
+    // Until the change has reached the page, a press sends the form as it was.
+    if each(true, false) {
+      wait(5s)
+      save_at_second_press(tab, "Save request")
+    } else if is_renamed {
+      expect press_save(tab, "Save request") == :saved
+    } else {
+      expect press_save(tab, "Save request") == :refused(flour_is_gone)
+      save_at_second_press(tab, "Save request")
+    }
+
+    saved = alder.week().products
+    expect saved.map(it => "{it.name} {it.entry.need()}").join(", ")
       == if is_renamed { "Oats 40, Wheat 70" } else { "Oats 40" }
+    expect press_save(tab, "Save request") == :saved and alder.week().products == saved
   })
 }

@@ -3,8 +3,8 @@ import test_tabs { BrowserTab, css }
 import server/scenarios { kill, start, wait }
 import ./factory {
   Firm, a_week_of_two_products, add_product, add_three_firms, amend_plan, close_week, closing,
-  flour_and_oats, invited, open_week, planning, play, press_repeat, rows, set_discontinued,
-  set_plan, signed_in, three_firms,
+  flour_and_oats, invited, open_week, planning, play, press_repeat, press_save, rows,
+  set_discontinued, set_plan, signed_in, three_firms,
 }
 import ./overview
 import ./state { first_product_id }
@@ -294,8 +294,11 @@ test "a plan that was open during the press keeps the copied output" with scenar
     tab.type("Cut for Alder", "40")
     _ = press_repeat()
 
-    // The first press only points out that the plan has changed.
-    for _ in 0..3 { tab.click("Save plan") }
-    expect outputs() == [120, 100] and open_week().plan.minimums[0].cut == 40
+    // The page hasn't heard of the copied output yet, so it's the server that refuses.
+    expect press_save(tab, "Save plan") is :refused(why) and why.contains("has changed since you")
+    expect press_save(tab, "Save plan") == :saved
+    saved = open_week().plan
+    expect outputs() == [120, 100] and saved.minimums[0].cut == 40
+    expect press_save(tab, "Save plan") == :saved and open_week().plan == saved
   })
 }

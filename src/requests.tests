@@ -3,7 +3,7 @@ import test_tabs { BrowserTab, css }
 import server/scenarios { anonymous, as_user, becomes_true, checkpoint, kill, start, wait }
 import ./factory {
   Firm, add_distributor, add_firm, bar_widths, close_week, code_mailed_to, flour_and_oats,
-  have_products, invited, item, joined, play, set_plan, set_retired, signed_in,
+  have_products, invited, item, joined, play, press_save, set_plan, set_retired, signed_in,
 }
 import ./reset
 import ./people
@@ -243,10 +243,10 @@ test "two buyers who change different products don't undo each other" with scena
     anns.type("New cases needed of Flour", "70")
     if arrival is :while_typing {
       wait(5s)
-      anns.click("Save request")  // The first press only points out Al's change.
+      expect press_save(anns, "Save request") == :stopped
     }
 
-    anns.click("Save request")
+    expect press_save(anns, "Save request") == :saved
     expect needs_and_savers(ann) == ["Flour 70 ann", "Oats 40 al"]
       and ann.product(oats).receipt == als_receipt
     expect anns.texts(css("output")) == ["70 cases", "40 cases"]
