@@ -2,8 +2,8 @@
 import test_tabs { BrowserTab, css }
 import server/scenarios { wait }
 import ./factory {
-  Firm, allotments, close_week, invited, play, press_save, save_at_second_press, set_offer,
-  set_retired, signed_in, three_firms,
+  Firm, Typing, allotments, close_week, invited, play, press_save, save_at_second_press, set_offer,
+  set_retired, signed_in, three_firms, type_cases,
 }
 import ./state { first_product_id }
 
@@ -140,15 +140,10 @@ test "a distributor that comes back has a blank row, which can be typed in and s
 
 // ## Whatever was typed
 
-table Figure | text: Str? {
-  untouched  | none
-  blank      | ""
-  small      | "10"
-  large      | "70"
-  mistyped   | "1x"
-}
+// With just these, a drawn plan can often be saved.
+type RowTyping = Typing where it is :untouched | :blank | :ten | :seventy | :with_letter
 
-data Row { standing: Figure, cut: Figure }
+data Row { standing: RowTyping, cut: RowTyping }
 
 const names: List<Text> = ["Alder", "Birch", "Cedar"]
 
@@ -157,8 +152,8 @@ fn fill_in(tab: BrowserTab, output: Int, rows: [Row]) {
   tab.type("Output in cases", "{output}")
   for i, name in names {
     if not tab.is_visible("Cut for {name}") { continue }
-    if rows[i].standing.text is some(text) { tab.type("Standing minimum for {name}", text) }
-    if rows[i].cut.text is some(text) { tab.type("Cut for {name}", text) }
+    type_cases(tab, "Standing minimum for {name}", rows[i].standing)
+    type_cases(tab, "Cut for {name}", rows[i].cut)
   }
 }
 

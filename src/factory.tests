@@ -265,6 +265,29 @@ pub fn closing() -> calls.ExportCall<()> {
 
 // ## Using a page
 
+// What a field for a number of cases may be given.
+pub table Typing | text: Str? {
+  untouched      | none
+  blank          | ""
+  spaces         | "  "
+  zero           | "0"
+  ten            | "10"
+  twenty         | "20"
+  padded         | " 45 "
+  seventy        | "70"
+  hundred        | "100"
+  carried        | "430"  // as Alder does after a week of `three_firms`
+  with_comma     | "1,000"
+  with_letter    | "6o"
+  negative       | "-5"
+  fraction       | "2.5"
+  beyond_limit   | "1000000001"
+}
+
+pub fn type_cases(tab: BrowserTab, field: Str, typing: Typing) {
+  if typing.text is some(text) { tab.type(field, text) }
+}
+
 // A press is `stopped` if it only points out a colleague's change. It's never sent then.
 pub type Press = saved | stopped | refused(Text)
 

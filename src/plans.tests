@@ -1,8 +1,8 @@
 import test_tabs { BrowserTab, css }
 import server/scenarios { becomes_true, wait }
 import ./factory {
-  add_firm, allotments, bar_widths, close_week, figures, planning, play, press_save, rows,
-  save_at_second_press, set_plan, set_retired, signed_in, three_firms,
+  Typing, add_firm, allotments, bar_widths, close_week, figures, planning, play, press_save, rows,
+  save_at_second_press, set_plan, set_retired, signed_in, three_firms, type_cases,
 }
 
 test "minimums that the output can't meet are refused, even if nobody has asked for them"
@@ -91,21 +91,6 @@ test "a mistyped minimum or cut shows no allotments, and says whose it is"
   })
 }
 
-// What might be in a field for a number of cases.
-table Typing   | text: Str {
-  blank        | ""
-  spaces       | "  "
-  zero         | "0"
-  small        | "20"
-  padded       | " 45 "
-  large        | "100"
-  with_comma   | "1,000"
-  with_letter  | "6o"
-  negative     | "-5"
-  fraction     | "2.5"
-  beyond_limit | "1000000001"
-}
-
 // The form starts from a saved plan, so the closing shows whether the typed one took its place.
 test "the preview shows what the closing gives, or nothing if the plan can't be saved" (
   typings: [Typing; 3],
@@ -117,10 +102,10 @@ test "the preview shows what the closing gives, or nothing if the plan can't be 
     tab = signed_in("admin").open_tab("/plan/first")
     tab.type("Output in cases", "150")
     for i, name in ["Alder", "Birch", "Cedar"] {
-      tab.type("Standing minimum for {name}", typings[i].text)
+      type_cases(tab, "Standing minimum for {name}", typings[i])
     }
 
-    tab.type("Cut for Birch", each("", cut.text))
+    type_cases(tab, "Cut for Birch", each(Typing.blank, cut))
     previewed = allotments(tab)
     tab.click("Save plan")
     close_week()

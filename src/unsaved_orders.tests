@@ -2,7 +2,8 @@
 import test_tabs { BrowserTab }
 import server/scenarios { wait }
 import ./factory {
-  Firm, add_product, close_week, play, rename_product, set_offer, set_plan, three_firms,
+  Firm, Typing, add_product, close_week, play, rename_product, set_offer, set_plan, three_firms,
+  type_cases,
 }
 
 const question = "Leave without saving your request?"
@@ -48,13 +49,8 @@ const fields: List<Text> = [
 
 fn typed(tab: BrowserTab) -> List<Text> { fields.map(field => tab.value(field)) }
 
-table Figure | text: Str? {
-  untouched  | none
-  zero       | "0"
-  carried    | "430"
-  blank      | ""
-  mistyped   | "7x"
-}
+// With just these, a drawn order is often the saved one.
+type OrderTyping = Typing where it is :untouched | :zero | :carried | :blank | :with_letter
 
 table Exit | link: Str? {
   history  | "History"
@@ -65,7 +61,7 @@ table Exit | link: Str? {
 }
 
 test "a buyer is asked exactly when a figure isn't as saved, and a reload keeps them all" (
-  figures: [Figure; 3],
+  typings: [OrderTyping; 3],
   has_just_saved: Bool,
   exit: Exit,
 ) with scenarios, test_tabs {
@@ -74,10 +70,7 @@ test "a buyer is asked exactly when a figure isn't as saved, and a reload keeps 
     (_, _, tab) = second_week()
     if has_just_saved { tab.click("Save request") }
     saved = typed(tab)
-    for i, figure in figures {
-      if figure.text is some(text) { tab.type(fields[i], text) }
-    }
-
+    for i, typing in typings { type_cases(tab, fields[i], typing) }
     shown = typed(tab)
     if exit.link is some(link) { tab.click(link) } else { tab.back() }
     if shown == saved {
