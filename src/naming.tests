@@ -1,5 +1,149 @@
-// These go through the characters by their codes, and so share no table with the code.
+// The rules for the names of distributors and products.
+import calls { Edit }
+import server/scenarios
+import ./distributors
+import ./factory { add_distributor, add_firm, add_product, play, rename_product, signed_in }
+import ./products
+import ./state { first_product_id }
+
 const control_refusal = "A name can't have a line break, a tab or any other control character."
+
+test "two distributors can't have the same name" with scenarios {
+  play(() => {
+    (planner, _, birch) = (signed_in("admin"), add_distributor("Alder"), add_distributor("Birch"))
+    refusal = "There's already a distributor called Alder."
+    expect add_distributor(" ALDER") fails e and e.message == refusal
+    expect planner.send(Server.distributors.rename(birch, Edit.of("Birch", "alder"))) fails e
+      and e.message == refusal
+  })
+}
+
+test "a second space doesn't make a new name" with scenarios {
+  play(() => {
+    _ = add_distributor("Alder Foods")
+    expect add_distributor("Alder  Foods") fails e
+      and e.message == "There's already a distributor called Alder Foods."
+  })
+}
+
+test "a blank Braille pattern or a control character doesn't make a new name" with scenarios {
+  play(() => {
+    (planner, _, birch) = (signed_in("admin"), add_distributor("Alder"), add_distributor("Birch"))
+    (name, refusal) = each(
+      ("Alder\u{2800}", "There's already a distributor called Alder."),
+      ("Alder\u{7}", control_refusal),
+      ("\u{2800}", "Enter a name."),
+      ("Du\nne", control_refusal),
+    )
+
+    expect add_distributor(name) fails e and e.message == refusal
+    expect planner.send(Server.distributors.rename(birch, Edit.of("Birch", name))) fails e
+      and e.message == refusal
+    _ = add_distributor("Dune\n")
+    expect planner.send(Server.distributors.list()).map(it => it.name) == ["Alder", "Birch", "Dune"]
+  })
+}
+
+test "a product's name follows the rules for a distributor's, in a list of its own" with scenarios {
+  play(() => {
+    (planner, _) = (signed_in("admin"), add_firm("Alder", "ann"))
+    flour = add_product("Flour")
+    (name, refusal) = each(
+      (" flour ", "There's already a product called Flour."),
+      ("Flo\u{200b}ur", "There's already a product called Flour."),
+      ("Flour\u{2800}", "There's already a product called Flour."),
+      ("\u{2800}", "Enter a name."),
+      ("Flo\nur", control_refusal),
+    )
+
+    expect add_product(name) fails e and e.message == refusal
+    expect rename_product(first_product_id, "Product 1", name) fails e and e.message == refusal
+    rename_product(flour, "Flour", "FLOUR")
+    _ = add_product("Alder")
+    expect planner.send(Server.products.list()).map(it => it.name)
+      == ["Alder", "FLOUR", "Product 1"]
+  })
+}
+
+// ## Pasted names
+
+// What comes along when a name is pasted from a mail, a web page or a spreadsheet.
+table Stray        | text: Str  | is_gap: Bool {
+  space            | " "        | true
+  tab              | "\t"       | true
+  line_break       | "\n"       | true
+  no_break_space   | "\u{a0}"   | true
+  wide_space       | "\u{3000}" | true
+  braille_blank    | "\u{2800}" | true
+  bell             | "\u{7}"    | false
+  zero_width_space | "\u{200b}" | false
+  soft_hyphen      | "\u{ad}"   | false
+  direction_mark   | "\u{200e}" | false
+  byte_order_mark  | "\u{feff}" | false
+}
+
+type Strays = List<Stray> where it.size <= 4
+
+fn spelled(strays: [Stray]) -> Text { strays.map(stray => stray.text).join("") }
+
+fn alder_foods(parts: [List<Stray>]) -> Text {
+  "{spelled(parts[0])}alder{spelled(parts[1])}FOODS{spelled(parts[2])}"
+}
+
+fn Stray.is_control(self) -> Bool { self is :tab | :line_break | :bell }
+
+// What trimming leaves of the strays at one end of a name, which are given from the outside in.
+fn untrimmed(strays: [Stray]) -> List<Stray> {
+  first = strays.find_where(it => not it.is_gap and it is not :byte_order_mark) else return []
+  strays[first..]
+}
+
+test "a name is taken if it reads the same as another, and free if it doesn't" (
+  before: Strays,
+  between: Strays,
+  after: Strays,
+) with scenarios {
+  play(() => {
+    planner = signed_in("admin")
+    var parts: List<List<Stray>> = [before, between, after]
+    if (untrimmed(before) + between + untrimmed(after.reversed())).any(it => it.is_control()) {
+      expect add_distributor(alder_foods(parts)) fails e and e.message == control_refusal
+      parts = parts.map(part => part.filter(stray => not stray.is_control()))
+    }
+
+    pasted = alder_foods(parts)
+    (first, second) = if each(true, false) {
+      ("Alder Foods", pasted[..])
+    } else {
+      (pasted[..], "Alder Foods")
+    }
+
+    _ = add_distributor(first)
+    birch = add_distributor("Birch")
+    reply = if each(true, false) {
+      planner.post_call(Server.distributors.add(second))
+    } else {
+      planner.post_call(Server.distributors.rename(birch, Edit.of("Birch", second)))
+    }
+
+    if parts[1].any(stray => stray.is_gap) {
+      expect reply.contains("already a distributor called")
+    } else {
+      expect reply.status() == 200
+    }
+  })
+}
+
+test "a name has to have something to read" (strays: Strays) with scenarios {
+  play(() => {
+    name = Name.of(spelled(strays)) else return
+    expect add_distributor(name) fails e and e.message == "Enter a name."
+  })
+}
+
+// ## Every character
+
+// These go through the characters by their codes, and so share no table with the code.
 const taken_refusal = "There's already a distributor called Alder Foods."
 
 fn is_blank(code: Int) -> Bool {

@@ -29,29 +29,6 @@ test "a factory starts with one product, which a planner renames and adds to"
   })
 }
 
-test "a product's name follows the rules for a distributor's, in a list of its own" with scenarios {
-  play(() => {
-    (planner, _) = (signed_in("admin"), add_firm("Alder", "ann"))
-    flour = planner.send(Server.products.add("Flour", :everyone))
-    (name, refusal) = each(
-      (" flour ", "There's already a product called Flour."),
-      ("Flo\u{200b}ur", "There's already a product called Flour."),
-      ("Flour\u{2800}", "There's already a product called Flour."),
-      ("\u{2800}", "Enter a name."),
-      ("Flo\nur", "A name can't have a line break, a tab or any other control character."),
-    )
-
-    expect planner.send(Server.products.add(name, :everyone)) fails e and e.message == refusal
-    expect planner.send(
-      Server.products.rename(first_product_id, Edit.of("Product 1", name))
-    ) fails e and e.message == refusal
-    rename_product(flour, "Flour", "FLOUR")
-    _ = planner.send(Server.products.add("Alder", :everyone))
-    expect planner.send(Server.products.list()).map(it => it.name)
-      == ["Alder", "FLOUR", "Product 1"]
-  })
-}
-
 // ## Who may order what
 
 fn on_form(firm: Firm) -> List<Text> { firm.week().products.map(it => it.name) }
