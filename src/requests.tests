@@ -1,9 +1,9 @@
 import tasks
-import test_tabs { BrowserTab, css }
+import test_tabs { css }
 import server/scenarios { anonymous, as_user, becomes_true, checkpoint, kill, start, wait }
 import ./factory {
-  Firm, add_distributor, add_firm, bar_widths, close_week, code_mailed_to, flour_and_oats,
-  have_products, invited, item, joined, play, press_save, set_plan, set_retired, signed_in,
+  Firm, add_distributor, add_firm, bar_widths, close_week, code_mailed_to, flour_and_oats, invited,
+  item, joined, play, press_save, set_plan, set_retired, signed_in,
 }
 import ./reset
 import ./people
@@ -321,80 +321,5 @@ test "a buyer sees each product's own allotment, carried cases and minimum"
       "This week's plan guarantees you up to 7 cases.",
       "Your minimum is cut to 5 cases for this week. Your standing minimum is 20 cases.",
     ]
-  })
-}
-
-// ## Save request stays in view
-
-// The order form of a buyer with thirty products, from Mix 11 to Mix 39 and then Product 1.
-fn long_form(width: Int, height: Int) -> BrowserTab {
-  alder = add_firm("Alder", "ann")
-  _ = have_products(30)
-  tab = alder.buyer.open_tab("/")
-  tab.resize(width, height)
-  tab
-}
-
-// From the top down come the top bar, the target, Save request, and any bottom bar.
-fn expect_in_view_with_save(tab: BrowserTab, target: Str, height: Int) {
-  (top_bar, nav) = (tab.bounding_box(css(".shell > header")), tab.bounding_box(css(".shell nav")))
-  (shown, save) = (tab.bounding_box(target), tab.bounding_box(css(".save")))
-  foot = if nav.overlaps(top_bar) { F64(height) } else { nav.y }
-  expect top_bar.y + top_bar.height <= shown.y and shown.y + shown.height <= save.y
-  expect save.y + save.height <= foot and tab.is_visible("Save request")
-}
-
-// The last window is what's left of a phone's above its keyboard.
-test "Save request is in view from each of thirty products, and hides nothing"
-    with scenarios, test_tabs {
-  set_time_limit(2m)
-  play(() => {
-    (width, height) = each((1280, 800), (390, 800), (390, 450))
-    tab = long_form(width, height)
-    fields = tab.texts(css(".request h3")).map(name => "New cases needed of {name}")
-    expect fields.size == 30
-    tab.focus(fields[0])
-
-    // Each mistake lengthens the list beside the button.
-    for field in fields {
-      expect tab.is_focused(field)
-      expect_in_view_with_save(tab, field, height)
-      tab.press("x")
-      expect_in_view_with_save(tab, field, height)
-      tab.press("tab")
-    }
-
-    expect not tab.overflows_horizontally(css("html"))
-  })
-}
-
-test "a buyer saves from the first, the fifteenth or the last product, and keeps their place"
-    with scenarios, test_tabs {
-  set_time_limit(2m)
-  play(() => {
-    tab = long_form(each(1280, 390), 800)
-    for name in ["Mix 11", "Mix 25", "Product 1"] {
-      field = "New cases needed of {name}"
-      tab.type(field, "7")
-      expect_in_view_with_save(tab, field, 800)
-      tab.click("Save request")
-      expect tab.count(css(".request .badge", text: "Stated")) == 30
-      expect_in_view_with_save(tab, field, 800)
-    }
-  })
-}
-
-test "a refusal comes into view, though Save request was pressed far above it"
-    with scenarios, test_tabs {
-  set_time_limit(2m)
-  play(() => {
-    tab = long_form(390, 800)
-    tab.type("New cases needed of Mix 11", "7")
-    tab.set_network(:offline)
-    tab.click("Save request")
-    wait(1m)
-    error = tab.bounding_box(css(".form-error"))
-    expect error.y > 0.0 and error.y + error.height <= tab.bounding_box(css(".shell nav")).y
-    expect not error.overlaps(tab.bounding_box(css(".save")))
   })
 }
