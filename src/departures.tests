@@ -2,8 +2,8 @@
 import test_tabs { BrowserTab, css }
 import server/scenarios { wait }
 import ./factory {
-  Firm, Typing, allotments, close_week, invited, play, press_save, save_at_second_press, set_offer,
-  set_retired, signed_in, three_firms, type_cases,
+  Firm, Typing, allotments, an_open_week_of_two_products, close_week, invited, play, press_save,
+  save_at_second_press, set_offer, set_retired, signed_in, three_firms, type_cases,
 }
 import ./state { first_product_id }
 
@@ -54,6 +54,23 @@ test "Cut to fit goes once the minimums that are left fit, and its cuts stay"
     tab.type("Cut for Alder", "")
     save_at_second_press(tab, "Save plan")
     expect close_without_birch(firms) == [65, 5]
+  })
+}
+
+test "after a departure, the first press of Save plan points it out, and the second saves"
+    with scenarios, test_tabs {
+  play(() => {
+    (firms, _, _) = an_open_week_of_two_products()
+    tab = signed_in("admin").open_tab("/plan/first")
+    tab.type("Output in cases", "70")
+    tab.click("Cut to fit")
+    remove(firms, 1, :retired)
+    expect not tab.is_visible("Cut for Birch")
+    expect press_save(tab, "Save plan") == :stopped and factory.open_week().plan.supply == 120
+    expect press_save(tab, "Save plan") == :saved
+    saved = factory.open_week().plan
+    expect saved.supply == 70 and saved.minimums.map(row => row.cut) == [46, none]
+    expect close_without_birch(firms) == [58, 12]
   })
 }
 

@@ -1,6 +1,9 @@
 import test_tabs { css }
 import server/scenarios
-import ./factory { add_distributor, add_firm, id_of, joined, play, retiring, signed_in }
+import ./factory {
+  add_distributor, add_firm, add_product, amend_plan, an_open_week_of_two_products, close_week,
+  id_of, joined, play, retiring, set_plan, signed_in,
+}
 import ./people
 
 test "a planner adds, renames, retires and restores distributors" with scenarios, test_tabs {
@@ -46,6 +49,26 @@ test "each distributor shows its buyers, and one can be invited from there"
     tab.click("Withdraw invitation")
     tab.click("Distributors")
     expect tab.texts(css("li small")) == ["Nobody buys for it yet", "Nobody buys for it yet"]
+  })
+}
+
+test "a distributor that's restored before the closing has lost only its minimum"
+    with scenarios, test_tabs {
+  play(() => {
+    (firms, flour, _) = an_open_week_of_two_products()
+    factory.set_retired(firms[0].id, true)
+    rye = add_product("Rye")
+    factory.set_retired(firms[0].id, false)
+    tab = firms[0].buyer.open_tab("/")
+    expect tab.texts(css(".request h3")) == ["Flour", "Oats", "Rye"]
+    expect tab.value("New cases needed of Flour") == "500"
+      and tab.count(css(".request .status")) == 0
+
+    // The odd case shows that Alder is still first in line.
+    amend_plan(flour, plan => plan.supply = 121)
+    set_plan(0, product: rye)
+    close_week()
+    expect firms.map(firm => firm.allotted()) == [31, 60, 30]
   })
 }
 

@@ -4,6 +4,7 @@
 // `Server.FILE.NAME(…)` makes the call that the page would. A client's `send` sends it and returns
 // the result, or fails as it would on the page. `post_call` returns the whole reply.
 import calls { Edit, Seen }
+import csv
 import test_tabs { BrowserTab, css }
 import server/scenarios {
   Checkpoint, Reply, TestClient, anonymous, as_user, becomes_true, checkpoint, last_as_reply,
@@ -199,6 +200,13 @@ pub fn flour_and_oats() -> (Text, Text) {
   (Text(first_product_id), add_product("Oats"))
 }
 
+// A week that's ready to close, with Flour as in `three_firms`, and Oats with an output of 0.
+pub fn an_open_week_of_two_products() -> (List<Firm>, Text, Text) {
+  (firms, (flour, oats)) = (three_firms(), flour_and_oats())
+  set_plan(0, product: oats)
+  (firms, flour, oats)
+}
+
 // Closes a week in which Flour is as in `three_firms`, and they ask for 10, 20 and 30 of 100 Oats.
 pub fn a_week_of_two_products() -> (List<Firm>, Text, Text) {
   (firms, (flour, oats)) = (three_firms(), flour_and_oats())
@@ -261,6 +269,12 @@ pub fn close_week() { signed_in("admin").send(closing()) }
 
 pub fn closing() -> calls.ExportCall<()> {
   Server.weeks.close(Seen.of(signed_in("admin").send(Server.overview.this_week()).decision))
+}
+
+// A closed week's spreadsheet, without its headings.
+pub fn spreadsheet_rows(week: Int) -> List<Text> {
+  file = signed_in("admin").get("/weeks/{week}/allotments.csv").body
+  csv.rows(file, ',')[1..].map(row => row.join(","))
 }
 
 // ## Using a page

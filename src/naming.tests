@@ -1,8 +1,12 @@
 // The rules for the names of distributors and products.
 import calls { Edit }
+import test_tabs { BrowserTab, css }
 import server/scenarios
 import ./distributors
-import ./factory { add_distributor, add_firm, add_product, play, rename_product, signed_in }
+import ./factory {
+  add_distributor, add_firm, add_product, allotments, an_open_week_of_two_products, close_week,
+  play, rename_product, set_discontinued, signed_in, spreadsheet_rows,
+}
 import ./products
 import ./state { first_product_id }
 
@@ -62,6 +66,82 @@ test "a product's name follows the rules for a distributor's, in a list of its o
     _ = add_product("Alder")
     expect planner.send(Server.products.list()).map(it => it.name)
       == ["Alder", "FLOUR", "Product 1"]
+  })
+}
+
+// ## Through the page
+
+fn rename_by_enter(tab: BrowserTab, was: Str, now: Str) {
+  tab.click("Rename {was}")
+  tab.type("Name", now)
+  tab.press("enter")
+}
+
+test "new names show in a closed week and its spreadsheet, in their new order"
+    with scenarios, test_tabs {
+  play(() => {
+    _ = an_open_week_of_two_products()
+    close_week()
+    tab = signed_in("admin").open_tab("/distributors")
+    rename_by_enter(tab, "Alder", "Yew")
+    tab.click("Products")
+    rename_by_enter(tab, "Flour", "Wheat")
+    expect tab.texts(css("li strong")) == ["Oats", "Wheat"]
+
+    tab.visit("/weeks/1")
+    tab.type("Shown product", "Wheat")
+    expect tab.texts(css(".two-lines > span")) == ["Birch", "Cedar", "Yew"]
+    expect allotments(tab) == ["40", "10", "70"]
+    expect spreadsheet_rows(1) == [
+      "Birch,Oats,0,0,0,0",
+      "Birch,Wheat,500,30,40,460",
+      "Cedar,Oats,0,0,0,0",
+      "Cedar,Wheat,500,0,10,490",
+      "Yew,Oats,0,0,0,0",
+      "Yew,Wheat,500,60,70,430",
+    ]
+  })
+}
+
+test "a distributor's form says that a name is taken, and keeps what was typed"
+    with scenarios, test_tabs {
+  play(() => {
+    _ = an_open_week_of_two_products()
+    tab = signed_in("admin").open_tab("/distributors")
+    rename_by_enter(tab, "Birch", "alder")
+    expect tab.texts(css("li .form-error")) == ["There's already a distributor called Alder."]
+    expect tab.value("Name") == "alder"
+    tab.click("Cancel")
+    expect tab.texts(css("li strong")) == ["Alder", "Birch", "Cedar"]
+  })
+}
+
+test "a product's form says that a name is taken, even by a discontinued one"
+    with scenarios, test_tabs {
+  play(() => {
+    (_, _, oats) = an_open_week_of_two_products()
+    set_discontinued(oats, true)
+    tab = signed_in("admin").open_tab("/products")
+    rename_by_enter(tab, "Flour", "oats")
+    expect tab.texts(css("li .form-error")) == ["There's already a product called Oats."]
+    expect tab.value("Name") == "oats"
+    tab.click("Cancel")
+    expect tab.texts(css("li strong")) == ["Flour", "Oats"]
+  })
+}
+
+test "a rename doesn't overwrite a colleague's, and can then be kept" with scenarios, test_tabs {
+  play(() => {
+    _ = an_open_week_of_two_products()
+    (address, was) = each(("/distributors", "Alder"), ("/products", "Flour"))
+    [mine, theirs] = [0, 1].map(_ => signed_in("admin").open_tab(address)) else panic("two tabs")
+    mine.click("Rename {was}")
+    mine.type("Name", "Aspen")
+    rename_by_enter(theirs, was, "Ash")
+    mine.click("Save")
+    expect mine.has_text(css("li form"), "while you were editing")
+    for button in ["Keep mine", "Save"] { mine.click(button) }
+    expect mine.texts(css("li strong"))[0] == "Aspen" and mine.count(css("li form")) == 0
   })
 }
 

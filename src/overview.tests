@@ -2,9 +2,9 @@ import tasks
 import test_tabs { css }
 import server/scenarios { wait }
 import ./factory {
-  a_week_of_two_products, add_firm, add_product, add_three_firms, close_week, closing,
-  flour_and_oats, have_products, invited, open_week, planning, play, rows, set_plan, signed_in,
-  three_firms,
+  a_week_of_two_products, add_firm, add_product, add_three_firms, an_open_week_of_two_products,
+  close_week, closing, flour_and_oats, have_products, invited, open_week, planning, play, rows,
+  set_plan, signed_in, three_firms,
 }
 
 fn announce_day(day: time.Date?) {
@@ -127,6 +127,20 @@ test "the overview has last week's outputs beside this week's, or a dash"
       "Oats | 100 | 7 | 0 | 0 | 0 of 3",
       "Rye | – | No output yet | 0 | 0 | 0 of 3",
     ]
+  })
+}
+
+test "a notice may have 300 characters, and no more" with scenarios, test_tabs {
+  play(() => {
+    (firms, _, _) = an_open_week_of_two_products()
+    tab = signed_in("admin").open_tab("/plan")
+    tab.type("Notice to all buyers", "é".repeat(301))
+    tab.click("Save announcement")
+    expect tab.is_visible("Keep the notice to 300 characters.") and firms[0].week().notice == ""
+
+    tab.type("Notice to all buyers", "é".repeat(300))
+    tab.click("Save announcement")
+    expect firms.all(firm => firm.week().notice == "é".repeat(300))
   })
 }
 

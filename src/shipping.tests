@@ -2,6 +2,7 @@ import csv
 import server/scenarios { anonymous }
 import ./factory {
   a_week_of_two_products, add_firm, add_product, close_week, play, set_plan, signed_in,
+  spreadsheet_rows,
 }
 
 test "a planner downloads a closed week's allotments, and nobody else can" with scenarios {
@@ -24,16 +25,11 @@ test "a planner downloads a closed week's allotments, and nobody else can" with 
   })
 }
 
-fn rows_of_week(number: Int) -> List<Text> {
-  file = signed_in("admin").get("/weeks/{number}/allotments.csv").body
-  csv.rows(file, ',')[1..].map(row => row.join(","))
-}
-
 test "a week's one spreadsheet goes by distributor and then by product" with scenarios {
   play(() => {
     (_, flour, oats) = a_week_of_two_products()
     barley = add_product("barley")
-    expect rows_of_week(1) == [
+    expect spreadsheet_rows(1) == [
       "Alder,Flour,500,60,70,430",
       "Alder,Oats,10,0,10,0",
       "Birch,Flour,500,30,40,460",
@@ -44,7 +40,7 @@ test "a week's one spreadsheet goes by distributor and then by product" with sce
 
     for product in [flour, oats, barley] { set_plan(0, product: product) }
     close_week()
-    expect rows_of_week(2)[..3]
+    expect spreadsheet_rows(2)[..3]
       == ["Alder,barley,0,0,0,0", "Alder,Flour,430,0,0,430", "Alder,Oats,0,0,0,0"]
   })
 }
@@ -55,6 +51,6 @@ test "a product's name can't run as a formula" with scenarios {
     set_plan(0)
     set_plan(0, product: add_product("=1+1"))
     close_week()
-    expect rows_of_week(1)[0] == "Alder,'=1+1,0,0,0,0"
+    expect spreadsheet_rows(1)[0] == "Alder,'=1+1,0,0,0,0"
   })
 }
