@@ -43,10 +43,11 @@ Those hold for each product in every closing that the server can save (src/week_
 
 **Proved between products** (src/independence.stet): a product's split depends only on the distributors, and on its own offer, plan, requests and last split. The split settles its allotments, and next week's carried need and line. Saving another product's plan or offer, discontinuing it or bringing it back changes none of that, and nor does an order that leaves this product out. But the order form sends all of a buyer's products together, so it's only tested that changing one there leaves the others alone.
 
-**Proved of every change that the server can save** (src/state.stet):
+**Proved of every change that the server can save** (src/state_rules.stet):
 - Only a distributor's own buyers change its request, and only for the open week. A planner never does, even if they're listed as a buyer.
 - A request can't change while its distributor is retired or isn't offered the product, and no request is saved that keeps more cases than were carried.
 - Only a planner changes the distributors, their buyers, the products or a plan, and a plan only while its week is open. The one exception is that the server adds "Product 1".
+- Only a planner sets someone else's name.
 - Only a planner closes a week. Weeks close in order, and a closed one is never changed.
 - A closing has a split for every current product, and for no other. It opens the next week with the same standing minimums, and no cuts.
 - Retiring a distributor ends its standing minimums and its cuts. Taking a product from it, or discontinuing one, ends those for that product.
@@ -59,7 +60,7 @@ Each of those is checked as a change is saved, too. It's also proved that retiri
 
 The proofs trust Stet's store, and its sign-in for who the caller is. Data that an earlier release saved is mostly trusted too. A start checks only that each buyer's distributor exists, that each private row has the right owner, and that the open week has no closing yet.
 
-**Checked at each change, and not proved:** only a planner sets someone else's name, no cut is above its standing minimum, and the week's minimums are within the output.
+**Checked at each change, and not proved:** no cut is above its standing minimum, and the week's minimums are within the output.
 
 **Proved to be accepted** (src/valid_calls.stet), though getting a call to the server and onto its disk is only tested:
 - Once every current product has an output, a planner who has seen the current plans can close the week. No request, minimum, cut or carried need can make that fail or panic.

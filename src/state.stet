@@ -1,5 +1,7 @@
-// What the server saves, and the rules that it follows. Rows are held in memory, and each change is
-// synced to a log on disk before the reply is sent.
+// What the server saves. Rows are held in memory, and each change is synced to a log on disk before
+// the reply is sent.
+part state_rules
+
 import calls
 import json { Json }
 import time
@@ -252,189 +254,4 @@ pub const store_options: saved_state.Options = saved_state.Options {
     // the rest.
     top_role: Role.admin.rank(),
   },
-}
-
-pub State is saved_state.Stored {
-  keeps_members = true
-  keeps_jobs = true
-  staff_role = Role.planner.rank()  // The lowest rank for an export that takes `Staff`.
-
-  // This runs after every change, whichever mutation, job or sign-up made it. If a rule is broken,
-  // nothing is saved. A `proved require` has `stet prove` show that no mutation breaks that rule.
-  fn rules(before: State, after: State, edit tx: saved_state.Tx) {
-    State { names, distributors, buyers, products, open_week, requests, plans, closings } = after
-    is_planner = tx.role >= Role.planner.rank()
-
-    only_own_name = names.all_changes(before.names, (member_id, _, _) => member_id == tx.user_id)
-    tx.guard_rule("only a planner can set someone else's name", only_own_name or is_planner)
-
-    by_planner = distributors.all_changes(before.distributors, (_, _, _) => is_planner)
-      and buyers.all_changes(before.buyers, (_, _, _) => is_planner)
-    kept_by_planner =
-      tx.keeps_rule("only a planner lists distributors and their buyers", by_planner)
-    proved require kept_by_planner
-
-    // The server adds the first product by itself, as it starts.
-    listed_by_planner = products.all_changes(before.products, (id, was, row) => {
-      is_planner or (id == first_product_id and was is none and row == first_product)
-    })
-
-    kept_products = tx.keeps_rule("only a planner changes the products", listed_by_planner)
-    proved require kept_products
-
-    one_is_left = products.all_changes(before.products, (id, _, _) => {
-      after.is_current(id) or not before.is_current(id) or not after.current_products().is_empty()
-    })
-
-    kept_one = tx.keeps_rule("the last current product isn't discontinued", one_is_left)
-    proved require kept_one
-
-    remembers_offers = products.all_changes(before.products, (_, was, row) => {
-      row is not some(now) or audit.remembers_offers(before, was, now)
-    })
-
-    kept_offers =
-      tx.keeps_rule("a product is known to just those that were offered it", remembers_offers)
-    proved require kept_offers
-
-    by_own_buyer = requests.all_changes(before.requests, (key, _, row) => {
-      before.buyers.get(tx.user_id) == key.1 and row?.owner == key.1
-    })
-
-    kept_by_own_buyer =
-      tx.keeps_rule("only its own buyers change a distributor's request", by_own_buyer)
-    proved require kept_by_own_buyer
-
-    not_by_planner = requests.all_changes(before.requests, (_, _, _) => not is_planner)
-    kept_from_planners = tx.keeps_rule("a planner can't change a request", not_by_planner)
-    proved require kept_from_planners
-
-    takes_part = requests.all_changes(before.requests, (key, _, _) => before.is_active(key.1))
-    kept_retired = tx.keeps_rule("a retired distributor's request can't change", takes_part)
-    proved require kept_retired
-
-    is_offered =
-      requests.all_changes(before.requests, (key, _, _) => before.is_offered(key.2, key.1))
-    kept_offered = tx.keeps_rule("a request only changes while its product is offered", is_offered)
-    proved require kept_offered
-
-    was_carried = requests.all_changes(before.requests, (key, _, row) => {
-      row is not some(submission) or audit.keeps_only_carried(before, key.2, submission)
-    })
-
-    kept_carried = tx.keeps_rule("a buyer keeps no more cases than were carried", was_carried)
-    proved require kept_carried
-
-    only_open_week = requests.all_changes(before.requests, (key, _, _) => key.0 == open_week)
-    kept_locks = tx.keeps_rule("requests lock when the week closes", only_open_week)
-    proved require kept_locks
-
-    planned_in_time =
-      plans.all_changes(before.plans, (week, _, _) => is_planner and week == open_week)
-    kept_plans = tx.keeps_rule(
-      "only a planner changes a plan, and only while its week is open",
-      planned_in_time,
-    )
-    proved require kept_plans
-
-    is_final = closings.all_old_rows(before.closings, _ => false)
-    kept_closings = tx.keeps_rule("a closed week is never changed", is_final)
-    proved require kept_closings
-
-    moves_on = is_planner and open_week == before.open_week + 1 and closings.has(before.open_week)
-    in_order = (moves_on or open_week == before.open_week)
-      and closings.all_changes(
-        before.closings,
-        (week, _, _) => moves_on and week == before.open_week,
-      )
-    kept_order = tx.keeps_rule("only a planner closes a week, which opens the next", in_order)
-    proved require kept_order
-
-    carries_on = open_week == before.open_week or audit.carries_minimums_on(before, after)
-    tx.guard_rule("a closing keeps the standing minimums, and ends the cuts", carries_on)
-
-    ends_at_retirement = distributors.all_changes(before.distributors, (id, _, _) => {
-      after.is_active(id) or not before.is_active(id) or audit.has_no_minimum(after, id)
-    })
-
-    tx.guard_rule("retirement ends a standing minimum and its cut", ends_at_retirement)
-
-    ends_with_offer = products.all_changes(
-      before.products,
-      (id, _, _) => audit.ends_minimums_with_offer(before, after, id),
-    )
-    tx.guard_rule("taking a product away ends its standing minimum and cut", ends_with_offer)
-
-    is_faithful = closings.all_changes(before.closings, (_, _, row) => {
-      row is some(closing) and audit.is_faithful(before, closing)
-    })
-
-    tx.guard_rule("a week is split from what was saved and carried over", is_faithful)
-    if not tx.skips_proof {
-      proved require if before.is_valid() { carries_on }
-      proved require if before.is_valid() { ends_at_retirement }
-      proved require if before.is_valid() { ends_with_offer }
-      proved require if before.is_valid() { is_faithful }
-    }
-  }
-
-  // These are tested on all the rows too, when a new release starts.
-  fn invariants(before: State, after: State, edit checks: saved_state.Checks) {
-    own_requests = after.requests.all_changes(
-      before.requests,
-      (key, _, row) => row is not some(it) or it.owner == key.1,
-    )
-    checks.guard_rule("a request belongs to its distributor", own_requests)
-    own_plans = after.plans.all_new_values(before.plans, row => row.owner, id => id == factory_id)
-    checks.guard_rule("a plan belongs to the factory", own_plans)
-    own_closings =
-      after.closings.all_new_values(before.closings, row => row.owner, id => id == factory_id)
-    checks.guard_rule("a closing belongs to the factory", own_closings)
-
-    checks.guard_rule("a week isn't opened again", after.open_week >= before.open_week)
-    are_past = after.closings.all_changes(before.closings, (week, _, _) => week < after.open_week)
-    checks.guard_rule("only weeks before the open one are closed", are_past)
-
-    are_listed =
-      after.buyers.all_new_values(before.buyers, id => id, id => after.distributors.has(id))
-    checks.guard_rule("a buyer's distributor exists", are_listed)
-    none_removed =
-      after.distributors.all_changes(before.distributors, (_, _, row) => row is not none)
-    checks.guard_rule("a distributor is never removed", none_removed)
-    products_stay = after.products.all_changes(before.products, (_, _, row) => row is not none)
-    checks.guard_rule("a product is never removed", products_stay)
-
-    proved require if before.is_valid() and checks.have_passed() { after.has_right_owners() }
-    proved require if before.is_valid() and checks.have_passed() { after.has_only_past_closings() }
-    proved require if before.is_valid() and checks.have_passed() { after.has_listed_buyers() }
-  }
-}
-
-// What the invariants keep true of all the rows, for other proofs to rest on.
-pub spec fn State.is_valid(self) -> Bool {
-  @has_right_owners() and @has_only_past_closings() and @has_listed_buyers()
-}
-
-pub proof fn new_state_is_valid() { claim State {}.is_valid() }
-
-spec fn State.has_right_owners(self) -> Bool {
-  (every key: (Int, Text, Text) {
-    if @requests.row(key) is some(row) { row.owner == key.1 }
-  })
-    and every week: Int {
-      (if @plans.row(week) is some(plan) { plan.owner == factory_id })
-        and (if @closings.row(week) is some(closing) { closing.owner == factory_id })
-    }
-}
-
-spec fn State.has_only_past_closings(self) -> Bool {
-  every week: Int {
-    if @closings.row(week) is not none { week < @open_week }
-  }
-}
-
-spec fn State.has_listed_buyers(self) -> Bool {
-  every user_id: Text {
-    if @buyers.row(user_id) is some(id) { @distributors.row(id) is not none }
-  }
 }
