@@ -6,11 +6,11 @@
 .shell > header > .account { flex: 1 1 0; min-width: 0; justify-content: end }
 .account a { overflow: hidden; text-overflow: ellipsis; white-space: nowrap }
 .account button { flex: none }
-:root { --head: 3.75rem }
 /* A planner's six links get a row of their own on a tablet, and smaller words on a small phone. */
 @media screen and (48rem < width < 70rem) {
   .shell > .planner-bar { flex-wrap: wrap; height: auto; padding-block: .5rem }
   .shell > .planner-bar nav { order: 1; flex: 0 0 100% }
+  /* That bar is two rows high. */
   :root:has(.planner-bar) { --head: 6rem; scroll-padding-top: var(--head) }
 }
 @media (width < 22.5rem) {
@@ -48,46 +48,72 @@ td a.row-link { font-weight: 600; color: var(--primary-text) }
 .request :is(p, header) { max-width: none; margin: 0 }
 .request .status { white-space: normal }
 
-/* Save request stays at the foot of the window, above a phone's bottom bar. Scrolling to a field
-   or a refusal stops clear of both. */
-:root { --bottom-bar: 0rem; --foot: calc(var(--bottom-bar) + 1rem); scroll-padding-bottom: var(--foot) }
+/* ## The window's edges
+   --head and --foot are the heights that are taken at its top and its bottom. Messages stay between
+   them, and so does a field or a refusal that's scrolled to. Up to 48rem wide it's a phone's, in
+   which the look moves the links to a bottom bar. */
+:root {
+  --head: 3.75rem;  /* the look's top bar, which is 3.25rem, and a gap */
+  --bottom-bar: 0rem;
+  --save-bar: 5.5rem;  /* Save request at its tallest, beside three lines of mistakes */
+  --foot: calc(var(--bottom-bar) + 1rem);
+  scroll-padding-bottom: var(--foot);
+}
+:root:has(.request) { --foot: calc(var(--bottom-bar) + var(--save-bar)) }
 @media (width <= 48rem) { :root { --bottom-bar: 3.5rem } }
-:root:has(.request) { --foot: calc(var(--bottom-bar) + 5.5rem) }
+
+/* ## Save request */
 .request .save { display: flex; gap: 1rem; align-items: center; border-top: 1px solid var(--border); padding-block: .75rem; background: inherit }
 .request .save button { flex: none }
+/* A long list of mistakes mustn't grow over the field that's being mended. */
 @media screen {
-  .request .save { position: sticky; bottom: var(--bottom-bar) }
-  /* A long list of mistakes mustn't grow over the field that's being mended. */
   .request .save small { display: -webkit-box; -webkit-box-orient: vertical; -webkit-line-clamp: 3; overflow: hidden; overflow-wrap: anywhere }
 }
+/* In a wide window it stays at the foot until its form ends, and then rises with that. */
+@media screen and (width > 48rem) {
+  .request .save { position: sticky; bottom: 0 }
+}
+/* On a phone it would rise in among the messages, so it never leaves the foot. */
+@media screen and (width <= 48rem) {
+  .request .save { position: fixed; bottom: var(--bottom-bar); inset-inline: 0; padding-inline: 1rem }
+  main:has(.request) { margin-bottom: var(--save-bar) }
+}
 
-/* Toasts go above that foot, and notices below the top bar, so that neither lands on the other. */
+/* ## Messages
+   Toasts go above the foot, and notices below the head, so that neither lands on the other. */
 .toasts { --toasts-inset: auto 1rem var(--foot) auto; visibility: var(--toasts-visibility, inherit) }
-#notices { top: var(--head); bottom: auto; max-height: calc(100dvh - var(--head) - var(--foot) - 4rem); overflow-y: auto }
+/* "Saved" is out of date once a later save is refused, and could cover the refusal. This goes through
+   a variable, since `:root:has(…) .toasts` has Chromium restyle all of a long plan at each change. */
+:root:has(.form-error) { --toasts-visibility: hidden }
+
+#notices {
+  --room-for-a-toast: 4rem;
+  --room-for-save: 12rem;  /* from the window's left edge to just past Save request */
+  top: var(--head);
+  bottom: auto;
+  max-height: calc(100dvh - var(--head) - var(--foot) - var(--room-for-a-toast));
+  overflow-y: auto;
+}
+/* Where Save request can rise beside the notices, they leave room for it. They're centered. */
+@media (width > 48rem) { #notices { max-width: min(32rem, 100vw - 2 * var(--room-for-save)) } }
 /* A notice would quote a long order with a line for each figure. */
 #notices * { white-space: normal }
-/* "Saved" is out of date once a later save is refused, and could cover the refusal. */
-:root:has(.form-error) { --toasts-visibility: hidden }
-/* At its form's end, Save request would rise in among the messages. So a phone keeps it at the
-   foot, and a wider window keeps the messages to its side. */
-@media screen and (width <= 48rem) {
-  .request .save { position: fixed; inset-inline: 0; padding-inline: 1rem }
-  main:has(.request) { margin-bottom: 5.5rem }
-}
-@media (width > 48rem) { #notices { max-width: min(32rem, 100vw - 24rem) } }
 
+/* ## The other screens */
 .notice { max-width: none; display: flex; gap: .75rem; align-items: center; overflow-wrap: anywhere }
 .notice svg { flex: none }
 
 .repeat p { flex: 1 1 100%; max-width: none; margin: 0; overflow-wrap: anywhere }
 
+/* Fields side by side, and then their button, which starts below the line of their labels. */
+.field-row { display: flex; flex-wrap: wrap; gap: 1rem; align-items: start }
+.field-row > div { flex: 1 1 9rem }
+.field-row > .wide-field { flex: 3 1 14rem }
+.field-row > button { margin-top: calc(1lh + 6px) }
+
 .plan, .announcement { max-width: none; grid-template-columns: minmax(0, 1fr) }
 .plan > h2 { margin-top: .75rem }
-.plan-fields { display: flex; flex-wrap: wrap; gap: 1rem; align-items: start }
-.plan-fields > div { flex: 1 1 9rem }
-.plan-fields > div:nth-child(2) { flex: 3 1 14rem }
-.plan .plan-fields > div { max-width: 16rem }
-.plan-fields > button { margin-top: calc(1lh + 6px) }
+.plan .field-row > div { max-width: 16rem }
 .plan > p { max-width: none }
 input.minimum { width: 6.5rem; text-align: end; font-variant-numeric: tabular-nums }
 /* On a tablet, a row's two fields leave no room for its bar. */

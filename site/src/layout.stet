@@ -65,4 +65,6 @@ view NavLink(to: Href, label: Str, children: view()) {
 
 // An input and its label. If what's typed is refused, Stet puts the reason after the label, inside
 // the div.
-pub view Field(label: Str, ...input) {<div><label>{label} <input .../></label></div>}
+pub view Field(label: Str, is_wide: Bool = false, ...input) {
+  <div class.wide-field={is_wide}><label>{label} <input .../></label></div>
+}

@@ -49,9 +49,14 @@ view WeekOverview(week: Overview) {
       toasts.show("The announcement is saved.", kind: :success)
     }
   >
-    <div class="card plan-fields">
+    <div class="card field-row">
       <Field label="Closing day" type="date" value={edit @draft.closes_on}/>
-      <Field label="Notice to all buyers" placeholder="Optional" value={edit @draft.notice}/>
+      <Field
+        label="Notice to all buyers"
+        is_wide={true}
+        placeholder="Optional"
+        value={edit @draft.notice}
+      />
       <button class.primary={not @is_saved}>"Save announcement"</button>
     </div>
   </form>

@@ -51,7 +51,7 @@ view PlanEditor(product_id: Text, week: OpenWeek) {
       toasts.show("The plan is saved.", kind: :success)
     }
   >
-    <div class="card plan-fields">
+    <div class="card field-row">
       <Field label="Output in cases" inputmode="numeric" value={edit @draft.supply}/>
       <button class.primary={not @is_saved}>"Save plan"</button>
     </div>
