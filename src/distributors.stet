@@ -4,11 +4,9 @@ import unicode
 import server/backend { Staff, Tx }
 import ./access
 import ./naming
-import ./state { Distributor, State, WeekPlan }
+import ./state { Distributor, Name, State }
 
-pub type DistributorName = state.Name
-
-pub data Listed { key id: Text, name: DistributorName, is_retired: Bool }
+pub data Listed { key id: Text, name: Name, is_retired: Bool }
 
 export query list(_planner: Staff, db: State) -> List<Listed> {
   var listed = List<Listed>()
@@ -20,20 +18,15 @@ export query list(_planner: Staff, db: State) -> List<Listed> {
   listed.sorted_by(it => unicode.name_key(it.name))
 }
 
-export mutation add(_planner: Staff, edit db: State, edit tx: Tx, name: DistributorName) -> Text {
+export mutation add(_planner: Staff, edit db: State, edit tx: Tx, name: Name) -> Text {
   id = tx.new_id()
-  db.distributors.insert(id, Distributor { name: free_name(db, id, name) })
+  db.distributors.insert(id, Distributor { name: naming.free_name(db, :distributor, id, name) })
   id
 }
 
-export mutation rename(
-  planner: Staff,
-  edit db: State,
-  id: Text,
-  name: Edit<DistributorName>,
-) -> DistributorName {
+export mutation rename(planner: Staff, edit db: State, id: Text, name: Edit<Name>) -> Name {
   var distributor = access.distributor(db, planner, id)
-  distributor.name = free_name(db, id, name.over(distributor.name))
+  distributor.name = naming.free_name(db, :distributor, id, name.over(distributor.name))
   db.distributors.put(id, distributor)
   distributor.name
 }
@@ -55,14 +48,4 @@ export mutation set_retired(planner: Staff, edit db: State, id: Text, is_retired
 
   // A plan's form has no row for a retired distributor, so its minimum couldn't be lowered there.
   if is_retired { db.set_week_plan(access.week_plan(db, planner).without(id)) }
-}
-
-// Every distributor's name, by its id.
-pub fn names(db: State) -> Map<Text, Text> {
-  Map.of(db.distributors.all().to_list(), ((id, distributor)) => (id, Text(distributor.name)))
-}
-
-// A distributor that was listed twice would get two shares.
-fn free_name(db: State, id: Str, typed: Str) -> DistributorName {
-  naming.free_name("distributor", names(db), id, typed)
 }

@@ -4,7 +4,6 @@ import calls
 import server/backend { Staff, User }
 import ./access { Allotment, Buyer }
 import ./naming { Named }
-import ./products
 import ./state { Closing, State }
 
 // `weeks` are newest first, and `products` are those to choose from. A query that names none gets
@@ -23,7 +22,7 @@ pub data WeekTotals {
 }
 
 export query totals(planner: Staff, db: State, product_id: Text? = none) -> History<WeekTotals> {
-  choices = naming.in_order(products.names(db))
+  choices = naming.in_order(db, :product)
   id = chosen(choices, product_id) else panic("a factory has a product")
   weeks = db.closings.all().reversed().map(row => {
     stored = row.value()

@@ -27,15 +27,14 @@ pub proof fn the_same_split_is_due(before: State, after: State, product_id: Text
   require agree_on(before, after, product_id) and audit.is_faithful_split(before, product_id, split)
   claim audit.is_faithful_split(after, product_id, split)
 
-  prove identical(after.active_distributors(), before.active_distributors())
   prove every id: Text {
-    after.is_offered(product_id, id) == before.is_offered(product_id, id)
+    after.takes_part(product_id, id) == before.takes_part(product_id, id)
   }
 
   filter_same(
-    before.active_distributors(),
-    id => after.is_offered(product_id, id),
-    id => before.is_offered(product_id, id),
+    before.distributors.all().keys(),
+    id => after.takes_part(product_id, id),
+    id => before.takes_part(product_id, id),
   )
   prove identical(after.taking_part(product_id), before.taking_part(product_id))
 }

@@ -1,19 +1,27 @@
 // The rules for the names of distributors and products.
 import calls
 import unicode
-import ./state { Name }
+import ./state { Name, State }
 
+pub type Kind = distributor | product
 pub data Named { key id: Text, name: Text }
 
-// `names` is by id.
-pub fn in_order(names: Map<Text, Text>) -> List<Named> {
-  names.map((id, name) => Named { id, name }).sorted_by(it => unicode.name_key(it.name))
+// Every name of this kind, by its id.
+pub fn names(db: State, kind: Kind) -> Map<Text, Text> {
+  match kind {
+    :distributor => Map.of(db.distributors.all().to_list(), ((id, row)) => (id, Text(row.name)))
+    :product => Map.of(db.products.all().to_list(), ((id, row)) => (id, Text(row.name)))
+  }
 }
 
-// Trims a name, and refuses it if it then has a control character, or if another in `names`, which
-// is by id, reads the same. `kind` says what they're the names of. These rules aren't on Name,
+pub fn in_order(db: State, kind: Kind) -> List<Named> {
+  names(db, kind).map((id, name) => Named { id, name }).sorted_by(it => unicode.name_key(it.name))
+}
+
+// Trims a name, and refuses it if it then has a control character, or if another of its kind reads
+// the same. A distributor that was listed twice would get two shares. These rules aren't on Name,
 // since older names that break them have to open.
-pub fn free_name(kind: Str, names: Map<Text, Text>, id: Str, typed: Str) -> Name {
+pub fn free_name(db: State, kind: Kind, id: Str, typed: Str) -> Name {
   name = Text(unicode.trim(with_plain_blanks(typed)))
   wanted = reading(name)
   if wanted.is_empty() { fail calls.invalid("Enter a name.") }
@@ -21,9 +29,9 @@ pub fn free_name(kind: Str, names: Map<Text, Text>, id: Str, typed: Str) -> Name
     fail calls.invalid("A name can't have a line break, a tab or any other control character.")
   }
 
-  for other_id, other in names {
+  for other_id, other in names(db, kind) {
     if other_id != id and reading(other) == wanted {
-      fail calls.invalid("There's already a {kind} called {other}.")
+      fail calls.invalid("There's already a {kind.name} called {other}.")
     }
   }
 

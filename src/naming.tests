@@ -8,7 +8,7 @@ import ./factory {
   play, rename_product, set_discontinued, signed_in, spreadsheet_rows,
 }
 import ./products
-import ./state { first_product_id }
+import ./state { Distributor, first_product_id }
 
 const control_refusal = "A name can't have a line break, a tab or any other control character."
 
@@ -239,8 +239,9 @@ fn character(code: Int) -> Text {
 
 // The name that's saved beside `saved`, or else the refusal.
 fn outcome(typed: Str, saved: Str = "Alder Foods") -> Text {
-  names = Map.of([Text(saved)], name => (Text("alder"), name))
-  Text(free_name("distributor", names, "new", typed)) catch e { e.message }
+  var db = State {}
+  db.distributors.put("alder", Distributor { name: saved })
+  Text(free_name(db, :distributor, "new", typed)) catch e { e.message }
 }
 
 test "a blank is trimmed, a control character is then refused, and no other is" {

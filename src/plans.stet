@@ -7,7 +7,7 @@ import ../share/rationing { Cases }
 import ../share/sheet { Entry }
 import ./access
 import ./audit
-import ./distributors
+import ./naming
 import ./state { Plan, State }
 
 pub data Minimum { key distributor_id: Text, standing: Cases?, cut: Cases? }
@@ -34,7 +34,7 @@ export query this_week(planner: Staff, db: State, product_id: Text) -> OpenWeek 
     product: access.current_product(db, planner, product_id).name,
     plan: details(db, product_id, access.plan(db, planner, product_id)),
     entries: entries(db, planner, product_id),
-    names: distributors.names(db),
+    names: naming.names(db, :distributor),
     left_last_week: access.split(db, planner, db.last_week(), product_id)?.left_over else 0,
   }
 }
@@ -141,9 +141,7 @@ fn by_distributor(
 ) -> Map<Text, Cases> {
   var figures = Map<Text, Cases>()
   for row in typed {
-    if column(row) is some(cases)
-        and db.is_active(row.distributor_id)
-        and db.is_offered(product_id, row.distributor_id) {
+    if column(row) is some(cases) and db.takes_part(product_id, row.distributor_id) {
       figures[row.distributor_id] = cases
     }
   }

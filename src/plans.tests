@@ -4,6 +4,7 @@ import ./factory {
   Typing, add_firm, allotments, bar_widths, close_week, figures, planning, play, press_save, rows,
   save_at_second_press, set_plan, set_retired, signed_in, three_firms, type_cases,
 }
+import ./distributors
 
 test "minimums that the output can't meet are refused, even if nobody has asked for them"
     with scenarios {

@@ -6,9 +6,7 @@ import server/rules
 import ./access
 import ./naming
 import ./plans
-import ./state { Offer, Product, State, database, first_product, first_product_id }
-
-pub type ProductName = state.Name
+import ./state { Name, Offer, Product, State, database, first_product, first_product_id }
 
 // For a new factory, or one whose data is from before there were products.
 pub fn add_first() {
@@ -16,7 +14,7 @@ pub fn add_first() {
   database.change(rules.no_caller(), (db, _) => db.products.insert(first_product_id, first_product))
 }
 
-pub data Listed { key id: Text, name: ProductName, offer: Offer, is_discontinued: Bool }
+pub data Listed { key id: Text, name: Name, offer: Offer, is_discontinued: Bool }
 
 export query list(_planner: Staff, db: State) -> List<Listed> {
   var listed = List<Listed>()
@@ -28,30 +26,19 @@ export query list(_planner: Staff, db: State) -> List<Listed> {
   listed.sorted_by(it => unicode.name_key(it.name))
 }
 
-export mutation add(
-  planner: Staff,
-  edit db: State,
-  edit tx: Tx,
-  name: ProductName,
-  offer: Offer,
-) -> Text {
+export mutation add(planner: Staff, edit db: State, edit tx: Tx, name: Name, offer: Offer) -> Text {
   id = tx.new_id()
   db.products.insert(id, Product {
-    name: free_name(db, id, name),
+    name: naming.free_name(db, :product, id, name),
     offer: checked(db, planner, offer),
   })
 
   id
 }
 
-export mutation rename(
-  planner: Staff,
-  edit db: State,
-  id: Text,
-  name: Edit<ProductName>,
-) -> ProductName {
+export mutation rename(planner: Staff, edit db: State, id: Text, name: Edit<Name>) -> Name {
   var product = access.product(db, planner, id)
-  product.name = free_name(db, id, name.over(product.name))
+  product.name = naming.free_name(db, :product, id, name.over(product.name))
   db.products.put(id, product)
   product.name
 }
@@ -105,13 +92,4 @@ fn checked(db: State, planner: Staff, offer: Offer) -> Offer {
   :only(ids) = offer else return :everyone
   for id in ids { _ = access.distributor(db, planner, id) }
   :only(Set.of(ids).into_list().sorted())
-}
-
-// Every product's name, by its id.
-pub fn names(db: State) -> Map<Text, Text> {
-  Map.of(db.products.all().to_list(), ((id, product)) => (id, Text(product.name)))
-}
-
-fn free_name(db: State, id: Str, typed: Str) -> ProductName {
-  naming.free_name("product", names(db), id, typed)
 }

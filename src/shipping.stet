@@ -6,9 +6,7 @@ import server/http
 import server/sheets
 import server/verbs { Verbs }
 import ./access
-import ./distributors
 import ./naming
-import ./products
 import ./state { Closing, State, database }
 
 pub fn add_download(edit router: backend.Router) {
@@ -27,8 +25,8 @@ pub fn add_download(edit router: backend.Router) {
 fn spreadsheet(db: State, closing: Closing) -> csv.Writer {
   var writer = csv.Writer.for_people(',', [:words, :words])
   writer.write_row(["Distributor", "Product", "Need", "Minimum", "Allotted", "Unmet"])
-  all_products = naming.in_order(products.names(db))
-  for distributor in naming.in_order(distributors.names(db)) {
+  all_products = naming.in_order(db, :product)
+  for distributor in naming.in_order(db, :distributor) {
     for product in all_products {
       line = closing.splits.get(product.id)?.line_for(distributor.id) else continue
       writer.write_row([

@@ -151,6 +151,10 @@ pub fn State.is_offered(self, product_id: Str, distributor_id: Str) -> Bool {
   @products.read(product_id, product => product.is_offered_to(distributor_id)) == true
 }
 
+pub fn State.takes_part(self, product_id: Str, distributor_id: Str) -> Bool {
+  @is_active(distributor_id) and @is_offered(product_id, distributor_id)
+}
+
 // The ids of the distributors that take part in a product's open week, oldest first.
 pub fn State.taking_part(self, product_id: Str) -> List<Text> {
   claim result.all_distinct(id => id)
@@ -158,7 +162,7 @@ pub fn State.taking_part(self, product_id: Str) -> List<Text> {
     result.has(id) == (@is_active(id) and @is_offered(product_id, id))
   }
 
-  @active_distributors().filter(id => @is_offered(product_id, id))
+  @distributors.all().keys().filter(id => @takes_part(product_id, id))
 }
 
 pub fn State.is_current(self, product_id: Str) -> Bool {

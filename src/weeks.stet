@@ -11,10 +11,8 @@ import ../share/sheet { Sheet }
 import ./access
 import ./account
 import ./audit
-import ./distributors
 import ./naming { Named }
 import ./plans
-import ./products
 import ./state { Closing, Plan, State, WeekPlan, factory_id }
 
 // What a planner decides on when they close a week. The requests aren't part of it, since buyers
@@ -129,7 +127,7 @@ export query closed(
 ) -> ClosedWeek {
   closing = access.closing(db, planner, number)
     else fail calls.not_found("Week {number} hasn't been closed.")
-  choices = naming.in_order(products.names(db)).filter(it => closing.splits.has(it.id))
+  choices = naming.in_order(db, :product).filter(it => closing.splits.has(it.id))
   product = choices.first_where(it => product_id is none or it.id == product_id)
     else fail calls.not_found("Week {number} closed without that product.")
   ClosedWeek {
@@ -138,6 +136,6 @@ export query closed(
     products: choices,
     product_id: product.id,
     split: closing.splits[product.id],
-    names: distributors.names(db),
+    names: naming.names(db, :distributor),
   }
 }

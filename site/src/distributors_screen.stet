@@ -1,11 +1,11 @@
 // Where a planner adds, renames and retires distributors.
-import editing { Draft }
 import locale
 import widgets/dialog
 import ../../src/distributors { Listed }
 import ../../src/people { Person }
 import ./layout { Shell }
 import ./people_dialogs { InviteDialog }
+import ./rename_form { RenameForm }
 
 view DistributorsScreen() at "/distributors" in Shell {
   live listed = await Server.distributors.list()
@@ -71,7 +71,12 @@ view DistributorRow(distributor: Listed, buyers: List<Person>, on.invite) {
 
   <li tabindex="-1">
     if @is_renaming {
-      <RenameForm distributor={distributor} on.close={@is_renaming = false}/>
+      <RenameForm
+        id={distributor.id}
+        name={@name}
+        on.rename={_ = await Server.distributors.rename(distributor.id, value)}
+        on.close={@is_renaming = false}
+      />
     } else {
       <div class="distributor">
         <strong>{@name}</strong>
@@ -112,22 +117,4 @@ view DistributorRow(distributor: Listed, buyers: List<Person>, on.invite) {
       }
     }
   </li>
-}
-
-view RenameForm(distributor: Listed, on.close) {
-  var draft = Draft.of(distributor.name)
-
-  <form
-    class="row"
-    edits={edit @draft}
-    key={distributor.id}
-    on.submit={
-      await Server.distributors.rename(distributor.id, form)
-      on.close()
-    }
-  >
-    <div><input aria-label="Name" value={edit @draft} required autofocus/></div>
-    <button class="primary">"Save"</button>
-    <button type="button" on.click={on.close()}>"Cancel"</button>
-  </form>
 }

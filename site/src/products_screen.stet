@@ -1,10 +1,10 @@
 // Where a planner keeps the list of products, and says who is offered each.
-import editing { Draft }
 import widgets/dialog
 import ../../src/distributors
 import ../../src/products { Listed }
 import ./layout { Shell }
 import ./product_dialogs { AddDialog, OfferDialog }
+import ./rename_form { RenameForm }
 import ./words { first_few }
 
 view ProductsScreen() at "/products" in Shell {
@@ -52,7 +52,12 @@ view ProductRow(product: Listed, firms: List<distributors.Listed>, on.offer) {
 
   <li tabindex="-1">
     if @is_renaming {
-      <RenameForm product={product} on.close={@is_renaming = false}/>
+      <RenameForm
+        id={product.id}
+        name={@name}
+        on.rename={_ = await Server.products.rename(product.id, value)}
+        on.close={@is_renaming = false}
+      />
     } else {
       <div class="product">
         <strong>{@name}</strong><small>"For {audience(product, firms)}"</small>
@@ -85,22 +90,4 @@ fn audience(product: Listed, firms: [distributors.Listed]) -> Text {
   :only(ids) = product.offer else return "every distributor"
   if ids.is_empty() { return "no distributor" }
   "{first_few(firms.filter(it => ids.has(it.id)).map(it => Text(it.name)), "distributors")} only"
-}
-
-view RenameForm(product: Listed, on.close) {
-  var draft = Draft.of(product.name)
-
-  <form
-    class="row"
-    edits={edit @draft}
-    key={product.id}
-    on.submit={
-      await Server.products.rename(product.id, form)
-      on.close()
-    }
-  >
-    <div><input aria-label="Name" value={edit @draft} required autofocus/></div>
-    <button class="primary">"Save"</button>
-    <button type="button" on.click={on.close()}>"Cancel"</button>
-  </form>
 }
