@@ -8,9 +8,7 @@ import server/private_rows { Private }
 import ../share/rationing { Cases }
 import ../share/sheet { Line, Request, Sheet }
 import ./roles { Role }
-import ./state {
-  Closing, Distributor, Notice, Plan, Product, State, Submission, WeekPlan, factory_id,
-}
+import ./state { Closing, Distributor, Notice, Plan, Product, State, Submission, WeekPlan }
 
 fn contents<T>(stored: Private<T>) -> read T {
   from stored
@@ -35,7 +33,7 @@ pub fn current_product(db: State, planner: Staff, id: Str) -> Product {
 }
 
 // A planner may read any private row.
-pub fn open<T>(_planner: Staff, stored: Private<T>) -> read T {
+pub fn unlock<T>(_planner: Staff, stored: Private<T>) -> read T {
   from stored
 
   contents(stored)
@@ -43,36 +41,36 @@ pub fn open<T>(_planner: Staff, stored: Private<T>) -> read T {
 
 pub fn week_plan(db: State, planner: Staff) -> WeekPlan {
   stored = db.plans.get(db.open_week) else return WeekPlan {}
-  open(planner, stored)
+  unlock(planner, stored)
 }
 
 // A product's plan for the open week.
 pub fn plan(db: State, planner: Staff, product_id: Str) -> Plan {
-  db.plans.read(db.open_week, stored => open(planner, stored).plan_for(product_id)) else Plan {}
+  db.plans.read(db.open_week, stored => unlock(planner, stored).plan_for(product_id)) else Plan {}
 }
 
 // A distributor's request for the open week.
 pub fn request(db: State, planner: Staff, distributor_id: Str, product_id: Str) -> Request? {
   stored = try db.requests.get((db.open_week, distributor_id, product_id))
-  open(planner, stored).request
+  unlock(planner, stored).request
 }
 
 // How a product was split in a closed week, if it was current then.
 pub fn split(db: State, planner: Staff, week: Int, product_id: Str) -> Sheet? {
-  try db.closings.read(week, stored => copy open(planner, stored).splits.get(product_id))
+  try db.closings.read(week, stored => copy unlock(planner, stored).splits.get(product_id))
 }
 
 // A product's output in the week that has just closed, if it was current then.
 pub fn last_supply(db: State, planner: Staff, product_id: Str) -> Cases? {
   try db.closings.read(
     db.last_week(),
-    stored => open(planner, stored).splits.get(product_id)?.supply,
+    stored => unlock(planner, stored).splits.get(product_id)?.supply,
   )
 }
 
 pub fn closing(db: State, planner: Staff, week: Int) -> Closing? {
   stored = try db.closings.get(week)
-  open(planner, stored)
+  unlock(planner, stored)
 }
 
 // ## Buyers

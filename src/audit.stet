@@ -1,6 +1,6 @@
-// The checks for which `State.rules` has to look inside private rows. They read the saved rows for
-// themselves, and not through the code that gathers a week's entries, so that one slip can't fool
-// both.
+// A second reading of the saved rows, which `State.rules` and the claims of other modules judge the
+// server by. It doesn't go through access.stet, or the code that gathers a week's entries, so that
+// one slip can't fool both. It opens private rows for anyone, so no export may call it.
 import server/private_rows { Private, read_as }
 import ../share/sheet { Entry, Sheet }
 import ./state { Closing, Plan, Product, State, Submission, WeekPlan, factory_id }
@@ -40,7 +40,7 @@ pub fn first_wrong(db: State, splits: Map<Text, Sheet>) -> Text? {
 
 // Whether this is the split of a product's saved output among the right entries.
 pub fn is_faithful_split(db: State, product_id: Str, split: Sheet) -> Bool {
-  plan = open_plan(db, product_id)
+  plan = product_plan(db, product_id)
   entries = split.lines.map(line => line.entry)
   are_as_saved(db, product_id, plan, entries)
     and plan.supply is some(supply)
@@ -91,7 +91,7 @@ pub fn has_no_minimum(db: State, distributor_id: Str) -> Bool {
 
 // Whether nobody who has just lost this product is left with a minimum or a cut for it.
 pub fn ends_minimums_with_offer(before: State, after: State, product_id: Str) -> Bool {
-  plan = open_plan(after, product_id)
+  plan = product_plan(after, product_id)
   (plan.minimums.keys() + plan.cuts.keys()).all(
     id => after.is_offered(product_id, id) or not before.is_offered(product_id, id)
   )
@@ -110,12 +110,14 @@ fn contents<T>(stored: Private<T>) -> read T {
   stored.read(read_as(stored.owner)) else panic("that's its owner")
 }
 
+// The open week's plans.
 pub fn week_plan(db: State) -> WeekPlan {
   stored = db.plans.get(db.open_week) else return WeekPlan {}
   contents(stored)
 }
 
-pub fn open_plan(db: State, product_id: Str) -> Plan {
+// A product's plan for the open week.
+pub fn product_plan(db: State, product_id: Str) -> Plan {
   db.plans.read(db.open_week, stored => contents(stored).plan_for(product_id)) else Plan {}
 }
 

@@ -26,7 +26,7 @@ export query totals(planner: Staff, db: State, product_id: Text? = none) -> Hist
   id = chosen(choices, product_id) else panic("a factory has a product")
   weeks = db.closings.all().reversed().map(row => {
     stored = row.value()
-    week_totals(row.key(), access.open(planner, stored), id)
+    week_totals(row.key(), access.unlock(planner, stored), id)
   })
 
   History { products: choices, product_id: id, weeks: weeks.filter_map(week => week) }

@@ -14,7 +14,7 @@ pub spec fn agree_on(before: State, after: State, product_id: Text) -> Bool {
   after.open_week == before.open_week
     and identical(after.distributors, before.distributors)
     and identical(after.products.row(product_id), before.products.row(product_id))
-    and identical(audit.open_plan(after, product_id), audit.open_plan(before, product_id))
+    and identical(audit.product_plan(after, product_id), audit.product_plan(before, product_id))
     and identical(audit.previous_split(after, product_id), audit.previous_split(before, product_id))
     and every id: Text {
       key = (before.open_week, id, product_id)

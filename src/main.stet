@@ -25,7 +25,7 @@ import ./week_to_week
 
 // Only these functions can look inside a private row.
 claim never uses private_rows.read_as except [
-  access.open,
+  access.unlock,
   access.Buyer.submission,
   access.Buyer.announcement,
   access.Buyer.terms,

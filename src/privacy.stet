@@ -5,7 +5,6 @@ import calls { Edit }
 import server/backend { Tx, User }
 import server/members { Members }
 import server/private_rows { Private }
-import ../share/sheet { Request }
 import ./access { Buyer }
 import ./history
 import ./requests { Item }

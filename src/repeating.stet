@@ -12,18 +12,18 @@ export mutation repeat_outputs(planner: Staff, edit db: State, week: Int) -> Int
 
   // An output that has been entered is never replaced.
   claim every id: Text {
-    entered = audit.open_plan(old db, id).supply
-    entered is none or audit.open_plan(db, id).supply == entered
+    entered = audit.product_plan(old db, id).supply
+    entered is none or audit.product_plan(db, id).supply == entered
   }
 
   claim differ_only_in_outputs(old db, db)
   claim if succeeds {
     result == (old db).current_products().count(id => is_due(old db, id)) and every id: Text {
-      audit.open_plan(db, id).supply
+      audit.product_plan(db, id).supply
         == if is_due(old db, id) {
           audit.previous_split(old db, id)?.supply
         } else {
-          audit.open_plan(old db, id).supply
+          audit.product_plan(old db, id).supply
         }
     }
   }
@@ -39,7 +39,7 @@ export mutation repeat_outputs(planner: Staff, edit db: State, week: Int) -> Int
     })
 
     invariant every it: Text {
-      has_same_minimums(audit.open_plan(db, it), week_plan.plan_for(it))
+      has_same_minimums(audit.product_plan(db, it), week_plan.plan_for(it))
     }
 
     invariant every it: Text {
@@ -47,7 +47,7 @@ export mutation repeat_outputs(planner: Staff, edit db: State, week: Int) -> Int
         == if current[..at].has(it) and is_due(db, it) {
           audit.previous_split(db, it)?.supply
         } else {
-          audit.open_plan(db, it).supply
+          audit.product_plan(db, it).supply
         }
     }
 
@@ -65,9 +65,12 @@ export mutation repeat_outputs(planner: Staff, edit db: State, week: Int) -> Int
     other == week or identical(db.plans.row(other), (old db).plans.row(other))
   }
 
-  prove every id: Text { identical(audit.open_plan(db, id), filled_in.plan_for(id)) }
   prove every id: Text {
-    identical(audit.open_plan(old db, id), access.week_plan(old db, planner).plan_for(id))
+    identical(audit.product_plan(db, id), filled_in.plan_for(id))
+  }
+
+  prove every id: Text {
+    identical(audit.product_plan(old db, id), access.week_plan(old db, planner).plan_for(id))
   }
 
   copied
@@ -90,7 +93,7 @@ pub fn output_to_copy(db: State, planner: Staff, product_id: Str) -> Cases? {
 
 // Whether a press should give this product last week's output.
 spec fn is_due(db: State, product_id: Text) -> Bool {
-  plan = audit.open_plan(db, product_id)
+  plan = audit.product_plan(db, product_id)
   db.is_current(product_id)
     and plan.supply is none
     and audit.previous_split(db, product_id) is some(split)

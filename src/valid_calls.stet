@@ -8,8 +8,8 @@ import ../share/sheet { Request }
 import ./access
 import ./plans
 import ./requests { Item }
-import ./state { State, first_product_id }
-import ./weeks { Decision }
+import ./state { State }
+import ./weeks
 
 // Once each product's output has been entered, a planner who has seen the current plans can close
 // the week, whatever else has been saved.

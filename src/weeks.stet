@@ -6,14 +6,13 @@ import sha256
 import time
 import server/backend { Staff, Tx }
 import server/private_rows { Private }
-import ../share/rationing { Cases }
 import ../share/sheet { Sheet }
 import ./access
 import ./account
 import ./audit
 import ./naming { Named }
 import ./plans
-import ./state { Closing, Plan, State, WeekPlan, factory_id }
+import ./state { Closing, State, WeekPlan, factory_id }
 
 // What a planner decides on when they close a week. The requests aren't part of it, since buyers
 // may change theirs until the last moment. `plans` is a hash of the current products' offers and

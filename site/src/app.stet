@@ -2,17 +2,17 @@
 import calls { CallError }
 import ./layout { Layout }
 import ./account_screen
+import ./buyer_history_screen
 import ./distributors_screen
 import ./home_screen
 import ./overview_screen
 import ./people_screen
 import ./plan_screen
+import ./planner_closed_week_screen
+import ./planner_history_screen
 import ./products_screen
 import ./reset_screens
 import ./rule_screen
-import ./statement_screen
-import ./week_screen
-import ./weeks_screen
 import ./welcome { Welcome }
 
 // This takes a screen's place if there's no such address, or if a query that the screen awaits is

@@ -12,7 +12,7 @@ data Row { totals: WeekTotals }
 
 Row is fields.Fields
 
-view WeeksScreen(edit product: Text? = none) at "/weeks" in Shell {
+view PlannerHistoryScreen(edit product: Text? = none) at "/weeks" in Shell {
   live past = await Server.history.totals(@product)
   live weeks = @past.weeks
   live columns = [

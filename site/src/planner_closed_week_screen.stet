@@ -6,7 +6,10 @@ import ./layout { Shell }
 import ./product_picker { ProductPicker }
 import ./sheet_table { SheetTable, SheetTotals }
 
-view WeekScreen(number: Int, edit product: Text? = none) at "/weeks/{number}" in Shell {
+view PlannerClosedWeekScreen(
+  number: Int,
+  edit product: Text? = none,
+) at "/weeks/{number}" in Shell {
   live week = await Server.weeks.closed(number, @product)
 
   <title>"Week {number}"</title>

@@ -38,7 +38,7 @@ fn Row.new(allotment: Allotment) -> Row {
   }
 }
 
-view StatementScreen(edit product: Text? = none) at "/history" in Shell {
+view BuyerHistoryScreen(edit product: Text? = none) at "/history" in Shell {
   live past = await Server.history.own(@product)
   live allotments = @past.weeks
   live rows = @allotments.map(allotment => Row(allotment))
@@ -64,10 +64,10 @@ view StatementScreen(edit product: Text? = none) at "/history" in Shell {
     </div>
   </dl>
   <WeekChart newest_first={@allotments.map(chart_column)}/>
-  <StatementTable rows={@rows}/>
+  <OwnWeeksTable rows={@rows}/>
 }
 
-view StatementTable(rows: List<Row>) {
+view OwnWeeksTable(rows: List<Row>) {
   live columns = [
     data_table.column("week", "Week", cell_class: "card-top"),
     data_table.column("closed_at", "Closed"),
