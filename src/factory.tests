@@ -11,7 +11,6 @@ import server/scenarios {
 }
 import ../share/rationing { Cases }
 import ../share/sheet { Line, Request }
-import ../share/joining { anyone_may_join }
 import ./account
 import ./distributors
 import ./main
@@ -42,7 +41,6 @@ pub fn play(scene: fn()) {
 // ## Accounts
 
 pub fn joined(name: Str) -> TestClient {
-  if not anyone_may_join { return invited(name).0 }
   since = checkpoint()
   _ = post_join(name, none)
   as_user(name).with_login(post_join(name, mailed_code(name, since)))
