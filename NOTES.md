@@ -1,6 +1,6 @@
 # Notes
 
-There are no open questions about the spec.
+There are no open questions about the spec. README.md explains the words that are used here.
 
 ## Rules that must always hold
 ### Who may see and do what
@@ -33,12 +33,11 @@ There are no open questions about the spec.
 
 ## Other rules that a user would notice
 ### Sharing
-- The even share is added on top of a minimum. With 100 cases, two large orders and a minimum of 20 for one, they get 60 and 40.
 - Carried need has no priority, and counts exactly as a new request does. A distributor that states nothing asks for just that.
 - Left-over cases don't join the next week's output by themselves. The planner is reminded of them.
 - Odd cases go to the first in line who are still short. Whoever gets one goes to the back, and so does a distributor that's new or has missed a closing. If the stock runs out just as a distributor's turn comes, those who got a case in that round go to the back even if it needed no more, or it could send them there by padding.
 - So a distributor can lose its place in a week when nobody went short, and if such weeks alternate with short ones, miss every odd case. A buyer may also gain an odd case by asking for less, since one that puts off its last case until an ample week keeps its turn.
-- There's no charge for padding, and no cap on what carries over. Once a buyer's real need is met, its padding is delivered, out of the share of any rival who is short. That can also move a rival back in line.
+- There's no charge for padding, and no cap on what carries over. Padding that's delivered can move a rival back in line.
 - Planners see requests before the closing. One who raises a minimum because an order is large brings back the reward for padding, and the app doesn't prevent that.
 - A number of cases is a whole number from 0 to 1,000,000,000, and so is a week's whole need.
 

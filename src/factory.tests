@@ -327,6 +327,9 @@ pub fn rows(tab: BrowserTab) -> List<Text> {
   cells.chunks(width).map(row => row.filter(cell => not cell.is_blank()).join(" | "))
 }
 
+// The Distributor column of a planner's table.
+pub fn shown_names(tab: BrowserTab) -> List<Text> { tab.texts(css(".two-lines > span")) }
+
 // The Allotted column of a planner's table.
 pub fn allotments(tab: BrowserTab) -> List<Text> { tab.texts(css("td strong")) }
 

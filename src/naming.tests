@@ -5,7 +5,7 @@ import server/scenarios
 import ./distributors
 import ./factory {
   add_distributor, add_firm, add_product, allotments, an_open_week_of_two_products, close_week,
-  play, rename_product, set_discontinued, signed_in, spreadsheet_rows,
+  play, rename_product, set_discontinued, shown_names, signed_in, spreadsheet_rows,
 }
 import ./products
 import ./state { Distributor, first_product_id }
@@ -90,7 +90,7 @@ test "new names show in a closed week and its spreadsheet, in their new order"
 
     tab.visit("/weeks/1")
     tab.type("Shown product", "Wheat")
-    expect tab.texts(css(".two-lines > span")) == ["Birch", "Cedar", "Yew"]
+    expect shown_names(tab) == ["Birch", "Cedar", "Yew"]
     expect allotments(tab) == ["40", "10", "70"]
     expect spreadsheet_rows(1) == [
       "Birch,Oats,0,0,0,0",

@@ -2,7 +2,7 @@ import test_tabs { BrowserTab, css }
 import server/scenarios { becomes_true, wait }
 import ./factory {
   Typing, add_firm, allotments, bar_widths, close_week, figures, planning, play, press_save, rows,
-  save_at_second_press, set_plan, set_retired, signed_in, three_firms, type_cases,
+  save_at_second_press, set_plan, set_retired, shown_names, signed_in, three_firms, type_cases,
 }
 import ./distributors
 
@@ -202,8 +202,6 @@ test "a minimum that's typed into a long, sorted table is saved whole" with scen
     expect yew.product().entry.minimum == 400
   })
 }
-
-fn shown_names(tab: BrowserTab) -> List<Text> { tab.texts(css(".two-lines > span")) }
 
 // A row that moved would also send what's typed after Tab to a different distributor.
 test "typing a minimum moves no row, and saves just that, whatever the order or others do"
